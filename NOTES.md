@@ -1,0 +1,20 @@
+# Notes
+
+## Open questions about the spec
+- **What if a report ends in a group that has a heading, but no rows and no footer?** That heading
+  would have to be the last thing on a page, and leaving it out would lose it silently. So the report
+  is refused, by the group's name. Anywhere else, such a heading stays with whatever follows it.
+- **How small is a "small" group?** One that fits on a fresh page, with the headings and totals that
+  have to share that page. A larger one is split where it stands, even if it asked to be kept whole.
+- **Should a footer stay with its group's last row?** The spec only asks that of headings, and says to
+  fill pages. So a footer that doesn't fit starts the next page, below the repeated headings.
+
+## Rules that must always hold
+1. Every row appears exactly once, and in order.
+2. A heading is never the last thing on a page: a row or a footer always comes below it.
+3. Each total that's carried forward is brought forward on the next page, and every total is the sum
+   of its group's rows so far.
+4. Nothing overlaps, and nothing runs off the page.
+5. A row that's too tall for any page is reported by name, and a report that can be laid out is never
+   called too tall.
+6. A small group that asks to be kept whole isn't split.

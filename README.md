@@ -1,0 +1,3 @@
+# pagination
+
+Breaks grouped rows into pages, with repeated headings, continuation marks and carried-forward totals.
