@@ -15,33 +15,48 @@ pub data Row { name: Text, height: Height, amount: Int = 0 }
 
 pub type Item = row(Row) | group(Group)
 
-pub data Group { name: Text, items: List<Item> }
+// The heights of the bands that a group prints around its items. A band that's none is left out,
+// and one that's 0 is returned but takes no room. The groups at one level usually share one Level.
+pub data Level { heading: Height? = none, footer: Height? = none }
 
-pub type Kind = row
+// A report is a group too, whose heading is its title and whose footer is its grand total.
+pub data Group { name: Text, level: Level = Level {}, items: List<Item> }
 
-// A strip across a page, for the caller to draw.
+pub type Kind = heading | row | footer
+
+// A strip across a page, for the caller to draw. It stands for a row, or else belongs to a group.
 pub data Band {
   kind: Kind,
   name: Text,
-  index: Size,  // Counts the report's rows from 0, in reading order.
-  depth: Size,  // How deeply its group is nested. The report itself is at depth 0.
+  index: Size,  // Rows and groups are each counted from 0, in reading order. The report is group 0.
+  depth: Size,  // How deeply its group is nested. The report is at depth 0.
   top: Height,  // Measured down from the top of the page.
   height: Height,
-  amount: Int,
+  amount: Int,  // A row's own amount, or else the total of the group's rows so far.
 }
 
 // Pages are numbered from 1, and their bands run from top to bottom.
 pub data Page { number: Size, bands: List<Band> }
 
-// `needed` is the height of the shortest page that could hold it.
+// `needed` is the height of the shortest page that could hold it, with all that must share its
+// page.
 pub data TooTall { name: Text, index: Size, needed: i128 }
 
-pub type Problem = row_too_tall(TooTall)
+// All but the first name a group.
+pub type Problem =
+  | row_too_tall(TooTall)
+  | footer_too_tall(TooTall)
+  | ends_in_heading(Text)
+  | total_too_large(Text)
 
 Problem is Shown {
   fn text(self) -> Text {
     match self {
       :row_too_tall(row) => "row \"{row.name}\" needs a page {row.needed} tall"
+      :footer_too_tall(group) => "the footer of \"{group.name}\" needs a page {group.needed} tall"
+      :ends_in_heading(name) =>
+        "the report ends in the heading of \"{name}\", with nothing below it"
+      :total_too_large(name) => "a total of \"{name}\" doesn't fit in an Int"
     }
   }
 }
@@ -49,6 +64,10 @@ Problem is Shown {
 // Lays out a report on pages that each have `page_height` of room for bands.
 pub fn paginate(report: Group, page_height: Height) -> List<Page> fails Problem {
   outline = Outline.of(report)
+  if outline.lines.last() is some(last) and last.kind is :heading {
+    fail Problem.ends_in_heading(last.name)
+  }
+
   cuts = breaks.choose(outline.gaps(), page_height) catch stuck { fail outline.too_tall(stuck) }
 
   bands.pages(outline, cuts)

@@ -1,12 +1,13 @@
 // Turns an outline into pages of bands, once the breaks have been chosen.
 
-import ../pagination { Band, Page }
-import ./outline { Line, Outline }
+import ../pagination { Band, Page, Problem }
+import ./outline { Outline }
 
-pub fn pages(outline: Outline, cuts: [Size]) -> List<Page> {
+pub fn pages(outline: Outline, cuts: [Size]) -> List<Page> fails Problem {
   var pages = List<Page>()
   for number in 1..cuts.size {
-    var bands = outline.lines[cuts[number - 1]..cuts[number]].map(line => line_band(line))
+    var bands = List<Band>()
+    for at in cuts[number - 1]..cuts[number] { bands.push(line_band(outline, at)) }
     stack(edit bands)
     pages.push(Page { number, bands })
   }
@@ -14,15 +15,16 @@ pub fn pages(outline: Outline, cuts: [Size]) -> List<Page> {
   pages
 }
 
-fn line_band(line: Line) -> Band {
+fn line_band(outline: Outline, at: Size) -> Band fails Problem {
+  line = outline.lines[at]
   Band {
-    kind: :row,
+    kind: line.kind,
     name: line.name,
     index: line.index,
-    depth: line.depth,
+    depth: outline.sections[line.section].depth,
     top: 0,
     height: line.height,
-    amount: line.amount,
+    amount: if line.kind is :row { line.amount } else { outline.total(line.section, at) },
   }
 }
 

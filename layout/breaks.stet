@@ -5,6 +5,7 @@
 pub data Gap {
   top: i128,     // Where the top edge of a page that starts here would be.
   bottom: i128,  // Where the bottom edge of a page that ends here would be.
+  can_break: Bool,
 }
 
 // Pages can get as far as gap `at`, and one that went further would have to be `needed` tall.
@@ -15,9 +16,12 @@ pub fn choose(gaps: [Gap], page_height: Int) -> List<Size> fails Stuck {
   var cuts: List<Size> = [0], start = 0
   while start < gaps.size - 1 {
     var end = start
-    while end + 1 < gaps.size and gaps[end + 1].bottom - gaps[start].top <= page_height { end += 1 }
-    if end == start {
-      fail Stuck { at: start, needed: gaps[start + 1].bottom - gaps[start].top }
+    for at in start + 1..gaps.size {
+      if not gaps[at].can_break { continue }
+      needed = gaps[at].bottom - gaps[start].top
+      if needed > page_height and end == start { fail Stuck { at: start, needed } }
+      if needed > page_height { break }
+      end = at
     }
 
     cuts.push(end)

@@ -1,14 +1,26 @@
-import pagination { Group, Height, Item, Page }
+import pagination { Band, Group, Height, Item, Level, Page }
 
 pub fn row(name: Str, height: Height, amount: Int = 0) -> Item {
   :row(pagination.Row { name, height, amount })
 }
 
-pub fn group(name: Str, take items: List<Item>) -> Item { :group(Group { name, items }) }
+pub fn group(name: Str, take items: List<Item>, level: Level = Level {}) -> Item {
+  :group(Group { name, level, items })
+}
 
-pub fn report(take items: List<Item>) -> Group { Group { name: "report", items } }
+pub fn report(take items: List<Item>, level: Level = Level {}) -> Group {
+  Group { name: "report", level, items }
+}
 
 // Writes each page as one short text.
 pub fn sketch(pages: [Page]) -> List<Text> {
-  pages.map(page => page.bands.map(band => band.name).join(" "))
+  pages.map(page => page.bands.map(band => sketch_band(band)).join(" "))
+}
+
+fn sketch_band(band: Band) -> Text {
+  match band.kind {
+    :heading => "{band.name}:"
+    :row => band.name
+    :footer => "{band.name}={band.amount}"
+  }
 }

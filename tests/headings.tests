@@ -1,0 +1,66 @@
+import pagination { Level, TooTall, paginate }
+import ./helpers { group, report, row, sketch }
+
+const headed = Level { heading: 1 }
+const totaled = Level { footer: 1 }
+
+test "each footer has the total of its own rows, however deep they are" {
+  inner = group("H", [row("b", 1, 20), row("c", 1, -3)], totaled)
+  outer = group("G", [row("a", 1, 100), inner], Level { heading: 1, footer: 1 })
+  pages = paginate(report([row("z", 1, 1000), outer], totaled), 99)
+  expect sketch(pages) == ["z G: a b c H=17 G=117 report=1117"]
+  expect pages[0].bands.map(band => band.index) == [0, 1, 1, 2, 3, 2, 1, 0]
+}
+
+test "headings move to the next page with their first row" {
+  nested = report([row("a", 2), group("G", [group("H", [row("b", 2)], headed)], headed)])
+  expect sketch(paginate(nested, 5)) == ["a", "G: H: b"]
+  expect sketch(paginate(nested, 6)) == ["a G: H: b"]
+}
+
+test "an empty group's heading stays with its footer, or else with what follows" {
+  with_footer = report([row("a", 2), group("G", [], Level { heading: 1, footer: 1 })])
+  expect sketch(paginate(with_footer, 3)) == ["a", "G: G=0"]
+
+  without = report([row("a", 2), group("G", [], headed), row("b", 1)])
+  expect sketch(paginate(without, 3)) == ["a", "G: b"]
+}
+
+test "a report can't end in a heading" {
+  expect paginate(report([row("a", 1), group("G", [], headed)]), 9) fails :ends_in_heading("G")
+}
+
+test "a first row is too tall if it can't share a page with its heading" {
+  expect paginate(report([group("G", [row("a", 10)], headed)]), 10) fails :row_too_tall(TooTall {
+    name: "a",
+    index: 0,
+    needed: 11,
+  })
+}
+
+test "a footer that's too tall is reported by its group's name" {
+  expect paginate(
+    report([group("G", [row("a", 1)], Level { footer: 11 })]),
+    10,
+  ) fails :footer_too_tall(TooTall { name: "G", index: 1, needed: 11 })
+}
+
+test "a total is only refused if it's printed and doesn't fit" {
+  most = Int.max_value()
+  expect paginate(report([row("a", 1, most), row("b", 1, 1)], totaled), 9) fails :total_too_large(
+    "report"
+  )
+
+  and_back = report([row("a", 1, most), row("b", 1, 1), row("c", 1, -1)], totaled)
+  expect sketch(paginate(and_back, 9)) == ["a b c report={most}"]
+}
+
+test "each problem has a message that names its cause" {
+  ladder = TooTall { name: "ladder", index: 3, needed: 12 }
+  expect "{pagination.Problem.row_too_tall(ladder)}" == `row "ladder" needs a page 12 tall`
+  expect "{pagination.Problem.footer_too_tall(ladder)}"
+    == `the footer of "ladder" needs a page 12 tall`
+  expect "{pagination.Problem.ends_in_heading("G")}"
+    == `the report ends in the heading of "G", with nothing below it`
+  expect "{pagination.Problem.total_too_large("G")}" == `a total of "G" doesn't fit in an Int`
+}
