@@ -17,12 +17,18 @@ pub type Item = row(Row) | group(Group)
 
 // The heights of the bands that a group prints around its items. A band that's none is left out,
 // and one that's 0 is returned but takes no room. The groups at one level usually share one Level.
-pub data Level { heading: Height? = none, footer: Height? = none }
+pub data Level {
+  heading: Height? = none,
+  footer: Height? = none,
+
+  // Tops each later page that the group runs onto. If it's none, the heading's height is used.
+  repeated_heading: Height? = none,
+}
 
 // A report is a group too, whose heading is its title and whose footer is its grand total.
 pub data Group { name: Text, level: Level = Level {}, items: List<Item> }
 
-pub type Kind = heading | row | footer
+pub type Kind = heading | repeated_heading | row | footer
 
 // A strip across a page, for the caller to draw. It stands for a row, or else belongs to a group.
 pub data Band {

@@ -1,13 +1,14 @@
 // Turns an outline into pages of bands, once the breaks have been chosen.
 
-import ../pagination { Band, Page, Problem }
-import ./outline { Outline }
+import ../pagination { Band, Height, Kind, Page, Problem }
+import ./outline { Outline, repeated_heading }
 
 pub fn pages(outline: Outline, cuts: [Size]) -> List<Page> fails Problem {
   var pages = List<Page>()
   for number in 1..cuts.size {
-    var bands = List<Band>()
-    for at in cuts[number - 1]..cuts[number] { bands.push(line_band(outline, at)) }
+    (start, end) = (cuts[number - 1], cuts[number])
+    var bands = head(outline, start)
+    for at in start..end { bands.push(line_band(outline, at)) }
     stack(edit bands)
     pages.push(Page { number, bands })
   }
@@ -15,16 +16,45 @@ pub fn pages(outline: Outline, cuts: [Size]) -> List<Page> fails Problem {
   pages
 }
 
+// Returns the bands that top a page which starts at a gap, outermost group first.
+fn head(outline: Outline, gap: Size) -> List<Band> fails Problem {
+  var bands = List<Band>()
+  for section in reverse outline.open_sections(gap) {
+    if repeated_heading(outline.sections[section].level) is some(height) {
+      bands.push(group_band(outline, section, gap, :repeated_heading, height))
+    }
+  }
+
+  bands
+}
+
 fn line_band(outline: Outline, at: Size) -> Band fails Problem {
   line = outline.lines[at]
+  if line.kind is not :row {
+    return group_band(outline, line.section, at, line.kind, line.height)
+  }
+
   Band {
-    kind: line.kind,
+    kind: :row,
     name: line.name,
     index: line.index,
     depth: outline.sections[line.section].depth,
     top: 0,
     height: line.height,
-    amount: if line.kind is :row { line.amount } else { outline.total(line.section, at) },
+    amount: line.amount,
+  }
+}
+
+fn group_band(outline: Outline, section: Size, gap: Size, kind: Kind, height: Height) -> Band
+    fails Problem {
+  Band {
+    kind,
+    name: outline.sections[section].name,
+    index: section,
+    depth: outline.sections[section].depth,
+    top: 0,
+    height,
+    amount: outline.total(section, gap),
   }
 }
 

@@ -1,4 +1,9 @@
 // Chooses where pages end. It knows nothing of rows or groups, but only of the gaps between lines.
+//
+// Filling each page until a line doesn't fit isn't enough. What a break costs depends on the groups
+// that are open there, so a later break may fit where an earlier one doesn't, and the fullest page
+// may leave the next one too little room. So a backward pass first finds the breaks from which the
+// rest can be laid out, and each page then runs to the furthest of those that fits.
 
 // Positions are measured along one endless page, so a page from gap a to gap b is
 // `b.bottom - a.top` tall. They're i128s so that no sum of heights can overflow.
@@ -11,22 +16,60 @@ pub data Gap {
 // Pages can get as far as gap `at`, and one that went further would have to be `needed` tall.
 pub data Stuck { at: Size, needed: i128 }
 
+// What the backward pass knows about a gap.
+data Outlook {
+  is_usable: Bool,     // A page may end here, and the rest of the report can then be laid out.
+  least_bottom: i128,  // The least `bottom` of the usable gaps from this one on.
+}
+
 // Returns the gaps that pages start and end at, from the first gap to the last.
 pub fn choose(gaps: [Gap], page_height: Int) -> List<Size> fails Stuck {
+  require gaps.size > 0 and gaps[0].can_break and gaps[gaps.size - 1].can_break
+
+  outlooks = look_ahead(gaps, page_height)
+  if not outlooks[0].is_usable { fail find_stuck(gaps, page_height) }
+
   var cuts: List<Size> = [0], start = 0
   while start < gaps.size - 1 {
-    var end = start
-    for at in start + 1..gaps.size {
-      if not gaps[at].can_break { continue }
-      needed = gaps[at].bottom - gaps[start].top
-      if needed > page_height and end == start { fail Stuck { at: start, needed } }
-      if needed > page_height { break }
-      end = at
-    }
-
-    cuts.push(end)
-    start = end
+    start = page_end(outlooks, start, gaps[start].top + page_height)
+    cuts.push(start)
   }
 
   cuts
+}
+
+fn look_ahead(gaps: [Gap], page_height: Int) -> List<Outlook> {
+  last = gaps.size - 1
+  var outlooks =
+    List.filled(gaps.size, Outlook { is_usable: true, least_bottom: gaps[last].bottom })
+  for at in reverse 0..last {
+    later = outlooks[at + 1].least_bottom
+    is_usable = gaps[at].can_break and later - gaps[at].top <= page_height
+    least_bottom = if is_usable { min(gaps[at].bottom, later) } else { later }
+    outlooks[at] = Outlook { is_usable, least_bottom }
+  }
+
+  outlooks
+}
+
+// Returns the furthest usable gap whose bottom is within the limit.
+fn page_end(outlooks: [Outlook], start: Size, limit: i128) -> Size {
+  var end = start + 1
+  while end + 1 < outlooks.size and outlooks[end + 1].least_bottom <= limit { end += 1 }
+  end
+}
+
+// Finds how far pages can get, in a report that can't be laid out.
+fn find_stuck(gaps: [Gap], page_height: Int) -> Stuck {
+  var furthest = 0, best_top = gaps[0].top
+  for at in 1..gaps.size {
+    if gaps[at].can_break and gaps[at].bottom - best_top <= page_height {
+      furthest = at
+      best_top = max(best_top, gaps[at].top)
+    }
+  }
+
+  nearest = gaps[furthest + 1..].filter(gap => gap.can_break).min_by(gap => gap.bottom)
+    else panic("pages can't get as far as the last gap")
+  Stuck { at: furthest, needed: nearest.bottom - best_top }
 }

@@ -1,13 +1,25 @@
 // Flattens a report into the lines that it would have on one endless page.
 
-import ../pagination { Group, Height, Kind, Problem, Row, TooTall }
+import ../pagination { Group, Height, Kind, Level, Problem, Row, TooTall }
 import ./breaks { Gap, Stuck }
 
 // A heading, a row or a footer. These are printed once, wherever the pages break.
 pub data Line { kind: Kind, name: Str, index: Size, height: Height, amount: Int = 0, section: Size }
 
 // A group's place in the outline, which is the lines in `first..end`.
-pub data Section { name: Str, depth: Size, first: Size, end: Size }
+pub data Section {
+  name: Str,
+  level: Level,
+  parent: Size?,
+  depth: Size,
+  first: Size,
+  end: Size,
+  head_room: i128,  // What it and its ancestors need at the top of a page that they run onto.
+}
+
+pub fn repeated_heading(level: Level) -> Height? { level.repeated_heading else level.heading }
+
+fn own_head_room(level: Level) -> i128 { repeated_heading(level) else 0 }
 
 pub data Outline {
   lines: List<Line> = [],
@@ -18,16 +30,15 @@ pub data Outline {
 
 pub fn Outline.of(report: Group) -> Outline {
   var outline = Outline {}
-  outline.add_group(report, 0)
+  outline.add_group(report, none)
   outline
 }
 
-fn Outline.add_group(edit self, group: Group, depth: Size) {
+fn Outline.add_group(edit self, group: Group, parent: Size?) {
   from group
 
-  section = @sections.size
+  section = @add_section(group, parent)
   name = group.name
-  @sections.push(Section { name, depth, first: @lines.size, end: @lines.size })
 
   if group.level.heading is some(height) {
     @add_line(Line { kind: :heading, name, index: section, height, section })
@@ -36,7 +47,7 @@ fn Outline.add_group(edit self, group: Group, depth: Size) {
   for item in group.items {
     match item {
       :row(row) => @add_row(row, section)
-      :group(inner) => @add_group(inner, depth + 1)
+      :group(inner) => @add_group(inner, section)
     }
   }
 
@@ -45,6 +56,22 @@ fn Outline.add_group(edit self, group: Group, depth: Size) {
   }
 
   @sections[section].end = @lines.size
+}
+
+fn Outline.add_section(edit self, group: Group, parent: Size?) -> Size {
+  from group
+
+  @sections.push(Section {
+    name: group.name,
+    level: group.level,
+    parent,
+    depth: if parent is some(above) { @sections[above].depth + 1 } else { 0 },
+    first: @lines.size,
+    end: @lines.size,
+    head_room: @head_room(parent) + own_head_room(group.level),
+  })
+
+  @sections.size - 1
 }
 
 fn Outline.add_row(edit self, row: Row, section: Size) {
@@ -66,12 +93,35 @@ pub fn Outline.total(self, section: Size, gap: Size) -> Int fails Problem {
     else fail Problem.total_too_large(@sections[section].name)
 }
 
+fn Outline.head_room(self, section: Size?) -> i128 {
+  if section is some(at) { @sections[at].head_room } else { 0 }
+}
+
+// Returns the innermost section that has lines on both sides of a gap.
+fn Outline.innermost_open(self, gap: Size) -> Size? {
+  var section = (try @lines.get(gap)).section
+  while @sections[section].first >= gap { section = try @sections[section].parent }
+  section
+}
+
+// Returns all the sections that have lines on both sides of a gap, innermost first.
+pub fn Outline.open_sections(self, gap: Size) -> List<Size> {
+  var open = List<Size>(), next = @innermost_open(gap)
+  while next is some(section) {
+    open.push(section)
+    next = @sections[section].parent
+  }
+
+  open
+}
+
 // Returns the gap above each line, and then the one below the last.
 pub fn Outline.gaps(self) -> List<Gap> {
   var gaps: List<Gap> = [Gap { top: 0, bottom: 0, can_break: true }], y: i128 = 0
-  for line in @lines {
+  for at, line in @lines {
     y += line.height
-    gaps.push(Gap { top: y, bottom: y, can_break: line.kind is not :heading })
+    open = @innermost_open(at + 1)
+    gaps.push(Gap { top: y - @head_room(open), bottom: y, can_break: line.kind is not :heading })
   }
 
   gaps

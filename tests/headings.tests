@@ -64,3 +64,36 @@ test "each problem has a message that names its cause" {
     == `the report ends in the heading of "G", with nothing below it`
   expect "{pagination.Problem.total_too_large("G")}" == `a total of "G" doesn't fit in an Int`
 }
+
+test "the headings of open groups are repeated, outermost first, and take room" {
+  inner = group("H", [row("a", 1), row("b", 1), row("c", 1)], headed)
+  nested = report([group("G", [inner, row("d", 1), row("e", 1), row("f", 1)], headed), row("g", 4)])
+  expect sketch(paginate(nested, 4)) == ["G: H: a b", "(G): (H): c d", "(G): e f", "g"]
+}
+
+test "a repeated heading can have a height of its own" {
+  letter =
+    report([row("a", 2), row("b", 2), row("c", 2)], Level { heading: 3, repeated_heading: 1 })
+  pages = paginate(letter, 5)
+  expect sketch(pages) == ["report: a", "(report): b c"]
+  expect pages[1].bands.map(band => band.top) == [0, 1, 3]
+}
+
+test "a footer that doesn't fit starts the next page, below the repeated heading" {
+  full = report([row("a", 3, 7)], Level { heading: 1, footer: 1 })
+  expect sketch(paginate(full, 4)) == ["report: a", "(report): report=7"]
+}
+
+test "a later row is too tall if it can't share a page with the repeated headings" {
+  expect paginate(report([row("a", 1), row("b", 10)], headed), 10) fails :row_too_tall(TooTall {
+    name: "b",
+    index: 1,
+    needed: 11,
+  })
+}
+
+test "a page ends early if that's the only way to place a later row" {
+  // The tall row doesn't fit below the repeated heading, but does fit below the first one.
+  tight = group("G", [row("b", 1), row("tall", 8)], Level { heading: 1, repeated_heading: 3 })
+  expect sketch(paginate(report([row("a", 2), tight]), 10)) == ["a", "G: b tall"]
+}

@@ -20,6 +20,7 @@ pub fn sketch(pages: [Page]) -> List<Text> {
 fn sketch_band(band: Band) -> Text {
   match band.kind {
     :heading => "{band.name}:"
+    :repeated_heading => "({band.name}):"
     :row => band.name
     :footer => "{band.name}={band.amount}"
   }
