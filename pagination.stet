@@ -23,12 +23,25 @@ pub data Level {
 
   // Tops each later page that the group runs onto. If it's none, the heading's height is used.
   repeated_heading: Height? = none,
+
+  // The height of both the total that's carried forward and the one that's brought forward.
+  running_total: Height? = none,
+
+  // Says "continued overleaf" at the foot of each page that the group runs past.
+  continuation_mark: Height? = none,
 }
 
 // A report is a group too, whose heading is its title and whose footer is its grand total.
 pub data Group { name: Text, level: Level = Level {}, items: List<Item> }
 
-pub type Kind = heading | repeated_heading | row | footer
+pub type Kind =
+  | heading
+  | repeated_heading
+  | brought_forward
+  | row
+  | footer
+  | carried_forward
+  | continuation_mark
 
 // A strip across a page, for the caller to draw. It stands for a row, or else belongs to a group.
 pub data Band {

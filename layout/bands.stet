@@ -9,6 +9,7 @@ pub fn pages(outline: Outline, cuts: [Size]) -> List<Page> fails Problem {
     (start, end) = (cuts[number - 1], cuts[number])
     var bands = head(outline, start)
     for at in start..end { bands.push(line_band(outline, at)) }
+    bands.append(foot(outline, end))
     stack(edit bands)
     pages.push(Page { number, bands })
   }
@@ -20,8 +21,30 @@ pub fn pages(outline: Outline, cuts: [Size]) -> List<Page> fails Problem {
 fn head(outline: Outline, gap: Size) -> List<Band> fails Problem {
   var bands = List<Band>()
   for section in reverse outline.open_sections(gap) {
-    if repeated_heading(outline.sections[section].level) is some(height) {
+    level = outline.sections[section].level
+    if repeated_heading(level) is some(height) {
       bands.push(group_band(outline, section, gap, :repeated_heading, height))
+    }
+
+    if level.running_total is some(height) {
+      bands.push(group_band(outline, section, gap, :brought_forward, height))
+    }
+  }
+
+  bands
+}
+
+// Returns the bands that close a page which ends at a gap, innermost group first.
+fn foot(outline: Outline, gap: Size) -> List<Band> fails Problem {
+  var bands = List<Band>()
+  for section in outline.open_sections(gap) {
+    level = outline.sections[section].level
+    if level.running_total is some(height) {
+      bands.push(group_band(outline, section, gap, :carried_forward, height))
+    }
+
+    if level.continuation_mark is some(height) {
+      bands.push(group_band(outline, section, gap, :continuation_mark, height))
     }
   }
 

@@ -15,11 +15,16 @@ pub data Section {
   first: Size,
   end: Size,
   head_room: i128,  // What it and its ancestors need at the top of a page that they run onto.
+  foot_room: i128,  // What they need at the foot of a page that they run past.
 }
 
 pub fn repeated_heading(level: Level) -> Height? { level.repeated_heading else level.heading }
 
-fn own_head_room(level: Level) -> i128 { repeated_heading(level) else 0 }
+fn own_head_room(level: Level) -> i128 { room(repeated_heading(level)) + room(level.running_total) }
+
+fn own_foot_room(level: Level) -> i128 { room(level.running_total) + room(level.continuation_mark) }
+
+fn room(band: Height?) -> i128 { band else 0 }
 
 pub data Outline {
   lines: List<Line> = [],
@@ -69,6 +74,7 @@ fn Outline.add_section(edit self, group: Group, parent: Size?) -> Size {
     first: @lines.size,
     end: @lines.size,
     head_room: @head_room(parent) + own_head_room(group.level),
+    foot_room: @foot_room(parent) + own_foot_room(group.level),
   })
 
   @sections.size - 1
@@ -97,6 +103,10 @@ fn Outline.head_room(self, section: Size?) -> i128 {
   if section is some(at) { @sections[at].head_room } else { 0 }
 }
 
+fn Outline.foot_room(self, section: Size?) -> i128 {
+  if section is some(at) { @sections[at].foot_room } else { 0 }
+}
+
 // Returns the innermost section that has lines on both sides of a gap.
 fn Outline.innermost_open(self, gap: Size) -> Size? {
   var section = (try @lines.get(gap)).section
@@ -121,7 +131,11 @@ pub fn Outline.gaps(self) -> List<Gap> {
   for at, line in @lines {
     y += line.height
     open = @innermost_open(at + 1)
-    gaps.push(Gap { top: y - @head_room(open), bottom: y, can_break: line.kind is not :heading })
+    gaps.push(Gap {
+      top: y - @head_room(open),
+      bottom: y + @foot_room(open),
+      can_break: line.kind is not :heading,
+    })
   }
 
   gaps

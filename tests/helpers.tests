@@ -21,7 +21,10 @@ fn sketch_band(band: Band) -> Text {
   match band.kind {
     :heading => "{band.name}:"
     :repeated_heading => "({band.name}):"
+    :brought_forward => "{band.amount}>{band.name}"
     :row => band.name
     :footer => "{band.name}={band.amount}"
+    :carried_forward => "{band.name}>{band.amount}"
+    :continuation_mark => "{band.name}..."
   }
 }
