@@ -52,6 +52,10 @@ pub data Band {
   top: Height,  // Measured down from the top of the page.
   height: Height,
   amount: Int,  // A row's own amount, or else the total of the group's rows so far.
+
+  // "Page 2 of 3", counting only the pages that its group is on.
+  page_in_group: Size,
+  pages_in_group: Size,
 }
 
 // Pages are numbered from 1, and their bands run from top to bottom.

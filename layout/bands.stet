@@ -1,33 +1,47 @@
 // Turns an outline into pages of bands, once the breaks have been chosen.
 
 import ../pagination { Band, Height, Kind, Page, Problem }
-import ./outline { Outline, repeated_heading }
+import ./outline { Line, Outline, repeated_heading }
+
+// The numbers of the first and last pages that a section is on.
+data Extent { first: Size, last: Size }
+
+// What's needed to make the bands of one page.
+data Sheet { outline: read Outline, extents: [Extent], number: Size }
 
 pub fn pages(outline: Outline, cuts: [Size]) -> List<Page> fails Problem {
+  extents = outline.sections.map(section => Extent {
+    first: cuts.partition_point(cut => cut <= section.first),
+    last: cuts.partition_point(cut => cut < section.end),
+  })
+
   var pages = List<Page>()
   for number in 1..cuts.size {
-    (start, end) = (cuts[number - 1], cuts[number])
-    var bands = head(outline, start)
-    for at in start..end { bands.push(line_band(outline, at)) }
-    bands.append(foot(outline, end))
-    stack(edit bands)
-    pages.push(Page { number, bands })
+    pages.push(Sheet { outline, extents, number }.page(cuts[number - 1], cuts[number]))
   }
 
   pages
 }
 
+fn Sheet.page(self, start: Size, end: Size) -> Page fails Problem {
+  var bands = @head(start)
+  for at in start..end { bands.push(@line_band(at)) }
+  bands.append(@foot(end))
+  stack(edit bands)
+  Page { number: @number, bands }
+}
+
 // Returns the bands that top a page which starts at a gap, outermost group first.
-fn head(outline: Outline, gap: Size) -> List<Band> fails Problem {
+fn Sheet.head(self, gap: Size) -> List<Band> fails Problem {
   var bands = List<Band>()
-  for section in reverse outline.open_sections(gap) {
-    level = outline.sections[section].level
+  for section in reverse @outline.open_sections(gap) {
+    level = @outline.sections[section].level
     if repeated_heading(level) is some(height) {
-      bands.push(group_band(outline, section, gap, :repeated_heading, height))
+      bands.push(@group_band(section, gap, :repeated_heading, height))
     }
 
     if level.running_total is some(height) {
-      bands.push(group_band(outline, section, gap, :brought_forward, height))
+      bands.push(@group_band(section, gap, :brought_forward, height))
     }
   }
 
@@ -35,49 +49,47 @@ fn head(outline: Outline, gap: Size) -> List<Band> fails Problem {
 }
 
 // Returns the bands that close a page which ends at a gap, innermost group first.
-fn foot(outline: Outline, gap: Size) -> List<Band> fails Problem {
+fn Sheet.foot(self, gap: Size) -> List<Band> fails Problem {
   var bands = List<Band>()
-  for section in outline.open_sections(gap) {
-    level = outline.sections[section].level
+  for section in @outline.open_sections(gap) {
+    level = @outline.sections[section].level
     if level.running_total is some(height) {
-      bands.push(group_band(outline, section, gap, :carried_forward, height))
+      bands.push(@group_band(section, gap, :carried_forward, height))
     }
 
     if level.continuation_mark is some(height) {
-      bands.push(group_band(outline, section, gap, :continuation_mark, height))
+      bands.push(@group_band(section, gap, :continuation_mark, height))
     }
   }
 
   bands
 }
 
-fn line_band(outline: Outline, at: Size) -> Band fails Problem {
-  line = outline.lines[at]
-  if line.kind is not :row {
-    return group_band(outline, line.section, at, line.kind, line.height)
-  }
+fn Sheet.line_band(self, at: Size) -> Band fails Problem {
+  line = @outline.lines[at]
+  if line.kind is not :row { return @group_band(line.section, at, line.kind, line.height) }
 
+  @band(line)
+}
+
+fn Sheet.group_band(self, section: Size, gap: Size, kind: Kind, height: Height) -> Band
+    fails Problem {
+  name = @outline.sections[section].name
+  @band(Line { kind, name, index: section, height, amount: @outline.total(section, gap), section })
+}
+
+fn Sheet.band(self, line: Line) -> Band {
+  extent = @extents[line.section]
   Band {
-    kind: :row,
+    kind: line.kind,
     name: line.name,
     index: line.index,
-    depth: outline.sections[line.section].depth,
+    depth: @outline.sections[line.section].depth,
     top: 0,
     height: line.height,
     amount: line.amount,
-  }
-}
-
-fn group_band(outline: Outline, section: Size, gap: Size, kind: Kind, height: Height) -> Band
-    fails Problem {
-  Band {
-    kind,
-    name: outline.sections[section].name,
-    index: section,
-    depth: outline.sections[section].depth,
-    top: 0,
-    height,
-    amount: outline.total(section, gap),
+    page_in_group: @number - extent.first + 1,
+    pages_in_group: extent.last - extent.first + 1,
   }
 }
 
