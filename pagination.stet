@@ -29,6 +29,9 @@ pub data Level {
 
   // Says "continued overleaf" at the foot of each page that the group runs past.
   continuation_mark: Height? = none,
+
+  // Moves the group to a fresh page if that keeps it whole. One that's too tall for that is split.
+  keep_together: Bool = false,
 }
 
 // A report is a group too, whose heading is its title and whose footer is its grand total.
@@ -91,7 +94,9 @@ pub fn paginate(report: Group, page_height: Height) -> List<Page> fails Problem 
     fail Problem.ends_in_heading(last.name)
   }
 
-  cuts = breaks.choose(outline.gaps(), page_height) catch stuck { fail outline.too_tall(stuck) }
+  cuts = breaks.choose(outline.gaps(), outline.keeps(), page_height) catch stuck {
+    fail outline.too_tall(stuck)
+  }
 
   bands.pages(outline, cuts)
 }

@@ -13,6 +13,9 @@ pub data Gap {
   can_break: Bool,
 }
 
+// Asks that there be no break between the gaps `first` and `end`, if those lines can share a page.
+pub data Keep { first: Size, end: Size }
+
 // Pages can get as far as gap `at`, and one that went further would have to be `needed` tall.
 pub data Stuck { at: Size, needed: i128 }
 
@@ -23,15 +26,16 @@ data Outlook {
 }
 
 // Returns the gaps that pages start and end at, from the first gap to the last.
-pub fn choose(gaps: [Gap], page_height: Int) -> List<Size> fails Stuck {
+pub fn choose(gaps: [Gap], keeps: [Keep], page_height: Int) -> List<Size> fails Stuck {
   require gaps.size > 0 and gaps[0].can_break and gaps[gaps.size - 1].can_break
 
   outlooks = look_ahead(gaps, page_height)
   if not outlooks[0].is_usable { fail find_stuck(gaps, page_height) }
 
+  is_kept = kept_gaps(gaps, keeps, outlooks, page_height)
   var cuts: List<Size> = [0], start = 0
   while start < gaps.size - 1 {
-    start = page_end(outlooks, start, gaps[start].top + page_height)
+    start = page_end(gaps, outlooks, is_kept, start, gaps[start].top + page_height)
     cuts.push(start)
   }
 
@@ -52,11 +56,34 @@ fn look_ahead(gaps: [Gap], page_height: Int) -> List<Outlook> {
   outlooks
 }
 
-// Returns the furthest usable gap whose bottom is within the limit.
-fn page_end(outlooks: [Outlook], start: Size, limit: i128) -> Size {
-  var end = start + 1
-  while end + 1 < outlooks.size and outlooks[end + 1].least_bottom <= limit { end += 1 }
-  end
+// Returns, for each gap, whether it's inside a keep that fits on a fresh page.
+fn kept_gaps(gaps: [Gap], keeps: [Keep], outlooks: [Outlook], page_height: Int) -> List<Bool> {
+  var is_kept = List.filled(gaps.size, false)
+  for keep in keeps {
+    if keep.end - keep.first < 2 { continue }
+
+    // Any headings just above it would have to move with it.
+    start = gaps[..=keep.first].find_last_where(gap => gap.can_break)
+      else panic("a page can start at the first gap")
+    if outlooks[keep.end].least_bottom - gaps[start].top > page_height { continue }
+    for at in keep.first + 1..keep.end { is_kept[at] = true }
+  }
+
+  is_kept
+}
+
+// Returns the furthest usable gap whose bottom is within the limit. It only returns a kept gap if
+// there's no other, since splitting a group is better than refusing the report.
+fn page_end(gaps: [Gap], outlooks: [Outlook], is_kept: [Bool], start: Size, limit: i128) -> Size {
+  var best: Size? = none
+  for at in start + 1..gaps.size {
+    if outlooks[at].least_bottom > limit { break }
+    if not outlooks[at].is_usable or gaps[at].bottom > limit { continue }
+    if is_kept[at] and best is some(earlier) and not is_kept[earlier] { continue }
+    best = at
+  }
+
+  best else panic("a usable gap leads to another")
 }
 
 // Finds how far pages can get, in a report that can't be laid out.

@@ -1,7 +1,7 @@
 // Flattens a report into the lines that it would have on one endless page.
 
 import ../pagination { Group, Height, Kind, Level, Problem, Row, TooTall }
-import ./breaks { Gap, Stuck }
+import ./breaks { Gap, Keep, Stuck }
 
 // A heading, a row or a footer. These are printed once, wherever the pages break.
 pub data Line { kind: Kind, name: Str, index: Size, height: Height, amount: Int = 0, section: Size }
@@ -139,6 +139,13 @@ pub fn Outline.gaps(self) -> List<Gap> {
   }
 
   gaps
+}
+
+// Returns the groups that ask to be kept whole.
+pub fn Outline.keeps(self) -> List<Keep> {
+  @sections
+    .filter(section => section.level.keep_together)
+    .map(section => Keep { first: section.first, end: section.end })
 }
 
 // Names the row or the footer that no page could get past.
