@@ -1,0 +1,173 @@
+// A slow, plain paginator that shares no code with the package. It builds every page that it might
+// use, and measures it.
+
+import pagination { Band, Group, Kind, Level, Page }
+
+// `path` lists the groups that it's inside, outermost first.
+data Piece { kind: Kind, name: Text, index: Size, height: Int, amount: Int, path: List<Size> }
+
+data Info { name: Text, level: Level, depth: Size }
+
+data Model { page_height: Int, pieces: List<Piece> = [], groups: List<Info> = [] }
+
+// A refusal is the kind and the name of the piece that's to blame.
+pub type Outcome = pages(List<Page>) | refused(Kind, Text)
+
+fn Model.add(edit self, group: Group, above: [Size]) {
+  index = @groups.size
+  path = above + [index]
+  @groups.push(Info { name: group.name, level: group.level, depth: above.size })
+  if group.level.heading is some(height) {
+    @pieces.push(Piece { kind: :heading, name: group.name, index, height, amount: 0, path })
+  }
+
+  for item in group.items {
+    match item {
+      :group(inner) => @add(inner, path)
+      :row(row) => {
+        count = @pieces.count(piece => piece.kind is :row)
+        @pieces.push(Piece {
+          kind: :row,
+          name: row.name,
+          index: count,
+          height: row.height,
+          amount: row.amount,
+          path,
+        })
+      }
+    }
+  }
+
+  if group.level.footer is some(height) {
+    @pieces.push(Piece { kind: :footer, name: group.name, index, height, amount: 0, path })
+  }
+}
+
+fn Model.total(self, group: Size, before: Size) -> Int {
+  @pieces[..before].filter(piece => piece.path.has(group)).sum(piece => piece.amount)
+}
+
+// The groups that a break would split, outermost first.
+fn Model.split_by(self, cut: Size) -> List<Size> {
+  if cut == 0 or cut == @pieces.size { return [] }
+  @pieces[cut].path.filter(group => @pieces[cut - 1].path.has(group))
+}
+
+fn Model.extra(self, kind: Kind, height: Int?, group: Size, cut: Size) -> List<Piece> {
+  name = @groups[group].name
+  [
+    Piece {
+      kind,
+      name,
+      index: group,
+      height: height else return [],
+      amount: @total(group, cut),
+      path: [group],
+    },
+  ]
+}
+
+fn Model.page(self, start: Size, end: Size) -> List<Piece> {
+  var page = List<Piece>()
+  for group in @split_by(start) {
+    level = @groups[group].level
+    page += @extra(:repeated_heading, level.repeated_heading else level.heading, group, start)
+    page += @extra(:brought_forward, level.running_total, group, start)
+  }
+
+  for at in start..end {
+    piece = @pieces[at]
+    amount = if piece.kind is :row { piece.amount } else { @total(piece.index, at) }
+    page.push(Piece { ..piece, amount })
+  }
+
+  for group in reverse @split_by(end) {
+    level = @groups[group].level
+    page += @extra(:carried_forward, level.running_total, group, end)
+    page += @extra(:continuation_mark, level.continuation_mark, group, end)
+  }
+
+  page
+}
+
+fn Model.is_good_page(self, start: Size, end: Size) -> Bool {
+  @pieces[end - 1].kind is not :heading
+    and @page(start, end).sum(piece => piece.height) <= @page_height
+}
+
+// For each start, the ends of the good pages after which the report can be finished.
+fn Model.ways_on(self) -> List<List<Size>> {
+  var ways = List.filled(@pieces.size + 1, List<Size>())
+  for start in reverse 0..@pieces.size {
+    for end in start + 1..=@pieces.size {
+      can_finish = end == @pieces.size or not ways[end].is_empty()
+      if can_finish and @is_good_page(start, end) { ways[start].push(end) }
+    }
+  }
+
+  ways
+}
+
+fn Model.should_stay_whole(self, group: Size, ways: [List<Size>]) -> Bool {
+  var start = @pieces.find_where(piece => piece.path.has(group)) else return false
+  last = @pieces.find_last_where(piece => piece.path.has(group)) else return false
+  while start > 0 and @pieces[start - 1].kind is :heading { start -= 1 }
+  @groups[group].level.keep_together and ways[start].any(end => end > last)
+}
+
+fn Model.refusal(self) -> Outcome {
+  var reached: List<Size> = [0]
+  for end in 1..=@pieces.size {
+    if reached.any(start => @is_good_page(start, end)) { reached.push(end) }
+  }
+
+  var at = reached[reached.size - 1]
+  while @pieces[at].kind is :heading { at += 1 }
+  :refused(@pieces[at].kind, @pieces[at].name)
+}
+
+fn Model.numbered(self, pages: [List<Piece>]) -> List<Page> {
+  var done = List<Page>()
+  for at, page in pages {
+    var bands = List<Band>()
+    for piece in page {
+      group = piece.path[piece.path.size - 1]
+      bands.push(Band {
+        kind: piece.kind,
+        name: piece.name,
+        index: piece.index,
+        depth: @groups[group].depth,
+        top: bands.sum(band => Int(band.height)),
+        height: piece.height,
+        amount: piece.amount,
+        page_in_group: pages[..=at].count(other => other.any(each => each.path.has(group))),
+        pages_in_group: pages.count(other => other.any(each => each.path.has(group))),
+      })
+    }
+
+    done.push(Page { number: at + 1, bands })
+  }
+
+  done
+}
+
+pub fn plain_paginate(report: Group, page_height: Int) -> Outcome {
+  var model = Model { page_height }
+  model.add(report, [])
+  if model.pieces.last() is some(last) and last.kind is :heading {
+    return :refused(:heading, last.name)
+  }
+
+  ways = model.ways_on()
+  var pages = List<List<Piece>>(), start = 0
+  while start < model.pieces.size {
+    tidy = ways[start].filter(
+      end => not model.split_by(end).any(group => model.should_stay_whole(group, ways))
+    )
+    end = (tidy.last() else ways[start].last()) else return model.refusal()
+    pages.push(model.page(start, end))
+    start = end
+  }
+
+  :pages(model.numbered(pages))
+}

@@ -1,0 +1,134 @@
+import pagination { Band, Group, Height, Item, Kind, Level, Page, Row, paginate }
+import random { Rng }
+import ./model { Outcome, plain_paginate }
+
+fn random_band(edit rng: Rng) -> Height? {
+  if rng.below(2) == 0 { none } else { rng.below(4) }
+}
+
+// Every row and group gets a name of its own, which starts with its parent's.
+fn random_group(edit rng: Rng, name: Str, depth: Size) -> Group {
+  level = Level {
+    heading: random_band(edit rng),
+    footer: random_band(edit rng),
+    repeated_heading: random_band(edit rng),
+    running_total: random_band(edit rng),
+    continuation_mark: random_band(edit rng),
+    keep_together: rng.below(2) == 0,
+  }
+
+  var items = List<Item>()
+  for at in 0..rng.below(6 - depth) {
+    items.push(
+      if depth < 3 and rng.below(2) == 0 {
+        :group(random_group(edit rng, "{name}.{at}", depth + 1))
+      } else {
+        :row(Row { name: "{name}.{at}", height: rng.below(9), amount: rng.below(200) - 100 })
+      }
+    )
+  }
+
+  Group { name, level, items }
+}
+
+fn outcome(report: Group, page_height: Height) -> Outcome {
+  :pages(paginate(report, page_height) catch problem {
+    return match problem {
+      :row_too_tall(row) => :refused(:row, row.name)
+      :footer_too_tall(group) => :refused(:footer, group.name)
+      :ends_in_heading(name) => :refused(:heading, name)
+      :total_too_large(_) => panic("these amounts are small")
+    }
+  })
+}
+
+test "random reports come out as the plain paginator has them" {
+  set_time_limit(120s)
+  var rng = random.new(1), long_count = 0, refused = Set<Kind>()
+  for _ in 0..3000 {
+    report = random_group(edit rng, "r", 0)
+    page_height = rng.below(40)
+    actual = outcome(report, page_height)
+    expect actual == plain_paginate(report, page_height)
+    match actual {
+      :pages(pages) => if pages.size >= 3 { long_count += 1 }
+      :refused(kind, _) => _ = refused.add(kind)
+    }
+  }
+
+  expect long_count > 200 and refused.size == 3
+}
+
+fn rows_in(group: Group) -> List<Row> {
+  group.items.flat_map(item => match item {
+    :row(row) => List.filled(1, row)
+    :group(inner) => rows_in(inner)
+  })
+}
+
+fn totals(page: Page, kind: Kind) -> List<(Size, Int)> {
+  page.bands.filter(band => band.kind == kind).map(band => (band.index, band.amount))
+}
+
+// Reads the pages as their reader would, with no model.
+fn expect_sensible(report: Group, page_height: Height, pages: [Page]) {
+  rows = pages.flat_map(page => page.bands.filter(band => band.kind is :row))
+  expect rows.map(band => Row { name: band.name, height: band.height, amount: band.amount })
+    == rows_in(report)
+
+  var carried = List<(Size, Int)>()
+  for page in pages {
+    expect totals(page, :brought_forward) == carried
+    carried = totals(page, :carried_forward).reversed()
+
+    last = page.bands.last_where(band => band.kind is not :carried_forward | :continuation_mark)
+    expect last?.kind == :row or last?.kind == :footer
+
+    var bottom: i128 = 0
+    for band in page.bands {
+      expect band.top == bottom and 1 <= band.page_in_group <= band.pages_in_group
+      bottom += band.height
+    }
+
+    expect bottom <= page_height
+  }
+
+  expect carried.is_empty()
+}
+
+test "any report is laid out sensibly or refused" (report: Group, page_height: Height) {
+  pages = paginate(report, page_height) catch _ { return }
+  expect_sensible(report, page_height, pages)
+}
+
+// Returns the names of the groups that ask to be kept whole, and are at most 20 tall.
+fn short_kept_groups(group: Group) -> List<Text> {
+  inner =
+    group.items.flat_map(item => if item is :group(each) { short_kept_groups(each) } else { [] })
+  if group.level.keep_together and height_of(group) <= 20 { inner + [group.name] } else { inner }
+}
+
+fn height_of(group: Group) -> Int {
+  (group.level.heading else 0) + (group.level.footer else 0) + group.items.sum(item => match item {
+    :row(row) => Int(row.height)
+    :group(inner) => height_of(inner)
+  })
+}
+
+test "on roomy pages, nothing is too tall and no short group is split" {
+  set_time_limit(120s)
+  var rng = random.new(2), long_count = 0
+  for _ in 0..1000 {
+    items = List.filled_by(8, at => Item.group(random_group(edit rng, "r.{at}", 1)))
+    report = Group { name: "r", level: Level { footer: 1, running_total: 1 }, items }
+    pages = paginate(report, 70)
+    expect_sensible(report, 70, pages)
+    for name in short_kept_groups(report) {
+      expect pages.count(page => page.bands.any(band => "{band.name}.".starts_with("{name}."))) <= 1
+    }
+
+    if pages.size >= 3 { long_count += 1 }
+  }
+
+  expect long_count > 200
+}
