@@ -1,0 +1,51 @@
+// Paginates reports of the shapes that could be slow, and checks a summary of each.
+
+import pagination { Group, Item, Level, Row, paginate }
+
+const level = Level {
+  heading: 2,
+  footer: 2,
+  running_total: 1,
+  continuation_mark: 1,
+  keep_together: true,
+}
+
+fn rows(count: Size) -> List<Item> {
+  List.filled_by(count, at => Item.row(Row { name: "row {at}", height: 1, amount: 3 }))
+}
+
+fn groups(count: Size, make_items: fn() -> List<Item>) -> List<Item> {
+  List.filled_by(count, at => Item.group(Group { name: "group {at}", level, items: make_items() }))
+}
+
+fn try_shape(
+  name: Str,
+  take items: List<Item>,
+  page_height: Size,
+  page_count: Size,
+  row_count: Size,
+) {
+  pages = paginate(Group { name, level, items }, page_height)
+  placed = pages.sum(page => page.bands.count(band => band.kind is :row))
+  total = pages.last()?.bands.last()?.amount else panic("the report has a footer")
+  Console.print("{name}: pages {pages.size}, rows {placed}, total {total}")
+  if (pages.size, placed, total) != (page_count, row_count, 3 * row_count) {
+    panic("wrong summary")
+  }
+}
+
+fn main() {
+  // Three of the 100,000 small groups fit on each page.
+  try_shape("grouped", groups(1000, () => groups(100, () => rows(10))), 60, 33_334, 1_000_000)
+
+  // The last page has two rows, since it needs no mark.
+  try_shape("one row a page", rows(300_000), 6, 299_999, 300_000)
+  try_shape("one page", rows(1_000_000), 2_000_000, 1, 1_000_000)
+
+  var nested = rows(100_000)
+  for _ in 0..5000 {
+    nested = [:group(Group { name: "inner", level, items: nested })]
+  }
+
+  try_shape("deep", nested, 90_000, 2, 100_000)
+}
