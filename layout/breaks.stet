@@ -28,13 +28,30 @@ data Outlook {
 // Returns the gaps that pages start and end at, from the first gap to the last.
 pub fn choose(gaps: [Gap], keeps: [Keep], page_height: Int) -> List<Size> fails Stuck {
   require gaps.size > 0 and gaps[0].can_break and gaps[gaps.size - 1].can_break
+  claim if succeeds { is_pagination(gaps, result, page_height) }
+
+  // A report is only refused if there's no way at all to break it.
+  claim if fails {
+    every other: List<Size> { not is_pagination(gaps, other, page_height) }
+  }
 
   outlooks = look_ahead(gaps, page_height)
+  prove every other: List<Size> {
+    if is_pagination(gaps, other, page_height) { outlooks[0].is_usable }
+  } by {
+    cut_is_usable(gaps, outlooks, page_height, other, 0)
+  }
+
   if not outlooks[0].is_usable { fail find_stuck(gaps, page_height) }
 
   is_kept = kept_gaps(gaps, keeps, outlooks, page_height)
   var cuts: List<Size> = [0], start = 0
   while start < gaps.size - 1 {
+    invariant start < gaps.size and outlooks[start].is_usable
+    invariant cuts.size > 0 and cuts[0] == 0 and cuts[cuts.size - 1] == start
+    invariant every i in 1..cuts.size { is_page(gaps, cuts[i - 1], cuts[i], page_height) }
+    decreases gaps.size - start
+
     start = page_end(gaps, outlooks, is_kept, start, gaps[start].top + page_height)
     cuts.push(start)
   }
@@ -43,10 +60,14 @@ pub fn choose(gaps: [Gap], keeps: [Keep], page_height: Int) -> List<Size> fails 
 }
 
 fn look_ahead(gaps: [Gap], page_height: Int) -> List<Outlook> {
+  claim is_outlook_from(gaps, result, page_height, 0)
+
   last = gaps.size - 1
   var outlooks =
     List.filled(gaps.size, Outlook { is_usable: true, least_bottom: gaps[last].bottom })
   for at in reverse 0..last {
+    invariant is_outlook_from(gaps, outlooks, page_height, at)
+
     later = outlooks[at + 1].least_bottom
     is_usable = gaps[at].can_break and later - gaps[at].top <= page_height
     least_bottom = if is_usable { min(gaps[at].bottom, later) } else { later }
@@ -75,6 +96,8 @@ fn kept_gaps(gaps: [Gap], keeps: [Keep], outlooks: [Outlook], page_height: Int) 
 // Returns the furthest usable gap whose bottom is within the limit. It only returns a kept gap if
 // there's no other, since splitting a group is better than refusing the report.
 fn page_end(gaps: [Gap], outlooks: [Outlook], is_kept: [Bool], start: Size, limit: i128) -> Size {
+  claim start < result < gaps.size and outlooks[result].is_usable and gaps[result].bottom <= limit
+
   var best: Size? = none
   for at in start + 1..gaps.size {
     if outlooks[at].least_bottom > limit { break }
@@ -99,4 +122,45 @@ fn find_stuck(gaps: [Gap], page_height: Int) -> Stuck {
   nearest = gaps[furthest + 1..].filter(gap => gap.can_break).min_by(gap => gap.bottom)
     else panic("pages can't get as far as the last gap")
   Stuck { at: furthest, needed: nearest.bottom - best_top }
+}
+
+// The rest of this file is only for the proofs.
+
+pub spec fn is_page(gaps: [Gap], start: Int, end: Int, page_height: Int) -> Bool {
+  0 <= start < end < gaps.size
+    and gaps[end].can_break
+    and gaps[end].bottom - gaps[start].top <= page_height
+}
+
+pub spec fn is_pagination(gaps: [Gap], cuts: [Size], page_height: Int) -> Bool {
+  cuts.size > 0
+    and cuts[0] == 0
+    and cuts[cuts.size - 1] == gaps.size - 1
+    and every i in 1..cuts.size { is_page(gaps, cuts[i - 1], cuts[i], page_height) }
+}
+
+// Whether the backward pass has been done for the gaps from `first` on.
+spec fn is_outlook_from(gaps: [Gap], outlooks: [Outlook], page_height: Int, first: Int) -> Bool {
+  last = gaps.size - 1
+  0 <= first <= last
+    and outlooks.size == gaps.size
+    and outlooks[last].is_usable
+    and (every at in first..last {
+      outlooks[at].is_usable
+        == (gaps[at].can_break and outlooks[at + 1].least_bottom - gaps[at].top <= page_height)
+    })
+    and every at in first..gaps.size {
+      every later in at..gaps.size {
+        if outlooks[later].is_usable { outlooks[at].least_bottom <= gaps[later].bottom }
+      }
+    }
+}
+
+// The backward pass misses no way of breaking the report.
+proof fn cut_is_usable(gaps: [Gap], outlooks: [Outlook], page_height: Int, cuts: [Size], i: Size) {
+  require is_outlook_from(gaps, outlooks, page_height, 0) and gaps[0].can_break
+  claim if is_pagination(gaps, cuts, page_height) and i < cuts.size { outlooks[cuts[i]].is_usable }
+  decreases cuts.size - i
+
+  if i + 1 < cuts.size { cut_is_usable(gaps, outlooks, page_height, cuts, i + 1) }
 }
