@@ -6,6 +6,7 @@ pub module
 import ./layout/bands
 import ./layout/breaks
 import ./layout/outline { Outline }
+import ./rules
 
 // A whole number of any unit, such as lines or hundredths of a point.
 pub type Height = Int where it >= 0
@@ -89,6 +90,9 @@ Problem is Shown {
 
 // Lays out a report on pages that each have `page_height` of room for bands.
 pub fn paginate(report: Group, page_height: Height) -> List<Page> fails Problem {
+  // Every row appears exactly once, in order.
+  claim if succeeds { rules.rows_on(result) == rules.rows_in(report.items) }
+
   outline = Outline.of(report)
   if outline.lines.last() is some(last) and last.kind is :heading {
     fail Problem.ends_in_heading(last.name)

@@ -1,7 +1,8 @@
 // Turns an outline into pages of bands, once the breaks have been chosen.
 
 import ../pagination { Band, Height, Kind, Page, Problem }
-import ./outline { Line, Outline, repeated_heading }
+import ../rules { rows_among, rows_on }
+import ./outline { Line, Outline, repeated_heading, rows_of }
 
 // The numbers of the first and last pages that a section is on.
 data Extent { first: Size, last: Size }
@@ -10,6 +11,10 @@ data Extent { first: Size, last: Size }
 data Sheet { outline: read Outline, extents: [Extent], number: Size }
 
 pub fn pages(outline: Outline, cuts: [Size]) -> List<Page> fails Problem {
+  proved require cuts.size > 0 and cuts[0] == 0 and cuts[cuts.size - 1] == outline.lines.size
+  proved require every i in 1..cuts.size { cuts[i - 1] < cuts[i] <= outline.lines.size }
+  claim if succeeds { rows_on(result) == rows_of(outline.lines) }
+
   extents = outline.sections.map(section => Extent {
     first: cuts.partition_point(cut => cut <= section.first),
     last: cuts.partition_point(cut => cut < section.end),
@@ -17,6 +22,8 @@ pub fn pages(outline: Outline, cuts: [Size]) -> List<Page> fails Problem {
 
   var pages = List<Page>()
   for number in 1..cuts.size {
+    invariant rows_on(pages) == rows_of(outline.lines[..cuts[number - 1]])
+
     pages.push(Sheet { outline, extents, number }.page(cuts[number - 1], cuts[number]))
   }
 
@@ -24,8 +31,18 @@ pub fn pages(outline: Outline, cuts: [Size]) -> List<Page> fails Problem {
 }
 
 fn Sheet.page(self, start: Size, end: Size) -> Page fails Problem {
+  proved require start < end <= @outline.lines.size
+  claim if succeeds {
+    rows_among(result.bands) == rows_of(@outline.lines[start..end])
+  }
+
   var bands = @head(start)
-  for at in start..end { bands.push(@line_band(at)) }
+  for at in start..end {
+    invariant rows_among(bands) == rows_of(@outline.lines[start..at])
+
+    bands.push(@line_band(at))
+  }
+
   bands.append(@foot(end))
   stack(edit bands)
   Page { number: @number, bands }
@@ -33,6 +50,10 @@ fn Sheet.page(self, start: Size, end: Size) -> Page fails Problem {
 
 // Returns the bands that top a page which starts at a gap, outermost group first.
 fn Sheet.head(self, gap: Size) -> List<Band> fails Problem {
+  claim if succeeds {
+    every band in result { band.kind is :repeated_heading | :brought_forward }
+  }
+
   var bands = List<Band>()
   for section in reverse @outline.open_sections(gap) {
     level = @outline.sections[section].level
@@ -50,6 +71,10 @@ fn Sheet.head(self, gap: Size) -> List<Band> fails Problem {
 
 // Returns the bands that close a page which ends at a gap, innermost group first.
 fn Sheet.foot(self, gap: Size) -> List<Band> fails Problem {
+  claim if succeeds {
+    every band in result { band.kind is :carried_forward | :continuation_mark }
+  }
+
   var bands = List<Band>()
   for section in @outline.open_sections(gap) {
     level = @outline.sections[section].level
@@ -95,6 +120,10 @@ fn Sheet.band(self, line: Line) -> Band {
 
 // Puts each band directly below the one before it.
 fn stack(edit bands: [Band]) {
+  claim bands.size == old bands.size
+  claim every i, band in bands { band == Band { ..(old bands)[i], top: band.top } }
+  claim rows_among(bands) == rows_among(old bands)
+
   var top = 0
   for edit band in bands {
     band.top = top

@@ -1,6 +1,7 @@
 // Flattens a report into the lines that it would have on one endless page.
 
 import ../pagination { Group, Height, Kind, Level, Problem, Row, TooTall }
+import ../rules { rows_in }
 import ./breaks { Gap, Keep, Stuck }
 
 // A heading, a row or a footer. These are printed once, wherever the pages break.
@@ -34,6 +35,8 @@ pub data Outline {
 }
 
 pub fn Outline.of(report: Group) -> Outline {
+  claim rows_of(result.lines) == rows_in(report.items)
+
   var outline = Outline {}
   outline.add_group(report, none)
   outline
@@ -41,6 +44,7 @@ pub fn Outline.of(report: Group) -> Outline {
 
 fn Outline.add_group(edit self, group: Group, parent: Size?) {
   from group
+  claim rows_of(@lines) == rows_of(old @lines) + rows_in(group.items)
 
   section = @add_section(group, parent)
   name = group.name
@@ -49,7 +53,9 @@ fn Outline.add_group(edit self, group: Group, parent: Size?) {
     @add_line(Line { kind: :heading, name, index: section, height, section })
   }
 
-  for item in group.items {
+  for at, item in group.items {
+    invariant rows_of(@lines) == rows_of(old @lines) + rows_in(group.items[..at])
+
     match item {
       :row(row) => @add_row(row, section)
       :group(inner) => @add_group(inner, section)
@@ -127,6 +133,8 @@ pub fn Outline.open_sections(self, gap: Size) -> List<Size> {
 
 // Returns the gap above each line, and then the one below the last.
 pub fn Outline.gaps(self) -> List<Gap> {
+  claim result.size == @lines.size + 1
+
   var gaps: List<Gap> = [Gap { top: 0, bottom: 0, can_break: true }], y: i128 = 0
   for at, line in @lines {
     y += line.height
@@ -154,4 +162,12 @@ pub fn Outline.too_tall(self, stuck: Stuck) -> Problem {
     else panic("a report that ends in a heading has already been refused")
   culprit = TooTall { name: line.name, index: line.index, needed: stuck.needed }
   if line.kind is :row { :row_too_tall(culprit) } else { :footer_too_tall(culprit) }
+}
+
+// The rest of this file is only for the proofs.
+
+pub spec fn rows_of(lines: [Line]) -> [Row] {
+  lines
+    .filter(line => line.kind is :row)
+    .map(line => Row { name: line.name, height: line.height, amount: line.amount })
 }
