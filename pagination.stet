@@ -93,6 +93,11 @@ pub fn paginate(report: Group, page_height: Height) -> List<Page> fails Problem 
   // Every row appears exactly once, in order.
   claim if succeeds { rules.rows_on(result) == rules.rows_in(report.items) }
 
+  // A heading is never the last thing on a page, even if the marks at its foot are left out.
+  claim if succeeds {
+    every page in result { rules.has_no_stranded_heading(page.bands) }
+  }
+
   outline = Outline.of(report)
   if outline.lines.last() is some(last) and last.kind is :heading {
     fail Problem.ends_in_heading(last.name)

@@ -18,3 +18,12 @@ pub spec fn rows_among(bands: [Band]) -> [Row] {
 }
 
 pub spec fn rows_on(pages: [Page]) -> [Row] { pages.flat_map(page => rows_among(page.bands)) }
+
+// Whether each heading, repeated or not, has a row or a footer somewhere below it.
+pub spec fn has_no_stranded_heading(bands: [Band]) -> Bool {
+  every i, band in bands {
+    if band.kind is :heading | :repeated_heading {
+      any j in i + 1..bands.size { bands[j].kind is :row | :footer }
+    }
+  }
+}

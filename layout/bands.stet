@@ -1,7 +1,7 @@
 // Turns an outline into pages of bands, once the breaks have been chosen.
 
 import ../pagination { Band, Height, Kind, Page, Problem }
-import ../rules { rows_among, rows_on }
+import ../rules { has_no_stranded_heading, rows_among, rows_on }
 import ./outline { Line, Outline, repeated_heading, rows_of }
 
 // The numbers of the first and last pages that a section is on.
@@ -13,7 +13,11 @@ data Sheet { outline: read Outline, extents: [Extent], number: Size }
 pub fn pages(outline: Outline, cuts: [Size]) -> List<Page> fails Problem {
   proved require cuts.size > 0 and cuts[0] == 0 and cuts[cuts.size - 1] == outline.lines.size
   proved require every i in 1..cuts.size { cuts[i - 1] < cuts[i] <= outline.lines.size }
+  proved require every i in 1..cuts.size { outline.lines[cuts[i] - 1].kind is not :heading }
   claim if succeeds { rows_on(result) == rows_of(outline.lines) }
+  claim if succeeds {
+    every page in result { has_no_stranded_heading(page.bands) }
+  }
 
   extents = outline.sections.map(section => Extent {
     first: cuts.partition_point(cut => cut <= section.first),
@@ -31,7 +35,8 @@ pub fn pages(outline: Outline, cuts: [Size]) -> List<Page> fails Problem {
 }
 
 fn Sheet.page(self, start: Size, end: Size) -> Page fails Problem {
-  proved require start < end <= @outline.lines.size
+  proved require start < end <= @outline.lines.size and @outline.lines[end - 1].kind is not :heading
+  claim if succeeds { has_no_stranded_heading(result.bands) }
   claim if succeeds {
     rows_among(result.bands) == rows_of(@outline.lines[start..end])
   }
@@ -39,12 +44,17 @@ fn Sheet.page(self, start: Size, end: Size) -> Page fails Problem {
   var bands = @head(start)
   for at in start..end {
     invariant rows_among(bands) == rows_of(@outline.lines[start..at])
+    invariant if at > start {
+      bands.size > 0 and bands[bands.size - 1].kind == @outline.lines[at - 1].kind
+    }
 
     bands.push(@line_band(at))
   }
 
+  spec last_line = bands.size - 1
   bands.append(@foot(end))
   stack(edit bands)
+  prove bands[last_line].kind is :row | :footer
   Page { number: @number, bands }
 }
 

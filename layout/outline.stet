@@ -27,12 +27,13 @@ fn own_foot_room(level: Level) -> i128 { room(level.running_total) + room(level.
 
 fn room(band: Height?) -> i128 { band else 0 }
 
-pub data Outline {
-  lines: List<Line> = [],
-  sections: List<Section> = [],
+pub type Outline {
+  pub readonly lines: List<Line> = [],
+  pub readonly sections: List<Section> = [],
   row_count: Size = 0,
   totals: List<i128> = [0],  // For each gap, the sum of all the rows above it.
 }
+  claim every line in @lines { line.kind is :heading | :row | :footer }
 
 pub fn Outline.of(report: Group) -> Outline {
   claim rows_of(result.lines) == rows_in(report.items)
@@ -95,6 +96,8 @@ fn Outline.add_row(edit self, row: Row, section: Size) {
 }
 
 fn Outline.add_line(edit self, take line: Line) {
+  proved require line.kind is :heading | :row | :footer
+
   @totals.push(@totals[@lines.size] + line.amount)
   @lines.push(line)
 }
@@ -134,6 +137,7 @@ pub fn Outline.open_sections(self, gap: Size) -> List<Size> {
 // Returns the gap above each line, and then the one below the last.
 pub fn Outline.gaps(self) -> List<Gap> {
   claim result.size == @lines.size + 1
+  claim every at, line in @lines { result[at + 1].can_break == (line.kind is not :heading) }
 
   var gaps: List<Gap> = [Gap { top: 0, bottom: 0, can_break: true }], y: i128 = 0
   for at, line in @lines {
