@@ -98,6 +98,11 @@ pub fn paginate(report: Group, page_height: Height) -> List<Page> fails Problem 
     every page in result { rules.has_no_stranded_heading(page.bands) }
   }
 
+  // Nothing overlaps, or runs off the page.
+  claim if succeeds {
+    every page in result { rules.is_within(page.bands, page_height) }
+  }
+
   outline = Outline.of(report)
   if outline.lines.last() is some(last) and last.kind is :heading {
     fail Problem.ends_in_heading(last.name)

@@ -27,3 +27,13 @@ pub spec fn has_no_stranded_heading(bands: [Band]) -> Bool {
     }
   }
 }
+
+pub spec fn height_of(bands: [Band]) -> Int { bands.sum(band => band.height) }
+
+// Whether each band ends within the page, and above all the bands that follow it.
+pub spec fn is_within(bands: [Band], page_height: Int) -> Bool {
+  every i, band in bands {
+    band.top + band.height <= page_height
+      and every j in i + 1..bands.size { band.top + band.height <= bands[j].top }
+  }
+}

@@ -1,8 +1,8 @@
 // Turns an outline into pages of bands, once the breaks have been chosen.
 
 import ../pagination { Band, Height, Kind, Page, Problem }
-import ../rules { has_no_stranded_heading, rows_among, rows_on }
-import ./outline { Line, Outline, repeated_heading, rows_of }
+import ../rules { has_no_stranded_heading, height_of, is_within, rows_among, rows_on }
+import ./outline { Line, Outline, length_of, repeated_heading, rows_of }
 
 // The numbers of the first and last pages that a section is on.
 data Extent { first: Size, last: Size }
@@ -17,6 +17,12 @@ pub fn pages(outline: Outline, cuts: [Size]) -> List<Page> fails Problem {
   claim if succeeds { rows_on(result) == rows_of(outline.lines) }
   claim if succeeds {
     every page in result { has_no_stranded_heading(page.bands) }
+  }
+
+  claim if succeeds {
+    result.size == cuts.size - 1 and every at, page in result {
+      is_within(page.bands, outline.page_height(cuts[at], cuts[at + 1]))
+    }
   }
 
   extents = outline.sections.map(section => Extent {
@@ -41,9 +47,13 @@ fn Sheet.page(self, start: Size, end: Size) -> Page fails Problem {
     rows_among(result.bands) == rows_of(@outline.lines[start..end])
   }
 
+  claim if succeeds { is_within(result.bands, @outline.page_height(start, end)) }
+
   var bands = @head(start)
+  spec head_height = height_of(bands)
   for at in start..end {
     invariant rows_among(bands) == rows_of(@outline.lines[start..at])
+    invariant height_of(bands) == head_height + length_of(@outline.lines[start..at])
     invariant if at > start {
       bands.size > 0 and bands[bands.size - 1].kind == @outline.lines[at - 1].kind
     }
@@ -64,8 +74,13 @@ fn Sheet.head(self, gap: Size) -> List<Band> fails Problem {
     every band in result { band.kind is :repeated_heading | :brought_forward }
   }
 
+  claim if succeeds { height_of(result) == @outline.head_at(gap) }
+
   var bands = List<Band>()
-  for section in reverse @outline.open_sections(gap) {
+  open = @outline.open_sections(gap)
+  for at, section in reverse open {
+    invariant height_of(bands) == @outline.head_needs(open[at..])
+
     level = @outline.sections[section].level
     if repeated_heading(level) is some(height) {
       bands.push(@group_band(section, gap, :repeated_heading, height))
@@ -85,8 +100,13 @@ fn Sheet.foot(self, gap: Size) -> List<Band> fails Problem {
     every band in result { band.kind is :carried_forward | :continuation_mark }
   }
 
+  claim if succeeds { height_of(result) == @outline.foot_at(gap) }
+
   var bands = List<Band>()
-  for section in @outline.open_sections(gap) {
+  open = @outline.open_sections(gap)
+  for at, section in open {
+    invariant height_of(bands) == @outline.foot_needs(open[..at])
+
     level = @outline.sections[section].level
     if level.running_total is some(height) {
       bands.push(@group_band(section, gap, :carried_forward, height))
@@ -133,9 +153,12 @@ fn stack(edit bands: [Band]) {
   claim bands.size == old bands.size
   claim every i, band in bands { band == Band { ..(old bands)[i], top: band.top } }
   claim rows_among(bands) == rows_among(old bands)
+  claim is_within(bands, height_of(old bands))
 
   var top = 0
-  for edit band in bands {
+  for at, edit band in bands {
+    invariant top == height_of((old bands)[..at]) and is_within(bands[..at], top)
+
     band.top = top
     top += band.height
   }

@@ -33,7 +33,18 @@ pub type Outline {
   row_count: Size = 0,
   totals: List<i128> = [0],  // For each gap, the sum of all the rows above it.
 }
-  claim every line in @lines { line.kind is :heading | :row | :footer }
+  claim every line in @lines {
+    line.kind is :heading | :row | :footer and line.section < @sections.size
+  }
+  claim every at, section in @sections {
+    match section.parent {
+      none => section.head_room == head_need(section.level)
+        and section.foot_room == foot_need(section.level)
+      some(parent) => parent < at
+        and section.head_room == @sections[parent].head_room + head_need(section.level)
+        and section.foot_room == @sections[parent].foot_room + foot_need(section.level)
+    }
+  }
 
 pub fn Outline.of(report: Group) -> Outline {
   claim rows_of(result.lines) == rows_in(report.items)
@@ -45,6 +56,7 @@ pub fn Outline.of(report: Group) -> Outline {
 
 fn Outline.add_group(edit self, group: Group, parent: Size?) {
   from group
+  claim @sections.size > old @sections.size
   claim rows_of(@lines) == rows_of(old @lines) + rows_in(group.items)
 
   section = @add_section(group, parent)
@@ -89,6 +101,7 @@ fn Outline.add_section(edit self, group: Group, parent: Size?) -> Size {
 
 fn Outline.add_row(edit self, row: Row, section: Size) {
   from row
+  proved require section < @sections.size
 
   Row { name, height, amount } = row
   @add_line(Line { kind: :row, name, index: @row_count, height, amount, section })
@@ -96,7 +109,7 @@ fn Outline.add_row(edit self, row: Row, section: Size) {
 }
 
 fn Outline.add_line(edit self, take line: Line) {
-  proved require line.kind is :heading | :row | :footer
+  proved require line.kind is :heading | :row | :footer and line.section < @sections.size
 
   @totals.push(@totals[@lines.size] + line.amount)
   @lines.push(line)
@@ -118,15 +131,29 @@ fn Outline.foot_room(self, section: Size?) -> i128 {
 
 // Returns the innermost section that has lines on both sides of a gap.
 fn Outline.innermost_open(self, gap: Size) -> Size? {
+  claim result == @innermost_at(gap)
+
   var section = (try @lines.get(gap)).section
-  while @sections[section].first >= gap { section = try @sections[section].parent }
+  while @sections[section].first >= gap {
+    invariant section < @sections.size and @started_above(section, gap) == @innermost_at(gap)
+
+    section = try @sections[section].parent
+  }
+
   section
 }
 
 // Returns all the sections that have lines on both sides of a gap, innermost first.
 pub fn Outline.open_sections(self, gap: Size) -> List<Size> {
+  claim every section in result { section < @sections.size }
+  claim @head_needs(result) == @head_at(gap)
+  claim @foot_needs(result) == @foot_at(gap)
+
   var open = List<Size>(), next = @innermost_open(gap)
   while next is some(section) {
+    invariant @head_needs(open) + @head_room(next) == @head_at(gap)
+    invariant @foot_needs(open) + @foot_room(next) == @foot_at(gap)
+
     open.push(section)
     next = @sections[section].parent
   }
@@ -138,9 +165,14 @@ pub fn Outline.open_sections(self, gap: Size) -> List<Size> {
 pub fn Outline.gaps(self) -> List<Gap> {
   claim result.size == @lines.size + 1
   claim every at, line in @lines { result[at + 1].can_break == (line.kind is not :heading) }
+  claim every at, gap in result { @measures(at, gap) }
 
   var gaps: List<Gap> = [Gap { top: 0, bottom: 0, can_break: true }], y: i128 = 0
+  prove @innermost_at(0) is none
   for at, line in @lines {
+    invariant y == length_of(@lines[..at]) and gaps.size == at + 1
+    invariant every done, gap in gaps { @measures(done, gap) }
+
     y += line.height
     open = @innermost_open(at + 1)
     gaps.push(Gap {
@@ -174,4 +206,54 @@ pub spec fn rows_of(lines: [Line]) -> [Row] {
   lines
     .filter(line => line.kind is :row)
     .map(line => Row { name: line.name, height: line.height, amount: line.amount })
+}
+
+pub spec fn length_of(lines: [Line]) -> Int { lines.sum(line => line.height) }
+
+spec fn head_need(level: Level) -> Int {
+  ((level.repeated_heading else level.heading) else 0) + (level.running_total else 0)
+}
+
+spec fn foot_need(level: Level) -> Int {
+  (level.running_total else 0) + (level.continuation_mark else 0)
+}
+
+pub spec fn Outline.head_needs(self, open: [Size]) -> Int {
+  open.sum(at => if @sections.get(at) is some(section) { head_need(section.level) } else { 0 })
+}
+
+pub spec fn Outline.foot_needs(self, open: [Size]) -> Int {
+  open.sum(at => if @sections.get(at) is some(section) { foot_need(section.level) } else { 0 })
+}
+
+// The nearest of a section and its ancestors that starts above a gap.
+spec fn Outline.started_above(self, section: Size, gap: Int) -> Size? {
+  claim if result is some(found) { found < @sections.size and @sections[found].first < gap }
+  decreases section
+
+  own = try @sections.get(section)
+  if own.first < gap { section } else { @started_above(try own.parent, gap) }
+}
+
+spec fn Outline.innermost_at(self, gap: Int) -> Size? {
+  @started_above((try @lines.get(gap)).section, gap)
+}
+
+// The room that's kept at the top of a page that starts at a gap.
+pub spec fn Outline.head_at(self, gap: Int) -> Int {
+  if @innermost_at(gap) is some(section) { @sections[section].head_room } else { 0 }
+}
+
+// The room that's kept at the foot of a page that ends at a gap.
+pub spec fn Outline.foot_at(self, gap: Int) -> Int {
+  if @innermost_at(gap) is some(section) { @sections[section].foot_room } else { 0 }
+}
+
+pub spec fn Outline.page_height(self, start: Int, end: Int) -> Int {
+  @head_at(start) + length_of(@lines[start..end]) + @foot_at(end)
+}
+
+pub spec fn Outline.measures(self, at: Int, gap: Gap) -> Bool {
+  gap.top == length_of(@lines[..at]) - @head_at(at)
+    and gap.bottom == length_of(@lines[..at]) + @foot_at(at)
 }
