@@ -98,6 +98,9 @@ pub fn paginate(report: Group, page_height: Height) -> List<Page> fails Problem 
     every page in result { rules.has_no_stranded_heading(page.bands) }
   }
 
+  // What's carried forward is what the next page brings forward.
+  claim if succeeds { rules.totals_run_on(result) }
+
   // Nothing overlaps, or runs off the page.
   claim if succeeds {
     every page in result { rules.is_within(page.bands, page_height) }

@@ -1,7 +1,7 @@
 // The terms that `paginate`'s claims are written in. They only look at what a caller can see, and
 // are never compiled.
 
-import ./pagination { Band, Item, Page, Row }
+import ./pagination { Band, Item, Kind, Page, Row }
 
 // All the rows, at any depth, in reading order.
 pub spec fn rows_in(items: [Item]) -> [Row] {
@@ -35,5 +35,22 @@ pub spec fn is_within(bands: [Band], page_height: Int) -> Bool {
   every i, band in bands {
     band.top + band.height <= page_height
       and every j in i + 1..bands.size { band.top + band.height <= bands[j].top }
+  }
+}
+
+// The group and the amount of each band of one kind, from top to bottom.
+pub spec fn totals(bands: [Band], kind: Kind) -> [(Size, Int)] {
+  bands.filter(band => band.kind == kind).map(band => (band.index, band.amount))
+}
+
+// Totals are carried innermost first, and brought forward outermost first.
+pub spec fn totals_run_on(pages: [Page]) -> Bool {
+  every at, page in pages {
+    brought = totals(page.bands, :brought_forward)
+    (if at == 0 {
+      brought.size == 0
+    } else {
+      brought.reversed() == totals(pages[at - 1].bands, :carried_forward)
+    }) and (at < pages.size - 1 or totals(page.bands, :carried_forward).size == 0)
   }
 }

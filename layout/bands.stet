@@ -1,7 +1,9 @@
 // Turns an outline into pages of bands, once the breaks have been chosen.
 
 import ../pagination { Band, Height, Kind, Page, Problem }
-import ../rules { has_no_stranded_heading, height_of, is_within, rows_among, rows_on }
+import ../rules {
+  has_no_stranded_heading, height_of, is_within, rows_among, rows_on, totals, totals_run_on,
+}
 import ./outline { Line, Outline, length_of, repeated_heading, rows_of }
 
 // The numbers of the first and last pages that a section is on.
@@ -25,6 +27,8 @@ pub fn pages(outline: Outline, cuts: [Size]) -> List<Page> fails Problem {
     }
   }
 
+  claim if succeeds { totals_run_on(result) }
+
   extents = outline.sections.map(section => Extent {
     first: cuts.partition_point(cut => cut <= section.first),
     last: cuts.partition_point(cut => cut < section.end),
@@ -33,10 +37,13 @@ pub fn pages(outline: Outline, cuts: [Size]) -> List<Page> fails Problem {
   var pages = List<Page>()
   for number in 1..cuts.size {
     invariant rows_on(pages) == rows_of(outline.lines[..cuts[number - 1]])
+    invariant pages.size == number - 1
+    invariant every at, page in pages { carries(outline, page.bands, cuts[at], cuts[at + 1]) }
 
     pages.push(Sheet { outline, extents, number }.page(cuts[number - 1], cuts[number]))
   }
 
+  prove outline.carried_at(0).size == 0 and outline.carried_at(outline.lines.size).size == 0
   pages
 }
 
@@ -48,24 +55,39 @@ fn Sheet.page(self, start: Size, end: Size) -> Page fails Problem {
   }
 
   claim if succeeds { is_within(result.bands, @outline.page_height(start, end)) }
+  claim if succeeds { carries(@outline, result.bands, start, end) }
 
-  var bands = @head(start)
-  spec head_height = height_of(bands)
+  head = @head(start)
+  body = @body(start, end)
+  foot = @foot(end)
+  proof three_parts(head, body, foot)
+  spec last_line = head.size + body.size - 1
+  var bands = head + body + foot
+  stack(edit bands)
+  prove bands[last_line].kind is :row | :footer
+  Page { number: @number, bands }
+}
+
+fn Sheet.body(self, start: Size, end: Size) -> List<Band> fails Problem {
+  proved require start < end <= @outline.lines.size
+  claim if succeeds {
+    result.size == end - start
+      and (every at, band in result { band.kind == @outline.lines[start + at].kind })
+      and rows_among(result) == rows_of(@outline.lines[start..end])
+      and height_of(result) == length_of(@outline.lines[start..end])
+  }
+
+  var bands = List<Band>()
   for at in start..end {
+    invariant bands.size == at - start
+    invariant every done, band in bands { band.kind == @outline.lines[start + done].kind }
     invariant rows_among(bands) == rows_of(@outline.lines[start..at])
-    invariant height_of(bands) == head_height + length_of(@outline.lines[start..at])
-    invariant if at > start {
-      bands.size > 0 and bands[bands.size - 1].kind == @outline.lines[at - 1].kind
-    }
+    invariant height_of(bands) == length_of(@outline.lines[start..at])
 
     bands.push(@line_band(at))
   }
 
-  spec last_line = bands.size - 1
-  bands.append(@foot(end))
-  stack(edit bands)
-  prove bands[last_line].kind is :row | :footer
-  Page { number: @number, bands }
+  bands
 }
 
 // Returns the bands that top a page which starts at a gap, outermost group first.
@@ -75,12 +97,17 @@ fn Sheet.head(self, gap: Size) -> List<Band> fails Problem {
   }
 
   claim if succeeds { height_of(result) == @outline.head_at(gap) }
+  claim if succeeds {
+    totals(result, :brought_forward).reversed() == @outline.carried_at(gap)
+  }
 
   var bands = List<Band>()
   open = @outline.open_sections(gap)
   for at, section in reverse open {
     invariant height_of(bands) == @outline.head_needs(open[at..])
+    invariant totals(bands, :brought_forward).reversed() == @outline.running_totals(open[at..], gap)
 
+    spec before = bands
     level = @outline.sections[section].level
     if repeated_heading(level) is some(height) {
       bands.push(@group_band(section, gap, :repeated_heading, height))
@@ -89,6 +116,13 @@ fn Sheet.head(self, gap: Size) -> List<Band> fails Problem {
     if level.running_total is some(height) {
       bands.push(@group_band(section, gap, :brought_forward, height))
     }
+
+    spec added = @outline.running_totals([section], gap)
+    prove totals(bands, :brought_forward) == totals(before, :brought_forward) + added
+    prove added.reversed() == added
+    proof reversed_join(totals(before, :brought_forward), added)
+    prove @outline.running_totals(open[at..], gap)
+      == added + @outline.running_totals(open[at + 1..], gap)
   }
 
   bands
@@ -101,11 +135,13 @@ fn Sheet.foot(self, gap: Size) -> List<Band> fails Problem {
   }
 
   claim if succeeds { height_of(result) == @outline.foot_at(gap) }
+  claim if succeeds { totals(result, :carried_forward) == @outline.carried_at(gap) }
 
   var bands = List<Band>()
   open = @outline.open_sections(gap)
   for at, section in open {
     invariant height_of(bands) == @outline.foot_needs(open[..at])
+    invariant totals(bands, :carried_forward) == @outline.running_totals(open[..at], gap)
 
     level = @outline.sections[section].level
     if level.running_total is some(height) {
@@ -153,6 +189,8 @@ fn stack(edit bands: [Band]) {
   claim bands.size == old bands.size
   claim every i, band in bands { band == Band { ..(old bands)[i], top: band.top } }
   claim rows_among(bands) == rows_among(old bands)
+  claim totals(bands, :brought_forward) == totals(old bands, :brought_forward)
+  claim totals(bands, :carried_forward) == totals(old bands, :carried_forward)
   claim is_within(bands, height_of(old bands))
 
   var top = 0
@@ -162,4 +200,31 @@ fn stack(edit bands: [Band]) {
     band.top = top
     top += band.height
   }
+
+  proof tops_are_ignored(bands, old bands)
+}
+
+// Whether a page brings forward the totals of the gap it starts at, and carries those of its end.
+spec fn carries(outline: Outline, bands: [Band], start: Int, end: Int) -> Bool {
+  totals(bands, :brought_forward).reversed() == outline.carried_at(start)
+    and totals(bands, :carried_forward) == outline.carried_at(end)
+}
+
+proof fn tops_are_ignored(a: [Band], b: [Band]) {
+  require a.size == b.size, every i, band in a { band == Band { ..b[i], top: band.top } }
+  claim rows_among(a) == rows_among(b)
+  claim totals(a, :brought_forward) == totals(b, :brought_forward)
+  claim totals(a, :carried_forward) == totals(b, :carried_forward)
+
+  if a.size > 0 { tops_are_ignored(a[..a.size - 1], b[..b.size - 1]) }
+}
+
+// Each kind of band comes from only one part of a page.
+proof fn three_parts(head: [Band], body: [Band], foot: [Band]) {
+  require every band in head { band.kind is :repeated_heading | :brought_forward }
+  require every band in body { band.kind is :heading | :row | :footer }
+  require every band in foot { band.kind is :carried_forward | :continuation_mark }
+  claim rows_among(head + body + foot) == rows_among(body)
+  claim totals(head + body + foot, :brought_forward) == totals(head, :brought_forward)
+  claim totals(head + body + foot, :carried_forward) == totals(foot, :carried_forward)
 }

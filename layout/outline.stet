@@ -117,6 +117,8 @@ fn Outline.add_line(edit self, take line: Line) {
 
 // Returns the total of a section's rows above a gap.
 pub fn Outline.total(self, section: Size, gap: Size) -> Int fails Problem {
+  claim if succeeds { result == @exact_total(section, gap) }
+
   Int.of(@totals[gap] - @totals[@sections[section].first])
     else fail Problem.total_too_large(@sections[section].name)
 }
@@ -145,12 +147,14 @@ fn Outline.innermost_open(self, gap: Size) -> Size? {
 
 // Returns all the sections that have lines on both sides of a gap, innermost first.
 pub fn Outline.open_sections(self, gap: Size) -> List<Size> {
+  claim result == @lineage(@innermost_at(gap))
   claim every section in result { section < @sections.size }
   claim @head_needs(result) == @head_at(gap)
   claim @foot_needs(result) == @foot_at(gap)
 
   var open = List<Size>(), next = @innermost_open(gap)
   while next is some(section) {
+    invariant open + @lineage(next) == @lineage(@innermost_at(gap))
     invariant @head_needs(open) + @head_room(next) == @head_at(gap)
     invariant @foot_needs(open) + @foot_room(next) == @foot_at(gap)
 
@@ -256,4 +260,29 @@ pub spec fn Outline.page_height(self, start: Int, end: Int) -> Int {
 pub spec fn Outline.measures(self, at: Int, gap: Gap) -> Bool {
   gap.top == length_of(@lines[..at]) - @head_at(at)
     and gap.bottom == length_of(@lines[..at]) + @foot_at(at)
+}
+
+// A section and its ancestors, innermost first.
+pub spec fn Outline.lineage(self, section: Size?) -> [Size] {
+  decreases if section is some(at) { at + 1 } else { 0 }
+
+  at = section else return []
+  own = @sections.get(at) else return []
+  [at] + @lineage(own.parent)
+}
+
+pub spec fn Outline.exact_total(self, section: Size, gap: Int) -> Int {
+  own = @sections.get(section) else return 0
+  (@totals.get(gap) else 0) - (@totals.get(own.first) else 0)
+}
+
+// The totals that some sections would carry across a gap.
+pub spec fn Outline.running_totals(self, open: [Size], gap: Int) -> [(Size, Int)] {
+  open
+    .filter(at => @sections.get(at) is some(section) and section.level.running_total is not none)
+    .map(at => (at, @exact_total(at, gap)))
+}
+
+pub spec fn Outline.carried_at(self, gap: Int) -> [(Size, Int)] {
+  @running_totals(@lineage(@innermost_at(gap)), gap)
 }
