@@ -106,14 +106,26 @@ pub fn paginate(report: Group, page_height: Height) -> List<Page> fails Problem 
     every page in result { rules.is_within(page.bands, page_height) }
   }
 
+  // Nothing is called too tall if there's any way to break the report into pages that fit.
+  claim if fails :row_too_tall(_) | :footer_too_tall(_) {
+    every cuts: List<Size> { not Outline.of(report).fits(cuts, page_height) }
+  }
+
+  claim terminates
+
   outline = Outline.of(report)
   if outline.lines.last() is some(last) and last.kind is :heading {
     fail Problem.ends_in_heading(last.name)
   }
 
-  cuts = breaks.choose(outline.gaps(), outline.keeps(), page_height) catch stuck {
+  gaps = outline.gaps()
+  prove every other: List<Size> {
+    if outline.fits(other, page_height) { breaks.is_pagination(gaps, other, page_height) }
+  }
+
+  cuts = breaks.choose(gaps, outline.keeps(), page_height) catch stuck {
     fail outline.too_tall(stuck)
   }
 
-  bands.pages(outline, cuts)
+  bands.pages(outline, cuts) catch overflow { fail Problem.total_too_large(overflow.group) }
 }

@@ -1,10 +1,10 @@
 // Turns an outline into pages of bands, once the breaks have been chosen.
 
-import ../pagination { Band, Height, Kind, Page, Problem }
+import ../pagination { Band, Height, Kind, Page }
 import ../rules {
   has_no_stranded_heading, height_of, is_within, rows_among, rows_on, totals, totals_run_on,
 }
-import ./outline { Line, Outline, length_of, repeated_heading, rows_of }
+import ./outline { Line, Outline, Overflow, length_of, repeated_heading, rows_of }
 
 // The numbers of the first and last pages that a section is on.
 data Extent { first: Size, last: Size }
@@ -12,7 +12,7 @@ data Extent { first: Size, last: Size }
 // What's needed to make the bands of one page.
 data Sheet { outline: read Outline, extents: [Extent], number: Size }
 
-pub fn pages(outline: Outline, cuts: [Size]) -> List<Page> fails Problem {
+pub fn pages(outline: Outline, cuts: [Size]) -> List<Page> fails Overflow {
   proved require cuts.size > 0 and cuts[0] == 0 and cuts[cuts.size - 1] == outline.lines.size
   proved require every i in 1..cuts.size { cuts[i - 1] < cuts[i] <= outline.lines.size }
   proved require every i in 1..cuts.size { outline.lines[cuts[i] - 1].kind is not :heading }
@@ -47,7 +47,7 @@ pub fn pages(outline: Outline, cuts: [Size]) -> List<Page> fails Problem {
   pages
 }
 
-fn Sheet.page(self, start: Size, end: Size) -> Page fails Problem {
+fn Sheet.page(self, start: Size, end: Size) -> Page fails Overflow {
   proved require start < end <= @outline.lines.size and @outline.lines[end - 1].kind is not :heading
   claim if succeeds { has_no_stranded_heading(result.bands) }
   claim if succeeds {
@@ -68,7 +68,7 @@ fn Sheet.page(self, start: Size, end: Size) -> Page fails Problem {
   Page { number: @number, bands }
 }
 
-fn Sheet.body(self, start: Size, end: Size) -> List<Band> fails Problem {
+fn Sheet.body(self, start: Size, end: Size) -> List<Band> fails Overflow {
   proved require start < end <= @outline.lines.size
   claim if succeeds {
     result.size == end - start
@@ -91,7 +91,7 @@ fn Sheet.body(self, start: Size, end: Size) -> List<Band> fails Problem {
 }
 
 // Returns the bands that top a page which starts at a gap, outermost group first.
-fn Sheet.head(self, gap: Size) -> List<Band> fails Problem {
+fn Sheet.head(self, gap: Size) -> List<Band> fails Overflow {
   claim if succeeds {
     every band in result { band.kind is :repeated_heading | :brought_forward }
   }
@@ -129,7 +129,7 @@ fn Sheet.head(self, gap: Size) -> List<Band> fails Problem {
 }
 
 // Returns the bands that close a page which ends at a gap, innermost group first.
-fn Sheet.foot(self, gap: Size) -> List<Band> fails Problem {
+fn Sheet.foot(self, gap: Size) -> List<Band> fails Overflow {
   claim if succeeds {
     every band in result { band.kind is :carried_forward | :continuation_mark }
   }
@@ -156,7 +156,7 @@ fn Sheet.foot(self, gap: Size) -> List<Band> fails Problem {
   bands
 }
 
-fn Sheet.line_band(self, at: Size) -> Band fails Problem {
+fn Sheet.line_band(self, at: Size) -> Band fails Overflow {
   line = @outline.lines[at]
   if line.kind is not :row { return @group_band(line.section, at, line.kind, line.height) }
 
@@ -164,7 +164,7 @@ fn Sheet.line_band(self, at: Size) -> Band fails Problem {
 }
 
 fn Sheet.group_band(self, section: Size, gap: Size, kind: Kind, height: Height) -> Band
-    fails Problem {
+    fails Overflow {
   name = @outline.sections[section].name
   @band(Line { kind, name, index: section, height, amount: @outline.total(section, gap), section })
 }

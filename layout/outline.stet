@@ -115,12 +115,15 @@ fn Outline.add_line(edit self, take line: Line) {
   @lines.push(line)
 }
 
+// A group's total doesn't fit in an Int.
+pub data Overflow { group: Text }
+
 // Returns the total of a section's rows above a gap.
-pub fn Outline.total(self, section: Size, gap: Size) -> Int fails Problem {
+pub fn Outline.total(self, section: Size, gap: Size) -> Int fails Overflow {
   claim if succeeds { result == @exact_total(section, gap) }
 
   Int.of(@totals[gap] - @totals[@sections[section].first])
-    else fail Problem.total_too_large(@sections[section].name)
+    else fail Overflow { group: @sections[section].name }
 }
 
 fn Outline.head_room(self, section: Size?) -> i128 {
@@ -154,6 +157,7 @@ pub fn Outline.open_sections(self, gap: Size) -> List<Size> {
 
   var open = List<Size>(), next = @innermost_open(gap)
   while next is some(section) {
+    decreases if next is some(at) { at + 1 } else { 0 }
     invariant open + @lineage(next) == @lineage(@innermost_at(gap))
     invariant @head_needs(open) + @head_room(next) == @head_at(gap)
     invariant @foot_needs(open) + @foot_room(next) == @foot_at(gap)
@@ -255,6 +259,18 @@ pub spec fn Outline.foot_at(self, gap: Int) -> Int {
 
 pub spec fn Outline.page_height(self, start: Int, end: Int) -> Int {
   @head_at(start) + length_of(@lines[start..end]) + @foot_at(end)
+}
+
+// Whether these cuts make pages that all fit, and that don't end on a heading.
+pub spec fn Outline.fits(self, cuts: [Size], limit: Int) -> Bool {
+  cuts.size > 0
+    and cuts[0] == 0
+    and cuts[cuts.size - 1] == @lines.size
+    and every i in 1..cuts.size {
+      cuts[i - 1] < cuts[i] <= @lines.size
+        and @lines[cuts[i] - 1].kind is not :heading
+        and @page_height(cuts[i - 1], cuts[i]) <= limit
+    }
 }
 
 pub spec fn Outline.measures(self, at: Int, gap: Gap) -> Bool {
