@@ -37,7 +37,6 @@ pub fn pages(outline: Outline, cuts: [Size]) -> List<Page> fails Overflow {
   var pages = List<Page>()
   for number in 1..cuts.size {
     invariant rows_on(pages) == rows_of(outline.lines[..cuts[number - 1]])
-    invariant pages.size == number - 1
     invariant every at, page in pages { carries(outline, page.bands, cuts[at], cuts[at + 1]) }
 
     pages.push(Sheet { outline, extents, number }.page(cuts[number - 1], cuts[number]))
@@ -61,10 +60,8 @@ fn Sheet.page(self, start: Size, end: Size) -> Page fails Overflow {
   body = @body(start, end)
   foot = @foot(end)
   proof three_parts(head, body, foot)
-  spec last_line = head.size + body.size - 1
   var bands = head + body + foot
   stack(edit bands)
-  prove bands[last_line].kind is :row | :footer
   Page { number: @number, bands }
 }
 

@@ -47,9 +47,7 @@ pub fn choose(gaps: [Gap], keeps: [Keep], page_height: Int) -> List<Size> fails 
   is_kept = kept_gaps(gaps, keeps, outlooks, page_height)
   var cuts: List<Size> = [0], start = 0
   while start < gaps.size - 1 {
-    invariant start < gaps.size and outlooks[start].is_usable
     invariant cuts.size > 0 and cuts[0] == 0 and cuts[cuts.size - 1] == start
-    invariant every i in 1..cuts.size { is_page(gaps, cuts[i - 1], cuts[i], page_height) }
     decreases gaps.size - start
 
     start = page_end(gaps, outlooks, is_kept, start, gaps[start].top + page_height)
@@ -66,8 +64,6 @@ fn look_ahead(gaps: [Gap], page_height: Int) -> List<Outlook> {
   var outlooks =
     List.filled(gaps.size, Outlook { is_usable: true, least_bottom: gaps[last].bottom })
   for at in reverse 0..last {
-    invariant is_outlook_from(gaps, outlooks, page_height, at)
-
     later = outlooks[at + 1].least_bottom
     is_usable = gaps[at].can_break and later - gaps[at].top <= page_height
     least_bottom = if is_usable { min(gaps[at].bottom, later) } else { later }

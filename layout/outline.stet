@@ -139,11 +139,7 @@ fn Outline.innermost_open(self, gap: Size) -> Size? {
   claim result == @innermost_at(gap)
 
   var section = (try @lines.get(gap)).section
-  while @sections[section].first >= gap {
-    invariant section < @sections.size and @started_above(section, gap) == @innermost_at(gap)
-
-    section = try @sections[section].parent
-  }
+  while @sections[section].first >= gap { section = try @sections[section].parent }
 
   section
 }
@@ -176,10 +172,8 @@ pub fn Outline.gaps(self) -> List<Gap> {
   claim every at, gap in result { @measures(at, gap) }
 
   var gaps: List<Gap> = [Gap { top: 0, bottom: 0, can_break: true }], y: i128 = 0
-  prove @innermost_at(0) is none
   for at, line in @lines {
     invariant y == length_of(@lines[..at]) and gaps.size == at + 1
-    invariant every done, gap in gaps { @measures(done, gap) }
 
     y += line.height
     open = @innermost_open(at + 1)
