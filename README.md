@@ -1,3 +1,100 @@
 # pagination
 
-Breaks grouped rows into pages, with repeated headings, continuation marks and carried-forward totals.
+Breaks grouped rows into pages, for invoices, statements and stock lists. It repeats the headings of
+groups that are still open, marks those that continue, carries their totals forward, and makes room
+for all of these. You measure the rows and draw the bands, and it decides what goes where.
+
+Add it to your project with `stet add PATH/TO/THIS/FOLDER reports/pagination`.
+
+```stet
+import reports/pagination { Group, Level, Row, paginate }
+
+fn main() {
+  report = Group {
+    name: "Tools",
+    level: Level { heading: 10, running_total: 10, footer: 10 },
+    items: [
+      :row(Row { name: "Saw", height: 20, amount: 1500 }),
+      :row(Row { name: "Plane", height: 20, amount: 4200 }),
+      :row(Row { name: "Vise", height: 30, amount: 6000 }),
+    ],
+  }
+
+  for page in paginate(report, 60) {
+    for band in page.bands {
+      place = "page {band.page_in_group} of {band.pages_in_group}, at {band.top}"
+      Console.print("{place}: {band.kind} {band.name} {band.amount}")
+    }
+  }
+}
+```
+```text
+page 1 of 2, at 0: heading Tools 0
+page 1 of 2, at 10: row Saw 1500
+page 1 of 2, at 30: row Plane 4200
+page 1 of 2, at 50: carried_forward Tools 5700
+page 2 of 2, at 0: repeated_heading Tools 5700
+page 2 of 2, at 10: brought_forward Tools 5700
+page 2 of 2, at 20: row Vise 6000
+page 2 of 2, at 50: footer Tools 11700
+```
+For a three-page invoice with nested groups, drawn as text, run `stet run demo/main.stet`.
+
+## What goes in
+A report is a `Group`, whose items are rows and other groups. Heights are whole numbers in a unit of
+your choice, such as hundredths of a point, and so are amounts, such as cents. The page height is the
+room that's left inside your margins and page furniture. To start each invoice of a batch on a new
+page, paginate each by itself.
+
+Each group has a `Level`, which gives the heights of its bands. Share one among the groups at a level,
+or give a group its own. A band that you don't set is left out, and one of height 0 takes no room.
+
+| Field of `Level` | What it does |
+|-|-|
+| `heading` | Opens the group, and is repeated on each later page that the group runs onto. |
+| `repeated_heading` | Sets another height for the repeats. |
+| `footer` | Closes the group, with its total. |
+| `running_total` | Adds a `carried_forward` band below each break in the group, and a `brought_forward` band on the next page. |
+| `continuation_mark` | Adds a "continued overleaf" band below each break in the group. |
+| `keep_together` | Moves the group whole to the next page, if it would fit there and doesn't fit here. |
+
+## What comes out
+Each `Page` has its `number` and its `bands`. First come the repeated heading and the total brought
+forward of each open group, outermost first. Then come the headings, rows and footers, and last each
+unfinished group's total carried forward and its mark, innermost first.
+
+| Field of `Band` | What it holds |
+|-|-|
+| `kind` | What to draw. |
+| `name`, `index` | Its row, or else its group. Rows and groups are each counted from 0, in reading order, so you can look up your own data. |
+| `depth` | How deeply its group is nested. The report is at 0. |
+| `top`, `height` | Where it goes, measured down from the top of the page. |
+| `amount` | A row's own amount, or else the total of the group's rows so far. |
+| `page_in_group`, `pages_in_group` | "Page 2 of 3", among the pages that its group is on. |
+
+`paginate` fails with a `Problem`, which names its cause and prints as a message:
+- `:row_too_tall` or `:footer_too_tall`: no page has room for it, along with the headings, totals and
+  marks that would have to share its page.
+- `:ends_in_heading`: the report ends in a group that has a heading, but no rows and no footer.
+- `:total_too_large`: a band's total doesn't fit in an Int.
+
+A million rows take about a quarter of a second.
+
+## What's proved
+For every report that's laid out:
+- Every row appears exactly once and in order, with its name, height and amount.
+- Every heading, repeated or not, has a row or a footer below it on its page.
+- Each page brings forward exactly the totals that the page before it carried forward. The first page
+  brings none, and the last carries none.
+- No two bands overlap, and none runs off the page.
+
+Pagination always ends. A report is only called too tall if no choice of breaks makes all its pages
+fit, going by the package's own reckoning of the bands that each break needs.
+
+## What's only tested
+Examples, and 3,000 random reports that are compared with a slow, plain paginator, test the rest: that
+each group gets the bands that it asks for, that totals are the right sums, that pages are filled,
+that small groups stay whole, the page numbers, the indexes, and which name a refusal gives.
+
+That it never panics is only tested too. Groups are walked by recursion, which is tested 5,000 deep.
+A negative height panics where you build it, so check one from outside with `Height.of`.

@@ -65,11 +65,10 @@ pub data Band {
 // Pages are numbered from 1, and their bands run from top to bottom.
 pub data Page { number: Size, bands: List<Band> }
 
-// `needed` is the height of the shortest page that could hold it, with all that must share its
-// page.
+// `needed` is how tall its page would have to be, with all the bands that must share that page.
 pub data TooTall { name: Text, index: Size, needed: i128 }
 
-// All but the first name a group.
+// The first case names a row, and the others name a group.
 pub type Problem =
   | row_too_tall(TooTall)
   | footer_too_tall(TooTall)
