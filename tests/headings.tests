@@ -55,6 +55,20 @@ test "a total is only refused if it's printed and doesn't fit" {
   expect sketch(paginate(and_back, 9)) == ["a b c report={most}"]
 }
 
+test "a total can reach either end of Int, whatever the rows outside its group add up to" {
+  most = Int.max_value()
+  least = Int.min_value()
+  ends = report([
+    row("a", 1, most),
+    group("G", [row("b", 1, most - 1), row("c", 1, 1)], totaled),
+    group("H", [row("d", 1, least + 1), row("e", 1, -1)], totaled),
+  ])
+  expect sketch(paginate(ends, 9)) == ["a b c G={most} d e H={least}"]
+
+  below = report([group("G", [row("a", 1, least), row("b", 1, -1)], totaled)])
+  expect paginate(below, 9) fails :total_too_large("G")
+}
+
 test "each problem has a message that names its cause" {
   ladder = TooTall { name: "ladder", index: 3, needed: 12 }
   expect "{pagination.Problem.row_too_tall(ladder)}" == `row "ladder" needs a page 12 tall`

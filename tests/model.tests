@@ -1,17 +1,16 @@
 // A slow, plain paginator that shares no code with the package. It builds every page that it might
 // use, and measures it.
 
-import pagination { Band, Group, Kind, Level, Page }
+import pagination { Band, Group, Kind, Level, Page, Problem, TooTall }
 
 // `path` lists the groups that it's inside, outermost first.
-data Piece { kind: Kind, name: Text, index: Size, height: Int, amount: Int, path: List<Size> }
+data Piece { kind: Kind, name: Text, index: Size, height: Int, amount: i128, path: List<Size> }
 
 data Info { name: Text, level: Level, depth: Size }
 
 data Model { page_height: Int, pieces: List<Piece> = [], groups: List<Info> = [] }
 
-// A refusal is the kind and the name of the piece that's to blame.
-pub type Outcome = pages(List<Page>) | refused(Kind, Text)
+pub type Outcome = pages(List<Page>) | refused(Problem)
 
 fn Model.add(edit self, group: Group, above: [Size]) {
   index = @groups.size
@@ -43,8 +42,13 @@ fn Model.add(edit self, group: Group, above: [Size]) {
   }
 }
 
-fn Model.total(self, group: Size, before: Size) -> Int {
-  @pieces[..before].filter(piece => piece.path.has(group)).sum(piece => piece.amount)
+fn Model.total(self, group: Size, before: Size) -> i128 {
+  var total: i128 = 0
+  for piece in @pieces[..before] {
+    if piece.path.has(group) { total += piece.amount }
+  }
+
+  total
 }
 
 // The groups that a break would split, outermost first.
@@ -90,9 +94,14 @@ fn Model.page(self, start: Size, end: Size) -> List<Piece> {
   page
 }
 
+fn Model.height(self, start: Size, end: Size) -> i128 {
+  var height: i128 = 0
+  for piece in @page(start, end) { height += piece.height }
+  height
+}
+
 fn Model.is_good_page(self, start: Size, end: Size) -> Bool {
-  @pieces[end - 1].kind is not :heading
-    and @page(start, end).sum(piece => piece.height) <= @page_height
+  @pieces[end - 1].kind is not :heading and @height(start, end) <= @page_height
 }
 
 // For each start, the ends of the good pages after which the report can be finished.
@@ -115,7 +124,7 @@ fn Model.should_stay_whole(self, group: Size, ways: [List<Size>]) -> Bool {
   @groups[group].level.keep_together and ways[start].any(end => end > last)
 }
 
-fn Model.refusal(self) -> Outcome {
+fn Model.too_tall(self) -> Problem {
   var reached: List<Size> = [0]
   for end in 1..=@pieces.size {
     if reached.any(start => @is_good_page(start, end)) { reached.push(end) }
@@ -123,10 +132,22 @@ fn Model.refusal(self) -> Outcome {
 
   var at = reached[reached.size - 1]
   while @pieces[at].kind is :heading { at += 1 }
-  :refused(@pieces[at].kind, @pieces[at].name)
+
+  // The heights of all the pages that could hold it.
+  var heights = List<i128>()
+  for start in reached {
+    for end in at + 1..=@pieces.size {
+      if @pieces[end - 1].kind is not :heading { heights.push(@height(start, end)) }
+    }
+  }
+
+  piece = @pieces[at]
+  needed = heights.min() else panic("the last piece isn't a heading")
+  culprit = TooTall { name: piece.name, index: piece.index, needed }
+  if piece.kind is :row { :row_too_tall(culprit) } else { :footer_too_tall(culprit) }
 }
 
-fn Model.numbered(self, pages: [List<Piece>]) -> List<Page> {
+fn Model.numbered(self, pages: [List<Piece>]) -> Outcome {
   var done = List<Page>()
   for at, page in pages {
     var bands = List<Band>()
@@ -139,7 +160,7 @@ fn Model.numbered(self, pages: [List<Piece>]) -> List<Page> {
         depth: @groups[group].depth,
         top: bands.sum(band => Int(band.height)),
         height: piece.height,
-        amount: piece.amount,
+        amount: Int.of(piece.amount) else return :refused(:total_too_large(piece.name)),
         page_in_group: pages[..=at].count(other => other.any(each => each.path.has(group))),
         pages_in_group: pages.count(other => other.any(each => each.path.has(group))),
       })
@@ -148,14 +169,14 @@ fn Model.numbered(self, pages: [List<Piece>]) -> List<Page> {
     done.push(Page { number: at + 1, bands })
   }
 
-  done
+  :pages(done)
 }
 
 pub fn plain_paginate(report: Group, page_height: Int) -> Outcome {
   var model = Model { page_height }
   model.add(report, [])
   if model.pieces.last() is some(last) and last.kind is :heading {
-    return :refused(:heading, last.name)
+    return :refused(:ends_in_heading(last.name))
   }
 
   ways = model.ways_on()
@@ -164,10 +185,10 @@ pub fn plain_paginate(report: Group, page_height: Int) -> Outcome {
     tidy = ways[start].filter(
       end => not model.split_by(end).any(group => model.should_stay_whole(group, ways))
     )
-    end = (tidy.last() else ways[start].last()) else return model.refusal()
+    end = (tidy.last() else ways[start].last()) else return :refused(model.too_tall())
     pages.push(model.page(start, end))
     start = end
   }
 
-  :pages(model.numbered(pages))
+  model.numbered(pages)
 }

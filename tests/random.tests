@@ -31,32 +31,71 @@ fn random_group(edit rng: Rng, name: Str, depth: Size) -> Group {
   Group { name, level, items }
 }
 
-fn outcome(report: Group, page_height: Height) -> Outcome {
-  :pages(paginate(report, page_height) catch problem {
-    return match problem {
-      :row_too_tall(row) => :refused(:row, row.name)
-      :footer_too_tall(group) => :refused(:footer, group.name)
-      :ends_in_heading(name) => :refused(:heading, name)
-      :total_too_large(_) => panic("these amounts are small")
+// Multiplies the heights by `unit`, and draws new amounts, half of them near the ends of Int.
+fn make_extreme(edit group: Group, edit rng: Rng, unit: Height) {
+  level = group.level
+  group.level = Level {
+    heading: level.heading.map(height => height * unit),
+    footer: level.footer.map(height => height * unit),
+    repeated_heading: level.repeated_heading.map(height => height * unit),
+    running_total: level.running_total.map(height => height * unit),
+    continuation_mark: level.continuation_mark.map(height => height * unit),
+    keep_together: level.keep_together,
+  }
+
+  for edit item in group.items {
+    match edit item {
+      :group(inner) => make_extreme(edit inner, edit rng, unit)
+      :row(row) => {
+        row.height *= unit
+        row.amount = match rng.below(4) {
+          0 => Int.max_value() - rng.below(2)
+          1 => Int.min_value() + rng.below(2)
+          else => rng.below(3) - 1
+        }
+      }
     }
-  })
+  }
+}
+
+type Ending = few_pages | many_pages | row_too_tall | footer_too_tall | in_heading | too_large
+
+// Compares every field of the pages or the refusal, and returns how the call ended.
+fn expect_plain(report: Group, page_height: Height) -> Ending {
+  actual = Outcome.pages(paginate(report, page_height)) catch problem { Outcome.refused(problem) }
+  expect actual == plain_paginate(report, page_height)
+  match actual {
+    :pages(pages) => if pages.size >= 3 { :many_pages } else { :few_pages }
+    :refused(:row_too_tall(_)) => :row_too_tall
+    :refused(:footer_too_tall(_)) => :footer_too_tall
+    :refused(:ends_in_heading(_)) => :in_heading
+    :refused(:total_too_large(_)) => :too_large
+  }
 }
 
 test "random reports come out as the plain paginator has them" {
   set_time_limit(120s)
-  var rng = random.new(1), long_count = 0, refused = Set<Kind>()
+  var rng = random.new(1), endings = List<Ending>()
   for _ in 0..3000 {
     report = random_group(edit rng, "r", 0)
-    page_height = rng.below(40)
-    actual = outcome(report, page_height)
-    expect actual == plain_paginate(report, page_height)
-    match actual {
-      :pages(pages) => if pages.size >= 3 { long_count += 1 }
-      :refused(kind, _) => _ = refused.add(kind)
-    }
+    endings.push(expect_plain(report, rng.below(40)))
   }
 
-  expect long_count > 200 and refused.size == 3
+  expect endings.count(ending => ending is :many_pages) > 200
+  expect Ending.all.filter(ending => not endings.has(ending)) == [:too_large]
+}
+
+test "so do reports whose heights and amounts are near the ends of Int" {
+  set_time_limit(120s)
+  unit = Int.max_value() / 24
+  var rng = random.new(3), endings = List<Ending>()
+  for _ in 0..2000 {
+    var report = random_group(edit rng, "r", 0)
+    make_extreme(edit report, edit rng, unit)
+    endings.push(expect_plain(report, rng.below(25) * unit))
+  }
+
+  expect Ending.all.all(wanted => endings.count(ending => ending == wanted) >= 20)
 }
 
 fn rows_in(group: Group) -> List<Row> {
@@ -97,6 +136,7 @@ fn expect_sensible(report: Group, page_height: Height, pages: [Page]) {
 }
 
 test "any report is laid out sensibly or refused" (report: Group, page_height: Height) {
+  _ = expect_plain(report, page_height)
   pages = paginate(report, page_height) catch _ { return }
   expect_sensible(report, page_height, pages)
 }
