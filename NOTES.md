@@ -17,14 +17,15 @@
 4. Nothing overlaps, and nothing runs off the page.
 5. A row that's too tall for any page is reported by name, and a report that can be laid out is never
    called too tall.
-6. A small group that asks to be kept whole isn't split.
+6. A small group that asks to be kept whole is only split if the report can't be laid out with it
+   whole, short of splitting such a group that starts earlier.
 
 ## Other rules
-- Each page takes as much as fits, but ends earlier if that's the only way to place a later row.
+- Each page takes as much as fits, but ends earlier if that's the only way to place a later row, or
+  to keep a later group whole.
 - Totals and marks come directly below a page's last row, and aren't pushed down to its edge.
 - No room is kept for a total or a mark unless the page really breaks inside that group.
 - A group that's kept whole moves with any headings directly above it, and they count toward its size.
-- A small group is split after all if its page has no other place to end, since that beats a refusal.
 - If several rows are too tall, the first is named. A heading that's too tall is blamed on the row or
   the footer below it.
 - A report with nothing to print has no pages.

@@ -4,6 +4,9 @@
 // that are open there, so a later break may fit where an earlier one doesn't, and the fullest page
 // may leave the next one too little room. So a backward pass first finds the breaks from which the
 // rest can be laid out, and each page then runs to the furthest of those that fits.
+//
+// A group is kept whole by closing the gaps inside it before that, so that the pages above it end
+// early too, if that's what it takes.
 
 // Positions are measured along one endless page, so a page from gap a to gap b is
 // `b.bottom - a.top` tall. They're i128s so that no sum of heights can overflow.
@@ -25,17 +28,18 @@ data Outlook {
   least_bottom: i128,  // The least `bottom` of the usable gaps from this one on.
 }
 
-// Returns the gaps that pages start and end at, from the first gap to the last.
-pub fn choose(gaps: [Gap], keeps: [Keep], page_height: Int) -> List<Size> fails Stuck {
+// Returns the gaps that pages start and end at, from the first gap to the last. The keeps have to
+// be in the order of their first gaps.
+pub fn choose(take gaps: List<Gap>, keeps: [Keep], page_height: Int) -> List<Size> fails Stuck {
   require gaps.size > 0 and gaps[0].can_break and gaps[gaps.size - 1].can_break
-  claim if succeeds { is_pagination(gaps, result, page_height) }
+  claim if succeeds { is_pagination(old gaps, result, page_height) }
 
   // A report is only refused if there's no way at all to break it.
   claim if fails {
-    every other: List<Size> { not is_pagination(gaps, other, page_height) }
+    every other: List<Size> { not is_pagination(old gaps, other, page_height) }
   }
 
-  outlooks = look_ahead(gaps, page_height)
+  var outlooks = look_ahead(gaps, page_height)
   prove every other: List<Size> {
     if is_pagination(gaps, other, page_height) { outlooks[0].is_usable }
   } by {
@@ -44,13 +48,25 @@ pub fn choose(gaps: [Gap], keeps: [Keep], page_height: Int) -> List<Size> fails 
 
   if not outlooks[0].is_usable { fail find_stuck(gaps, page_height) }
 
-  is_kept = kept_gaps(gaps, keeps, outlooks, page_height)
+  small = small_keeps(gaps, keeps, page_height)
+  if not small.is_empty() {
+    close_gaps(edit gaps, small, outlooks, page_height)
+    outlooks = look_ahead(gaps, page_height)
+  }
+
+  fill_pages(gaps, outlooks, page_height)
+}
+
+fn fill_pages(gaps: [Gap], outlooks: [Outlook], page_height: Int) -> List<Size> {
+  proved require is_outlook_from(gaps, outlooks, page_height, 0) and gaps[gaps.size - 1].can_break
+  claim is_pagination(gaps, result, page_height)
+
   var cuts: List<Size> = [0], start = 0
   while start < gaps.size - 1 {
     invariant cuts.size > 0 and cuts[0] == 0 and cuts[cuts.size - 1] == start
     decreases gaps.size - start
 
-    start = page_end(gaps, outlooks, is_kept, start, gaps[start].top + page_height)
+    start = page_end(gaps, outlooks, start, gaps[start].top + page_height)
     cuts.push(start)
   }
 
@@ -73,33 +89,76 @@ fn look_ahead(gaps: [Gap], page_height: Int) -> List<Outlook> {
   outlooks
 }
 
-// Returns, for each gap, whether it's inside a keep that fits on a fresh page.
-fn kept_gaps(gaps: [Gap], keeps: [Keep], outlooks: [Outlook], page_height: Int) -> List<Bool> {
-  var is_kept = List.filled(gaps.size, false)
-  for keep in keeps {
-    if keep.end - keep.first < 2 { continue }
+// Returns the keeps that fit on a fresh page, along with any headings just above them.
+fn small_keeps(gaps: [Gap], keeps: [Keep], page_height: Int) -> List<Keep> {
+  if keeps.is_empty() { return [] }
 
-    // Any headings just above it would have to move with it.
-    start = gaps[..=keep.first].find_last_where(gap => gap.can_break)
-      else panic("a page can start at the first gap")
-    if outlooks[keep.end].least_bottom - gaps[start].top > page_height { continue }
-    for at in keep.first + 1..keep.end { is_kept[at] = true }
-  }
-
-  is_kept
+  tops = fresh_tops(gaps)
+  bottoms = least_bottoms(gaps)
+  keeps.filter(keep => bottoms[keep.end] - tops[keep.first] <= page_height)
 }
 
-// Returns the furthest usable gap whose bottom is within the limit. It only returns a kept gap if
-// there's no other, since splitting a group is better than refusing the report.
-fn page_end(gaps: [Gap], outlooks: [Outlook], is_kept: [Bool], start: Size, limit: i128) -> Size {
+// Returns, for each gap, the top of the nearest break at or above it.
+fn fresh_tops(gaps: [Gap]) -> List<i128> {
+  var tops = List.filled(gaps.size, gaps[0].top)
+  for at in 1..gaps.size {
+    tops[at] = if gaps[at].can_break { gaps[at].top } else { tops[at - 1] }
+  }
+
+  tops
+}
+
+// Returns, for each gap, the least bottom of the breaks at or below it.
+fn least_bottoms(gaps: [Gap]) -> List<i128> {
+  last = gaps.size - 1
+  var bottoms = List.filled(gaps.size, gaps[last].bottom)
+  for at in reverse 0..last {
+    later = bottoms[at + 1]
+    bottoms[at] = if gaps[at].can_break { min(gaps[at].bottom, later) } else { later }
+  }
+
+  bottoms
+}
+
+// Closes the gaps inside each keep in turn, unless the report could then no longer be laid out.
+// That takes a page from a break that pages can reach to one that's usable, with the keep on it.
+fn close_gaps(edit gaps: [Gap], keeps: [Keep], outlooks: [Outlook], page_height: Int) {
+  proved require outlooks.size == gaps.size
+  claim gaps.size == old gaps.size
+  claim every at, gap in gaps {
+    gap == (old gaps)[at]
+      or (0 < at < gaps.size - 1 and gap == Gap { ..(old gaps)[at], can_break: false })
+  }
+
+  var best_top = gaps[0].top, closed_to = 0, next = 0
+  for at, edit gap in gaps {
+    invariant closed_to < gaps.size and (at > 0 or closed_to == 0)
+    invariant every i in 0..at {
+      gaps[i] == (old gaps)[i]
+        or (0 < i < gaps.size - 1 and gaps[i] == Gap { ..(old gaps)[i], can_break: false })
+    }
+
+    if at < closed_to { gap.can_break = false }
+    if gap.can_break and gap.bottom - best_top <= page_height { best_top = max(best_top, gap.top) }
+
+    while keeps.get(next) is some(keep) and keep.first == at {
+      if outlooks[keep.end].least_bottom - best_top <= page_height {
+        closed_to = max(closed_to, keep.end)
+      }
+
+      next += 1
+    }
+  }
+}
+
+// Returns the furthest usable gap whose bottom is within the limit.
+fn page_end(gaps: [Gap], outlooks: [Outlook], start: Size, limit: i128) -> Size {
   claim start < result < gaps.size and outlooks[result].is_usable and gaps[result].bottom <= limit
 
   var best: Size? = none
   for at in start + 1..gaps.size {
     if outlooks[at].least_bottom > limit { break }
-    if not outlooks[at].is_usable or gaps[at].bottom > limit { continue }
-    if is_kept[at] and best is some(earlier) and not is_kept[earlier] { continue }
-    best = at
+    if outlooks[at].is_usable and gaps[at].bottom <= limit { best = at }
   }
 
   best else panic("a usable gap leads to another")

@@ -104,24 +104,33 @@ fn Model.is_good_page(self, start: Size, end: Size) -> Bool {
   @pieces[end - 1].kind is not :heading and @height(start, end) <= @page_height
 }
 
-// For each start, the ends of the good pages after which the report can be finished.
-fn Model.ways_on(self) -> List<List<Size>> {
+// For each start, the ends of the good pages after which the report can be finished, without
+// splitting any of the groups in `whole`.
+fn Model.ways_on(self, whole: [Size]) -> List<List<Size>> {
   var ways = List.filled(@pieces.size + 1, List<Size>())
   for start in reverse 0..@pieces.size {
     for end in start + 1..=@pieces.size {
       can_finish = end == @pieces.size or not ways[end].is_empty()
-      if can_finish and @is_good_page(start, end) { ways[start].push(end) }
+      if not can_finish or @split_by(end).any(group => whole.has(group)) { continue }
+      if @is_good_page(start, end) { ways[start].push(end) }
     }
   }
 
   ways
 }
 
-fn Model.should_stay_whole(self, group: Size, ways: [List<Size>]) -> Bool {
+// Whether a group asks to be kept whole, and fits on a fresh page.
+fn Model.should_stay_whole(self, group: Size) -> Bool {
+  if not @groups[group].level.keep_together { return false }
+
   var start = @pieces.find_where(piece => piece.path.has(group)) else return false
   last = @pieces.find_last_where(piece => piece.path.has(group)) else return false
   while start > 0 and @pieces[start - 1].kind is :heading { start -= 1 }
-  @groups[group].level.keep_together and ways[start].any(end => end > last)
+  for end in last + 1..=@pieces.size {
+    if @is_good_page(start, end) { return true }
+  }
+
+  false
 }
 
 fn Model.too_tall(self) -> Problem {
@@ -179,16 +188,62 @@ pub fn plain_paginate(report: Group, page_height: Int) -> Outcome {
     return :refused(:ends_in_heading(last.name))
   }
 
-  ways = model.ways_on()
+  var whole = List<Size>()
+  for group in 0..model.groups.size {
+    if model.should_stay_whole(group) and not model.ways_on(whole + [group])[0].is_empty() {
+      whole.push(group)
+    }
+  }
+
+  ways = model.ways_on(whole)
   var pages = List<List<Piece>>(), start = 0
   while start < model.pieces.size {
-    tidy = ways[start].filter(
-      end => not model.split_by(end).any(group => model.should_stay_whole(group, ways))
-    )
-    end = (tidy.last() else ways[start].last()) else return :refused(model.too_tall())
+    end = ways[start].last() else return :refused(model.too_tall())
     pages.push(model.page(start, end))
     start = end
   }
 
   model.numbered(pages)
+}
+
+// Lists every way to finish the report from a cut, as the places where its pages end.
+fn Model.layouts(self, start: Size) -> List<List<Size>> {
+  if start == @pieces.size { return [[]] }
+
+  var layouts = List<List<Size>>()
+  for end in start + 1..=@pieces.size {
+    if @is_good_page(start, end) { layouts += @layouts(end).map(rest => [end] + rest) }
+  }
+
+  layouts
+}
+
+fn Model.splits(self, ends: [Size], group: Size) -> Bool {
+  ends.any(end => @split_by(end).has(group))
+}
+
+// Judges some pages by trying every layout, and makes no choice of its own. For each small group
+// that they split, it says whether some layout has it whole, along with the earlier ones that are.
+pub fn avoidable_splits(report: Group, page_height: Int, pages: [Page]) -> List<Bool> {
+  var model = Model { page_height }
+  model.add(report, [])
+
+  var ends = List<Size>()
+  for page in pages {
+    ends.push(
+      (ends.last() else 0) + page.bands.count(band => band.kind is :heading | :row | :footer)
+    )
+  }
+
+  var layouts = model.layouts(0), verdicts = List<Bool>()
+  for group in 0..model.groups.size {
+    if not model.should_stay_whole(group) { continue }
+    if model.splits(ends, group) {
+      verdicts.push(layouts.any(layout => not model.splits(layout, group)))
+    } else {
+      layouts.retain(layout => not model.splits(layout, group))
+    }
+  }
+
+  verdicts
 }

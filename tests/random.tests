@@ -1,6 +1,6 @@
 import pagination { Band, Group, Height, Item, Kind, Level, Page, Row, paginate }
 import random { Rng }
-import ./model { Outcome, plain_paginate }
+import ./model { Outcome, avoidable_splits, plain_paginate }
 
 fn random_band(edit rng: Rng) -> Height? {
   if rng.below(2) == 0 { none } else { rng.below(4) }
@@ -171,4 +171,38 @@ test "on roomy pages, nothing is too tall and no short group is split" {
   }
 
   expect long_count > 200
+}
+
+// A short report whose groups often end in an empty group's heading. No page can end there, so
+// these are the reports in which it's hard to keep a group whole.
+fn awkward_report(edit rng: Rng) -> Group {
+  var items = List<Item>()
+  for at in 0..3 {
+    var inner = random_group(edit rng, "r.{at}", 2)
+    inner.level.footer = none
+    inner.level.continuation_mark = rng.below(2) * rng.below(12)
+    if at < 2 {
+      inner.items.push(:group(Group { name: "empty", level: Level { heading: 1 }, items: [] }))
+    }
+
+    items.push(:group(inner))
+  }
+
+  Group { name: "r", items }
+}
+
+test "a small group is only split if no layout has it whole" {
+  set_time_limit(120s)
+  var rng = random.new(4), split_count = 0
+  for _ in 0..3000 {
+    report = awkward_report(edit rng)
+    page_height = 12 + rng.below(12)
+    pages = paginate(report, page_height) catch _ { continue }
+    verdicts = avoidable_splits(report, page_height, pages)
+    expect not verdicts.has(true)
+    split_count += verdicts.size
+    _ = expect_plain(report, page_height)
+  }
+
+  expect split_count >= 20
 }
