@@ -3,6 +3,7 @@
 
 pub module
 
+import ./flow { Flow }
 import ./layout/bands
 import ./layout/breaks
 import ./layout/outline { Outline }
@@ -89,6 +90,8 @@ Problem is Shown {
 
 // Lays out a report on pages that each have `page_height` of room for bands.
 pub fn paginate(report: Group, page_height: Height) -> List<Page> fails Problem {
+  spec flow = Flow.of(report)
+
   // Every row appears exactly once, in order.
   claim if succeeds { rules.rows_on(result) == rules.rows_in(report.items) }
 
@@ -109,6 +112,10 @@ pub fn paginate(report: Group, page_height: Height) -> List<Page> fails Problem 
   claim if fails :row_too_tall(_) | :footer_too_tall(_) {
     every cuts: List<Size> { not Outline.of(report).fits(cuts, page_height) }
   }
+
+  // A report is refused for ending in a heading just when it does, and by that heading's name.
+  claim (fails :ends_in_heading(_)) == (flow.last_heading() is not none)
+  claim if fails :ends_in_heading(name) { flow.last_heading() == name }
 
   claim terminates
 

@@ -1,5 +1,6 @@
 // Flattens a report into the lines that it would have on one endless page.
 
+import ../flow { Flow, Piece, Span, own_piece }
 import ../pagination { Group, Height, Kind, Level, Problem, Row, TooTall }
 import ../rules { rows_in }
 import ./breaks { Gap, Keep, Stuck }
@@ -36,6 +37,7 @@ pub type Outline {
   claim every line in @lines {
     line.kind is :heading | :row | :footer and line.section < @sections.size
   }
+  claim @row_count == @lines.count(line => line.kind is :row)
   claim every at, section in @sections {
     match section.parent {
       none => section.head_room == head_need(section.level)
@@ -48,6 +50,7 @@ pub type Outline {
 
 pub fn Outline.of(report: Group) -> Outline {
   claim rows_of(result.lines) == rows_in(report.items)
+  claim result.flow() == Flow.of(report)
 
   var outline = Outline {}
   outline.add_group(report, none)
@@ -56,7 +59,10 @@ pub fn Outline.of(report: Group) -> Outline {
 
 fn Outline.add_group(edit self, group: Group, parent: Size?) {
   from group
+  proved require if parent is some(above) { above < @sections.size }
   claim @sections.size > old @sections.size
+  claim every at, section in old @sections { @sections[at] == section }
+  claim @flow() == (old self).flow().with_group(group, parent, (old self).depth_below(parent))
   claim rows_of(@lines) == rows_of(old @lines) + rows_in(group.items)
 
   section = @add_section(group, parent)
@@ -66,7 +72,12 @@ fn Outline.add_group(edit self, group: Group, parent: Size?) {
     @add_line(Line { kind: :heading, name, index: section, height, section })
   }
 
+  spec opened = @flow()
+  spec depth = @sections[section].depth
+  spec known = @sections
   for at, item in group.items {
+    invariant @sections.size >= known.size and every i, each in known { @sections[i] == each }
+    invariant @flow() == opened.with_items(group.items, at, section, depth)
     invariant rows_of(@lines) == rows_of(old @lines) + rows_in(group.items[..at])
 
     match item {
@@ -105,12 +116,12 @@ fn Outline.add_row(edit self, row: Row, section: Size) {
 
   Row { name, height, amount } = row
   @add_line(Line { kind: :row, name, index: @row_count, height, amount, section })
-  @row_count += 1
 }
 
 fn Outline.add_line(edit self, take line: Line) {
   proved require line.kind is :heading | :row | :footer and line.section < @sections.size
 
+  if line.kind is :row { @row_count += 1 }
   @totals.push(@totals[@lines.size] + line.amount)
   @lines.push(line)
 }
@@ -203,6 +214,27 @@ pub fn Outline.too_tall(self, stuck: Stuck) -> Problem {
 }
 
 // The rest of this file is only for the proofs.
+
+pub spec fn Outline.flow(self) -> Flow {
+  Flow {
+    pieces: @lines.map(line => piece_of(line)),
+    groups: @sections.map(section => span_of(section)),
+  }
+}
+
+spec fn piece_of(line: Line) -> Piece {
+  Line { kind, name, index, height, amount, section } = line
+  Piece { kind, name, index, height, amount, group: section }
+}
+
+spec fn span_of(section: Section) -> Span {
+  Section { name, level, parent, depth, first, end, .. } = section
+  Span { name, level, parent, depth, first, end }
+}
+
+spec fn Outline.depth_below(self, parent: Size?) -> Int {
+  if parent is some(above) and @sections.get(above) is some(own) { own.depth + 1 } else { 0 }
+}
 
 pub spec fn rows_of(lines: [Line]) -> [Row] {
   lines
