@@ -1,7 +1,7 @@
 // Says what a report should look like, wherever its pages break. `paginate`'s claims compare its
 // answers with this. It's never compiled, and shares no code with the package.
 
-import ./pagination { Group, Item, Kind, Level }
+import ./pagination { Band, Group, Item, Kind, Level, Page, Row }
 import ./rules { rows_in }
 
 // A report as it would be on one endless page. Gap n is the place above piece n.
@@ -49,20 +49,14 @@ pub spec fn Flow.with_items(self, items: [Item], count: Int, group: Int, depth: 
   above = @with_items(items, count - 1, group, depth)
   match items[count - 1] {
     :group(inner) => above.with_group(inner, group, depth + 1)
-    :row(row) => {
-      index = above.pieces.count(piece => piece.kind is :row)
-      piece = Piece {
-        kind: :row,
-        name: row.name,
-        index,
-        height: row.height,
-        amount: row.amount,
-        group,
-      }
-
-      Flow { ..above, pieces: above.pieces + [piece] }
-    }
+    :row(row) => above.with_row(row, group)
   }
+}
+
+pub spec fn Flow.with_row(self, row: Row, group: Int) -> Flow {
+  Row { name, height, amount } = row
+  index = @pieces.count(piece => piece.kind is :row)
+  Flow { ..self, pieces: @pieces + [Piece { kind: :row, name, index, height, amount, group }] }
 }
 
 pub spec fn own_piece(kind: Kind, wanted: Int?, name: Str, group: Int) -> [Piece] {
@@ -76,4 +70,93 @@ pub spec fn sum_of(pieces: [Piece]) -> Int { pieces.sum(piece => piece.amount) }
 pub spec fn Flow.last_heading(self) -> Str? {
   last = try @pieces.last()
   if last.kind is :heading { last.name } else { none }
+}
+
+// Whether the pages have exactly the bands that they should, if they run from each cut to the next.
+pub spec fn Flow.is_printed(self, pages: [Page], cuts: [Size]) -> Bool {
+  pages.size == cuts.size - 1
+    and every at, page in pages { contents(page.bands) == @page(cuts[at], cuts[at + 1]) }
+}
+
+// What a band says, apart from its position and its page numbers.
+pub spec data Content { kind: Kind, name: Str, index: Int, depth: Int, height: Int, amount: Int }
+
+pub spec fn contents(bands: [Band]) -> [Content] { bands.map(band => content_of(band)) }
+
+pub spec fn content_of(band: Band) -> Content {
+  Band { kind, name, index, depth, height, amount, .. } = band
+  Content { kind, name, index, depth, height, amount }
+}
+
+// The bands of a page that runs from one gap to another.
+pub spec fn Flow.page(self, start: Int, end: Int) -> [Content] {
+  @head(@split_at(start), start) + @body(start, end) + @foot(@split_at(end), end)
+}
+
+pub spec fn Flow.body(self, start: Int, end: Int) -> [Content] {
+  range_list(start, end).flat_map(at => @piece_band(at))
+}
+
+pub spec fn Flow.piece_band(self, at: Int) -> [Content] {
+  Piece { kind, name, index, height, amount, group } = @pieces.get(at) else return []
+  if kind is not :row { return @group_band(group, at, kind, height) }
+
+  Span { depth, .. } = @groups.get(group) else return []
+  [Content { kind, name, index, depth, height, amount }]
+}
+
+// Below a break, each group that it splits repeats its heading and brings its total forward.
+pub spec fn Flow.head(self, split: [Int], gap: Int) -> [Content] {
+  split.reversed().flat_map(group => @own_head(group, gap))
+}
+
+pub spec fn Flow.own_head(self, group: Int, gap: Int) -> [Content] {
+  Span { level, .. } = @groups.get(group) else return []
+  @group_band(group, gap, :repeated_heading, level.repeated_heading else level.heading)
+    + @group_band(group, gap, :brought_forward, level.running_total)
+}
+
+// Above the break, each carries its total forward and says that it continues.
+pub spec fn Flow.foot(self, split: [Int], gap: Int) -> [Content] {
+  split.flat_map(group => @own_foot(group, gap))
+}
+
+pub spec fn Flow.own_foot(self, group: Int, gap: Int) -> [Content] {
+  Span { level, .. } = @groups.get(group) else return []
+  @group_band(group, gap, :carried_forward, level.running_total)
+    + @group_band(group, gap, :continuation_mark, level.continuation_mark)
+}
+
+// One of a group's bands, or nothing if the group doesn't ask for it.
+pub spec fn Flow.group_band(self, group: Int, gap: Int, kind: Kind, wanted: Int?) -> [Content] {
+  height = wanted else return []
+  Span { name, depth, .. } = @groups.get(group) else return []
+  [Content { kind, name, index: group, depth, height, amount: @total(group, gap) }]
+}
+
+// The sum of a group's rows above a gap.
+pub spec fn Flow.total(self, group: Int, gap: Int) -> Int {
+  Span { first, .. } = @groups.get(group) else return 0
+  if 0 <= first <= gap <= @pieces.size { sum_of(@pieces[first..gap]) } else { 0 }
+}
+
+// The groups that a break would split, innermost first. Those are the ones that the piece below it
+// is in, and that started above it.
+pub spec fn Flow.split_at(self, gap: Int) -> [Int] {
+  below = @pieces.get(gap) else return []
+  @started_above(below.group, gap)
+}
+
+// Those of a group and its ancestors that started above a gap.
+pub spec fn Flow.started_above(self, group: Int, gap: Int) -> [Int] {
+  decreases group
+
+  span = @groups.get(group) else return []
+  outer = if span.parent is some(parent) and 0 <= parent < group {
+    @started_above(parent, gap)
+  } else {
+    []
+  }
+
+  if span.first < gap { [group] + outer } else { outer }
 }

@@ -103,6 +103,12 @@ pub fn paginate(report: Group, page_height: Height) -> List<Page> fails Problem 
   // What's carried forward is what the next page brings forward.
   claim if succeeds { rules.totals_run_on(result) }
 
+  // Each page has just the bands that its groups ask for, and each total is the sum of its group's
+  // rows so far.
+  claim if succeeds {
+    any cuts: List<Size> { flow.is_printed(result, cuts) }
+  }
+
   // Nothing overlaps, or runs off the page.
   claim if succeeds {
     every page in result { rules.is_within(page.bands, page_height) }

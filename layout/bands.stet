@@ -1,5 +1,6 @@
 // Turns an outline into pages of bands, once the breaks have been chosen.
 
+import ../flow { content_of, contents }
 import ../pagination { Band, Height, Kind, Page }
 import ../rules {
   has_no_stranded_heading, height_of, is_within, rows_among, rows_on, totals, totals_run_on,
@@ -28,6 +29,7 @@ pub fn pages(outline: Outline, cuts: [Size]) -> List<Page> fails Overflow {
   }
 
   claim if succeeds { totals_run_on(result) }
+  claim if succeeds { outline.flow().is_printed(result, cuts) }
 
   extents = outline.sections.map(section => Extent {
     first: cuts.partition_point(cut => cut <= section.first),
@@ -38,6 +40,9 @@ pub fn pages(outline: Outline, cuts: [Size]) -> List<Page> fails Overflow {
   for number in 1..cuts.size {
     invariant rows_on(pages) == rows_of(outline.lines[..cuts[number - 1]])
     invariant every at, page in pages { carries(outline, page.bands, cuts[at], cuts[at + 1]) }
+    invariant every at, page in pages {
+      contents(page.bands) == outline.flow().page(cuts[at], cuts[at + 1])
+    }
 
     pages.push(Sheet { outline, extents, number }.page(cuts[number - 1], cuts[number]))
   }
@@ -55,6 +60,7 @@ fn Sheet.page(self, start: Size, end: Size) -> Page fails Overflow {
 
   claim if succeeds { is_within(result.bands, @outline.page_height(start, end)) }
   claim if succeeds { carries(@outline, result.bands, start, end) }
+  claim if succeeds { contents(result.bands) == @outline.flow().page(start, end) }
 
   head = @head(start)
   body = @body(start, end)
@@ -72,6 +78,7 @@ fn Sheet.body(self, start: Size, end: Size) -> List<Band> fails Overflow {
       and (every at, band in result { band.kind == @outline.lines[start + at].kind })
       and rows_among(result) == rows_of(@outline.lines[start..end])
       and height_of(result) == length_of(@outline.lines[start..end])
+      and contents(result) == @outline.flow().body(start, end)
   }
 
   var bands = List<Band>()
@@ -80,6 +87,7 @@ fn Sheet.body(self, start: Size, end: Size) -> List<Band> fails Overflow {
     invariant every done, band in bands { band.kind == @outline.lines[start + done].kind }
     invariant rows_among(bands) == rows_of(@outline.lines[start..at])
     invariant height_of(bands) == length_of(@outline.lines[start..at])
+    invariant contents(bands) == @outline.flow().body(start, at)
 
     bands.push(@line_band(at))
   }
@@ -95,6 +103,10 @@ fn Sheet.head(self, gap: Size) -> List<Band> fails Overflow {
 
   claim if succeeds { height_of(result) == @outline.head_at(gap) }
   claim if succeeds {
+    contents(result) == @outline.flow().head(@outline.flow().split_at(gap), gap)
+  }
+
+  claim if succeeds {
     totals(result, :brought_forward).reversed() == @outline.carried_at(gap)
   }
 
@@ -102,6 +114,7 @@ fn Sheet.head(self, gap: Size) -> List<Band> fails Overflow {
   open = @outline.open_sections(gap)
   for at, section in reverse open {
     invariant height_of(bands) == @outline.head_needs(open[at..])
+    invariant contents(bands) == @outline.flow().head(open[at..], gap)
     invariant totals(bands, :brought_forward).reversed() == @outline.running_totals(open[at..], gap)
 
     spec before = bands
@@ -114,6 +127,8 @@ fn Sheet.head(self, gap: Size) -> List<Band> fails Overflow {
       bands.push(@group_band(section, gap, :brought_forward, height))
     }
 
+    prove contents(bands) == contents(before) + @outline.flow().own_head(section, gap)
+    prove open[at..].reversed() == open[at + 1..].reversed() + [section]
     spec added = @outline.running_totals([section], gap)
     prove totals(bands, :brought_forward) == totals(before, :brought_forward) + added
     prove added.reversed() == added
@@ -132,12 +147,17 @@ fn Sheet.foot(self, gap: Size) -> List<Band> fails Overflow {
   }
 
   claim if succeeds { height_of(result) == @outline.foot_at(gap) }
+  claim if succeeds {
+    contents(result) == @outline.flow().foot(@outline.flow().split_at(gap), gap)
+  }
+
   claim if succeeds { totals(result, :carried_forward) == @outline.carried_at(gap) }
 
   var bands = List<Band>()
   open = @outline.open_sections(gap)
   for at, section in open {
     invariant height_of(bands) == @outline.foot_needs(open[..at])
+    invariant contents(bands) == @outline.flow().foot(open[..at], gap)
     invariant totals(bands, :carried_forward) == @outline.running_totals(open[..at], gap)
 
     level = @outline.sections[section].level
@@ -154,6 +174,9 @@ fn Sheet.foot(self, gap: Size) -> List<Band> fails Overflow {
 }
 
 fn Sheet.line_band(self, at: Size) -> Band fails Overflow {
+  proved require at < @outline.lines.size
+  claim if succeeds { [content_of(result)] == @outline.flow().piece_band(at) }
+
   line = @outline.lines[at]
   if line.kind is not :row { return @group_band(line.section, at, line.kind, line.height) }
 
@@ -162,6 +185,12 @@ fn Sheet.line_band(self, at: Size) -> Band fails Overflow {
 
 fn Sheet.group_band(self, section: Size, gap: Size, kind: Kind, height: Height) -> Band
     fails Overflow {
+  proved require section < @outline.sections.size
+    and @outline.sections[section].first <= gap <= @outline.lines.size
+  claim if succeeds {
+    [content_of(result)] == @outline.flow().group_band(section, gap, kind, height)
+  }
+
   name = @outline.sections[section].name
   @band(Line { kind, name, index: section, height, amount: @outline.total(section, gap), section })
 }
@@ -185,6 +214,7 @@ fn Sheet.band(self, line: Line) -> Band {
 fn stack(edit bands: [Band]) {
   claim bands.size == old bands.size
   claim every i, band in bands { band == Band { ..(old bands)[i], top: band.top } }
+  claim contents(bands) == contents(old bands)
   claim rows_among(bands) == rows_among(old bands)
   claim totals(bands, :brought_forward) == totals(old bands, :brought_forward)
   claim totals(bands, :carried_forward) == totals(old bands, :carried_forward)

@@ -37,12 +37,17 @@ pub type Outline {
   claim every line in @lines {
     line.kind is :heading | :row | :footer and line.section < @sections.size
   }
+  claim every at, line in @lines { @sections[line.section].first <= at }
+  claim @totals.size == @lines.size + 1
+  claim every gap, total in @totals { total == @lines[..gap].sum(line => line.amount) }
+  claim every section in @sections { section.first <= section.end <= @lines.size }
   claim @row_count == @lines.count(line => line.kind is :row)
   claim every at, section in @sections {
     match section.parent {
       none => section.head_room == head_need(section.level)
         and section.foot_room == foot_need(section.level)
       some(parent) => parent < at
+        and @sections[parent].first <= section.first
         and section.head_room == @sections[parent].head_room + head_need(section.level)
         and section.foot_room == @sections[parent].foot_room + foot_need(section.level)
     }
@@ -113,6 +118,7 @@ fn Outline.add_section(edit self, group: Group, parent: Size?) -> Size {
 fn Outline.add_row(edit self, row: Row, section: Size) {
   from row
   proved require section < @sections.size
+  claim @flow() == (old self).flow().with_row(row, section)
 
   Row { name, height, amount } = row
   @add_line(Line { kind: :row, name, index: @row_count, height, amount, section })
@@ -120,6 +126,8 @@ fn Outline.add_row(edit self, row: Row, section: Size) {
 
 fn Outline.add_line(edit self, take line: Line) {
   proved require line.kind is :heading | :row | :footer and line.section < @sections.size
+  claim @sections == old @sections and @lines == old @lines + [line]
+  claim @flow() == Flow { ..(old self).flow(), pieces: (old self).flow().pieces + [piece_of(line)] }
 
   if line.kind is :row { @row_count += 1 }
   @totals.push(@totals[@lines.size] + line.amount)
@@ -131,7 +139,8 @@ pub data Overflow { group: Text }
 
 // Returns the total of a section's rows above a gap.
 pub fn Outline.total(self, section: Size, gap: Size) -> Int fails Overflow {
-  claim if succeeds { result == @exact_total(section, gap) }
+  proved require section < @sections.size and @sections[section].first <= gap <= @lines.size
+  claim if succeeds { result == @flow().total(section, gap) }
 
   Int.of(@totals[gap] - @totals[@sections[section].first])
     else fail Overflow { group: @sections[section].name }
@@ -158,13 +167,22 @@ fn Outline.innermost_open(self, gap: Size) -> Size? {
 // Returns all the sections that have lines on both sides of a gap, innermost first.
 pub fn Outline.open_sections(self, gap: Size) -> List<Size> {
   claim result == @lineage(@innermost_at(gap))
-  claim every section in result { section < @sections.size }
+  claim result == @flow().split_at(gap)
+  claim every section in result {
+    section < @sections.size and @sections[section].first < gap < @lines.size
+  }
+
   claim @head_needs(result) == @head_at(gap)
   claim @foot_needs(result) == @foot_at(gap)
 
+  proof if @lines.get(gap) is some(line) { lineage_is_split(self, line.section, gap) }
   var open = List<Size>(), next = @innermost_open(gap)
   while next is some(section) {
     decreases if next is some(at) { at + 1 } else { 0 }
+    invariant if next is some(at) {
+      at < @sections.size and @sections[at].first < gap < @lines.size
+    }
+
     invariant open + @lineage(next) == @lineage(@innermost_at(gap))
     invariant @head_needs(open) + @head_room(next) == @head_at(gap)
     invariant @foot_needs(open) + @foot_room(next) == @foot_at(gap)
@@ -313,18 +331,23 @@ pub spec fn Outline.lineage(self, section: Size?) -> [Size] {
   [at] + @lineage(own.parent)
 }
 
-pub spec fn Outline.exact_total(self, section: Size, gap: Int) -> Int {
-  own = @sections.get(section) else return 0
-  (@totals.get(gap) else 0) - (@totals.get(own.first) else 0)
-}
-
 // The totals that some sections would carry across a gap.
 pub spec fn Outline.running_totals(self, open: [Size], gap: Int) -> [(Size, Int)] {
   open
     .filter(at => @sections.get(at) is some(section) and section.level.running_total is not none)
-    .map(at => (at, @exact_total(at, gap)))
+    .map(at => (at, @flow().total(at, gap)))
 }
 
 pub spec fn Outline.carried_at(self, gap: Int) -> [(Size, Int)] {
   @running_totals(@lineage(@innermost_at(gap)), gap)
+}
+
+// Once a section started above a gap, so did all of its ancestors.
+proof fn lineage_is_split(outline: Outline, section: Size, gap: Int) {
+  require section < outline.sections.size
+  claim outline.lineage(outline.started_above(section, gap))
+    == outline.flow().started_above(section, gap)
+  decreases section
+
+  if outline.sections[section].parent is some(parent) { lineage_is_split(outline, parent, gap) }
 }
