@@ -149,6 +149,7 @@ pub spec fn Flow.split_at(self, gap: Int) -> [Int] {
 
 // Those of a group and its ancestors that started above a gap.
 pub spec fn Flow.started_above(self, group: Int, gap: Int) -> [Int] {
+  claim result.size == 0 or any span in @groups { span.first < gap }
   decreases group
 
   span = @groups.get(group) else return []
@@ -160,3 +161,27 @@ pub spec fn Flow.started_above(self, group: Int, gap: Int) -> [Int] {
 
   if span.first < gap { [group] + outer } else { outer }
 }
+
+// Whether these cuts break the whole report into pages that fit.
+pub spec fn Flow.fits(self, cuts: [Size], limit: Int) -> Bool {
+  cuts.size > 0
+    and cuts[0] == 0
+    and cuts[cuts.size - 1] == @pieces.size
+    and every i in 1..cuts.size { @is_page(cuts[i - 1], cuts[i], limit) }
+}
+
+pub spec fn Flow.is_page(self, start: Int, end: Int, limit: Int) -> Bool {
+  0 <= start < end and @can_break(end) and @page_height(start, end) <= limit
+}
+
+// A page can break anywhere but below a heading.
+pub spec fn Flow.can_break(self, gap: Int) -> Bool {
+  gap == 0 or (@pieces.get(gap - 1) is some(above) and above.kind is not :heading)
+}
+
+pub spec fn Flow.page_height(self, start: Int, end: Int) -> Int {
+  opaque
+  room_for(@page(start, end))
+}
+
+pub spec fn room_for(bands: [Content]) -> Int { bands.sum(band => band.height) }

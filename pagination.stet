@@ -106,7 +106,9 @@ pub fn paginate(report: Group, page_height: Height) -> List<Page> fails Problem 
   // Each page has just the bands that its groups ask for, and each total is the sum of its group's
   // rows so far.
   claim if succeeds {
-    any cuts: List<Size> { flow.is_printed(result, cuts) }
+    any cuts: List<Size> {
+      flow.fits(cuts, page_height) and flow.is_printed(result, cuts)
+    }
   }
 
   // Nothing overlaps, or runs off the page.
@@ -116,7 +118,7 @@ pub fn paginate(report: Group, page_height: Height) -> List<Page> fails Problem 
 
   // Nothing is called too tall if there's any way to break the report into pages that fit.
   claim if fails :row_too_tall(_) | :footer_too_tall(_) {
-    every cuts: List<Size> { not Outline.of(report).fits(cuts, page_height) }
+    every cuts: List<Size> { not flow.fits(cuts, page_height) }
   }
 
   // A report is refused for ending in a heading just when it does, and by that heading's name.
@@ -132,7 +134,7 @@ pub fn paginate(report: Group, page_height: Height) -> List<Page> fails Problem 
 
   gaps = outline.gaps()
   prove every other: List<Size> {
-    if outline.fits(other, page_height) { breaks.is_pagination(gaps, other, page_height) }
+    if flow.fits(other, page_height) { breaks.is_pagination(gaps, other, page_height) }
   }
 
   cuts = breaks.choose(gaps, outline.keeps(), page_height) catch stuck {

@@ -1,11 +1,11 @@
 // Turns an outline into pages of bands, once the breaks have been chosen.
 
-import ../flow { content_of, contents }
+import ../flow { content_of, contents, room_for }
 import ../pagination { Band, Height, Kind, Page }
 import ../rules {
   has_no_stranded_heading, height_of, is_within, rows_among, rows_on, totals, totals_run_on,
 }
-import ./outline { Line, Outline, Overflow, length_of, repeated_heading, rows_of }
+import ./outline { Line, Outline, Overflow, repeated_heading, rows_of }
 
 // The numbers of the first and last pages that a section is on.
 data Extent { first: Size, last: Size }
@@ -24,7 +24,7 @@ pub fn pages(outline: Outline, cuts: [Size]) -> List<Page> fails Overflow {
 
   claim if succeeds {
     result.size == cuts.size - 1 and every at, page in result {
-      is_within(page.bands, outline.page_height(cuts[at], cuts[at + 1]))
+      is_within(page.bands, outline.flow().page_height(cuts[at], cuts[at + 1]))
     }
   }
 
@@ -58,7 +58,10 @@ fn Sheet.page(self, start: Size, end: Size) -> Page fails Overflow {
     rows_among(result.bands) == rows_of(@outline.lines[start..end])
   }
 
-  claim if succeeds { is_within(result.bands, @outline.page_height(start, end)) }
+  claim if succeeds {
+    is_within(result.bands, @outline.flow().page_height(start, end))
+  }
+
   claim if succeeds { carries(@outline, result.bands, start, end) }
   claim if succeeds { contents(result.bands) == @outline.flow().page(start, end) }
 
@@ -77,7 +80,6 @@ fn Sheet.body(self, start: Size, end: Size) -> List<Band> fails Overflow {
     result.size == end - start
       and (every at, band in result { band.kind == @outline.lines[start + at].kind })
       and rows_among(result) == rows_of(@outline.lines[start..end])
-      and height_of(result) == length_of(@outline.lines[start..end])
       and contents(result) == @outline.flow().body(start, end)
   }
 
@@ -86,7 +88,6 @@ fn Sheet.body(self, start: Size, end: Size) -> List<Band> fails Overflow {
     invariant bands.size == at - start
     invariant every done, band in bands { band.kind == @outline.lines[start + done].kind }
     invariant rows_among(bands) == rows_of(@outline.lines[start..at])
-    invariant height_of(bands) == length_of(@outline.lines[start..at])
     invariant contents(bands) == @outline.flow().body(start, at)
 
     bands.push(@line_band(at))
@@ -101,7 +102,6 @@ fn Sheet.head(self, gap: Size) -> List<Band> fails Overflow {
     every band in result { band.kind is :repeated_heading | :brought_forward }
   }
 
-  claim if succeeds { height_of(result) == @outline.head_at(gap) }
   claim if succeeds {
     contents(result) == @outline.flow().head(@outline.flow().split_at(gap), gap)
   }
@@ -113,7 +113,6 @@ fn Sheet.head(self, gap: Size) -> List<Band> fails Overflow {
   var bands = List<Band>()
   open = @outline.open_sections(gap)
   for at, section in reverse open {
-    invariant height_of(bands) == @outline.head_needs(open[at..])
     invariant contents(bands) == @outline.flow().head(open[at..], gap)
     invariant totals(bands, :brought_forward).reversed() == @outline.running_totals(open[at..], gap)
 
@@ -146,7 +145,6 @@ fn Sheet.foot(self, gap: Size) -> List<Band> fails Overflow {
     every band in result { band.kind is :carried_forward | :continuation_mark }
   }
 
-  claim if succeeds { height_of(result) == @outline.foot_at(gap) }
   claim if succeeds {
     contents(result) == @outline.flow().foot(@outline.flow().split_at(gap), gap)
   }
@@ -156,7 +154,6 @@ fn Sheet.foot(self, gap: Size) -> List<Band> fails Overflow {
   var bands = List<Band>()
   open = @outline.open_sections(gap)
   for at, section in open {
-    invariant height_of(bands) == @outline.foot_needs(open[..at])
     invariant contents(bands) == @outline.flow().foot(open[..at], gap)
     invariant totals(bands, :carried_forward) == @outline.running_totals(open[..at], gap)
 
@@ -218,7 +215,7 @@ fn stack(edit bands: [Band]) {
   claim rows_among(bands) == rows_among(old bands)
   claim totals(bands, :brought_forward) == totals(old bands, :brought_forward)
   claim totals(bands, :carried_forward) == totals(old bands, :carried_forward)
-  claim is_within(bands, height_of(old bands))
+  claim is_within(bands, room_for(contents(old bands)))
 
   var top = 0
   for at, edit band in bands {
@@ -228,6 +225,7 @@ fn stack(edit bands: [Band]) {
     top += band.height
   }
 
+  prove height_of(old bands) == room_for(contents(old bands))
   proof tops_are_ignored(bands, old bands)
 }
 

@@ -1,6 +1,6 @@
 // Flattens a report into the lines that it would have on one endless page.
 
-import ../flow { Flow, Piece, Span, own_piece }
+import ../flow { Flow, Piece, Span, room_for }
 import ../pagination { Group, Height, Kind, Level, Problem, Row, TooTall }
 import ../rules { rows_in }
 import ./breaks { Gap, Keep, Stuck }
@@ -166,14 +166,10 @@ fn Outline.innermost_open(self, gap: Size) -> Size? {
 
 // Returns all the sections that have lines on both sides of a gap, innermost first.
 pub fn Outline.open_sections(self, gap: Size) -> List<Size> {
-  claim result == @lineage(@innermost_at(gap))
   claim result == @flow().split_at(gap)
   claim every section in result {
     section < @sections.size and @sections[section].first < gap < @lines.size
   }
-
-  claim @head_needs(result) == @head_at(gap)
-  claim @foot_needs(result) == @foot_at(gap)
 
   proof if @lines.get(gap) is some(line) { lineage_is_split(self, line.section, gap) }
   var open = List<Size>(), next = @innermost_open(gap)
@@ -184,8 +180,6 @@ pub fn Outline.open_sections(self, gap: Size) -> List<Size> {
     }
 
     invariant open + @lineage(next) == @lineage(@innermost_at(gap))
-    invariant @head_needs(open) + @head_room(next) == @head_at(gap)
-    invariant @foot_needs(open) + @foot_room(next) == @foot_at(gap)
 
     open.push(section)
     next = @sections[section].parent
@@ -196,13 +190,12 @@ pub fn Outline.open_sections(self, gap: Size) -> List<Size> {
 
 // Returns the gap above each line, and then the one below the last.
 pub fn Outline.gaps(self) -> List<Gap> {
-  claim result.size == @lines.size + 1
-  claim every at, line in @lines { result[at + 1].can_break == (line.kind is not :heading) }
-  claim every at, gap in result { @measures(at, gap) }
+  claim describes(result, @flow())
 
   var gaps: List<Gap> = [Gap { top: 0, bottom: 0, can_break: true }], y: i128 = 0
   for at, line in @lines {
     invariant y == length_of(@lines[..at]) and gaps.size == at + 1
+    invariant every i, gap in gaps { @measures(i, gap) and gap.can_break == @flow().can_break(i) }
 
     y += line.height
     open = @innermost_open(at + 1)
@@ -213,6 +206,7 @@ pub fn Outline.gaps(self) -> List<Gap> {
     })
   }
 
+  proof measures_are_right(self, gaps)
   gaps
 }
 
@@ -260,7 +254,7 @@ pub spec fn rows_of(lines: [Line]) -> [Row] {
     .map(line => Row { name: line.name, height: line.height, amount: line.amount })
 }
 
-pub spec fn length_of(lines: [Line]) -> Int { lines.sum(line => line.height) }
+spec fn length_of(lines: [Line]) -> Int { lines.sum(line => line.height) }
 
 spec fn head_need(level: Level) -> Int {
   ((level.repeated_heading else level.heading) else 0) + (level.running_total else 0)
@@ -268,14 +262,6 @@ spec fn head_need(level: Level) -> Int {
 
 spec fn foot_need(level: Level) -> Int {
   (level.running_total else 0) + (level.continuation_mark else 0)
-}
-
-pub spec fn Outline.head_needs(self, open: [Size]) -> Int {
-  open.sum(at => if @sections.get(at) is some(section) { head_need(section.level) } else { 0 })
-}
-
-pub spec fn Outline.foot_needs(self, open: [Size]) -> Int {
-  open.sum(at => if @sections.get(at) is some(section) { foot_need(section.level) } else { 0 })
 }
 
 // The nearest of a section and its ancestors that starts above a gap.
@@ -292,38 +278,37 @@ spec fn Outline.innermost_at(self, gap: Int) -> Size? {
 }
 
 // The room that's kept at the top of a page that starts at a gap.
-pub spec fn Outline.head_at(self, gap: Int) -> Int {
+spec fn Outline.head_at(self, gap: Int) -> Int {
   if @innermost_at(gap) is some(section) { @sections[section].head_room } else { 0 }
 }
 
 // The room that's kept at the foot of a page that ends at a gap.
-pub spec fn Outline.foot_at(self, gap: Int) -> Int {
+spec fn Outline.foot_at(self, gap: Int) -> Int {
   if @innermost_at(gap) is some(section) { @sections[section].foot_room } else { 0 }
 }
 
-pub spec fn Outline.page_height(self, start: Int, end: Int) -> Int {
+spec fn Outline.page_height(self, start: Int, end: Int) -> Int {
   @head_at(start) + length_of(@lines[start..end]) + @foot_at(end)
 }
 
-// Whether these cuts make pages that all fit, and that don't end on a heading.
-pub spec fn Outline.fits(self, cuts: [Size], limit: Int) -> Bool {
-  cuts.size > 0
-    and cuts[0] == 0
-    and cuts[cuts.size - 1] == @lines.size
-    and every i in 1..cuts.size {
-      cuts[i - 1] < cuts[i] <= @lines.size
-        and @lines[cuts[i] - 1].kind is not :heading
-        and @page_height(cuts[i - 1], cuts[i]) <= limit
+// Whether the gaps say where a flow's pages can break, and how tall each page would be.
+pub spec fn describes(gaps: [Gap], flow: Flow) -> Bool {
+  gaps.size == flow.pieces.size + 1
+    and (every at, gap in gaps { gap.can_break == flow.can_break(at) })
+    and every end in 0..gaps.size {
+      every start in 0..end {
+        flow.page_height(start, end) == gaps[end].bottom - gaps[start].top
+      }
     }
 }
 
-pub spec fn Outline.measures(self, at: Int, gap: Gap) -> Bool {
+spec fn Outline.measures(self, at: Int, gap: Gap) -> Bool {
   gap.top == length_of(@lines[..at]) - @head_at(at)
     and gap.bottom == length_of(@lines[..at]) + @foot_at(at)
 }
 
 // A section and its ancestors, innermost first.
-pub spec fn Outline.lineage(self, section: Size?) -> [Size] {
+spec fn Outline.lineage(self, section: Size?) -> [Size] {
   decreases if section is some(at) { at + 1 } else { 0 }
 
   at = section else return []
@@ -332,14 +317,14 @@ pub spec fn Outline.lineage(self, section: Size?) -> [Size] {
 }
 
 // The totals that some sections would carry across a gap.
-pub spec fn Outline.running_totals(self, open: [Size], gap: Int) -> [(Size, Int)] {
+pub spec fn Outline.running_totals(self, open: [Int], gap: Int) -> [(Int, Int)] {
   open
     .filter(at => @sections.get(at) is some(section) and section.level.running_total is not none)
     .map(at => (at, @flow().total(at, gap)))
 }
 
-pub spec fn Outline.carried_at(self, gap: Int) -> [(Size, Int)] {
-  @running_totals(@lineage(@innermost_at(gap)), gap)
+pub spec fn Outline.carried_at(self, gap: Int) -> [(Int, Int)] {
+  @running_totals(@flow().split_at(gap), gap)
 }
 
 // Once a section started above a gap, so did all of its ancestors.
@@ -350,4 +335,67 @@ proof fn lineage_is_split(outline: Outline, section: Size, gap: Int) {
   decreases section
 
   if outline.sections[section].parent is some(parent) { lineage_is_split(outline, parent, gap) }
+}
+
+proof fn measures_are_right(outline: Outline, gaps: [Gap]) {
+  require gaps.size == outline.lines.size + 1, every at, gap in gaps { outline.measures(at, gap) }
+  claim every end in 0..gaps.size {
+    every start in 0..end {
+      outline.flow().page_height(start, end) == gaps[end].bottom - gaps[start].top
+    }
+  } by {
+    page_height_is_right(outline, start, end)
+    prove outline.measures(start, gaps[start]) and outline.measures(end, gaps[end])
+    prove outline.lines[..end] == outline.lines[..start] + outline.lines[start..end]
+    prove length_of(outline.lines[..end])
+      == length_of(outline.lines[..start]) + length_of(outline.lines[start..end])
+  }
+}
+
+// The room that's kept for a page is the sum of its bands' heights.
+proof fn page_height_is_right(outline: Outline, start: Size, end: Size) {
+  require start <= end <= outline.lines.size
+  claim outline.flow().page_height(start, end) == outline.page_height(start, end)
+
+  spec flow = outline.flow()
+  if outline.lines.get(start) is some(line) { lineage_is_split(outline, line.section, start) }
+  if outline.lines.get(end) is some(line) { lineage_is_split(outline, line.section, end) }
+  if outline.innermost_at(start) is some(section) { rooms_are_right(outline, section, start) }
+  if outline.innermost_at(end) is some(section) { rooms_are_right(outline, section, end) }
+  length_is_right(outline, start, end)
+  prove room_for(flow.head(flow.split_at(start), start)) == outline.head_at(start)
+  prove room_for(flow.foot(flow.split_at(end), end)) == outline.foot_at(end)
+}
+
+proof fn rooms_are_right(outline: Outline, section: Size, gap: Int) {
+  require section < outline.sections.size
+
+  spec flow = outline.flow()
+  claim room_for(flow.head(outline.lineage(section), gap)) == outline.sections[section].head_room
+  claim room_for(flow.foot(outline.lineage(section), gap)) == outline.sections[section].foot_room
+
+  decreases section
+
+  spec own = outline.sections[section]
+  spec outer = outline.lineage(own.parent)
+  if own.parent is some(parent) { rooms_are_right(outline, parent, gap) }
+  prove outline.lineage(section).reversed() == outer.reversed() + [section]
+  prove flow.head(outline.lineage(section), gap)
+    == flow.head(outer, gap) + flow.own_head(section, gap)
+  prove flow.foot(outline.lineage(section), gap)
+    == flow.own_foot(section, gap) + flow.foot(outer, gap)
+  prove room_for(flow.own_head(section, gap)) == head_need(own.level)
+  prove room_for(flow.own_foot(section, gap)) == foot_need(own.level)
+}
+
+proof fn length_is_right(outline: Outline, start: Size, end: Size) {
+  require start <= end <= outline.lines.size
+  claim room_for(outline.flow().body(start, end)) == length_of(outline.lines[start..end])
+  decreases end
+
+  if start < end {
+    length_is_right(outline, start, end - 1)
+    prove outline.flow().body(start, end)
+      == outline.flow().body(start, end - 1) + outline.flow().piece_band(end - 1)
+  }
 }
