@@ -1,7 +1,7 @@
 // Says what a report should look like, wherever its pages break. `paginate`'s claims compare its
 // answers with this. It's never compiled, and shares no code with the package.
 
-import ./pagination { Band, Group, Item, Kind, Level, Page, Row }
+import ./pagination { Band, Group, Item, Kind, Level, Page, Row, TooTall }
 import ./rules { rows_in }
 
 // A report as it would be on one endless page. Gap n is the place above piece n.
@@ -185,3 +185,41 @@ pub spec fn Flow.page_height(self, start: Int, end: Int) -> Int {
 }
 
 pub spec fn room_for(bands: [Content]) -> Int { bands.sum(band => band.height) }
+
+// Whether a refusal names the first piece that no page has room for, and the room that it needs.
+pub spec fn Flow.is_to_blame(self, kind: Kind, culprit: TooTall, limit: Int) -> Bool {
+  culprit.needed > limit and any at, piece in @pieces {
+    (piece.kind, piece.name, piece.index) == (kind, culprit.name, culprit.index)
+      and @is_next(at, limit)
+      and @needs(at, culprit.needed, limit)
+  }
+}
+
+// Whether pages that fit can hold every row and footer above a piece.
+pub spec fn Flow.is_next(self, at: Int, limit: Int) -> Bool {
+  any start in 0..=at {
+    @is_reached(start, limit) and every gap in start + 1..=at { not @can_break(gap) }
+  }
+}
+
+// Whether `needed` is the least height of a page that has a piece on it, however the pages before
+// that one are broken to fit.
+pub spec fn Flow.needs(self, at: Int, needed: Int, limit: Int) -> Bool {
+  (every start in 0..=at {
+    every end in at + 1..=@pieces.size {
+      if @is_reached(start, limit) and @can_break(end) { @page_height(start, end) >= needed }
+    }
+  })
+    and any start in 0..=at {
+      any end in at + 1..=@pieces.size {
+        @is_reached(start, limit) and @can_break(end) and @page_height(start, end) == needed
+      }
+    }
+}
+
+// Whether pages that fit can run from the start of the report to a gap.
+pub spec fn Flow.is_reached(self, gap: Int, limit: Int) -> Bool {
+  decreases gap
+
+  gap == 0 or any start in 0..gap { @is_reached(start, limit) and @is_page(start, gap, limit) }
+}

@@ -6,7 +6,7 @@ pub module
 import ./flow { Flow }
 import ./layout/bands
 import ./layout/breaks
-import ./layout/outline { Outline }
+import ./layout/outline { Outline, next_is_to_blame }
 import ./rules
 
 // A whole number of any unit, such as lines or hundredths of a point.
@@ -121,6 +121,10 @@ pub fn paginate(report: Group, page_height: Height) -> List<Page> fails Problem 
     every cuts: List<Size> { not flow.fits(cuts, page_height) }
   }
 
+  // What's named is the first row or footer that no page has room for.
+  claim if fails :row_too_tall(row) { flow.is_to_blame(:row, row, page_height) }
+  claim if fails :footer_too_tall(group) { flow.is_to_blame(:footer, group, page_height) }
+
   // A report is refused for ending in a heading just when it does, and by that heading's name.
   claim (fails :ends_in_heading(_)) == (flow.last_heading() is not none)
   claim if fails :ends_in_heading(name) { flow.last_heading() == name }
@@ -133,11 +137,13 @@ pub fn paginate(report: Group, page_height: Height) -> List<Page> fails Problem 
   }
 
   gaps = outline.gaps()
+  spec measured = gaps
   prove every other: List<Size> {
     if flow.fits(other, page_height) { breaks.is_pagination(gaps, other, page_height) }
   }
 
   cuts = breaks.choose(gaps, outline.keeps(), page_height) catch stuck {
+    proof next_is_to_blame(flow, measured, stuck, page_height)
     fail outline.too_tall(stuck)
   }
 

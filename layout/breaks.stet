@@ -39,6 +39,8 @@ pub fn choose(take gaps: List<Gap>, keeps: [Keep], page_height: Int) -> List<Siz
     every other: List<Size> { not is_pagination(old gaps, other, page_height) }
   }
 
+  claim if fails Stuck(stuck) { is_stuck(old gaps, stuck, page_height) }
+
   var outlooks = look_ahead(gaps, page_height)
   prove every other: List<Size> {
     if is_pagination(gaps, other, page_height) { outlooks[0].is_usable }
@@ -46,6 +48,7 @@ pub fn choose(take gaps: List<Gap>, keeps: [Keep], page_height: Int) -> List<Siz
     cut_is_usable(gaps, outlooks, page_height, other, 0)
   }
 
+  proof reaching_a_usable_gap(gaps, outlooks, page_height, gaps.size - 1)
   if not outlooks[0].is_usable { fail find_stuck(gaps, page_height) }
 
   small = small_keeps(gaps, keeps, page_height)
@@ -91,6 +94,8 @@ fn look_ahead(gaps: [Gap], page_height: Int) -> List<Outlook> {
 
 // Returns the keeps that fit on a fresh page, along with any headings just above them.
 fn small_keeps(gaps: [Gap], keeps: [Keep], page_height: Int) -> List<Keep> {
+  proved require gaps.size > 0 and gaps[gaps.size - 1].can_break
+
   if keeps.is_empty() { return [] }
 
   tops = fresh_tops(gaps)
@@ -110,9 +115,16 @@ fn fresh_tops(gaps: [Gap]) -> List<i128> {
 
 // Returns, for each gap, the least bottom of the breaks at or below it.
 fn least_bottoms(gaps: [Gap]) -> List<i128> {
+  proved require gaps.size > 0 and gaps[gaps.size - 1].can_break
+  claim result.size == gaps.size
+    and every at, bottom in result { is_least_bottom(gaps, at, bottom) }
+
   last = gaps.size - 1
   var bottoms = List.filled(gaps.size, gaps[last].bottom)
   for at in reverse 0..last {
+    invariant bottoms.size == gaps.size
+    invariant every done in at..gaps.size { is_least_bottom(gaps, done, bottoms[done]) }
+
     later = bottoms[at + 1]
     bottoms[at] = if gaps[at].can_break { min(gaps[at].bottom, later) } else { later }
   }
@@ -166,17 +178,34 @@ fn page_end(gaps: [Gap], outlooks: [Outlook], start: Size, limit: i128) -> Size 
 
 // Finds how far pages can get, in a report that can't be laid out.
 fn find_stuck(gaps: [Gap], page_height: Int) -> Stuck {
+  proved require gaps.size > 0 and gaps[gaps.size - 1].can_break
+  proved require not is_reached(gaps, gaps.size - 1, page_height)
+  claim is_stuck(gaps, result, page_height)
+
   var furthest = 0, best_top = gaps[0].top
   for at in 1..gaps.size {
+    invariant 0 <= furthest < at and is_reached(gaps, furthest, page_height)
+    invariant any best in 0..=furthest {
+      is_reached(gaps, best, page_height) and gaps[best].top == best_top
+    }
+
+    invariant every done in 0..at {
+      if is_reached(gaps, done, page_height) { done <= furthest and gaps[done].top <= best_top }
+    }
+
+    invariant every end in furthest + 1..at {
+      if gaps[end].can_break { gaps[end].bottom - best_top > page_height }
+    }
+
+    prove is_reached(gaps, at, page_height)
+      == (gaps[at].can_break and gaps[at].bottom - best_top <= page_height)
     if gaps[at].can_break and gaps[at].bottom - best_top <= page_height {
       furthest = at
       best_top = max(best_top, gaps[at].top)
     }
   }
 
-  nearest = gaps[furthest + 1..].filter(gap => gap.can_break).min_by(gap => gap.bottom)
-    else panic("pages can't get as far as the last gap")
-  Stuck { at: furthest, needed: nearest.bottom - best_top }
+  Stuck { at: furthest, needed: least_bottoms(gaps)[furthest + 1] - best_top }
 }
 
 // The rest of this file is only for the proofs.
@@ -192,6 +221,42 @@ pub spec fn is_pagination(gaps: [Gap], cuts: [Size], page_height: Int) -> Bool {
     and cuts[0] == 0
     and cuts[cuts.size - 1] == gaps.size - 1
     and every i in 1..cuts.size { is_page(gaps, cuts[i - 1], cuts[i], page_height) }
+}
+
+// Whether pages can run from the first gap to this one.
+pub spec fn is_reached(gaps: [Gap], at: Int, page_height: Int) -> Bool {
+  decreases at
+
+  at == 0 or any start in 0..at {
+    is_reached(gaps, start, page_height) and is_page(gaps, start, at, page_height)
+  }
+}
+
+// Whether pages reach a gap, and `needed` is the least height of a further page that gets past it.
+pub spec fn is_stuck(gaps: [Gap], stuck: Stuck, page_height: Int) -> Bool {
+  stuck.at < gaps.size - 1
+    and stuck.needed > page_height
+    and is_reached(gaps, stuck.at, page_height)
+    and (every start in 0..gaps.size {
+      if is_reached(gaps, start, page_height) {
+        start <= stuck.at and every end in stuck.at + 1..gaps.size {
+          if gaps[end].can_break { gaps[end].bottom - gaps[start].top >= stuck.needed }
+        }
+      }
+    })
+    and any start in 0..=stuck.at {
+      any end in stuck.at + 1..gaps.size {
+        is_reached(gaps, start, page_height)
+          and gaps[end].can_break
+          and gaps[end].bottom - gaps[start].top == stuck.needed
+      }
+    }
+}
+
+spec fn is_least_bottom(gaps: [Gap], at: Size, bottom: Int) -> Bool {
+  (every end in at..gaps.size {
+    if gaps[end].can_break { bottom <= gaps[end].bottom }
+  }) and any end in at..gaps.size { gaps[end].can_break and bottom == gaps[end].bottom }
 }
 
 // Whether the backward pass has been done for the gaps from `first` on.
@@ -218,4 +283,21 @@ proof fn cut_is_usable(gaps: [Gap], outlooks: [Outlook], page_height: Int, cuts:
   decreases cuts.size - i
 
   if i + 1 < cuts.size { cut_is_usable(gaps, outlooks, page_height, cuts, i + 1) }
+}
+
+// If pages reach a gap from which the rest can be laid out, then the whole report can be.
+proof fn reaching_a_usable_gap(gaps: [Gap], outlooks: [Outlook], page_height: Int, at: Size) {
+  require is_outlook_from(gaps, outlooks, page_height, 0) and gaps[0].can_break and at < gaps.size
+  claim if is_reached(gaps, at, page_height) and outlooks[at].is_usable { outlooks[0].is_usable }
+  decreases at
+
+  prove every start in 0..at {
+    if is_reached(gaps, start, page_height)
+        and is_page(gaps, start, at, page_height)
+        and outlooks[at].is_usable {
+      outlooks[0].is_usable
+    }
+  } by {
+    reaching_a_usable_gap(gaps, outlooks, page_height, start)
+  }
 }

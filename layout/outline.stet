@@ -3,7 +3,7 @@
 import ../flow { Flow, Piece, Span, room_for }
 import ../pagination { Group, Height, Kind, Level, Problem, Row, TooTall }
 import ../rules { rows_in }
-import ./breaks { Gap, Keep, Stuck }
+import ./breaks { Gap, Keep, Stuck, is_reached, is_stuck }
 
 // A heading, a row or a footer. These are printed once, wherever the pages break.
 pub data Line { kind: Kind, name: Str, index: Size, height: Height, amount: Int = 0, section: Size }
@@ -219,8 +219,22 @@ pub fn Outline.keeps(self) -> List<Keep> {
 
 // Names the row or the footer that no page could get past.
 pub fn Outline.too_tall(self, stuck: Stuck) -> Problem {
-  line = @lines[stuck.at..].first_where(line => line.kind is not :heading)
-    else panic("a report that ends in a heading has already been refused")
+  proved require stuck.at < @lines.size and @lines[@lines.size - 1].kind is not :heading
+  claim result is :row_too_tall(_) | :footer_too_tall(_)
+  claim if result is :row_too_tall(row) { names_next(@flow(), stuck, :row, row) }
+  claim if result is :footer_too_tall(group) { names_next(@flow(), stuck, :footer, group) }
+
+  var at = stuck.at
+  while @lines[at].kind is :heading {
+    invariant stuck.at <= at < @lines.size
+    invariant every gap in stuck.at + 1..=at { not @flow().can_break(gap) }
+    decreases @lines.size - at
+
+    at += 1
+  }
+
+  line = @lines[at]
+  prove @flow().pieces[at] == piece_of(line)
   culprit = TooTall { name: line.name, index: line.index, needed: stuck.needed }
   if line.kind is :row { :row_too_tall(culprit) } else { :footer_too_tall(culprit) }
 }
@@ -300,6 +314,15 @@ pub spec fn describes(gaps: [Gap], flow: Flow) -> Bool {
         flow.page_height(start, end) == gaps[end].bottom - gaps[start].top
       }
     }
+}
+
+// Whether a refusal names the first row or footer below the gap where pages are stuck.
+pub spec fn names_next(flow: Flow, stuck: Stuck, kind: Kind, culprit: TooTall) -> Bool {
+  culprit.needed == stuck.needed and any at, piece in flow.pieces {
+    (piece.kind, piece.name, piece.index) == (kind, culprit.name, culprit.index)
+      and stuck.at <= at
+      and every gap in stuck.at + 1..=at { not flow.can_break(gap) }
+  }
 }
 
 spec fn Outline.measures(self, at: Int, gap: Gap) -> Bool {
@@ -397,5 +420,31 @@ proof fn length_is_right(outline: Outline, start: Size, end: Size) {
     length_is_right(outline, start, end - 1)
     prove outline.flow().body(start, end)
       == outline.flow().body(start, end - 1) + outline.flow().piece_band(end - 1)
+  }
+}
+
+// The next row or footer below the gap where pages are stuck is too tall.
+pub proof fn next_is_to_blame(flow: Flow, gaps: [Gap], stuck: Stuck, limit: Int) {
+  require describes(gaps, flow) and is_stuck(gaps, stuck, limit)
+  claim every at in stuck.at..flow.pieces.size {
+    if every gap in stuck.at + 1..=at { not flow.can_break(gap) } {
+      flow.is_next(at, limit) and flow.needs(at, stuck.needed, limit)
+    }
+  }
+
+  prove every at in 0..gaps.size { flow.is_reached(at, limit) == is_reached(gaps, at, limit) } by {
+    reach_is_right(flow, gaps, at, limit)
+  }
+}
+
+proof fn reach_is_right(flow: Flow, gaps: [Gap], at: Size, limit: Int) {
+  require describes(gaps, flow) and at < gaps.size
+  claim flow.is_reached(at, limit) == is_reached(gaps, at, limit)
+  decreases at
+
+  prove every start in 0..at {
+    flow.is_reached(start, limit) == is_reached(gaps, start, limit)
+  } by {
+    reach_is_right(flow, gaps, start, limit)
   }
 }
