@@ -223,3 +223,12 @@ pub spec fn Flow.is_reached(self, gap: Int, limit: Int) -> Bool {
 
   gap == 0 or any start in 0..gap { @is_reached(start, limit) and @is_page(start, gap, limit) }
 }
+
+// Whether one of the pages would have a band of this name, whose amount doesn't fit in an Int.
+pub spec fn Flow.overflows(self, cuts: [Size], name: Str) -> Bool {
+  any i in 1..cuts.size { has_overflow(@page(cuts[i - 1], cuts[i]), name) }
+}
+
+pub spec fn has_overflow(bands: [Content], name: Str) -> Bool {
+  bands.any(band => band.name == name and not Int.min_value() <= band.amount <= Int.max_value())
+}

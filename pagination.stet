@@ -129,6 +129,11 @@ pub fn paginate(report: Group, page_height: Height) -> List<Page> fails Problem 
   claim (fails :ends_in_heading(_)) == (flow.last_heading() is not none)
   claim if fails :ends_in_heading(name) { flow.last_heading() == name }
 
+  // A total is only called too large if it's on a page that fits, and it doesn't fit in an Int.
+  claim if fails :total_too_large(name) {
+    any cuts: List<Size> { flow.fits(cuts, page_height) and flow.overflows(cuts, name) }
+  }
+
   claim terminates
 
   outline = Outline.of(report)

@@ -1,6 +1,6 @@
 // Turns an outline into pages of bands, once the breaks have been chosen.
 
-import ../flow { content_of, contents, room_for }
+import ../flow { Flow, content_of, contents, has_overflow, room_for }
 import ../pagination { Band, Height, Kind, Page }
 import ../rules {
   has_no_stranded_heading, height_of, is_within, rows_among, rows_on, totals, totals_run_on,
@@ -30,6 +30,7 @@ pub fn pages(outline: Outline, cuts: [Size]) -> List<Page> fails Overflow {
 
   claim if succeeds { totals_run_on(result) }
   claim if succeeds { outline.flow().is_printed(result, cuts) }
+  claim if fails Overflow(total) { outline.flow().overflows(cuts, total.group) }
 
   extents = outline.sections.map(section => Extent {
     first: cuts.partition_point(cut => cut <= section.first),
@@ -64,6 +65,7 @@ fn Sheet.page(self, start: Size, end: Size) -> Page fails Overflow {
 
   claim if succeeds { carries(@outline, result.bands, start, end) }
   claim if succeeds { contents(result.bands) == @outline.flow().page(start, end) }
+  claim if fails Overflow(total) { has_overflow(@outline.flow().page(start, end), total.group) }
 
   head = @head(start)
   body = @body(start, end)
@@ -83,6 +85,8 @@ fn Sheet.body(self, start: Size, end: Size) -> List<Band> fails Overflow {
       and contents(result) == @outline.flow().body(start, end)
   }
 
+  claim if fails Overflow(total) { has_overflow(@outline.flow().body(start, end), total.group) }
+
   var bands = List<Band>()
   for at in start..end {
     invariant bands.size == at - start
@@ -90,6 +94,7 @@ fn Sheet.body(self, start: Size, end: Size) -> List<Band> fails Overflow {
     invariant rows_among(bands) == rows_of(@outline.lines[start..at])
     invariant contents(bands) == @outline.flow().body(start, at)
 
+    proof overflow_is_in_body(@outline.flow(), start, at, end)
     bands.push(@line_band(at))
   }
 
@@ -104,6 +109,10 @@ fn Sheet.head(self, gap: Size) -> List<Band> fails Overflow {
 
   claim if succeeds {
     contents(result) == @outline.flow().head(@outline.flow().split_at(gap), gap)
+  }
+
+  claim if fails Overflow(total) {
+    has_overflow(@outline.flow().head(@outline.flow().split_at(gap), gap), total.group)
   }
 
   claim if succeeds {
@@ -149,6 +158,10 @@ fn Sheet.foot(self, gap: Size) -> List<Band> fails Overflow {
     contents(result) == @outline.flow().foot(@outline.flow().split_at(gap), gap)
   }
 
+  claim if fails Overflow(total) {
+    has_overflow(@outline.flow().foot(@outline.flow().split_at(gap), gap), total.group)
+  }
+
   claim if succeeds { totals(result, :carried_forward) == @outline.carried_at(gap) }
 
   var bands = List<Band>()
@@ -173,6 +186,7 @@ fn Sheet.foot(self, gap: Size) -> List<Band> fails Overflow {
 fn Sheet.line_band(self, at: Size) -> Band fails Overflow {
   proved require at < @outline.lines.size
   claim if succeeds { [content_of(result)] == @outline.flow().piece_band(at) }
+  claim if fails Overflow(total) { has_overflow(@outline.flow().piece_band(at), total.group) }
 
   line = @outline.lines[at]
   if line.kind is not :row { return @group_band(line.section, at, line.kind, line.height) }
@@ -186,6 +200,10 @@ fn Sheet.group_band(self, section: Size, gap: Size, kind: Kind, height: Height) 
     and @outline.sections[section].first <= gap <= @outline.lines.size
   claim if succeeds {
     [content_of(result)] == @outline.flow().group_band(section, gap, kind, height)
+  }
+
+  claim if fails Overflow(total) {
+    has_overflow(@outline.flow().group_band(section, gap, kind, height), total.group)
   }
 
   name = @outline.sections[section].name
@@ -252,4 +270,17 @@ proof fn three_parts(head: [Band], body: [Band], foot: [Band]) {
   claim rows_among(head + body + foot) == rows_among(body)
   claim totals(head + body + foot, :brought_forward) == totals(head, :brought_forward)
   claim totals(head + body + foot, :carried_forward) == totals(foot, :carried_forward)
+}
+
+proof fn overflow_is_in_body(flow: Flow, start: Size, at: Size, end: Size) {
+  require start <= at < end
+  claim every name: Text {
+    if has_overflow(flow.piece_band(at), name) { has_overflow(flow.body(start, end), name) }
+  }
+
+  decreases end
+
+  prove flow.body(start, end) == flow.body(start, end - 1) + flow.piece_band(end - 1)
+
+  if at < end - 1 { overflow_is_in_body(flow, start, at, end - 1) }
 }

@@ -141,6 +141,10 @@ pub data Overflow { group: Text }
 pub fn Outline.total(self, section: Size, gap: Size) -> Int fails Overflow {
   proved require section < @sections.size and @sections[section].first <= gap <= @lines.size
   claim if succeeds { result == @flow().total(section, gap) }
+  claim if fails Overflow(total) {
+    total.group == @sections[section].name
+      and not Int.min_value() <= @flow().total(section, gap) <= Int.max_value()
+  }
 
   Int.of(@totals[gap] - @totals[@sections[section].first])
     else fail Overflow { group: @sections[section].name }
