@@ -232,3 +232,35 @@ pub spec fn Flow.overflows(self, cuts: [Size], name: Str) -> Bool {
 pub spec fn has_overflow(bands: [Content], name: Str) -> Bool {
   bands.any(band => band.name == name and not Int.min_value() <= band.amount <= Int.max_value())
 }
+
+// Whether a small group is only split if every layout that has it whole splits another instead,
+// which starts earlier and which these cuts leave whole.
+pub spec fn Flow.keeps_whole(self, cuts: [Size], limit: Int) -> Bool {
+  every group in @groups {
+    if @should_stay_whole(group, limit) and splits(cuts, group.first, group.end) {
+      every other: List<Size> {
+        if @fits(other, limit) and not splits(other, group.first, group.end) {
+          any earlier in @groups {
+            earlier.first < group.first
+              and @should_stay_whole(earlier, limit)
+              and not splits(cuts, earlier.first, earlier.end)
+              and splits(other, earlier.first, earlier.end)
+          }
+        }
+      }
+    }
+  }
+}
+
+// Whether a group asks to be kept whole, and fits on a fresh page with the headings just above it.
+pub spec fn Flow.should_stay_whole(self, group: Span, limit: Int) -> Bool {
+  group.level.keep_together and group.first < group.end and any start in 0..=group.first {
+    @can_break(start)
+      and (every gap in start + 1..=group.first { not @can_break(gap) })
+      and any end in group.end..=@pieces.size { @is_page(start, end, limit) }
+  }
+}
+
+pub spec fn splits(cuts: [Size], first: Int, end: Int) -> Bool {
+  any cut in cuts { first < cut < end }
+}

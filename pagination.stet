@@ -6,7 +6,7 @@ pub module
 import ./flow { Flow }
 import ./layout/bands
 import ./layout/breaks
-import ./layout/outline { Outline, next_is_to_blame }
+import ./layout/outline { Outline, groups_stay_whole, next_is_to_blame }
 import ./rules
 
 // A whole number of any unit, such as lines or hundredths of a point.
@@ -111,6 +111,15 @@ pub fn paginate(report: Group, page_height: Height) -> List<Page> fails Problem 
     }
   }
 
+  // A small group is only split if the report can't be laid out with it whole.
+  claim if succeeds {
+    any cuts: List<Size> {
+      flow.fits(cuts, page_height)
+        and flow.is_printed(result, cuts)
+        and flow.keeps_whole(cuts, page_height)
+    }
+  }
+
   // Nothing overlaps, or runs off the page.
   claim if succeeds {
     every page in result { rules.is_within(page.bands, page_height) }
@@ -147,10 +156,12 @@ pub fn paginate(report: Group, page_height: Height) -> List<Page> fails Problem 
     if flow.fits(other, page_height) { breaks.is_pagination(gaps, other, page_height) }
   }
 
-  cuts = breaks.choose(gaps, outline.keeps(), page_height) catch stuck {
+  keeps = outline.keeps()
+  cuts = breaks.choose(gaps, keeps, page_height) catch stuck {
     proof next_is_to_blame(flow, measured, stuck, page_height)
     fail outline.too_tall(stuck)
   }
 
+  proof groups_stay_whole(flow, measured, keeps, cuts, page_height)
   bands.pages(outline, cuts) catch overflow { fail Problem.total_too_large(overflow.group) }
 }

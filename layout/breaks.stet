@@ -8,6 +8,8 @@
 // A group is kept whole by closing the gaps inside it before that, so that the pages above it end
 // early too, if that's what it takes.
 
+import ../flow { splits }
+
 // Positions are measured along one endless page, so a page from gap a to gap b is
 // `b.bottom - a.top` tall. They're i128s so that no sum of heights can overflow.
 pub data Gap {
@@ -28,11 +30,12 @@ data Outlook {
   least_bottom: i128,  // The least `bottom` of the usable gaps from this one on.
 }
 
-// Returns the gaps that pages start and end at, from the first gap to the last. The keeps have to
-// be in the order of their first gaps.
+// Returns the gaps that pages start and end at, from the first gap to the last.
 pub fn choose(take gaps: List<Gap>, keeps: [Keep], page_height: Int) -> List<Size> fails Stuck {
   require gaps.size > 0 and gaps[0].can_break and gaps[gaps.size - 1].can_break
+  proved require are_in_order(keeps, gaps.size)
   claim if succeeds { is_pagination(old gaps, result, page_height) }
+  claim if succeeds { keeps_whole(old gaps, keeps, result, page_height) }
 
   // A report is only refused if there's no way at all to break it.
   claim if fails {
@@ -42,22 +45,17 @@ pub fn choose(take gaps: List<Gap>, keeps: [Keep], page_height: Int) -> List<Siz
   claim if fails Stuck(stuck) { is_stuck(old gaps, stuck, page_height) }
 
   var outlooks = look_ahead(gaps, page_height)
-  prove every other: List<Size> {
-    if is_pagination(gaps, other, page_height) { outlooks[0].is_usable }
-  } by {
-    cut_is_usable(gaps, outlooks, page_height, other, 0)
-  }
-
   proof reaching_a_usable_gap(gaps, outlooks, page_height, gaps.size - 1)
   if not outlooks[0].is_usable { fail find_stuck(gaps, page_height) }
 
   small = small_keeps(gaps, keeps, page_height)
-  if not small.is_empty() {
-    close_gaps(edit gaps, small, outlooks, page_height)
-    outlooks = look_ahead(gaps, page_height)
-  }
+  if small.is_empty() { return fill_pages(gaps, outlooks, page_height) }
 
-  fill_pages(gaps, outlooks, page_height)
+  close_gaps(edit gaps, small, outlooks, page_height)
+  outlooks = look_ahead(gaps, page_height)
+  cuts = fill_pages(gaps, outlooks, page_height)
+  proof closing_keeps_whole(old gaps, gaps, keeps, small, cuts, page_height)
+  cuts
 }
 
 fn fill_pages(gaps: [Gap], outlooks: [Outlook], page_height: Int) -> List<Size> {
@@ -77,7 +75,13 @@ fn fill_pages(gaps: [Gap], outlooks: [Outlook], page_height: Int) -> List<Size> 
 }
 
 fn look_ahead(gaps: [Gap], page_height: Int) -> List<Outlook> {
+  proved require gaps.size > 0 and gaps[0].can_break
   claim is_outlook_from(gaps, result, page_height, 0)
+  claim every cuts: List<Size> {
+    if is_pagination(gaps, cuts, page_height) { result[0].is_usable }
+  } by {
+    cut_is_usable(gaps, result, page_height, cuts, 0)
+  }
 
   last = gaps.size - 1
   var outlooks =
@@ -95,18 +99,37 @@ fn look_ahead(gaps: [Gap], page_height: Int) -> List<Outlook> {
 // Returns the keeps that fit on a fresh page, along with any headings just above them.
 fn small_keeps(gaps: [Gap], keeps: [Keep], page_height: Int) -> List<Keep> {
   proved require gaps.size > 0 and gaps[gaps.size - 1].can_break
+  proved require gaps[0].can_break and are_in_order(keeps, gaps.size)
+  claim result == keeps.filter(keep => is_small(gaps, keep, page_height))
+  claim are_in_order(result, gaps.size)
 
   if keeps.is_empty() { return [] }
 
   tops = fresh_tops(gaps)
   bottoms = least_bottoms(gaps)
-  keeps.filter(keep => bottoms[keep.end] - tops[keep.first] <= page_height)
+  prove every keep in keeps {
+    is_small(gaps, keep, page_height)
+      == (keep.first < keep.end and bottoms[keep.end] - tops[keep.first] <= page_height)
+  } by {
+    prove is_fresh_top(gaps, keep.first, tops[keep.first])
+      and is_least_bottom(gaps, keep.end, bottoms[keep.end])
+  }
+
+  keeps.filter(
+    keep => keep.first < keep.end and bottoms[keep.end] - tops[keep.first] <= page_height
+  )
 }
 
 // Returns, for each gap, the top of the nearest break at or above it.
 fn fresh_tops(gaps: [Gap]) -> List<i128> {
+  proved require gaps.size > 0 and gaps[0].can_break
+  claim result.size == gaps.size and every at, top in result { is_fresh_top(gaps, at, top) }
+
   var tops = List.filled(gaps.size, gaps[0].top)
   for at in 1..gaps.size {
+    invariant tops.size == gaps.size
+      and every done in 0..at { is_fresh_top(gaps, done, tops[done]) }
+
     tops[at] = if gaps[at].can_break { gaps[at].top } else { tops[at - 1] }
   }
 
@@ -135,32 +158,69 @@ fn least_bottoms(gaps: [Gap]) -> List<i128> {
 // Closes the gaps inside each keep in turn, unless the report could then no longer be laid out.
 // That takes a page from a break that pages can reach to one that's usable, with the keep on it.
 fn close_gaps(edit gaps: [Gap], keeps: [Keep], outlooks: [Outlook], page_height: Int) {
-  proved require outlooks.size == gaps.size
-  claim gaps.size == old gaps.size
-  claim every at, gap in gaps {
-    gap == (old gaps)[at]
-      or (0 < at < gaps.size - 1 and gap == Gap { ..(old gaps)[at], can_break: false })
+  proved require gaps.size > 1 and gaps[0].can_break and gaps[gaps.size - 1].can_break
+  proved require is_outlook_from(gaps, outlooks, page_height, 0) and outlooks[0].is_usable
+  proved require are_in_order(keeps, gaps.size) and every keep in keeps { keep.first < keep.end }
+  claim only_closes(old gaps, gaps) and gaps[0].can_break and gaps[gaps.size - 1].can_break
+  claim any cuts: List<Size> { is_pagination(gaps, cuts, page_height) }
+  claim every keep in keeps {
+    is_closed(gaps, keep) or is_crowded_out(old gaps, gaps, keeps, keep, page_height)
   }
 
+  // The highest `top` of the breaks that pages reach, the end of the closed gaps, and the next
+  // keep.
   var best_top = gaps[0].top, closed_to = 0, next = 0
-  for at, edit gap in gaps {
-    invariant closed_to < gaps.size and (at > 0 or closed_to == 0)
-    invariant every i in 0..at {
-      gaps[i] == (old gaps)[i]
-        or (0 < i < gaps.size - 1 and gaps[i] == Gap { ..(old gaps)[i], can_break: false })
+
+  // What `best_top` was at each gap, the cuts that lead to its break, and the keeps that are
+  // closed.
+  spec var tops: [i128] = []
+  spec var path: [Size] = [0]
+  spec var kept: [Keep] = []
+  last = gaps.size - 1
+  for at in 0..last {
+    invariant gaps.size == old gaps.size and 0 <= closed_to <= last and (at > 0 or closed_to == 0)
+    invariant every later in at..=last { gaps[later] == (old gaps)[later] }
+    invariant is_closed_above(old gaps, gaps, kept, at)
+    invariant every later in at..=last { is_inside(kept, later) == (later < closed_to) }
+    invariant tops.size == at and are_best_tops(gaps, tops, page_height)
+    invariant best_top == if at == 0 { gaps[0].top } else { tops[at - 1] }
+    invariant 0 <= next <= keeps.size and every i in next..keeps.size { keeps[i].first >= at }
+    invariant are_decided(keeps, next, kept, tops, outlooks, page_height)
+    invariant leads_on(gaps, path, page_height) and path.size <= max(at, 1)
+    invariant (every cut in path { cut < max(at, 1) }) and gaps[path[path.size - 1]].top == best_top
+    invariant outlooks[max(max(at, closed_to), 1)].least_bottom - best_top <= page_height
+
+    if at < closed_to { gaps[at].can_break = false }
+    gap = gaps[at]
+    if gap.can_break and gap.bottom - best_top <= page_height and gap.top > best_top {
+      best_top = gap.top
+      spec path += [at]
     }
 
-    if at < closed_to { gap.can_break = false }
-    if gap.can_break and gap.bottom - best_top <= page_height { best_top = max(best_top, gap.top) }
-
+    spec tops += [best_top]
+    spec earlier = kept
     while keeps.get(next) is some(keep) and keep.first == at {
+      invariant 0 <= closed_to <= last
+      invariant every above in 0..=at { is_inside(kept, above) == is_inside(earlier, above) }
+      invariant every later in at + 1..=last { is_inside(kept, later) == (later < closed_to) }
+      invariant 0 <= next <= keeps.size and every i in next..keeps.size { keeps[i].first >= at }
+      invariant are_decided(keeps, next, kept, tops, outlooks, page_height)
+      invariant outlooks[max(at + 1, closed_to)].least_bottom - best_top <= page_height
+      decreases keeps.size - next
+
       if outlooks[keep.end].least_bottom - best_top <= page_height {
         closed_to = max(closed_to, keep.end)
+        spec kept += [keep]
       }
 
       next += 1
     }
   }
+
+  prove is_pagination(gaps, path + [last], page_height)
+  prove next == keeps.size and is_closed_above(old gaps, gaps, kept, gaps.size)
+  prove every keep in kept { 0 <= keep.first < keep.end <= last }
+  proof sweep_is_right(old gaps, gaps, keeps, kept, tops, outlooks, page_height)
 }
 
 // Returns the furthest usable gap whose bottom is within the limit.
@@ -216,11 +276,14 @@ pub spec fn is_page(gaps: [Gap], start: Int, end: Int, page_height: Int) -> Bool
     and gaps[end].bottom - gaps[start].top <= page_height
 }
 
-pub spec fn is_pagination(gaps: [Gap], cuts: [Size], page_height: Int) -> Bool {
+spec fn leads_on(gaps: [Gap], cuts: [Size], page_height: Int) -> Bool {
   cuts.size > 0
     and cuts[0] == 0
-    and cuts[cuts.size - 1] == gaps.size - 1
     and every i in 1..cuts.size { is_page(gaps, cuts[i - 1], cuts[i], page_height) }
+}
+
+pub spec fn is_pagination(gaps: [Gap], cuts: [Size], page_height: Int) -> Bool {
+  leads_on(gaps, cuts, page_height) and cuts[cuts.size - 1] == gaps.size - 1
 }
 
 // Whether pages can run from the first gap to this one.
@@ -265,6 +328,11 @@ spec fn is_outlook_from(gaps: [Gap], outlooks: [Outlook], page_height: Int, firs
   0 <= first <= last
     and outlooks.size == gaps.size
     and outlooks[last].is_usable
+    and outlooks[last].least_bottom == gaps[last].bottom
+    and (every at in first..last {
+      outlooks[at].least_bottom == outlooks[at + 1].least_bottom
+        or (outlooks[at].is_usable and outlooks[at].least_bottom == gaps[at].bottom)
+    })
     and (every at in first..last {
       outlooks[at].is_usable
         == (gaps[at].can_break and outlooks[at + 1].least_bottom - gaps[at].top <= page_height)
@@ -299,5 +367,205 @@ proof fn reaching_a_usable_gap(gaps: [Gap], outlooks: [Outlook], page_height: In
     }
   } by {
     reaching_a_usable_gap(gaps, outlooks, page_height, start)
+  }
+}
+
+pub spec fn are_in_order(keeps: [Keep], gap_count: Int) -> Bool {
+  every i, keep in keeps {
+    keep.first <= keep.end < gap_count and every j in 0..i { keeps[j].first <= keep.first }
+  }
+}
+
+// `Flow.keeps_whole`, in terms of gaps.
+pub spec fn keeps_whole(gaps: [Gap], keeps: [Keep], cuts: [Size], page_height: Int) -> Bool {
+  every keep in keeps {
+    if is_small(gaps, keep, page_height) and splits(cuts, keep.first, keep.end) {
+      every other: List<Size> {
+        if is_pagination(gaps, other, page_height) and not splits(other, keep.first, keep.end) {
+          any earlier in keeps {
+            earlier.first < keep.first
+              and is_small(gaps, earlier, page_height)
+              and not splits(cuts, earlier.first, earlier.end)
+              and splits(other, earlier.first, earlier.end)
+          }
+        }
+      }
+    }
+  }
+}
+
+pub spec fn is_small(gaps: [Gap], keep: Keep, page_height: Int) -> Bool {
+  keep.first < keep.end < gaps.size and any start in 0..=keep.first {
+    gaps[start].can_break
+      and (every at in start + 1..=keep.first { not gaps[at].can_break })
+      and any end in keep.end..gaps.size { is_page(gaps, start, end, page_height) }
+  }
+}
+
+spec fn is_fresh_top(gaps: [Gap], at: Size, top: Int) -> Bool {
+  at < gaps.size and any start in 0..=at {
+    gaps[start].can_break
+      and gaps[start].top == top
+      and every later in start + 1..=at { not gaps[later].can_break }
+  }
+}
+
+spec fn only_closes(gaps: [Gap], closed: [Gap]) -> Bool {
+  closed.size == gaps.size and every at, gap in closed {
+    gap == Gap { ..gaps[at], can_break: gaps[at].can_break and gap.can_break }
+  }
+}
+
+spec fn is_closed(gaps: [Gap], keep: Keep) -> Bool {
+  every at, gap in gaps {
+    if keep.first < at < keep.end { not gap.can_break }
+  }
+}
+
+// Whether every way to have a keep whole splits an earlier one that's been closed.
+spec fn is_crowded_out(
+  gaps: [Gap],
+  closed: [Gap],
+  keeps: [Keep],
+  keep: Keep,
+  page_height: Int,
+) -> Bool {
+  every other: List<Size> {
+    if is_pagination(gaps, other, page_height) and not splits(other, keep.first, keep.end) {
+      any earlier in keeps {
+        earlier.first < keep.first
+          and is_closed(closed, earlier)
+          and splits(other, earlier.first, earlier.end)
+      }
+    }
+  }
+}
+
+spec fn is_inside(kept: [Keep], at: Int) -> Bool { kept.any(keep => keep.first < at < keep.end) }
+
+// Whether the gaps above `end` that have been closed are just those inside `kept`.
+spec fn is_closed_above(gaps: [Gap], closed: [Gap], kept: [Keep], end: Int) -> Bool {
+  end <= gaps.size and closed.size == gaps.size and every at in 0..end {
+    closed[at] == Gap { ..gaps[at], can_break: gaps[at].can_break and not is_inside(kept, at) }
+  }
+}
+
+// Whether `tops` never falls, and takes in each break that a page from it could end at.
+spec fn are_best_tops(gaps: [Gap], tops: [i128], page_height: Int) -> Bool {
+  tops.size <= gaps.size and every at, top in tops {
+    (every above in 0..at { tops[above] <= top })
+      and if at == 0 or (gaps[at].can_break and gaps[at].bottom - tops[at - 1] <= page_height) {
+        gaps[at].top <= top
+      }
+  }
+}
+
+// Whether `kept` has each of the first `count` keeps that there was room for, and only keeps.
+spec fn are_decided(
+  keeps: [Keep],
+  count: Int,
+  kept: [Keep],
+  tops: [i128],
+  outlooks: [Outlook],
+  page_height: Int,
+) -> Bool {
+  kept.size <= count <= keeps.size
+    and (every keep in kept { keeps.has(keep) })
+    and every i in 0..count {
+      keeps[i].first < tops.size
+        and keeps[i].end < outlooks.size
+        and (kept.has(keeps[i])
+          or outlooks[keeps[i].end].least_bottom - tops[keeps[i].first] > page_height)
+    }
+}
+
+proof fn sweep_is_right(
+  gaps: [Gap],
+  closed: [Gap],
+  keeps: [Keep],
+  kept: [Keep],
+  tops: [i128],
+  outlooks: [Outlook],
+  page_height: Int,
+) {
+  require is_outlook_from(gaps, outlooks, page_height, 0) and gaps[0].can_break
+  require is_closed_above(gaps, closed, kept, gaps.size)
+    and are_best_tops(closed, tops, page_height)
+  require are_decided(keeps, keeps.size, kept, tops, outlooks, page_height)
+  require every keep in keeps { keep.first < keep.end }
+  claim every keep in keeps {
+    is_closed(closed, keep) or is_crowded_out(gaps, closed, keeps, keep, page_height)
+  }
+
+  prove every keep in kept { is_closed(closed, keep) }
+  prove every keep in keeps {
+    every other: List<Size> {
+      if not kept.has(keep)
+          and is_pagination(gaps, other, page_height)
+          and not splits(other, keep.first, keep.end) {
+        any cut in other { cut <= keep.first and is_inside(kept, cut) }
+      }
+    }
+  } by {
+    room_is_found(gaps, closed, kept, tops, outlooks, page_height, keep, other, 0)
+  }
+}
+
+// If some layout has a keep whole, and breaks in no closed gap above it, the sweep finds room for
+// it.
+proof fn room_is_found(
+  gaps: [Gap],
+  closed: [Gap],
+  kept: [Keep],
+  tops: [i128],
+  outlooks: [Outlook],
+  page_height: Int,
+  keep: Keep,
+  cuts: [Size],
+  i: Size,
+) {
+  require is_outlook_from(gaps, outlooks, page_height, 0) and gaps[0].can_break
+  require is_closed_above(gaps, closed, kept, gaps.size)
+    and are_best_tops(closed, tops, page_height)
+  require keep.first < keep.end < gaps.size and keep.first < tops.size
+  require is_pagination(gaps, cuts, page_height) and not splits(cuts, keep.first, keep.end)
+  require i < cuts.size and cuts[i] <= keep.first and gaps[cuts[i]].top <= tops[cuts[i]]
+  claim outlooks[keep.end].least_bottom - tops[keep.first] <= page_height
+    or any cut in cuts { cut <= keep.first and is_inside(kept, cut) }
+  decreases cuts.size - i
+
+  prove is_page(gaps, cuts[i], cuts[i + 1], page_height)
+
+  if cuts[i + 1] > keep.first {
+    cut_is_usable(gaps, outlooks, page_height, cuts, i + 1)
+  } else if not is_inside(kept, cuts[i + 1]) {
+    room_is_found(gaps, closed, kept, tops, outlooks, page_height, keep, cuts, i + 1)
+  }
+}
+
+proof fn closing_keeps_whole(
+  gaps: [Gap],
+  closed: [Gap],
+  keeps: [Keep],
+  small: [Keep],
+  cuts: [Size],
+  page_height: Int,
+) {
+  require small == keeps.filter(keep => is_small(gaps, keep, page_height))
+  require only_closes(gaps, closed) and is_pagination(closed, cuts, page_height)
+  require every keep in small {
+    is_closed(closed, keep) or is_crowded_out(gaps, closed, small, keep, page_height)
+  }
+
+  claim is_pagination(gaps, cuts, page_height) and keeps_whole(gaps, keeps, cuts, page_height)
+
+  prove every cut in cuts { cut == 0 or (cut < closed.size and closed[cut].can_break) }
+  prove every keep in small {
+    if is_closed(closed, keep) { not splits(cuts, keep.first, keep.end) }
+  }
+
+  prove every keep in small { keeps.has(keep) and is_small(gaps, keep, page_height) }
+  prove every keep in keeps {
+    if is_small(gaps, keep, page_height) { small.has(keep) }
   }
 }

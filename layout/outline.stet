@@ -3,7 +3,9 @@
 import ../flow { Flow, Piece, Span, room_for }
 import ../pagination { Group, Height, Kind, Level, Problem, Row, TooTall }
 import ../rules { rows_in }
-import ./breaks { Gap, Keep, Stuck, is_reached, is_stuck }
+import ./breaks {
+  Gap, Keep, Stuck, are_in_order, is_pagination, is_reached, is_small, is_stuck, keeps_whole,
+}
 
 // A heading, a row or a footer. These are printed once, wherever the pages break.
 pub data Line { kind: Kind, name: Str, index: Size, height: Height, amount: Int = 0, section: Size }
@@ -41,6 +43,9 @@ pub type Outline {
   claim @totals.size == @lines.size + 1
   claim every gap, total in @totals { total == @lines[..gap].sum(line => line.amount) }
   claim every section in @sections { section.first <= section.end <= @lines.size }
+  claim every at, section in @sections {
+    every above in 0..at { @sections[above].first <= section.first }
+  }
   claim @row_count == @lines.count(line => line.kind is :row)
   claim every at, section in @sections {
     match section.parent {
@@ -216,6 +221,8 @@ pub fn Outline.gaps(self) -> List<Gap> {
 
 // Returns the groups that ask to be kept whole.
 pub fn Outline.keeps(self) -> List<Keep> {
+  claim are_in_order(result, @lines.size + 1) and lists_keeps(result, @flow())
+
   @sections
     .filter(section => section.level.keep_together)
     .map(section => Keep { first: section.first, end: section.end })
@@ -318,6 +325,22 @@ pub spec fn describes(gaps: [Gap], flow: Flow) -> Bool {
         flow.page_height(start, end) == gaps[end].bottom - gaps[start].top
       }
     }
+}
+
+// Whether these are the places of just the groups that ask to be kept whole.
+pub spec fn lists_keeps(keeps: [Keep], flow: Flow) -> Bool {
+  (every keep in keeps {
+    any group in flow.groups { is_keep_of(keep, group) }
+  })
+    and every group in flow.groups {
+      if group.level.keep_together {
+        any keep in keeps { is_keep_of(keep, group) }
+      }
+    }
+}
+
+spec fn is_keep_of(keep: Keep, group: Span) -> Bool {
+  group.level.keep_together and keep.first == group.first and keep.end == group.end
 }
 
 // Whether a refusal names the first row or footer below the gap where pages are stuck.
@@ -450,5 +473,24 @@ proof fn reach_is_right(flow: Flow, gaps: [Gap], at: Size, limit: Int) {
     flow.is_reached(start, limit) == is_reached(gaps, start, limit)
   } by {
     reach_is_right(flow, gaps, start, limit)
+  }
+}
+
+pub proof fn groups_stay_whole(flow: Flow, gaps: [Gap], keeps: [Keep], cuts: [Size], limit: Int) {
+  require describes(gaps, flow)
+    and lists_keeps(keeps, flow)
+    and keeps_whole(gaps, keeps, cuts, limit)
+  claim flow.keeps_whole(cuts, limit)
+
+  prove every other: List<Size> {
+    if flow.fits(other, limit) { is_pagination(gaps, other, limit) }
+  }
+
+  prove every keep in keeps {
+    every group in flow.groups {
+      if is_keep_of(keep, group) {
+        flow.should_stay_whole(group, limit) == is_small(gaps, keep, limit)
+      }
+    }
   }
 }
