@@ -10,13 +10,16 @@ import ./outline { Line, Outline, Overflow, repeated_heading, rows_of }
 // The numbers of the first and last pages that a section is on.
 data Extent { first: Size, last: Size }
 
-// What's needed to make the bands of one page.
-data Sheet { outline: read Outline, extents: [Extent], number: Size }
+// What's needed to make the bands of the page that runs from gap `start` to gap `end`.
+type Sheet { outline: read Outline, extents: [Extent], number: Size, start: Size, end: Size }
+  claim @start < @end <= @outline.lines.size and @extents.size == @outline.sections.size
+  claim every at, extent in @extents {
+    1 <= extent.first <= extent.last + 1
+      and if @outline.sections[at].first < @end { extent.first <= @number }
+  }
 
 pub fn pages(outline: Outline, cuts: [Size]) -> List<Page> fails Overflow {
-  proved require cuts.size > 0 and cuts[0] == 0 and cuts[cuts.size - 1] == outline.lines.size
-  proved require every i in 1..cuts.size { cuts[i - 1] < cuts[i] <= outline.lines.size }
-  proved require every i in 1..cuts.size { outline.lines[cuts[i] - 1].kind is not :heading }
+  proved require outline.flow().fits(cuts, Int.max_value())
   claim if succeeds { rows_on(result) == rows_of(outline.lines) }
   claim if succeeds {
     every page in result { has_no_stranded_heading(page.bands) }
@@ -32,6 +35,11 @@ pub fn pages(outline: Outline, cuts: [Size]) -> List<Page> fails Overflow {
   claim if succeeds { outline.flow().is_printed(result, cuts) }
   claim if fails Overflow(total) { outline.flow().overflows(cuts, total.group) }
 
+  prove every i in 1..cuts.size { cuts[i - 1] < cuts[i] <= outline.lines.size }
+  prove every i in 0..cuts.size {
+    every j in 0..i { cuts[j] < cuts[i] }
+  }
+
   extents = outline.sections.map(section => Extent {
     first: cuts.partition_point(cut => cut <= section.first),
     last: cuts.partition_point(cut => cut < section.end),
@@ -45,138 +53,147 @@ pub fn pages(outline: Outline, cuts: [Size]) -> List<Page> fails Overflow {
       contents(page.bands) == outline.flow().page(cuts[at], cuts[at + 1])
     }
 
-    pages.push(Sheet { outline, extents, number }.page(cuts[number - 1], cuts[number]))
+    pages.push(
+      Sheet { outline, extents, number, start: cuts[number - 1], end: cuts[number] }.page()
+    )
   }
 
   prove outline.carried_at(0).size == 0 and outline.carried_at(outline.lines.size).size == 0
   pages
 }
 
-fn Sheet.page(self, start: Size, end: Size) -> Page fails Overflow {
-  proved require start < end <= @outline.lines.size and @outline.lines[end - 1].kind is not :heading
+fn Sheet.page(self) -> Page fails Overflow {
+  proved require @outline.lines[@end - 1].kind is not :heading
+  proved require @outline.flow().page_height(@start, @end) <= Int.max_value()
   claim if succeeds { has_no_stranded_heading(result.bands) }
   claim if succeeds {
-    rows_among(result.bands) == rows_of(@outline.lines[start..end])
+    rows_among(result.bands) == rows_of(@outline.lines[@start..@end])
   }
 
   claim if succeeds {
-    is_within(result.bands, @outline.flow().page_height(start, end))
+    is_within(result.bands, @outline.flow().page_height(@start, @end))
   }
 
-  claim if succeeds { carries(@outline, result.bands, start, end) }
-  claim if succeeds { contents(result.bands) == @outline.flow().page(start, end) }
-  claim if fails Overflow(total) { has_overflow(@outline.flow().page(start, end), total.group) }
+  claim if succeeds { carries(@outline, result.bands, @start, @end) }
+  claim if succeeds { contents(result.bands) == @outline.flow().page(@start, @end) }
+  claim if fails Overflow(total) {
+    has_overflow(@outline.flow().page(@start, @end), total.group)
+  }
 
-  head = @head(start)
-  body = @body(start, end)
-  foot = @foot(end)
+  head = @head()
+  body = @body()
+  foot = @foot()
   proof three_parts(head, body, foot)
   var bands = head + body + foot
   stack(edit bands)
   Page { number: @number, bands }
 }
 
-fn Sheet.body(self, start: Size, end: Size) -> List<Band> fails Overflow {
-  proved require start < end <= @outline.lines.size
+fn Sheet.body(self) -> List<Band> fails Overflow {
   claim if succeeds {
-    result.size == end - start
-      and (every at, band in result { band.kind == @outline.lines[start + at].kind })
-      and rows_among(result) == rows_of(@outline.lines[start..end])
-      and contents(result) == @outline.flow().body(start, end)
+    result.size == @end - @start
+      and (every at, band in result { band.kind == @outline.lines[@start + at].kind })
+      and rows_among(result) == rows_of(@outline.lines[@start..@end])
+      and contents(result) == @outline.flow().body(@start, @end)
   }
 
-  claim if fails Overflow(total) { has_overflow(@outline.flow().body(start, end), total.group) }
+  claim if fails Overflow(total) {
+    has_overflow(@outline.flow().body(@start, @end), total.group)
+  }
 
   var bands = List<Band>()
-  for at in start..end {
-    invariant bands.size == at - start
-    invariant every done, band in bands { band.kind == @outline.lines[start + done].kind }
-    invariant rows_among(bands) == rows_of(@outline.lines[start..at])
-    invariant contents(bands) == @outline.flow().body(start, at)
+  for at in @start..@end {
+    invariant bands.size == at - @start
+    invariant every done, band in bands { band.kind == @outline.lines[@start + done].kind }
+    invariant rows_among(bands) == rows_of(@outline.lines[@start..at])
+    invariant contents(bands) == @outline.flow().body(@start, at)
 
-    proof overflow_is_in_body(@outline.flow(), start, at, end)
+    proof overflow_is_in_body(@outline.flow(), @start, at, @end)
     bands.push(@line_band(at))
   }
 
   bands
 }
 
-// Returns the bands that top a page which starts at a gap, outermost group first.
-fn Sheet.head(self, gap: Size) -> List<Band> fails Overflow {
+// Returns the bands that top the page, outermost group first.
+fn Sheet.head(self) -> List<Band> fails Overflow {
   claim if succeeds {
     every band in result { band.kind is :repeated_heading | :brought_forward }
   }
 
   claim if succeeds {
-    contents(result) == @outline.flow().head(@outline.flow().split_at(gap), gap)
+    contents(result) == @outline.flow().head(@outline.flow().split_at(@start), @start)
   }
 
   claim if fails Overflow(total) {
-    has_overflow(@outline.flow().head(@outline.flow().split_at(gap), gap), total.group)
+    has_overflow(@outline.flow().head(@outline.flow().split_at(@start), @start), total.group)
   }
 
   claim if succeeds {
-    totals(result, :brought_forward).reversed() == @outline.carried_at(gap)
+    totals(result, :brought_forward).reversed() == @outline.carried_at(@start)
   }
 
   var bands = List<Band>()
-  open = @outline.open_sections(gap)
+  open = @outline.open_sections(@start)
   for at, section in reverse open {
-    invariant contents(bands) == @outline.flow().head(open[at..], gap)
-    invariant totals(bands, :brought_forward).reversed() == @outline.running_totals(open[at..], gap)
+    invariant contents(bands) == @outline.flow().head(open[at..], @start)
+    invariant totals(bands, :brought_forward).reversed()
+      == @outline.running_totals(open[at..], @start)
 
     spec before = bands
     level = @outline.sections[section].level
     if repeated_heading(level) is some(height) {
-      bands.push(@group_band(section, gap, :repeated_heading, height))
+      bands.push(@group_band(section, @start, :repeated_heading, height))
     }
 
     if level.running_total is some(height) {
-      bands.push(@group_band(section, gap, :brought_forward, height))
+      bands.push(@group_band(section, @start, :brought_forward, height))
     }
 
-    prove contents(bands) == contents(before) + @outline.flow().own_head(section, gap)
+    prove contents(bands) == contents(before) + @outline.flow().own_head(section, @start)
     prove open[at..].reversed() == open[at + 1..].reversed() + [section]
-    spec added = @outline.running_totals([section], gap)
+    spec added = @outline.running_totals([section], @start)
     prove totals(bands, :brought_forward) == totals(before, :brought_forward) + added
     prove added.reversed() == added
     proof reversed_join(totals(before, :brought_forward), added)
-    prove @outline.running_totals(open[at..], gap)
-      == added + @outline.running_totals(open[at + 1..], gap)
+    prove @outline.running_totals(open[at..], @start)
+      == added + @outline.running_totals(open[at + 1..], @start)
   }
 
   bands
 }
 
-// Returns the bands that close a page which ends at a gap, innermost group first.
-fn Sheet.foot(self, gap: Size) -> List<Band> fails Overflow {
+// Returns the bands that close the page, innermost group first.
+fn Sheet.foot(self) -> List<Band> fails Overflow {
   claim if succeeds {
     every band in result { band.kind is :carried_forward | :continuation_mark }
   }
 
   claim if succeeds {
-    contents(result) == @outline.flow().foot(@outline.flow().split_at(gap), gap)
+    contents(result) == @outline.flow().foot(@outline.flow().split_at(@end), @end)
   }
 
   claim if fails Overflow(total) {
-    has_overflow(@outline.flow().foot(@outline.flow().split_at(gap), gap), total.group)
+    has_overflow(@outline.flow().foot(@outline.flow().split_at(@end), @end), total.group)
   }
 
-  claim if succeeds { totals(result, :carried_forward) == @outline.carried_at(gap) }
+  claim if succeeds {
+    totals(result, :carried_forward) == @outline.carried_at(@end)
+  }
 
   var bands = List<Band>()
-  open = @outline.open_sections(gap)
+  open = @outline.open_sections(@end)
   for at, section in open {
-    invariant contents(bands) == @outline.flow().foot(open[..at], gap)
-    invariant totals(bands, :carried_forward) == @outline.running_totals(open[..at], gap)
+    invariant contents(bands) == @outline.flow().foot(open[..at], @end)
+    invariant totals(bands, :carried_forward) == @outline.running_totals(open[..at], @end)
 
     level = @outline.sections[section].level
     if level.running_total is some(height) {
-      bands.push(@group_band(section, gap, :carried_forward, height))
+      bands.push(@group_band(section, @end, :carried_forward, height))
     }
 
     if level.continuation_mark is some(height) {
-      bands.push(@group_band(section, gap, :continuation_mark, height))
+      bands.push(@group_band(section, @end, :continuation_mark, height))
     }
   }
 
@@ -184,7 +201,7 @@ fn Sheet.foot(self, gap: Size) -> List<Band> fails Overflow {
 }
 
 fn Sheet.line_band(self, at: Size) -> Band fails Overflow {
-  proved require at < @outline.lines.size
+  proved require at < @end
   claim if succeeds { [content_of(result)] == @outline.flow().piece_band(at) }
   claim if fails Overflow(total) { has_overflow(@outline.flow().piece_band(at), total.group) }
 
@@ -197,7 +214,8 @@ fn Sheet.line_band(self, at: Size) -> Band fails Overflow {
 fn Sheet.group_band(self, section: Size, gap: Size, kind: Kind, height: Height) -> Band
     fails Overflow {
   proved require section < @outline.sections.size
-    and @outline.sections[section].first <= gap <= @outline.lines.size
+    and @outline.sections[section].first <= gap <= @end
+    and @outline.sections[section].first < @end
   claim if succeeds {
     [content_of(result)] == @outline.flow().group_band(section, gap, kind, height)
   }
@@ -211,6 +229,8 @@ fn Sheet.group_band(self, section: Size, gap: Size, kind: Kind, height: Height) 
 }
 
 fn Sheet.band(self, line: Line) -> Band {
+  proved require line.section < @extents.size and @outline.sections[line.section].first < @end
+
   extent = @extents[line.section]
   Band {
     kind: line.kind,
@@ -227,6 +247,7 @@ fn Sheet.band(self, line: Line) -> Band {
 
 // Puts each band directly below the one before it.
 fn stack(edit bands: [Band]) {
+  proved require room_for(contents(bands)) <= Int.max_value()
   claim bands.size == old bands.size
   claim every i, band in bands { band == Band { ..(old bands)[i], top: band.top } }
   claim contents(bands) == contents(old bands)
@@ -235,15 +256,16 @@ fn stack(edit bands: [Band]) {
   claim totals(bands, :carried_forward) == totals(old bands, :carried_forward)
   claim is_within(bands, room_for(contents(old bands)))
 
+  prove height_of(bands) == room_for(contents(bands))
   var top = 0
   for at, edit band in bands {
     invariant top == height_of((old bands)[..at]) and is_within(bands[..at], top)
 
+    prove height_of(old bands) == height_of((old bands)[..=at]) + height_of((old bands)[at + 1..])
     band.top = top
     top += band.height
   }
 
-  prove height_of(old bands) == room_for(contents(old bands))
   proof tops_are_ignored(bands, old bands)
 }
 

@@ -10,11 +10,14 @@
 
 import ../flow { splits }
 
-// Positions are measured along one endless page, so a page from gap a to gap b is
-// `b.bottom - a.top` tall. They're i128s so that no sum of heights can overflow.
+// A place on one endless page. No list of heights can add up to this much, and the difference of
+// two positions can't overflow.
+pub type Position = i128 where -(1 << 120) <= it <= 1 << 120
+
+// A page from gap a to gap b is `b.bottom - a.top` tall.
 pub data Gap {
-  top: i128,     // Where the top edge of a page that starts here would be.
-  bottom: i128,  // Where the bottom edge of a page that ends here would be.
+  top: Position,     // Where the top edge of a page that starts here would be.
+  bottom: Position,  // Where the bottom edge of a page that ends here would be.
   can_break: Bool,
 }
 
@@ -26,13 +29,13 @@ pub data Stuck { at: Size, needed: i128 }
 
 // What the backward pass knows about a gap.
 data Outlook {
-  is_usable: Bool,     // A page may end here, and the rest of the report can then be laid out.
-  least_bottom: i128,  // The least `bottom` of the usable gaps from this one on.
+  is_usable: Bool,         // A page may end here, and the rest of the report can then be laid out.
+  least_bottom: Position,  // The least `bottom` of the usable gaps from this one on.
 }
 
 // Returns the gaps that pages start and end at, from the first gap to the last.
 pub fn choose(take gaps: List<Gap>, keeps: [Keep], page_height: Int) -> List<Size> fails Stuck {
-  require gaps.size > 0 and gaps[0].can_break and gaps[gaps.size - 1].can_break
+  proved require gaps.size > 0 and gaps[0].can_break and gaps[gaps.size - 1].can_break
   proved require are_in_order(keeps, gaps.size)
   claim if succeeds { is_pagination(old gaps, result, page_height) }
   claim if succeeds { keeps_whole(old gaps, keeps, result, page_height) }
@@ -58,17 +61,26 @@ pub fn choose(take gaps: List<Gap>, keeps: [Keep], page_height: Int) -> List<Siz
   cuts
 }
 
+// Runs each page on for as long as a later usable gap would still fit on it.
 fn fill_pages(gaps: [Gap], outlooks: [Outlook], page_height: Int) -> List<Size> {
   proved require is_outlook_from(gaps, outlooks, page_height, 0) and gaps[gaps.size - 1].can_break
+  proved require outlooks[0].is_usable
   claim is_pagination(gaps, result, page_height)
 
+  last = gaps.size - 1
   var cuts: List<Size> = [0], start = 0
-  while start < gaps.size - 1 {
-    invariant cuts.size > 0 and cuts[0] == 0 and cuts[cuts.size - 1] == start
-    decreases gaps.size - start
+  for at in 1..gaps.size {
+    invariant leads_on(gaps, cuts, page_height) and cuts[cuts.size - 1] == start
+    invariant if at > last {
+      start == last
+    } else {
+      start < at and outlooks[at].least_bottom - gaps[start].top <= page_height
+    }
 
-    start = page_end(gaps, outlooks, start, gaps[start].top + page_height)
-    cuts.push(start)
+    if at == last or outlooks[at + 1].least_bottom - gaps[start].top > page_height {
+      cuts.push(at)
+      start = at
+    }
   }
 
   cuts
@@ -121,7 +133,7 @@ fn small_keeps(gaps: [Gap], keeps: [Keep], page_height: Int) -> List<Keep> {
 }
 
 // Returns, for each gap, the top of the nearest break at or above it.
-fn fresh_tops(gaps: [Gap]) -> List<i128> {
+fn fresh_tops(gaps: [Gap]) -> List<Position> {
   proved require gaps.size > 0 and gaps[0].can_break
   claim result.size == gaps.size and every at, top in result { is_fresh_top(gaps, at, top) }
 
@@ -137,7 +149,7 @@ fn fresh_tops(gaps: [Gap]) -> List<i128> {
 }
 
 // Returns, for each gap, the least bottom of the breaks at or below it.
-fn least_bottoms(gaps: [Gap]) -> List<i128> {
+fn least_bottoms(gaps: [Gap]) -> List<Position> {
   proved require gaps.size > 0 and gaps[gaps.size - 1].can_break
   claim result.size == gaps.size
     and every at, bottom in result { is_least_bottom(gaps, at, bottom) }
@@ -221,19 +233,6 @@ fn close_gaps(edit gaps: [Gap], keeps: [Keep], outlooks: [Outlook], page_height:
   prove next == keeps.size and is_closed_above(old gaps, gaps, kept, gaps.size)
   prove every keep in kept { 0 <= keep.first < keep.end <= last }
   proof sweep_is_right(old gaps, gaps, keeps, kept, tops, outlooks, page_height)
-}
-
-// Returns the furthest usable gap whose bottom is within the limit.
-fn page_end(gaps: [Gap], outlooks: [Outlook], start: Size, limit: i128) -> Size {
-  claim start < result < gaps.size and outlooks[result].is_usable and gaps[result].bottom <= limit
-
-  var best: Size? = none
-  for at in start + 1..gaps.size {
-    if outlooks[at].least_bottom > limit { break }
-    if outlooks[at].is_usable and gaps[at].bottom <= limit { best = at }
-  }
-
-  best else panic("a usable gap leads to another")
 }
 
 // Finds how far pages can get, in a report that can't be laid out.

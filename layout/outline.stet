@@ -42,9 +42,15 @@ pub type Outline {
   claim every at, line in @lines { @sections[line.section].first <= at }
   claim @totals.size == @lines.size + 1
   claim every gap, total in @totals { total == @lines[..gap].sum(line => line.amount) }
+  claim every gap, total in @totals { -(gap << 63) <= total <= gap << 63 }
   claim every section in @sections { section.first <= section.end <= @lines.size }
   claim every at, section in @sections {
     every above in 0..at { @sections[above].first <= section.first }
+  }
+  claim every at, section in @sections {
+    section.depth <= at
+      and 0 <= section.head_room <= (at + 1) << 64
+      and 0 <= section.foot_room <= (at + 1) << 64
   }
   claim @row_count == @lines.count(line => line.kind is :row)
   claim every at, section in @sections {
@@ -105,6 +111,7 @@ fn Outline.add_group(edit self, group: Group, parent: Size?) {
 
 fn Outline.add_section(edit self, group: Group, parent: Size?) -> Size {
   from group
+  proved require if parent is some(above) { above < @sections.size }
 
   @sections.push(Section {
     name: group.name,
@@ -156,10 +163,14 @@ pub fn Outline.total(self, section: Size, gap: Size) -> Int fails Overflow {
 }
 
 fn Outline.head_room(self, section: Size?) -> i128 {
+  proved require if section is some(at) { at < @sections.size }
+
   if section is some(at) { @sections[at].head_room } else { 0 }
 }
 
 fn Outline.foot_room(self, section: Size?) -> i128 {
+  proved require if section is some(at) { at < @sections.size }
+
   if section is some(at) { @sections[at].foot_room } else { 0 }
 }
 
@@ -168,7 +179,11 @@ fn Outline.innermost_open(self, gap: Size) -> Size? {
   claim result == @innermost_at(gap)
 
   var section = (try @lines.get(gap)).section
-  while @sections[section].first >= gap { section = try @sections[section].parent }
+  while @sections[section].first >= gap {
+    decreases section
+
+    section = try @sections[section].parent
+  }
 
   section
 }
@@ -204,6 +219,7 @@ pub fn Outline.gaps(self) -> List<Gap> {
   var gaps: List<Gap> = [Gap { top: 0, bottom: 0, can_break: true }], y: i128 = 0
   for at, line in @lines {
     invariant y == length_of(@lines[..at]) and gaps.size == at + 1
+    invariant 0 <= y <= at << 63
     invariant every i, gap in gaps { @measures(i, gap) and gap.can_break == @flow().can_break(i) }
 
     y += line.height
