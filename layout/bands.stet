@@ -84,7 +84,12 @@ fn Sheet.page(self) -> Page fails Overflow {
   body = @body()
   foot = @foot()
   proof three_parts(head, body, foot)
-  var bands = head + body + foot
+
+  var bands = List<Band>()
+  bands.reserve(head.size + body.size + foot.size)
+  bands.append(head)
+  bands.append(body)
+  bands.append(foot)
   stack(edit bands)
   Page { number: @number, bands }
 }
@@ -102,6 +107,7 @@ fn Sheet.body(self) -> List<Band> fails Overflow {
   }
 
   var bands = List<Band>()
+  bands.reserve(@end - @start)
   for at in @start..@end {
     invariant bands.size == at - @start
     invariant every done, band in bands { band.kind == @outline.lines[@start + done].kind }
