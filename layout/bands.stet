@@ -267,7 +267,6 @@ fn stack(edit bands: [Band]) {
   for at, edit band in bands {
     invariant top == height_of((old bands)[..at]) and is_within(bands[..at], top)
 
-    prove height_of(old bands) == height_of((old bands)[..=at]) + height_of((old bands)[at + 1..])
     band.top = top
     top += band.height
   }
@@ -307,8 +306,6 @@ proof fn overflow_is_in_body(flow: Flow, start: Size, at: Size, end: Size) {
   }
 
   decreases end
-
-  prove flow.body(start, end) == flow.body(start, end - 1) + flow.piece_band(end - 1)
 
   if at < end - 1 { overflow_is_in_body(flow, start, at, end - 1) }
 }

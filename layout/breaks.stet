@@ -139,9 +139,6 @@ fn fresh_tops(gaps: [Gap]) -> List<Position> {
 
   var tops = List.filled(gaps.size, gaps[0].top)
   for at in 1..gaps.size {
-    invariant tops.size == gaps.size
-      and every done in 0..at { is_fresh_top(gaps, done, tops[done]) }
-
     tops[at] = if gaps[at].can_break { gaps[at].top } else { tops[at - 1] }
   }
 
@@ -157,9 +154,6 @@ fn least_bottoms(gaps: [Gap]) -> List<Position> {
   last = gaps.size - 1
   var bottoms = List.filled(gaps.size, gaps[last].bottom)
   for at in reverse 0..last {
-    invariant bottoms.size == gaps.size
-    invariant every done in at..gaps.size { is_least_bottom(gaps, done, bottoms[done]) }
-
     later = bottoms[at + 1]
     bottoms[at] = if gaps[at].can_break { min(gaps[at].bottom, later) } else { later }
   }
@@ -179,25 +173,23 @@ fn close_gaps(edit gaps: [Gap], keeps: [Keep], outlooks: [Outlook], page_height:
     is_closed(gaps, keep) or is_crowded_out(old gaps, gaps, keeps, keep, page_height)
   }
 
-  // The highest `top` of the breaks that pages reach, the end of the closed gaps, and the next
-  // keep.
-  var best_top = gaps[0].top, closed_to = 0, next = 0
-
-  // What `best_top` was at each gap, the cuts that lead to its break, and the keeps that are
-  // closed.
-  spec var tops: [i128] = []
-  spec var path: [Size] = [0]
+  var best_top = gaps[0].top  // The greatest `top` of the breaks that pages can reach.
+  var closed_to = 0, next = 0
+  spec var tops: [i128] = []   // What `best_top` was at each gap.
+  spec var path: [Size] = [0]  // The cuts that lead to its break.
   spec var kept: [Keep] = []
   last = gaps.size - 1
   for at in 0..last {
-    invariant gaps.size == old gaps.size and 0 <= closed_to <= last and (at > 0 or closed_to == 0)
-    invariant every later in at..=last { gaps[later] == (old gaps)[later] }
     invariant is_closed_above(old gaps, gaps, kept, at)
     invariant every later in at..=last { is_inside(kept, later) == (later < closed_to) }
+
+    // This is why no way to keep a group whole is missed.
     invariant tops.size == at and are_best_tops(gaps, tops, page_height)
     invariant best_top == if at == 0 { gaps[0].top } else { tops[at - 1] }
     invariant 0 <= next <= keeps.size and every i in next..keeps.size { keeps[i].first >= at }
     invariant are_decided(keeps, next, kept, tops, outlooks, page_height)
+
+    // And this is why the report can still be laid out: pages reach a break that leads on.
     invariant leads_on(gaps, path, page_height) and path.size <= max(at, 1)
     invariant (every cut in path { cut < max(at, 1) }) and gaps[path[path.size - 1]].top == best_top
     invariant outlooks[max(max(at, closed_to), 1)].least_bottom - best_top <= page_height
@@ -210,14 +202,7 @@ fn close_gaps(edit gaps: [Gap], keeps: [Keep], outlooks: [Outlook], page_height:
     }
 
     spec tops += [best_top]
-    spec earlier = kept
     while keeps.get(next) is some(keep) and keep.first == at {
-      invariant 0 <= closed_to <= last
-      invariant every above in 0..=at { is_inside(kept, above) == is_inside(earlier, above) }
-      invariant every later in at + 1..=last { is_inside(kept, later) == (later < closed_to) }
-      invariant 0 <= next <= keeps.size and every i in next..keeps.size { keeps[i].first >= at }
-      invariant are_decided(keeps, next, kept, tops, outlooks, page_height)
-      invariant outlooks[max(at + 1, closed_to)].least_bottom - best_top <= page_height
       decreases keeps.size - next
 
       if outlooks[keep.end].least_bottom - best_top <= page_height {
@@ -230,8 +215,6 @@ fn close_gaps(edit gaps: [Gap], keeps: [Keep], outlooks: [Outlook], page_height:
   }
 
   prove is_pagination(gaps, path + [last], page_height)
-  prove next == keeps.size and is_closed_above(old gaps, gaps, kept, gaps.size)
-  prove every keep in kept { 0 <= keep.first < keep.end <= last }
   proof sweep_is_right(old gaps, gaps, keeps, kept, tops, outlooks, page_height)
 }
 
@@ -252,12 +235,6 @@ fn find_stuck(gaps: [Gap], page_height: Int) -> Stuck {
       if is_reached(gaps, done, page_height) { done <= furthest and gaps[done].top <= best_top }
     }
 
-    invariant every end in furthest + 1..at {
-      if gaps[end].can_break { gaps[end].bottom - best_top > page_height }
-    }
-
-    prove is_reached(gaps, at, page_height)
-      == (gaps[at].can_break and gaps[at].bottom - best_top <= page_height)
     if gaps[at].can_break and gaps[at].bottom - best_top <= page_height {
       furthest = at
       best_top = max(best_top, gaps[at].top)
@@ -533,8 +510,6 @@ proof fn room_is_found(
     or any cut in cuts { cut <= keep.first and is_inside(kept, cut) }
   decreases cuts.size - i
 
-  prove is_page(gaps, cuts[i], cuts[i + 1], page_height)
-
   if cuts[i + 1] > keep.first {
     cut_is_usable(gaps, outlooks, page_height, cuts, i + 1)
   } else if not is_inside(kept, cuts[i + 1]) {
@@ -558,13 +533,9 @@ proof fn closing_keeps_whole(
 
   claim is_pagination(gaps, cuts, page_height) and keeps_whole(gaps, keeps, cuts, page_height)
 
-  prove every cut in cuts { cut == 0 or (cut < closed.size and closed[cut].can_break) }
   prove every keep in small {
     if is_closed(closed, keep) { not splits(cuts, keep.first, keep.end) }
   }
 
   prove every keep in small { keeps.has(keep) and is_small(gaps, keep, page_height) }
-  prove every keep in keeps {
-    if is_small(gaps, keep, page_height) { small.has(keep) }
-  }
 }

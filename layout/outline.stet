@@ -219,7 +219,6 @@ pub fn Outline.gaps(self) -> List<Gap> {
   var gaps: List<Gap> = [Gap { top: 0, bottom: 0, can_break: true }], y: i128 = 0
   for at, line in @lines {
     invariant y == length_of(@lines[..at]) and gaps.size == at + 1
-    invariant 0 <= y <= at << 63
     invariant every i, gap in gaps { @measures(i, gap) and gap.can_break == @flow().can_break(i) }
 
     y += line.height
@@ -253,15 +252,12 @@ pub fn Outline.too_tall(self, stuck: Stuck) -> Problem {
 
   var at = stuck.at
   while @lines[at].kind is :heading {
-    invariant stuck.at <= at < @lines.size
-    invariant every gap in stuck.at + 1..=at { not @flow().can_break(gap) }
     decreases @lines.size - at
 
     at += 1
   }
 
   line = @lines[at]
-  prove @flow().pieces[at] == piece_of(line)
   culprit = TooTall { name: line.name, index: line.index, needed: stuck.needed }
   if line.kind is :row { :row_too_tall(culprit) } else { :footer_too_tall(culprit) }
 }
@@ -411,10 +407,6 @@ proof fn measures_are_right(outline: Outline, gaps: [Gap]) {
     }
   } by {
     page_height_is_right(outline, start, end)
-    prove outline.measures(start, gaps[start]) and outline.measures(end, gaps[end])
-    prove outline.lines[..end] == outline.lines[..start] + outline.lines[start..end]
-    prove length_of(outline.lines[..end])
-      == length_of(outline.lines[..start]) + length_of(outline.lines[start..end])
   }
 }
 
