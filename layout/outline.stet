@@ -1,5 +1,7 @@
 // Flattens a report into the lines that it would have on one endless page.
 
+part lemmas/outline
+
 import ../flow { Flow, Piece, Span, room_for }
 import ../pagination { Group, Height, Kind, Level, Problem, Row, TooTall }
 import ../rules { rows_in }
@@ -387,118 +389,4 @@ pub spec fn Outline.running_totals(self, open: [Int], gap: Int) -> [(Int, Int)] 
 
 pub spec fn Outline.carried_at(self, gap: Int) -> [(Int, Int)] {
   @running_totals(@flow().split_at(gap), gap)
-}
-
-// Once a section started above a gap, so did all of its ancestors.
-proof fn lineage_is_split(outline: Outline, section: Size, gap: Int) {
-  require section < outline.sections.size
-  claim outline.lineage(outline.started_above(section, gap))
-    == outline.flow().started_above(section, gap)
-  decreases section
-
-  if outline.sections[section].parent is some(parent) { lineage_is_split(outline, parent, gap) }
-}
-
-proof fn measures_are_right(outline: Outline, gaps: [Gap]) {
-  require gaps.size == outline.lines.size + 1, every at, gap in gaps { outline.measures(at, gap) }
-  claim every end in 0..gaps.size {
-    every start in 0..end {
-      outline.flow().page_height(start, end) == gaps[end].bottom - gaps[start].top
-    }
-  } by {
-    page_height_is_right(outline, start, end)
-  }
-}
-
-// The room that's kept for a page is the sum of its bands' heights.
-proof fn page_height_is_right(outline: Outline, start: Size, end: Size) {
-  require start <= end <= outline.lines.size
-  claim outline.flow().page_height(start, end) == outline.page_height(start, end)
-
-  spec flow = outline.flow()
-  if outline.lines.get(start) is some(line) { lineage_is_split(outline, line.section, start) }
-  if outline.lines.get(end) is some(line) { lineage_is_split(outline, line.section, end) }
-  if outline.innermost_at(start) is some(section) { rooms_are_right(outline, section, start) }
-  if outline.innermost_at(end) is some(section) { rooms_are_right(outline, section, end) }
-  length_is_right(outline, start, end)
-  prove room_for(flow.head(flow.split_at(start), start)) == outline.head_at(start)
-  prove room_for(flow.foot(flow.split_at(end), end)) == outline.foot_at(end)
-}
-
-proof fn rooms_are_right(outline: Outline, section: Size, gap: Int) {
-  require section < outline.sections.size
-
-  spec flow = outline.flow()
-  claim room_for(flow.head(outline.lineage(section), gap)) == outline.sections[section].head_room
-  claim room_for(flow.foot(outline.lineage(section), gap)) == outline.sections[section].foot_room
-
-  decreases section
-
-  spec own = outline.sections[section]
-  spec outer = outline.lineage(own.parent)
-  if own.parent is some(parent) { rooms_are_right(outline, parent, gap) }
-  prove outline.lineage(section).reversed() == outer.reversed() + [section]
-  prove flow.head(outline.lineage(section), gap)
-    == flow.head(outer, gap) + flow.own_head(section, gap)
-  prove flow.foot(outline.lineage(section), gap)
-    == flow.own_foot(section, gap) + flow.foot(outer, gap)
-  prove room_for(flow.own_head(section, gap)) == head_need(own.level)
-  prove room_for(flow.own_foot(section, gap)) == foot_need(own.level)
-}
-
-proof fn length_is_right(outline: Outline, start: Size, end: Size) {
-  require start <= end <= outline.lines.size
-  claim room_for(outline.flow().body(start, end)) == length_of(outline.lines[start..end])
-  decreases end
-
-  if start < end {
-    length_is_right(outline, start, end - 1)
-    prove outline.flow().body(start, end)
-      == outline.flow().body(start, end - 1) + outline.flow().piece_band(end - 1)
-  }
-}
-
-// The next row or footer below the gap where pages are stuck is too tall.
-pub proof fn next_is_to_blame(flow: Flow, gaps: [Gap], stuck: Stuck, limit: Int) {
-  require describes(gaps, flow) and is_stuck(gaps, stuck, limit)
-  claim every at in stuck.at..flow.pieces.size {
-    if every gap in stuck.at + 1..=at { not flow.can_break(gap) } {
-      flow.is_next(at, limit) and flow.needs(at, stuck.needed, limit)
-    }
-  }
-
-  prove every at in 0..gaps.size { flow.is_reached(at, limit) == is_reached(gaps, at, limit) } by {
-    reach_is_right(flow, gaps, at, limit)
-  }
-}
-
-proof fn reach_is_right(flow: Flow, gaps: [Gap], at: Size, limit: Int) {
-  require describes(gaps, flow) and at < gaps.size
-  claim flow.is_reached(at, limit) == is_reached(gaps, at, limit)
-  decreases at
-
-  prove every start in 0..at {
-    flow.is_reached(start, limit) == is_reached(gaps, start, limit)
-  } by {
-    reach_is_right(flow, gaps, start, limit)
-  }
-}
-
-pub proof fn groups_stay_whole(flow: Flow, gaps: [Gap], keeps: [Keep], cuts: [Size], limit: Int) {
-  require describes(gaps, flow)
-    and lists_keeps(keeps, flow)
-    and keeps_whole(gaps, keeps, cuts, limit)
-  claim flow.keeps_whole(cuts, limit)
-
-  prove every other: List<Size> {
-    if flow.fits(other, limit) { is_pagination(gaps, other, limit) }
-  }
-
-  prove every keep in keeps {
-    every group in flow.groups {
-      if is_keep_of(keep, group) {
-        flow.should_stay_whole(group, limit) == is_small(gaps, keep, limit)
-      }
-    }
-  }
 }
