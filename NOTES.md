@@ -6,6 +6,12 @@
   is refused, by the group's name. Anywhere else, such a heading stays with whatever follows it.
 - **How small is a "small" group?** One that fits on a fresh page, with the headings and totals that
   have to share that page. A larger one is split where it stands, even if it asked to be kept whole.
+- **What if a small group can't be whole?** No page can end below a heading, so after a group that ends
+  in an empty group's heading, there may be no place to break above it. Then it's split, since that
+  beats a refusal. If only one of two such groups can be whole, it's the one that starts first.
+- **When is a row "too tall for any page"?** When it doesn't fit with the headings, totals and marks
+  that have to share its page, however the pages before it are broken. So a row that's shorter than
+  the page can be named.
 - **Should a footer stay with its group's last row?** The spec only asks that of headings, and says to
   fill pages. So a footer that doesn't fit starts the next page, below the repeated headings.
 
@@ -13,12 +19,14 @@
 1. Every row appears exactly once, and in order.
 2. A heading is never the last thing on a page: a row or a footer always comes below it.
 3. Each total that's carried forward is brought forward on the next page, and every total is the sum
-   of its group's rows so far.
+   of its group's rows so far. Every group that a break splits gets the repeated heading, totals and
+   mark that it asks for.
 4. Nothing overlaps, and nothing runs off the page.
 5. A row that's too tall for any page is reported by name, and a report that can be laid out is never
    called too tall.
 6. A small group that asks to be kept whole is only split if the report can't be laid out with it
    whole, short of splitting such a group that starts earlier.
+7. A report is only refused if it's too tall, ends in a heading, or has a total that's too large.
 
 ## Other rules
 - Each page takes as much as fits, but ends earlier if that's the only way to place a later row, or

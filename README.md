@@ -81,20 +81,39 @@ unfinished group's total carried forward and its mark, innermost first.
 A million rows take about a quarter of a second.
 
 ## What's proved
+The claims are on `paginate`. They're worded in rules.stet and flow.stet, which describe a report
+from its own fields and share no code with the package.
+
 For every report that's laid out:
 - Every row appears exactly once and in order, with its name, height and amount.
 - Every heading, repeated or not, has a row or a footer below it on its page.
+- Each page has exactly the bands that it should, in order, with the right names, indexes, depths and
+  heights. So every group that a break splits gets the repeated heading, totals and mark that it asks
+  for, and no other group does.
+- Every total, in a footer or any other band of a group, is the sum of that group's rows so far.
 - Each page brings forward exactly the totals that the page before it carried forward. The first page
   brings none, and the last carries none.
 - No two bands overlap, and none runs off the page.
+- A small group that asks to be kept whole is only split if no layout has it whole, short of
+  splitting such a group that starts earlier and was kept whole. So if they can all be whole, they are.
 
-Pagination always ends. A report is only called too tall if no choice of breaks makes all its pages
-fit, going by the package's own reckoning of the bands that each break needs.
+For every report that's refused:
+- It's only called too tall if no choice of breaks makes all its pages fit.
+- The row or footer that's named is the first that can't be placed. Pages that fit can hold all those
+  above it, but however they're broken, its own page is too tall. `needed` is the least that it could be.
+- It gets `:ends_in_heading` just when it ends in a heading, and with that heading's name.
+- It only gets `:total_too_large` if some layout fits, and has a band of that name whose total doesn't
+  fit in an Int. Other breaks might avoid that band, and aren't tried.
+
+Pagination always ends, and no index, sum or conversion in it can panic. The proofs stop at memory,
+and at the stack: groups are walked by recursion, so nesting them a million deep panics. `stet add`
+lists that recursion, two counters and two loops, because it doesn't run the proofs that clear the
+last four.
 
 ## What's only tested
-Examples, and 3,000 random reports that are compared with a slow, plain paginator, test the rest: that
-each group gets the bands that it asks for, that totals are the right sums, that pages are filled,
-that small groups stay whole, the page numbers, the indexes, and which name a refusal gives.
+Examples, and thousands of random reports that are compared with a slow, plain paginator, test the
+rest: that pages are filled, that a large group is split where it stands, that bands follow each other
+with no space between, the page numbers, and which group is named if several totals are too large.
+Some of those reports have heights and amounts near the ends of Int. Nesting is tested 5,000 deep.
 
-That it never panics is only tested too. Groups are walked by recursion, which is tested 5,000 deep.
 A negative height panics where you build it, so check one from outside with `Height.of`.
