@@ -18,6 +18,14 @@ fn groups(count: Size, make_items: fn() -> List<Item>) -> List<Item> {
   List.filled_by(count, at => Item.group(Group { name: "group {at}", level, items: make_items() }))
 }
 
+// Adds one row at a time, by wrapping all that came before it in a group with no bands.
+fn folded(count: Size) -> List<Item> {
+  var items = List<Item>()
+  for row in take rows(count) { items = [:group(Group { name: "so far", items }), row] }
+
+  items
+}
+
 fn try_shape(
   name: Str,
   take items: List<Item>,
@@ -48,4 +56,5 @@ fn main() {
   }
 
   try_shape("deep", nested, 90_000, 2, 100_000)
+  try_shape("folded, one page", folded(1_000_000), 2_000_000, 1, 1_000_000)
 }
