@@ -105,15 +105,13 @@ For every report that's refused:
 - It only gets `:total_too_large` if some layout fits, and has a band of that name whose total doesn't
   fit in an Int. Other breaks might avoid that band, and aren't tried.
 
-Pagination always ends, and no index, sum or conversion in it can panic. The proofs stop at memory,
-and at the stack: groups are walked by recursion, so nesting them a million deep panics. `stet add`
-lists that recursion, two counters and two loops, because it doesn't run the proofs that clear the
-last four.
+Pagination always ends and never panics, however deeply groups are nested, unless memory runs out.
+`stet add` lists two guards and three loops, because it doesn't run the proofs that clear them.
 
 ## What's only tested
 Examples, and thousands of random reports that are compared with a slow, plain paginator, test the
 rest: that pages are filled, that a large group is split where it stands, that bands follow each other
 with no space between, the page numbers, and which group is named if several totals are too large.
-Some of those reports have heights and amounts near the ends of Int. Nesting is tested 5,000 deep.
+Some of those reports have heights and amounts near the ends of Int. Nesting is tested a million deep.
 
 A negative height panics where you build it, so check one from outside with `Height.of`.

@@ -19,6 +19,7 @@ pub spec fn Flow.of(report: Group) -> Flow {
 
 pub spec fn Flow.with_group(self, group: Group, parent: Int?, depth: Int) -> Flow {
   claim result.groups.size > @groups.size and @pieces.is_prefix_of(result.pieces)
+  claim @groups.is_prefix_of(result.groups)
 
   // The group spans just the pieces that are added, and those add up to its rows.
   claim result.groups[@groups.size].first == @pieces.size
@@ -39,7 +40,7 @@ pub spec fn Flow.with_group(self, group: Group, parent: Int?, depth: Int) -> Flo
 
 // Adds the first `count` of a group's items.
 pub spec fn Flow.with_items(self, items: [Item], count: Int, group: Int, depth: Int) -> Flow {
-  claim result.groups.size >= @groups.size and @pieces.is_prefix_of(result.pieces)
+  claim @groups.is_prefix_of(result.groups) and @pieces.is_prefix_of(result.pieces)
   claim if 0 <= count <= items.size {
     sum_of(result.pieces) == sum_of(@pieces) + rows_in(items[..count]).sum(row => row.amount)
   }

@@ -2,8 +2,8 @@
 
 part lemmas/outline
 
-import ../flow { Flow, Piece, Span, room_for }
-import ../pagination { Group, Height, Kind, Level, Problem, Row, TooTall }
+import ../flow { Flow, Piece, Span, own_piece, room_for }
+import ../pagination { Group, Height, Item, Kind, Level, Problem, Row, TooTall }
 import ../rules { rows_in }
 import ./breaks {
   Gap, Keep, Stuck, are_in_order, is_pagination, is_reached, is_small, is_stuck, keeps_whole,
@@ -66,45 +66,70 @@ pub type Outline {
     }
   }
 
+// A group that's been opened, and those of its items that are still to be added.
+data Visit { section: Size, rest: [Item] }
+
+// Keeps its own list of the open groups, since a report can be nested deeper than the stack allows.
 pub fn Outline.of(report: Group) -> Outline {
   claim rows_of(result.lines) == rows_in(report.items)
   claim result.flow() == Flow.of(report)
 
   var outline = Outline {}
-  outline.add_group(report, none)
-  outline
-}
+  var path: List<Visit> = [Visit { section: outline.open_group(report, none), rest: report.items }]
+  proof group_is_opened_and_closed(Outline {}.flow(), report, none, 0)
+  while path.pop() is some(visit) {
+    decreases work_left(path)
+    invariant every each in path { each.section < outline.sections.size }
+    invariant finished(outline.flow(), path) == Flow.of(report)
+    invariant rows_of(outline.lines) + rows_left(path) == rows_in(report.items)
 
-fn Outline.add_group(edit self, group: Group, parent: Size?) {
-  from group
-  proved require if parent is some(above) { above < @sections.size }
-  claim @sections.size > old @sections.size
-  claim every at, section in old @sections { @sections[at] == section }
-  claim @flow() == (old self).flow().with_group(group, parent, (old self).depth_below(parent))
-  claim rows_of(@lines) == rows_of(old @lines) + rows_in(group.items)
+    Visit { section, rest } = visit
+    if rest.is_empty() {
+      outline.close_group(section)
+      continue
+    }
 
-  section = @add_section(group, parent)
-  name = group.name
-
-  if group.level.heading is some(height) {
-    @add_line(Line { kind: :heading, name, index: section, height, section })
-  }
-
-  spec opened = @flow()
-  spec depth = @sections[section].depth
-  spec known = @sections
-  for at, item in group.items {
-    invariant @sections.size >= known.size and every i, each in known { @sections[i] == each }
-    invariant @flow() == opened.with_items(group.items, at, section, depth)
-    invariant rows_of(@lines) == rows_of(old @lines) + rows_in(group.items[..at])
-
-    match item {
-      :row(row) => @add_row(row, section)
-      :group(inner) => @add_group(inner, section)
+    spec before = outline.flow()
+    spec outer = path
+    path.push(Visit { section, rest: rest[1..] })
+    match rest[0] {
+      :row(row) => {
+        outline.add_row(row, section)
+        proof row_is_next(before, outer, visit, row)
+      }
+      :group(inner) => {
+        path.push(Visit { section: outline.open_group(inner, section), rest: inner.items })
+        proof group_is_next(before, outer, visit, inner)
+      }
     }
   }
 
-  if group.level.footer is some(height) {
+  outline
+}
+
+fn Outline.open_group(edit self, group: Group, parent: Size?) -> Size {
+  from group
+  proved require if parent is some(above) { above < @sections.size }
+  claim result == old @sections.size and @sections.size == result + 1
+  claim @flow() == opened((old self).flow(), group, parent, (old self).depth_below(parent))
+  claim rows_of(@lines) == rows_of(old @lines)
+
+  section = @add_section(group, parent)
+  if group.level.heading is some(height) {
+    @add_line(Line { kind: :heading, name: group.name, index: section, height, section })
+  }
+
+  section
+}
+
+fn Outline.close_group(edit self, section: Size) {
+  proved require section < @sections.size
+  claim @sections.size == old @sections.size
+  claim @flow() == closed((old self).flow(), section)
+  claim rows_of(@lines) == rows_of(old @lines)
+
+  Section { name, level, .. } = @sections[section]
+  if level.footer is some(height) {
     @add_line(Line { kind: :footer, name, index: section, height, section })
   }
 
@@ -285,6 +310,51 @@ spec fn span_of(section: Section) -> Span {
 
 spec fn Outline.depth_below(self, parent: Size?) -> Int {
   if parent is some(above) and @sections.get(above) is some(own) { own.depth + 1 } else { 0 }
+}
+
+// A flow with the start of another group: its place, and its heading.
+spec fn opened(flow: Flow, group: Group, parent: Int?, depth: Int) -> Flow {
+  Group { name, level, .. } = group
+  first = flow.pieces.size
+  Flow {
+    pieces: flow.pieces + own_piece(:heading, level.heading, name, flow.groups.size),
+    groups: flow.groups + [Span { name, level, parent, depth, first, end: first }],
+  }
+}
+
+// A flow with the end of one of its groups.
+spec fn closed(flow: Flow, group: Int) -> Flow {
+  span = flow.groups.get(group) else return flow
+  pieces = flow.pieces + own_piece(:footer, span.level.footer, span.name, group)
+  Flow { pieces, groups: flow.groups.with_item_at(group, Span { ..span, end: pieces.size }) }
+}
+
+// A flow with the rest of a group's items, and its end.
+spec fn visited(flow: Flow, section: Int, rest: [Item]) -> Flow {
+  span = flow.groups.get(section) else return flow
+  closed(flow.with_items(rest, rest.size, section, span.depth), section)
+}
+
+// What a flow will be, once all the open groups have been finished.
+spec fn finished(flow: Flow, path: [Visit]) -> Flow {
+  decreases path.size
+
+  visit = path.last() else return flow
+  finished(visited(flow, visit.section, visit.rest), path[..path.size - 1])
+}
+
+spec fn rows_left(path: [Visit]) -> [Row] {
+  visit = path.last() else return []
+  rows_in(visit.rest) + rows_left(path[..path.size - 1])
+}
+
+// A row takes one step to add, and a group takes one to open and one to close.
+spec fn work_left(path: [Visit]) -> Int { path.sum(visit => work_in(visit.rest) + 1) }
+
+spec fn work_in(items: [Item]) -> Int {
+  claim result >= 0
+
+  items.sum(item => if item is :group(inner) { work_in(inner.items) + 2 } else { 1 })
 }
 
 pub spec fn rows_of(lines: [Line]) -> [Row] {

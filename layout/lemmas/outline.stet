@@ -2,6 +2,56 @@
 
 part of outline
 
+proof fn group_is_opened_and_closed(flow: Flow, group: Group, parent: Int?, depth: Int) {
+  claim flow.with_group(group, parent, depth)
+    == visited(opened(flow, group, parent, depth), flow.groups.size, group.items)
+}
+
+// `with_items` takes items off the end of a list, and the outline takes them off the front.
+proof fn first_item_comes_first(flow: Flow, items: [Item], count: Int, group: Int, depth: Int) {
+  require 0 < count <= items.size
+  claim flow.with_items(items, count, group, depth)
+    == flow.with_items(items, 1, group, depth).with_items(items[1..], count - 1, group, depth)
+  decreases count
+
+  if count > 1 { first_item_comes_first(flow, items, count - 1, group, depth) }
+}
+
+proof fn row_is_next(flow: Flow, outer: [Visit], visit: Visit, row: Row) {
+  require visit.section < flow.groups.size and visit.rest.size > 0 and visit.rest[0] == :row(row)
+
+  spec path = outer + [Visit { section: visit.section, rest: visit.rest[1..] }]
+  claim finished(flow.with_row(row, visit.section), path) == finished(flow, outer + [visit])
+  claim [row] + rows_left(path) == rows_left(outer + [visit])
+  claim work_left(path) < work_left(outer + [visit])
+
+  first_item_comes_first(
+    flow,
+    visit.rest,
+    visit.rest.size,
+    visit.section,
+    flow.groups[visit.section].depth,
+  )
+}
+
+proof fn group_is_next(flow: Flow, outer: [Visit], visit: Visit, group: Group) {
+  require visit.section < flow.groups.size <= 1 << 56
+    and visit.rest.size > 0
+    and visit.rest[0] == :group(group)
+
+  spec depth = flow.groups[visit.section].depth
+  spec path = outer
+    + [Visit { section: visit.section, rest: visit.rest[1..] }]
+    + [Visit { section: flow.groups.size, rest: group.items }]
+  claim finished(opened(flow, group, visit.section, depth + 1), path)
+    == finished(flow, outer + [visit])
+  claim rows_left(path) == rows_left(outer + [visit])
+  claim work_left(path) < work_left(outer + [visit])
+
+  first_item_comes_first(flow, visit.rest, visit.rest.size, visit.section, depth)
+  group_is_opened_and_closed(flow, group, visit.section, depth + 1)
+}
+
 // Once a section started above a gap, so did all of its ancestors.
 proof fn lineage_is_split(outline: Outline, section: Size, gap: Int) {
   require section < outline.sections.size
