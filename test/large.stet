@@ -33,7 +33,12 @@ fn try_shape(
   page_count: Size,
   row_count: Size,
 ) {
+  started = Clock.monotonic()
   pages = paginate(Group { name, level, items }, page_height)
+
+  // Each shape takes about a second at most, unless the work grows faster than the report.
+  if Clock.monotonic() - started > 30s { panic("too slow") }
+
   placed = pages.sum(page => page.bands.count(band => band.kind is :row))
   total = pages.last()?.bands.last()?.amount else panic("the report has a footer")
   Console.print("{name}: pages {pages.size}, rows {placed}, total {total}")
@@ -57,4 +62,5 @@ fn main() {
 
   try_shape("deep", nested, 90_000, 2, 100_000)
   try_shape("folded, one page", folded(1_000_000), 2_000_000, 1, 1_000_000)
+  try_shape("folded", folded(500_000), 60, 9091, 500_000)
 }
