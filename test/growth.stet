@@ -1,0 +1,70 @@
+// Checks that the time grows only with a report and the bands that it prints, whatever its shape.
+
+import pagination { Group, Height, Item, Level, Row, paginate }
+
+const count = 30_000
+
+// This is over ten times what an item or a band takes, which leaves room for a slow machine.
+const time_each = 10us
+
+type Shape = side_by_side | empty_groups | rows_inside | row_before_group | row_after_group
+
+// Most groups print nothing at a break, so that there's little output for slow code to hide behind.
+fn level_at(at: Int, usual: Level) -> Level {
+  if at % 5000 > 0 {
+    usual
+  } else {
+    Level { heading: 0, footer: 0, running_total: 0, continuation_mark: 0 }
+  }
+}
+
+fn row() -> Item { :row(Row { name: "row", height: 1, amount: 1 }) }
+
+// Returns a report with `count` rows and `count` groups.
+fn report_of(shape: Shape, usual: Level) -> Group {
+  var items = if shape is :rows_inside { List.filled(count, row()) } else { List<Item>() }
+  for at in 0..count {
+    var group = Group { name: "group", level: level_at(at, usual), items: [] }
+    if shape is :rows_inside | :row_before_group | :row_after_group {
+      swap(edit group.items, edit items)
+    }
+
+    match shape {
+      :side_by_side => items.push(:group(Group { ..group, items: [row()] }))
+      :rows_inside => items.push(:group(group))
+      :row_before_group => {
+        items.push(row())
+        items.push(:group(group))
+      }
+      :row_after_group | :empty_groups => {
+        items.push(:group(group))
+        items.push(row())
+      }
+    }
+  }
+
+  Group { name: "report", items }
+}
+
+fn is_quick(report: Group, page_height: Height) -> Bool {
+  started = Clock.monotonic()
+  pages = paginate(report, page_height)
+  Clock.monotonic() - started <= time_each * (2 * count + pages.sum(page => page.bands.size))
+}
+
+fn main() {
+  for shape in Shape.all {
+    for footer in [none, some(1)] {
+      for keep_together in [false, true] {
+        report = report_of(shape, Level { footer, keep_together })
+        for page_height in [1, 60, 2 * count] {
+          // A busy machine can hold up one call, so it gets a second.
+          if not is_quick(report, page_height) and not is_quick(report, page_height) {
+            Log.line("{shape}, on pages {page_height} tall")
+            panic("too slow")
+          }
+        }
+      }
+    }
+  }
+}
