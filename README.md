@@ -78,7 +78,8 @@ unfinished group's total carried forward and its mark, innermost first.
 - `:ends_in_heading`: the report ends in a group that has a heading, but no rows and no footer.
 - `:total_too_large`: a band's total doesn't fit in an Int.
 
-A million rows take about a quarter of a second.
+A million rows take about a quarter of a second. The time grows with the rows and groups that go in
+and the bands that come out, however they're nested.
 
 ## What's proved
 The claims are on `paginate`. They're worded in rules.stet and flow.stet, which describe a report
@@ -112,6 +113,7 @@ Pagination always ends and never panics, however deeply groups are nested, unles
 Examples, and thousands of random reports that are compared with a slow, plain paginator, test the
 rest: that pages are filled, that a large group is split where it stands, that bands follow each other
 with no space between, the page numbers, and which group is named if several totals are too large.
-Some of those reports have heights and amounts near the ends of Int. Nesting is tested a million deep.
+Some of those reports have heights and amounts near the ends of Int. Nesting is tested a million deep,
+and speed is tested on reports of many shapes.
 
 A negative height panics where you build it, so check one from outside with `Height.of`.

@@ -140,12 +140,13 @@ fn Sheet.head(self) -> List<Band> fails Overflow {
   }
 
   var bands = List<Band>()
-  open = @outline.open_sections(@start)
+  open = @outline.banded_sections(@start)
   for at, section in reverse open {
     invariant contents(bands) == @outline.flow().head(open[at..], @start)
     invariant totals(bands, :brought_forward).reversed()
       == @outline.running_totals(open[at..], @start)
 
+    proof overflow_is_at_break(@outline.flow(), open, at, @start)
     spec before = bands
     level = @outline.sections[section].level
     if repeated_heading(level) is some(height) {
@@ -188,11 +189,12 @@ fn Sheet.foot(self) -> List<Band> fails Overflow {
   }
 
   var bands = List<Band>()
-  open = @outline.open_sections(@end)
+  open = @outline.banded_sections(@end)
   for at, section in open {
     invariant contents(bands) == @outline.flow().foot(open[..at], @end)
     invariant totals(bands, :carried_forward) == @outline.running_totals(open[..at], @end)
 
+    proof overflow_is_at_break(@outline.flow(), open, at, @end)
     level = @outline.sections[section].level
     if level.running_total is some(height) {
       bands.push(@group_band(section, @end, :carried_forward, height))
@@ -308,4 +310,22 @@ proof fn overflow_is_in_body(flow: Flow, start: Size, at: Size, end: Size) {
   decreases end
 
   if at < end - 1 { overflow_is_in_body(flow, start, at, end - 1) }
+}
+
+proof fn overflow_is_at_break(flow: Flow, open: [Size], at: Size, gap: Size) {
+  require at < open.size
+  claim every name: Text {
+    if has_overflow(flow.own_head(open[at], gap), name) { has_overflow(flow.head(open, gap), name) }
+  }
+
+  claim every name: Text {
+    if has_overflow(flow.own_foot(open[at], gap), name) { has_overflow(flow.foot(open, gap), name) }
+  }
+
+  prove open == open[..at] + [open[at]] + open[at + 1..]
+  prove open.reversed() == open[at + 1..].reversed() + [open[at]] + open[..at].reversed()
+  prove flow.head(open, gap)
+    == flow.head(open[at + 1..], gap) + flow.own_head(open[at], gap) + flow.head(open[..at], gap)
+  prove flow.foot(open, gap)
+    == flow.foot(open[..at], gap) + flow.own_foot(open[at], gap) + flow.foot(open[at + 1..], gap)
 }

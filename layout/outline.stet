@@ -22,9 +22,16 @@ pub data Section {
   end: Size,
   head_room: i128,  // What it and its ancestors need at the top of a page that they run onto.
   foot_room: i128,  // What they need at the foot of a page that they run past.
+  banded: Size?,    // The innermost of them that prints a band at a break.
 }
 
 pub fn repeated_heading(level: Level) -> Height? { level.repeated_heading else level.heading }
+
+fn has_break_bands(level: Level) -> Bool {
+  repeated_heading(level) is not none
+    or level.running_total is not none
+    or level.continuation_mark is not none
+}
 
 fn own_head_room(level: Level) -> i128 { room(repeated_heading(level)) + room(level.running_total) }
 
@@ -64,6 +71,19 @@ pub type Outline {
         and section.head_room == @sections[parent].head_room + head_need(section.level)
         and section.foot_room == @sections[parent].foot_room + foot_need(section.level)
     }
+  }
+  claim every at, section in @sections {
+    section.banded
+      == if has_break_bands(section.level) {
+        some(at)
+      } else if section.parent is some(parent) {
+        @sections[parent].banded
+      } else {
+        none
+      }
+  }
+  claim every at, section in @sections {
+    if section.banded is some(banded) { banded <= at }
   }
 
 // A group that's been opened, and those of its items that are still to be added.
@@ -149,6 +169,7 @@ fn Outline.add_section(edit self, group: Group, parent: Size?) -> Size {
     end: @lines.size,
     head_room: @head_room(parent) + own_head_room(group.level),
     foot_room: @foot_room(parent) + own_foot_room(group.level),
+    banded: if has_break_bands(group.level) { @sections.size } else { @banded(parent) },
   })
 
   @sections.size - 1
@@ -201,6 +222,12 @@ fn Outline.foot_room(self, section: Size?) -> i128 {
   if section is some(at) { @sections[at].foot_room } else { 0 }
 }
 
+fn Outline.banded(self, section: Size?) -> Size? {
+  proved require if section is some(at) { at < @sections.size }
+
+  if section is some(at) { @sections[at].banded } else { none }
+}
+
 // Returns the innermost section that has lines on both sides of a gap.
 fn Outline.innermost_open(self, gap: Size) -> Size? {
   claim result == @innermost_at(gap)
@@ -215,28 +242,33 @@ fn Outline.innermost_open(self, gap: Size) -> Size? {
   section
 }
 
-// Returns all the sections that have lines on both sides of a gap, innermost first.
-pub fn Outline.open_sections(self, gap: Size) -> List<Size> {
-  claim result == @flow().split_at(gap)
+// Returns the sections that print bands if a page breaks at a gap, innermost first. It steps over
+// the other open ones, since visiting those at every break would make a deep report slow.
+pub fn Outline.banded_sections(self, gap: Size) -> List<Size> {
+  claim @prints_alike(result, @flow().split_at(gap), gap)
   claim every section in result {
     section < @sections.size and @sections[section].first < gap < @lines.size
   }
 
   proof if @lines.get(gap) is some(line) { lineage_is_split(self, line.section, gap) }
-  var open = List<Size>(), next = @innermost_open(gap)
+  innermost = @innermost_open(gap)
+  proof plain_groups_are_skipped(self, innermost)
+  var found = List<Size>(), next = @banded(innermost)
   while next is some(section) {
     decreases if next is some(at) { at + 1 } else { 0 }
     invariant if next is some(at) {
-      at < @sections.size and @sections[at].first < gap < @lines.size
+      at < @sections.size and @sections[at].first < gap < @lines.size and @is_banded(at)
     }
 
-    invariant open + @lineage(next) == @lineage(@innermost_at(gap))
+    invariant found + @only_banded(@lineage(next)) == @only_banded(@lineage(innermost))
 
-    open.push(section)
-    next = @sections[section].parent
+    proof plain_groups_are_skipped(self, @sections[section].parent)
+    found.push(section)
+    next = @banded(@sections[section].parent)
   }
 
-  open
+  proof plain_groups_print_nothing(self, @lineage(innermost), gap)
+  found
 }
 
 // Returns the gap above each line, and then the one below the last.
@@ -448,6 +480,21 @@ spec fn Outline.lineage(self, section: Size?) -> [Size] {
   at = section else return []
   own = @sections.get(at) else return []
   [at] + @lineage(own.parent)
+}
+
+spec fn Outline.is_banded(self, section: Int) -> Bool {
+  @sections.get(section) is some(own) and has_break_bands(own.level)
+}
+
+spec fn Outline.only_banded(self, sections: [Size]) -> [Size] {
+  sections.filter(at => @is_banded(at))
+}
+
+// Whether two lists of sections would print the same bands at a break.
+pub spec fn Outline.prints_alike(self, these: [Int], those: [Int], gap: Int) -> Bool {
+  @flow().head(these, gap) == @flow().head(those, gap)
+    and @flow().foot(these, gap) == @flow().foot(those, gap)
+    and @running_totals(these, gap) == @running_totals(those, gap)
 }
 
 // The totals that some sections would carry across a gap.

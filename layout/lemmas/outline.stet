@@ -62,6 +62,51 @@ proof fn lineage_is_split(outline: Outline, section: Size, gap: Int) {
   if outline.sections[section].parent is some(parent) { lineage_is_split(outline, parent, gap) }
 }
 
+// Going straight to the innermost section with bands misses no other that has them.
+proof fn plain_groups_are_skipped(outline: Outline, section: Size?) {
+  require if section is some(at) { at < outline.sections.size }
+  claim if outline.banded(section) is some(at) { outline.is_banded(at) }
+  claim outline.only_banded(outline.lineage(outline.banded(section)))
+    == outline.only_banded(outline.lineage(section))
+  decreases if section is some(at) { at + 1 } else { 0 }
+
+  if section is some(at) {
+    plain_groups_are_skipped(outline, outline.sections[at].parent)
+  }
+}
+
+proof fn plain_groups_print_nothing(outline: Outline, sections: [Size], gap: Int) {
+  claim outline.prints_alike(outline.only_banded(sections), sections, gap)
+  decreases sections.size
+
+  if sections.last() is some(last) {
+    spec flow = outline.flow()
+    spec inner = sections[..sections.size - 1]
+    spec banded = outline.only_banded(inner)
+    plain_groups_print_nothing(outline, inner, gap)
+    prove sections == inner + [last]
+    one_more_section(outline, inner, last, gap)
+    one_more_section(outline, banded, last, gap)
+    if outline.is_banded(last) {
+      prove outline.only_banded(sections) == banded + [last]
+    } else {
+      prove outline.only_banded(sections) == banded
+      prove flow.own_head(last, gap) == [] and flow.own_foot(last, gap) == []
+      prove outline.running_totals([last], gap) == []
+    }
+  }
+}
+
+proof fn one_more_section(outline: Outline, inner: [Size], last: Size, gap: Int) {
+  spec flow = outline.flow()
+  claim flow.head(inner + [last], gap) == flow.own_head(last, gap) + flow.head(inner, gap)
+  claim flow.foot(inner + [last], gap) == flow.foot(inner, gap) + flow.own_foot(last, gap)
+  claim outline.running_totals(inner + [last], gap)
+    == outline.running_totals(inner, gap) + outline.running_totals([last], gap)
+
+  prove (inner + [last]).reversed() == [last] + inner.reversed()
+}
+
 proof fn measures_are_right(outline: Outline, gaps: [Gap]) {
   require gaps.size == outline.lines.size + 1, every at, gap in gaps { outline.measures(at, gap) }
   claim every end in 0..gaps.size {
