@@ -321,11 +321,4 @@ proof fn overflow_is_at_break(flow: Flow, open: [Size], at: Size, gap: Size) {
   claim every name: Text {
     if has_overflow(flow.own_foot(open[at], gap), name) { has_overflow(flow.foot(open, gap), name) }
   }
-
-  prove open == open[..at] + [open[at]] + open[at + 1..]
-  prove open.reversed() == open[at + 1..].reversed() + [open[at]] + open[..at].reversed()
-  prove flow.head(open, gap)
-    == flow.head(open[at + 1..], gap) + flow.own_head(open[at], gap) + flow.head(open[..at], gap)
-  prove flow.foot(open, gap)
-    == flow.foot(open[..at], gap) + flow.own_foot(open[at], gap) + flow.foot(open[at + 1..], gap)
 }

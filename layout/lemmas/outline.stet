@@ -84,15 +84,10 @@ proof fn plain_groups_print_nothing(outline: Outline, sections: [Size], gap: Int
     spec inner = sections[..sections.size - 1]
     spec banded = outline.only_banded(inner)
     plain_groups_print_nothing(outline, inner, gap)
-    prove sections == inner + [last]
     one_more_section(outline, inner, last, gap)
     one_more_section(outline, banded, last, gap)
-    if outline.is_banded(last) {
-      prove outline.only_banded(sections) == banded + [last]
-    } else {
-      prove outline.only_banded(sections) == banded
+    if not outline.is_banded(last) {
       prove flow.own_head(last, gap) == [] and flow.own_foot(last, gap) == []
-      prove outline.running_totals([last], gap) == []
     }
   }
 }
@@ -103,8 +98,6 @@ proof fn one_more_section(outline: Outline, inner: [Size], last: Size, gap: Int)
   claim flow.foot(inner + [last], gap) == flow.foot(inner, gap) + flow.own_foot(last, gap)
   claim outline.running_totals(inner + [last], gap)
     == outline.running_totals(inner, gap) + outline.running_totals([last], gap)
-
-  prove (inner + [last]).reversed() == [last] + inner.reversed()
 }
 
 proof fn measures_are_right(outline: Outline, gaps: [Gap]) {
@@ -129,6 +122,8 @@ proof fn page_height_is_right(outline: Outline, start: Size, end: Size) {
   if outline.innermost_at(start) is some(section) { rooms_are_right(outline, section, start) }
   if outline.innermost_at(end) is some(section) { rooms_are_right(outline, section, end) }
   length_is_right(outline, start, end)
+
+  // The room above the lines is that of the page's head, and the room below is that of its foot.
   prove room_for(flow.head(flow.split_at(start), start)) == outline.head_at(start)
   prove room_for(flow.foot(flow.split_at(end), end)) == outline.foot_at(end)
 }
