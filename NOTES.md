@@ -3,7 +3,11 @@
 ## Open questions about the spec
 - **What if a report ends in a group that has a heading, but no rows and no footer?** That heading
   would have to be the last thing on a page, and leaving it out would lose it silently. So the report
-  is refused, by the group's name. Anywhere else, such a heading stays with whatever follows it.
+  is refused, by the group's name. That includes a report with a title and nothing else. Anywhere else,
+  such a heading stays with whatever follows it, so a page's worth of them in a row gets the next row
+  refused as too tall. The alternatives are to leave such headings out, or to let them end a page.
+- **Is a row or a footer of height 0 enough to have below a heading?** It is, so a heading can be the
+  last thing on a page that takes any room. The alternative is to move it to the next page.
 - **How small is a "small" group?** One that fits on a fresh page, with the headings and totals that
   have to share that page. A larger one is split where it stands, even if it asked to be kept whole.
 - **What if a small group can't be whole?** No page can end below a heading, so after a group that ends
@@ -11,7 +15,10 @@
   beats a refusal. If only one of two such groups can be whole, it's the one that starts first.
 - **When is a row "too tall for any page"?** When it doesn't fit with the headings, totals and marks
   that have to share its page, however the pages before it are broken. So a row that's shorter than
-  the page can be named.
+  the page can be named, even when a later one is taller than the page and shortening that one would
+  place both. The alternative is to name a row that's taller than the page first.
+- **What if a total doesn't fit in an Int?** The report is refused if any band would hold it, even a
+  repeated heading, and even if other breaks would avoid that band. The alternative is wider totals.
 - **Should a footer stay with its group's last row?** The spec only asks that of headings, and says to
   fill pages. So a footer that doesn't fit starts the next page, below the repeated headings.
 
