@@ -2,7 +2,7 @@
 // answers with this. It's never compiled, and shares no code with the package.
 
 import ./pagination { Band, Group, Item, Kind, Level, Page, Row, TooTall }
-import ./rules { rows_in }
+import ./rules { is_empty, rows_in }
 
 // A report as it would be on one endless page. Gap n is the place above piece n.
 pub spec data Flow { pieces: [Piece], groups: [Span] }
@@ -10,7 +10,7 @@ pub spec data Flow { pieces: [Piece], groups: [Span] }
 // A heading, a row or a footer, and the innermost group that it's in. Only a row has an amount.
 pub spec data Piece { kind: Kind, name: Str, index: Int, height: Int, amount: Int, group: Int }
 
-// A group, which has the pieces in `first..end`.
+// A group, which has the pieces in `first..end`. An empty group has none.
 pub spec data Span { name: Str, level: Level, parent: Int?, depth: Int, first: Int, end: Int }
 
 pub spec fn Flow.of(report: Group) -> Flow {
@@ -30,7 +30,7 @@ pub spec fn Flow.with_group(self, group: Group, parent: Int?, depth: Int) -> Flo
   index = @groups.size
   span = Span { name, level, parent, depth, first: @pieces.size, end: @pieces.size }
   filled = Flow {
-    pieces: @pieces + own_piece(:heading, level.heading, name, index),
+    pieces: @pieces + own_piece(:heading, shown_heading(group), name, index),
     groups: @groups + [span],
   }.with_items(items, items.size, index, depth)
 
@@ -60,6 +60,10 @@ pub spec fn Flow.with_row(self, row: Row, group: Int) -> Flow {
   Flow { ..self, pieces: @pieces + [Piece { kind: :row, name, index, height, amount, group }] }
 }
 
+pub spec fn shown_heading(group: Group) -> Int? {
+  if is_empty(group) { none } else { group.level.heading }
+}
+
 pub spec fn own_piece(kind: Kind, wanted: Int?, name: Str, group: Int) -> [Piece] {
   height = wanted else return []
   [Piece { kind, name, index: group, height, amount: 0, group }]
@@ -77,6 +81,23 @@ pub spec fn Flow.last_heading(self) -> Str? {
 pub spec fn Flow.is_printed(self, pages: [Page], cuts: [Size]) -> Bool {
   pages.size == cuts.size - 1
     and every at, page in pages { contents(page.bands) == @page(cuts[at], cuts[at + 1]) }
+}
+
+// Whether each heading, repeated or not, has a row or a footer of its own group somewhere below it.
+pub spec fn Flow.has_no_bare_heading(self, bands: [Band]) -> Bool {
+  every i, band in bands {
+    if band.kind is :heading | :repeated_heading {
+      any j in i + 1..bands.size { @belongs_to(bands[j], band.index) }
+    }
+  }
+}
+
+// Whether a band is a row or a footer of a group, or of one inside it.
+pub spec fn Flow.belongs_to(self, band: Band, group: Int) -> Bool {
+  Span { first, end, .. } = @groups.get(group) else return false
+  band.kind is :row | :footer and any at, piece in @pieces {
+    first <= at < end and piece.kind == band.kind and piece.index == band.index
+  }
 }
 
 // What a band says, apart from its position and its page numbers.

@@ -102,6 +102,11 @@ pub fn paginate(report: Group, page_height: Height) -> List<Page> fails Problem 
     every page in result { rules.has_no_stranded_heading(page.bands) }
   }
 
+  // What's below a heading includes a row or a footer of its own group, or of one inside it.
+  claim if succeeds {
+    every page in result { flow.has_no_bare_heading(page.bands) }
+  }
+
   // What's carried forward is what the next page brings forward.
   claim if succeeds { rules.totals_run_on(result) }
 

@@ -1,7 +1,7 @@
 // The terms that `paginate`'s claims are written in. They only look at what a caller can see, and
 // are never compiled.
 
-import ./pagination { Band, Item, Kind, Page, Row }
+import ./pagination { Band, Group, Item, Kind, Page, Row }
 
 // All the rows, at any depth, in reading order.
 pub spec fn rows_in(items: [Item]) -> [Row] {
@@ -9,6 +9,13 @@ pub spec fn rows_in(items: [Item]) -> [Row] {
     :row(row) => [row]
     :group(inner) => rows_in(inner.items)
   })
+}
+
+// Whether a group has no row and no footer, counting those of the groups inside it.
+pub spec fn is_empty(group: Group) -> Bool { group.level.footer is none and are_empty(group.items) }
+
+pub spec fn are_empty(items: [Item]) -> Bool {
+  items.count(item => not (item is :group(inner) and is_empty(inner))) == 0
 }
 
 pub spec fn rows_among(bands: [Band]) -> [Row] {

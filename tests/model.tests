@@ -12,11 +12,18 @@ data Model { page_height: Int, pieces: List<Piece> = [], groups: List<Info> = []
 
 pub type Outcome = pages(List<Page>) | refused(Problem)
 
+fn has_row_or_footer(group: Group) -> Bool {
+  group.level.footer is not none or group.items.any(item => match item {
+    :row(_) => true
+    :group(inner) => has_row_or_footer(inner)
+  })
+}
+
 fn Model.add(edit self, group: Group, above: [Size]) {
   index = @groups.size
   path = above + [index]
   @groups.push(Info { name: group.name, level: group.level, depth: above.size })
-  if group.level.heading is some(height) {
+  if group.level.heading is some(height) and has_row_or_footer(group) {
     @pieces.push(Piece { kind: :heading, name: group.name, index, height, amount: 0, path })
   }
 
@@ -184,9 +191,6 @@ fn Model.numbered(self, pages: [List<Piece>]) -> Outcome {
 pub fn plain_paginate(report: Group, page_height: Int) -> Outcome {
   var model = Model { page_height }
   model.add(report, [])
-  if model.pieces.last() is some(last) and last.kind is :heading {
-    return :refused(:ends_in_heading(last.name))
-  }
 
   var whole = List<Size>()
   for group in 0..model.groups.size {

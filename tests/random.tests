@@ -6,9 +6,8 @@ fn random_band(edit rng: Rng) -> Height? {
   if rng.below(2) == 0 { none } else { rng.below(4) }
 }
 
-// Every row and group gets a name of its own, which starts with its parent's.
-fn random_group(edit rng: Rng, name: Str, depth: Size) -> Group {
-  level = Level {
+fn random_level(edit rng: Rng) -> Level {
+  Level {
     heading: random_band(edit rng),
     footer: random_band(edit rng),
     repeated_heading: random_band(edit rng),
@@ -16,7 +15,11 @@ fn random_group(edit rng: Rng, name: Str, depth: Size) -> Group {
     continuation_mark: random_band(edit rng),
     keep_together: rng.below(2) == 0,
   }
+}
 
+// Every row and group gets a name of its own, which starts with its parent's.
+fn random_group(edit rng: Rng, name: Str, depth: Size) -> Group {
+  level = random_level(edit rng)
   var items = List<Item>()
   for at in 0..rng.below(6 - depth) {
     items.push(
@@ -60,9 +63,13 @@ fn make_extreme(edit group: Group, edit rng: Rng, unit: Height) {
 
 type Ending = few_pages | many_pages | row_too_tall | footer_too_tall | in_heading | too_large
 
+fn outcome_of(report: Group, page_height: Height) -> Outcome {
+  Outcome.pages(paginate(report, page_height)) catch problem { Outcome.refused(problem) }
+}
+
 // Compares every field of the pages or the refusal, and returns how the call ended.
 fn expect_plain(report: Group, page_height: Height) -> Ending {
-  actual = Outcome.pages(paginate(report, page_height)) catch problem { Outcome.refused(problem) }
+  actual = outcome_of(report, page_height)
   expect actual == plain_paginate(report, page_height)
   match actual {
     :pages(pages) => if pages.size >= 3 { :many_pages } else { :few_pages }
@@ -96,6 +103,65 @@ test "so do reports whose heights and amounts are near the ends of Int" {
   }
 
   expect Ending.all.all(wanted => endings.count(ending => ending == wanted) >= 20)
+}
+
+fn random_empty_group(edit rng: Rng, depth: Size) -> Item {
+  level = Level { ..random_level(edit rng), footer: none }
+  items = List.filled_by(rng.below(3 - depth), _ => random_empty_group(edit rng, depth + 1))
+  :group(Group { name: "empty", level, items })
+}
+
+// Each place before, between and after the items, at any depth, may get some.
+fn with_empty_groups(group: Group, edit rng: Rng) -> Group {
+  var items = List<Item>()
+  for at in 0..=group.items.size {
+    while rng.below(3) == 0 { items.push(random_empty_group(edit rng, 0)) }
+    item = group.items.get(at) else break
+    items.push(
+      if item is :group(inner) { :group(with_empty_groups(inner, edit rng)) } else { item }
+    )
+  }
+
+  Group { ..group, items }
+}
+
+fn group_names(group: Group) -> List<Text> {
+  [group.name]
+    + group.items.flat_map(item => if item is :group(inner) { group_names(inner) } else { [] })
+}
+
+// Gives each group the index that its name has in another report.
+fn renumbered(take outcome: Outcome, report: Group) -> Outcome {
+  names = group_names(report)
+  match edit outcome {
+    :pages(pages) => {
+      for edit page in pages {
+        for edit band in page.bands {
+          if band.kind is not :row {
+            band.index = names.find(band.name) else panic("no such group")
+          }
+        }
+      }
+    }
+    :refused(:footer_too_tall(group)) => {
+      group.index = names.find(group.name) else panic("no such group")
+    }
+    :refused(_) => {}
+  }
+
+  outcome
+}
+
+test "adding or removing empty groups changes nothing but the indexes of later groups" {
+  set_time_limit(120s)
+  var rng = random.new(5)
+  for at in 0..3000 {
+    var report = random_group(edit rng, "r", 0)
+    if at % 3 == 0 { make_extreme(edit report, edit rng, 1) }
+    padded = with_empty_groups(report, edit rng)
+    page_height = rng.below(40)
+    expect outcome_of(padded, page_height) == renumbered(outcome_of(report, page_height), padded)
+  }
 }
 
 fn rows_in(group: Group) -> List<Row> {
@@ -155,7 +221,19 @@ fn height_of(group: Group) -> Int {
   })
 }
 
-test "on roomy pages, nothing is too tall and no short group is split" {
+// This goes by names, so it only suits what `random_group` makes.
+fn has_no_bare_heading(bands: [Band]) -> Bool {
+  for at, band in bands {
+    is_followed = bands[at + 1..].any(
+      below => below.kind is :row | :footer and "{below.name}.".starts_with("{band.name}.")
+    )
+    if band.kind is :heading | :repeated_heading and not is_followed { return false }
+  }
+
+  true
+}
+
+test "on roomy pages, nothing is too tall, no heading is bare and no short group is split" {
   set_time_limit(120s)
   var rng = random.new(2), long_count = 0
   for _ in 0..1000 {
@@ -163,6 +241,7 @@ test "on roomy pages, nothing is too tall and no short group is split" {
     report = Group { name: "r", level: Level { footer: 1, running_total: 1 }, items }
     pages = paginate(report, 70)
     expect_sensible(report, 70, pages)
+    expect pages.all(page => has_no_bare_heading(page.bands))
     for name in short_kept_groups(report) {
       expect pages.count(page => page.bands.any(band => "{band.name}.".starts_with("{name}."))) <= 1
     }
