@@ -1,11 +1,6 @@
 # Notes
 
 ## Open questions about the spec
-- **What if a report ends in a group that has a heading, but no rows and no footer?** That heading
-  would have to be the last thing on a page, and leaving it out would lose it silently. So the report
-  is refused, by the group's name. That includes a report with a title and nothing else. Anywhere else,
-  such a heading stays with whatever follows it, so a page's worth of them in a row gets the next row
-  refused as too tall. The alternatives are to leave such headings out, or to let them end a page.
 - **Is a row or a footer of height 0 enough to have below a heading?** It is, so a heading can be the
   last thing on a page that takes any room. The alternative is to move it to the next page.
 - **How small is a "small" group?** One that fits on a fresh page, with the headings and totals that
@@ -24,7 +19,7 @@
 
 ## Rules that must always hold
 1. Every row appears exactly once, and in order.
-2. A heading is never the last thing on a page: a row or a footer always comes below it.
+2. Every heading has a row or a footer of its own group, or of a group inside it, below it on its page.
 3. Each total that's carried forward is brought forward on the next page, and every total is the sum
    of its group's rows so far. Every group that a break splits gets the repeated heading, totals and
    mark that it asks for.
@@ -33,7 +28,9 @@
    called too tall.
 6. A small group that asks to be kept whole is only split if the report can't be laid out with it
    whole, short of splitting such a group that starts earlier.
-7. A report is only refused if it's too tall, ends in a heading, or has a total that's too large.
+7. A report is only refused if it's too tall, or has a total that's too large.
+8. Adding or removing an empty group changes nothing in the pages or the refusal, except the indexes
+   of later groups.
 
 ## Other rules
 - Each page takes as much as fits, but ends earlier if that's the only way to place a later row, or
@@ -43,4 +40,3 @@
 - A group that's kept whole moves with any headings directly above it, and they count toward its size.
 - If several rows are too tall, the first is named. A heading that's too tall is blamed on the row or
   the footer below it.
-- A report with nothing to print has no pages.

@@ -58,6 +58,10 @@ or give a group its own. A band that you don't set is left out, and one of heigh
 | `continuation_mark` | Adds a "continued overleaf" band below each break in the group. |
 | `keep_together` | Moves the group whole to the next page, if it would fit there and doesn't fit here. |
 
+A group is *empty* if it has no row and no footer, counting those of the groups inside it at any depth.
+Empty groups are left out, heading and all, and a report that's empty has no pages, even if it has a
+title. To make such a group show, give it a footer, even of height 0, or a row such as "None in stock".
+
 ## What comes out
 Each `Page` has its `number` and its `bands`. First come the repeated heading and the total brought
 forward of each open group, outermost first. Then come the headings, rows and footers, and last each
@@ -66,7 +70,7 @@ unfinished group's total carried forward and its mark, innermost first.
 | Field of `Band` | What it holds |
 |-|-|
 | `kind` | What to draw. |
-| `name`, `index` | Its row, or else its group. Rows and groups are each counted from 0, in reading order, so you can look up your own data. |
+| `name`, `index` | Its row, or else its group. Rows and groups are each counted from 0, in reading order, so you can look up your own data. Empty groups are counted too. |
 | `depth` | How deeply its group is nested. The report is at 0. |
 | `top`, `height` | Where it goes, measured down from the top of the page. |
 | `amount` | A row's own amount, or else the total of the group's rows so far. |
@@ -75,7 +79,6 @@ unfinished group's total carried forward and its mark, innermost first.
 `paginate` fails with a `Problem`, which names its cause and prints as a message:
 - `:row_too_tall` or `:footer_too_tall`: no page has room for it, along with the headings, totals and
   marks that would have to share its page.
-- `:ends_in_heading`: the report ends in a group that has a heading, but no rows and no footer.
 - `:total_too_large`: a band's total doesn't fit in an Int.
 
 A million rows take about a quarter of a second. The time grows with the rows and groups that go in
@@ -91,6 +94,7 @@ For every report that's laid out:
 - Each page has exactly the bands that it should, in order, with the right names, indexes, depths and
   heights. So every group that a break splits gets the repeated heading, totals and mark that it asks
   for, and no other group does.
+- An empty group has no bands and takes no room, but counts in the indexes of later groups.
 - Every total, in a footer or any other band of a group, is the sum of that group's rows so far.
 - Each page brings forward exactly the totals that the page before it carried forward. The first page
   brings none, and the last carries none.
@@ -102,7 +106,6 @@ For every report that's refused:
 - It's only called too tall if no choice of breaks makes all its pages fit.
 - The row or footer that's named is the first that can't be placed. Pages that fit can hold all those
   above it, but however they're broken, its own page is too tall. `needed` is the least that it could be.
-- It gets `:ends_in_heading` just when it ends in a heading, and with that heading's name.
 - It only gets `:total_too_large` if some layout fits, and has a band of that name whose total doesn't
   fit in an Int. Other breaks might avoid that band, and aren't tried.
 
@@ -113,7 +116,8 @@ Pagination always ends and never panics, however deeply groups are nested, unles
 Examples, and thousands of random reports that are compared with a slow, plain paginator, test the
 rest: that pages are filled, that a large group is split where it stands, that bands follow each other
 with no space between, the page numbers, and which group is named if several totals are too large.
-Some of those reports have heights and amounts near the ends of Int. Nesting is tested a million deep,
-and speed is tested on reports of many shapes.
+Some of those reports have heights and amounts near the ends of Int. Random reports also test that
+adding or removing an empty group changes nothing but the indexes of later groups, and that no small
+group is split. Nesting is tested a million deep, and speed is tested on reports of many shapes.
 
 A negative height panics where you build it, so check one from outside with `Height.of`.

@@ -2,7 +2,7 @@
 // answers with this. It's never compiled, and shares no code with the package.
 
 import ./pagination { Band, Group, Item, Kind, Level, Page, Row, TooTall }
-import ./rules { is_empty, rows_in }
+import ./rules { are_empty, is_empty, rows_in }
 
 // A report as it would be on one endless page. Gap n is the place above piece n.
 pub spec data Flow { pieces: [Piece], groups: [Span] }
@@ -26,6 +26,10 @@ pub spec fn Flow.with_group(self, group: Group, parent: Int?, depth: Int) -> Flo
   claim result.groups[@groups.size].end == result.pieces.size
   claim sum_of(result.pieces) == sum_of(@pieces) + rows_in(group.items).sum(row => row.amount)
 
+  // An empty group adds nothing, and any other ends in a row or a footer.
+  claim (result.pieces.size == @pieces.size) == is_empty(group)
+  claim is_empty(group) or result.can_break(result.pieces.size)
+
   Group { name, level, items } = group
   index = @groups.size
   span = Span { name, level, parent, depth, first: @pieces.size, end: @pieces.size }
@@ -44,6 +48,12 @@ pub spec fn Flow.with_items(self, items: [Item], count: Int, group: Int, depth: 
   claim if 0 <= count <= items.size {
     sum_of(result.pieces) == sum_of(@pieces) + rows_in(items[..count]).sum(row => row.amount)
   }
+
+  claim if 0 <= count <= items.size {
+    (result.pieces.size == @pieces.size) == are_empty(items[..count])
+  }
+
+  claim result.pieces.size == @pieces.size or result.can_break(result.pieces.size)
 
   if not 0 < count <= items.size { return self }
 
@@ -70,12 +80,6 @@ pub spec fn own_piece(kind: Kind, wanted: Int?, name: Str, group: Int) -> [Piece
 }
 
 pub spec fn sum_of(pieces: [Piece]) -> Int { pieces.sum(piece => piece.amount) }
-
-// The name of the group whose heading is the report's last piece, if there is one.
-pub spec fn Flow.last_heading(self) -> Str? {
-  last = try @pieces.last()
-  if last.kind is :heading { last.name } else { none }
-}
 
 // Whether the pages have exactly the bands that they should, if they run from each cut to the next.
 pub spec fn Flow.is_printed(self, pages: [Page], cuts: [Size]) -> Bool {

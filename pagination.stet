@@ -38,7 +38,8 @@ pub data Level {
   keep_together: Bool = false,
 }
 
-// A report is a group too, whose heading is its title and whose footer is its grand total.
+// A report is a group too, whose heading is its title and whose footer is its grand total. A group
+// is left out if it's empty: if neither it nor any group inside it has a row or a footer.
 pub data Group { name: Text, level: Level = Level {}, items: List<Item> }
 
 pub type Kind =
@@ -72,19 +73,13 @@ pub data Page { number: Size, bands: List<Band> }
 pub data TooTall { name: Text, index: Size, needed: i128 }
 
 // The first case names a row, and the others name a group.
-pub type Problem =
-  | row_too_tall(TooTall)
-  | footer_too_tall(TooTall)
-  | ends_in_heading(Text)
-  | total_too_large(Text)
+pub type Problem = row_too_tall(TooTall) | footer_too_tall(TooTall) | total_too_large(Text)
 
 Problem is Shown {
   fn text(self) -> Text {
     match self {
       :row_too_tall(row) => "row \"{row.name}\" needs a page {row.needed} tall"
       :footer_too_tall(group) => "the footer of \"{group.name}\" needs a page {group.needed} tall"
-      :ends_in_heading(name) =>
-        "the report ends in the heading of \"{name}\", with nothing below it"
       :total_too_large(name) => "a total of \"{name}\" doesn't fit in an Int"
     }
   }
@@ -141,10 +136,6 @@ pub fn paginate(report: Group, page_height: Height) -> List<Page> fails Problem 
   claim if fails :row_too_tall(row) { flow.is_to_blame(:row, row, page_height) }
   claim if fails :footer_too_tall(group) { flow.is_to_blame(:footer, group, page_height) }
 
-  // A report is refused for ending in a heading just when it does, and by that heading's name.
-  claim (fails :ends_in_heading(_)) == (flow.last_heading() is not none)
-  claim if fails :ends_in_heading(name) { flow.last_heading() == name }
-
   // A total is only called too large if it's on a page that fits, and it doesn't fit in an Int.
   claim if fails :total_too_large(name) {
     any cuts: List<Size> { flow.fits(cuts, page_height) and flow.overflows(cuts, name) }
@@ -155,10 +146,6 @@ pub fn paginate(report: Group, page_height: Height) -> List<Page> fails Problem 
   claim never panics
 
   outline = Outline.of(report)
-  if outline.lines.last() is some(last) and last.kind is :heading {
-    fail Problem.ends_in_heading(last.name)
-  }
-
   gaps = outline.gaps()
   spec measured = gaps
   prove every other: List<Size> {

@@ -2,17 +2,18 @@
 
 part lemmas/outline
 
-import ../flow { Flow, Piece, Span, own_piece, room_for }
+import ../flow { Flow, Piece, Span, own_piece, room_for, shown_heading }
 import ../pagination { Group, Height, Item, Kind, Level, Problem, Row, TooTall }
-import ../rules { rows_in }
+import ../rules { is_empty, rows_in }
 import ./breaks {
   Gap, Keep, Stuck, are_in_order, is_pagination, is_reached, is_small, is_stuck, keeps_whole,
 }
+import ./empty { emptiness, find_empty, work_in }
 
 // A heading, a row or a footer. These are printed once, wherever the pages break.
 pub data Line { kind: Kind, name: Str, index: Size, height: Height, amount: Int = 0, section: Size }
 
-// A group's place in the outline, which is the lines in `first..end`.
+// A group's place in the outline, which is the lines in `first..end`. An empty group has none.
 pub data Section {
   name: Str,
   level: Level,
@@ -94,14 +95,18 @@ pub fn Outline.of(report: Group) -> Outline {
   claim rows_of(result.lines) == rows_in(report.items)
   claim result.flow() == Flow.of(report)
 
+  empty = find_empty(report)
   var outline = Outline {}
-  var path: List<Visit> = [Visit { section: outline.open_group(report, none), rest: report.items }]
+  root = outline.open_group(report, none, empty[0])
+  var path: List<Visit> = [Visit { section: root, rest: report.items }]
   proof group_is_opened_and_closed(Outline {}.flow(), report, none, 0)
   while path.pop() is some(visit) {
     decreases work_left(path)
     invariant every each in path { each.section < outline.sections.size }
     invariant finished(outline.flow(), path) == Flow.of(report)
     invariant rows_of(outline.lines) + rows_left(path) == rows_in(report.items)
+    invariant outline.sections.size <= empty.size
+      and empty[outline.sections.size..] == emptiness_left(path)
 
     Visit { section, rest } = visit
     if rest.is_empty() {
@@ -118,8 +123,9 @@ pub fn Outline.of(report: Group) -> Outline {
         proof row_is_next(before, outer, visit, row)
       }
       :group(inner) => {
-        path.push(Visit { section: outline.open_group(inner, section), rest: inner.items })
         proof group_is_next(before, outer, visit, inner)
+        child = outline.open_group(inner, section, empty[outline.sections.size])
+        path.push(Visit { section: child, rest: inner.items })
       }
     }
   }
@@ -127,15 +133,17 @@ pub fn Outline.of(report: Group) -> Outline {
   outline
 }
 
-fn Outline.open_group(edit self, group: Group, parent: Size?) -> Size {
+// An empty group still gets a section, since a section's place in the list is its group's index.
+fn Outline.open_group(edit self, group: Group, parent: Size?, is_left_out: Bool) -> Size {
   from group
   proved require if parent is some(above) { above < @sections.size }
+  proved require is_left_out == is_empty(group)
   claim result == old @sections.size and @sections.size == result + 1
   claim @flow() == opened((old self).flow(), group, parent, (old self).depth_below(parent))
   claim rows_of(@lines) == rows_of(old @lines)
 
   section = @add_section(group, parent)
-  if group.level.heading is some(height) {
+  if not is_left_out and group.level.heading is some(height) {
     @add_line(Line { kind: :heading, name: group.name, index: section, height, section })
   }
 
@@ -349,7 +357,7 @@ spec fn opened(flow: Flow, group: Group, parent: Int?, depth: Int) -> Flow {
   Group { name, level, .. } = group
   first = flow.pieces.size
   Flow {
-    pieces: flow.pieces + own_piece(:heading, level.heading, name, flow.groups.size),
+    pieces: flow.pieces + own_piece(:heading, shown_heading(group), name, flow.groups.size),
     groups: flow.groups + [Span { name, level, parent, depth, first, end: first }],
   }
 }
@@ -380,14 +388,12 @@ spec fn rows_left(path: [Visit]) -> [Row] {
   rows_in(visit.rest) + rows_left(path[..path.size - 1])
 }
 
-// A row takes one step to add, and a group takes one to open and one to close.
-spec fn work_left(path: [Visit]) -> Int { path.sum(visit => work_in(visit.rest) + 1) }
-
-spec fn work_in(items: [Item]) -> Int {
-  claim result >= 0
-
-  items.sum(item => if item is :group(inner) { work_in(inner.items) + 2 } else { 1 })
+spec fn emptiness_left(path: [Visit]) -> [Bool] {
+  visit = path.last() else return []
+  emptiness(visit.rest) + emptiness_left(path[..path.size - 1])
 }
+
+spec fn work_left(path: [Visit]) -> Int { path.sum(visit => work_in(visit.rest) + 1) }
 
 pub spec fn rows_of(lines: [Line]) -> [Row] {
   lines

@@ -46,25 +46,41 @@ fn report_of(shape: Shape, usual: Level) -> Group {
   Group { name: "report", items }
 }
 
+// Only the innermost group can tell whether the others are empty, and each has a heading to drop.
+fn deep_report(take innermost: List<Item>) -> Group {
+  var group = Group { name: "group", items: innermost }
+  for _ in 0..count {
+    group = Group { name: "group", level: Level { heading: 0 }, items: [:group(group)] }
+  }
+
+  group
+}
+
 fn is_quick(report: Group, page_height: Height) -> Bool {
   started = Clock.monotonic()
   pages = paginate(report, page_height)
   Clock.monotonic() - started <= time_each * (2 * count + pages.sum(page => page.bands.size))
 }
 
+fn check(name: Str, report: Group) {
+  for page_height in [1, 60, 2 * count] {
+    // A busy machine can hold up one call, so it gets a second.
+    if not is_quick(report, page_height) and not is_quick(report, page_height) {
+      Log.line("{name}, on pages {page_height} tall")
+      panic("too slow")
+    }
+  }
+}
+
 fn main() {
   for shape in Shape.all {
     for footer in [none, some(1)] {
       for keep_together in [false, true] {
-        report = report_of(shape, Level { footer, keep_together })
-        for page_height in [1, 60, 2 * count] {
-          // A busy machine can hold up one call, so it gets a second.
-          if not is_quick(report, page_height) and not is_quick(report, page_height) {
-            Log.line("{shape}, on pages {page_height} tall")
-            panic("too slow")
-          }
-        }
+        check(shape.name, report_of(shape, Level { footer, keep_together }))
       }
     }
   }
+
+  check("headings around nothing", deep_report([]))
+  check("headings around one row", deep_report([row()]))
 }

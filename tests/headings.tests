@@ -18,16 +18,12 @@ test "headings move to the next page with their first row" {
   expect sketch(paginate(nested, 6)) == ["a G: H: b"]
 }
 
-test "an empty group's heading stays with its footer, or else with what follows" {
+test "a heading with no rows stays with its footer, or else is left out" {
   with_footer = report([row("a", 2), group("G", [], Level { heading: 1, footer: 1 })])
   expect sketch(paginate(with_footer, 3)) == ["a", "G: G=0"]
 
   without = report([row("a", 2), group("G", [], headed), row("b", 1)])
-  expect sketch(paginate(without, 3)) == ["a", "G: b"]
-}
-
-test "a report can't end in a heading" {
-  expect paginate(report([row("a", 1), group("G", [], headed)]), 9) fails :ends_in_heading("G")
+  expect sketch(paginate(without, 3)) == ["a b"]
 }
 
 test "a first row is too tall if it can't share a page with its heading" {
@@ -74,8 +70,6 @@ test "each problem has a message that names its cause" {
   expect "{pagination.Problem.row_too_tall(ladder)}" == `row "ladder" needs a page 12 tall`
   expect "{pagination.Problem.footer_too_tall(ladder)}"
     == `the footer of "ladder" needs a page 12 tall`
-  expect "{pagination.Problem.ends_in_heading("G")}"
-    == `the report ends in the heading of "G", with nothing below it`
   expect "{pagination.Problem.total_too_large("G")}" == `a total of "G" doesn't fit in an Int`
 }
 

@@ -39,32 +39,29 @@ test "the small groups inside a large one are still kept whole" {
   expect sketch(paginate(large, 3)) == ["a b", "c d"]
 }
 
-test "a group is split if the report couldn't be laid out otherwise" {
-  // E's heading has to move with K, and a break above it would need P's huge mark.
+test "an empty group above a small one doesn't get it split" {
+  // If E's heading were printed, it would have to move with K, and a break above it needs P's mark.
   empty = group("E", [], Level { heading: 1 })
   before = group("P", [row("a", 2), empty], Level { continuation_mark: 9 })
-  expect sketch(paginate(report([before, group("K", rows("b c"), kept)]), 4)) == ["a E: b", "c"]
+  expect sketch(paginate(report([before, group("K", rows("b c"), kept)]), 4)) == ["a b c"]
 }
 
-test "an earlier page ends early if that's the only way to keep a group whole" {
-  // K can only start a page after b, and b only has room for P's mark below P's first heading.
+test "nor does it make an earlier page end early" {
   level = Level { heading: 1, repeated_heading: 3, continuation_mark: 3 }
   before = group("P", [row("a", 1), row("b", 3), group("E", [], Level { heading: 0 })], level)
   after = group("K", [row("c", 1), row("d", 4)], kept)
-  expect sketch(paginate(report([row("z", 3), before, after]), 8))
-    == ["z", "P: a b P...", "(P): E: c d"]
+  expect sketch(paginate(report([row("z", 3), before, after]), 8)) == ["z P: a b", "c d"]
 }
 
-test "a small group inside one that has to be split is still kept whole" {
+test "nor does it get the outer of two small groups split" {
   before =
     group("P", [row("a", 1), group("E", [], Level { heading: 0 })], Level { continuation_mark: 9 })
   outer = group("K", [row("b", 1), group("L", rows("c d"), kept)], kept)
-  expect sketch(paginate(report([before, outer]), 3)) == ["a E: b", "c d"]
+  expect sketch(paginate(report([before, outer]), 3)) == ["a", "b c d"]
 }
 
-test "if only one of two small groups can be whole, it's the first" {
-  // The only break between them is above E's heading, and P's mark doesn't fit there.
+test "an empty group between two small ones leaves both whole" {
   inner = group("K", rows("a b"), kept)
   before = group("P", [inner, group("E", [], Level { heading: 0 })], Level { continuation_mark: 2 })
-  expect sketch(paginate(report([before, group("L", rows("c d"), kept)]), 3)) == ["a b E: c", "d"]
+  expect sketch(paginate(report([before, group("L", rows("c d"), kept)]), 3)) == ["a b", "c d"]
 }

@@ -210,25 +210,12 @@ pub fn plain_paginate(report: Group, page_height: Int) -> Outcome {
   model.numbered(pages)
 }
 
-// Lists every way to finish the report from a cut, as the places where its pages end.
-fn Model.layouts(self, start: Size) -> List<List<Size>> {
-  if start == @pieces.size { return [[]] }
-
-  var layouts = List<List<Size>>()
-  for end in start + 1..=@pieces.size {
-    if @is_good_page(start, end) { layouts += @layouts(end).map(rest => [end] + rest) }
-  }
-
-  layouts
-}
-
 fn Model.splits(self, ends: [Size], group: Size) -> Bool {
   ends.any(end => @split_by(end).has(group))
 }
 
-// Judges some pages by trying every layout, and makes no choice of its own. For each small group
-// that they split, it says whether some layout has it whole, along with the earlier ones that are.
-pub fn avoidable_splits(report: Group, page_height: Int, pages: [Page]) -> List<Bool> {
+// Says of each small group that asks to be kept whole whether some pages split it.
+pub fn small_group_splits(report: Group, page_height: Int, pages: [Page]) -> List<Bool> {
   var model = Model { page_height }
   model.add(report, [])
 
@@ -239,14 +226,9 @@ pub fn avoidable_splits(report: Group, page_height: Int, pages: [Page]) -> List<
     )
   }
 
-  var layouts = model.layouts(0), verdicts = List<Bool>()
+  var verdicts = List<Bool>()
   for group in 0..model.groups.size {
-    if not model.should_stay_whole(group) { continue }
-    if model.splits(ends, group) {
-      verdicts.push(layouts.any(layout => not model.splits(layout, group)))
-    } else {
-      layouts.retain(layout => not model.splits(layout, group))
-    }
+    if model.should_stay_whole(group) { verdicts.push(model.splits(ends, group)) }
   }
 
   verdicts

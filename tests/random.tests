@@ -1,6 +1,6 @@
 import pagination { Band, Group, Height, Item, Kind, Level, Page, Row, paginate }
 import random { Rng }
-import ./model { Outcome, avoidable_splits, plain_paginate }
+import ./model { Outcome, plain_paginate, small_group_splits }
 
 fn random_band(edit rng: Rng) -> Height? {
   if rng.below(2) == 0 { none } else { rng.below(4) }
@@ -61,7 +61,7 @@ fn make_extreme(edit group: Group, edit rng: Rng, unit: Height) {
   }
 }
 
-type Ending = few_pages | many_pages | row_too_tall | footer_too_tall | in_heading | too_large
+type Ending = few_pages | many_pages | row_too_tall | footer_too_tall | too_large
 
 fn outcome_of(report: Group, page_height: Height) -> Outcome {
   Outcome.pages(paginate(report, page_height)) catch problem { Outcome.refused(problem) }
@@ -75,7 +75,6 @@ fn expect_plain(report: Group, page_height: Height) -> Ending {
     :pages(pages) => if pages.size >= 3 { :many_pages } else { :few_pages }
     :refused(:row_too_tall(_)) => :row_too_tall
     :refused(:footer_too_tall(_)) => :footer_too_tall
-    :refused(:ends_in_heading(_)) => :in_heading
     :refused(:total_too_large(_)) => :too_large
   }
 }
@@ -252,8 +251,8 @@ test "on roomy pages, nothing is too tall, no heading is bare and no short group
   expect long_count > 200
 }
 
-// A short report whose groups often end in an empty group's heading. No page can end there, so
-// these are the reports in which it's hard to keep a group whole.
+// A short report whose groups often end in an empty group, and have a tall mark. That makes a break
+// in the wrong place costly.
 fn awkward_report(edit rng: Rng) -> Group {
   var items = List<Item>()
   for at in 0..3 {
@@ -270,18 +269,18 @@ fn awkward_report(edit rng: Rng) -> Group {
   Group { name: "r", items }
 }
 
-test "a small group is only split if no layout has it whole" {
+test "no small group is split" {
   set_time_limit(120s)
-  var rng = random.new(4), split_count = 0
-  for _ in 0..3000 {
-    report = awkward_report(edit rng)
+  var rng = random.new(4), whole_count = 0
+  for at in 0..6000 {
+    report = if at < 3000 { awkward_report(edit rng) } else { random_group(edit rng, "r", 0) }
     page_height = 12 + rng.below(12)
     pages = paginate(report, page_height) catch _ { continue }
-    verdicts = avoidable_splits(report, page_height, pages)
+    verdicts = small_group_splits(report, page_height, pages)
     expect not verdicts.has(true)
-    split_count += verdicts.size
+    if pages.size > 1 { whole_count += verdicts.size }
     _ = expect_plain(report, page_height)
   }
 
-  expect split_count >= 20
+  expect whole_count >= 1000
 }

@@ -23,6 +23,7 @@ proof fn row_is_next(flow: Flow, outer: [Visit], visit: Visit, row: Row) {
   spec path = outer + [Visit { section: visit.section, rest: visit.rest[1..] }]
   claim finished(flow.with_row(row, visit.section), path) == finished(flow, outer + [visit])
   claim [row] + rows_left(path) == rows_left(outer + [visit])
+  claim emptiness_left(path) == emptiness_left(outer + [visit])
   claim work_left(path) < work_left(outer + [visit])
 
   first_item_comes_first(
@@ -46,6 +47,7 @@ proof fn group_is_next(flow: Flow, outer: [Visit], visit: Visit, group: Group) {
   claim finished(opened(flow, group, visit.section, depth + 1), path)
     == finished(flow, outer + [visit])
   claim rows_left(path) == rows_left(outer + [visit])
+  claim [is_empty(group)] + emptiness_left(path) == emptiness_left(outer + [visit])
   claim work_left(path) < work_left(outer + [visit])
 
   first_item_comes_first(flow, visit.rest, visit.rest.size, visit.section, depth)
