@@ -90,7 +90,8 @@ from its own fields and share no code with the package.
 
 For every report that's laid out:
 - Every row appears exactly once and in order, with its name, height and amount.
-- Every heading, repeated or not, has a row or a footer below it on its page.
+- Every heading, repeated or not, has a row or a footer of its own group, or of a group inside it,
+  below it on its page.
 - Each page has exactly the bands that it should, in order, with the right names, indexes, depths and
   heights. So every group that a break splits gets the repeated heading, totals and mark that it asks
   for, and no other group does.

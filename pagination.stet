@@ -5,7 +5,7 @@ pub module
 
 must only panic explicitly
 
-import ./flow { Flow }
+import ./flow { Flow, no_heading_is_bare }
 import ./layout/bands
 import ./layout/breaks
 import ./layout/outline { Outline, groups_stay_whole, next_is_to_blame }
@@ -159,5 +159,7 @@ pub fn paginate(report: Group, page_height: Height) -> List<Page> fails Problem 
   }
 
   proof groups_stay_whole(flow, measured, keeps, cuts, page_height)
-  bands.pages(outline, cuts) catch overflow { fail Problem.total_too_large(overflow.group) }
+  pages = bands.pages(outline, cuts) catch overflow { fail Problem.total_too_large(overflow.group) }
+  proof no_heading_is_bare(report, pages, cuts, page_height)
+  pages
 }
