@@ -214,13 +214,36 @@ pub spec fn Flow.page_height(self, start: Int, end: Int) -> Int {
 
 pub spec fn room_for(bands: [Content]) -> Int { bands.sum(band => band.height) }
 
-// Whether a refusal names the first piece that no page has room for, and the room that it needs.
+// Whether a refusal names the right piece, and the room that it needs. That's the first that's
+// taller than the page, or else the first that no page has room for.
 pub spec fn Flow.is_to_blame(self, kind: Kind, culprit: TooTall, limit: Int) -> Bool {
   culprit.needed > limit and any at, piece in @pieces {
     (piece.kind, piece.name, piece.index) == (kind, culprit.name, culprit.index)
-      and @is_next(at, limit)
-      and @needs(at, culprit.needed, limit)
+      and if @first_oversized(limit) is some(first) {
+        at == first and @is_shortest_page(at, culprit.needed)
+      } else {
+        @is_next(at, limit) and @needs(at, culprit.needed, limit)
+      }
   }
+}
+
+// The first row or footer that's taller than the page by itself.
+pub spec fn Flow.first_oversized(self, limit: Int) -> Int? {
+  @pieces.find_where(piece => piece.kind is :row | :footer and piece.height > limit)
+}
+
+// Whether `height` is the least of any page that has a piece on it, whether or not the others fit.
+pub spec fn Flow.is_shortest_page(self, at: Int, height: Int) -> Bool {
+  (every start in 0..=at {
+    every end in at + 1..=@pieces.size {
+      if @can_break(start) and @can_break(end) { @page_height(start, end) >= height }
+    }
+  })
+    and any start in 0..=at {
+      any end in at + 1..=@pieces.size {
+        @can_break(start) and @can_break(end) and @page_height(start, end) == height
+      }
+    }
 }
 
 // Whether pages that fit can hold every row and footer above a piece.

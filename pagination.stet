@@ -132,7 +132,12 @@ pub fn paginate(report: Group, page_height: Height) -> List<Page> fails Problem 
     every cuts: List<Size> { not flow.fits(cuts, page_height) }
   }
 
-  // What's named is the first row or footer that no page has room for.
+  // What's named is the first row or footer that's taller than the page, whenever there is one, or
+  // else the first that no page has room for.
+  claim if flow.first_oversized(page_height) is not none {
+    fails :row_too_tall(_) | :footer_too_tall(_)
+  }
+
   claim if fails :row_too_tall(row) { flow.is_to_blame(:row, row, page_height) }
   claim if fails :footer_too_tall(group) { flow.is_to_blame(:footer, group, page_height) }
 

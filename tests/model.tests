@@ -141,6 +141,17 @@ fn Model.should_stay_whole(self, group: Size) -> Bool {
 }
 
 fn Model.too_tall(self) -> Problem {
+  oversized =
+    @pieces.find_where(piece => piece.kind is not :heading and piece.height > @page_height)
+  if oversized is some(at) {
+    var starts: List<Size> = [0]
+    for above, piece in @pieces[..at] {
+      if piece.kind is not :heading { starts.push(above + 1) }
+    }
+
+    return @blame(at, starts)
+  }
+
   var reached: List<Size> = [0]
   for end in 1..=@pieces.size {
     if reached.any(start => @is_good_page(start, end)) { reached.push(end) }
@@ -148,10 +159,13 @@ fn Model.too_tall(self) -> Problem {
 
   var at = reached[reached.size - 1]
   while @pieces[at].kind is :heading { at += 1 }
+  @blame(at, reached)
+}
 
-  // The heights of all the pages that could hold it.
+// Names a piece, with the height of the shortest page that has it and begins at one of `starts`.
+fn Model.blame(self, at: Size, starts: [Size]) -> Problem {
   var heights = List<i128>()
-  for start in reached {
+  for start in starts {
     for end in at + 1..=@pieces.size {
       if @pieces[end - 1].kind is not :heading { heights.push(@height(start, end)) }
     }

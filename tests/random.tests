@@ -170,6 +170,40 @@ fn rows_in(group: Group) -> List<Row> {
   })
 }
 
+// The names of the rows, and of the groups of the footers, that are taller than the page.
+fn oversized_in(group: Group, page_height: Height) -> List<Text> {
+  inner = group.items.flat_map(item => match item {
+    :row(row) => if row.height > page_height { List.filled(1, row.name) } else { [] }
+    :group(each) => oversized_in(each, page_height)
+  })
+
+  if group.level.footer is some(height) and height > page_height {
+    inner + [group.name]
+  } else {
+    inner
+  }
+}
+
+test "if any row or footer is taller than the page, the first of them is named" {
+  set_time_limit(120s)
+  var rng = random.new(6), endings = List<Ending>()
+  for _ in 0..3000 {
+    report = random_group(edit rng, "r", 0)
+    page_height = rng.below(8)
+    first = oversized_in(report, page_height).first() else continue
+    named = match outcome_of(report, page_height) {
+      :refused(:row_too_tall(culprit) | :footer_too_tall(culprit)) => some(culprit.name)
+      else => none
+    }
+
+    expect named == first
+    endings.push(expect_plain(report, page_height))
+  }
+
+  expect endings.count(ending => ending is :row_too_tall) > 1000
+  expect endings.count(ending => ending is :footer_too_tall) > 50
+}
+
 fn totals(page: Page, kind: Kind) -> List<(Size, Int)> {
   page.bands.filter(band => band.kind == kind).map(band => (band.index, band.amount))
 }
