@@ -8,10 +8,6 @@
 - **What if a small group can't be whole?** No page can end below a heading, so after a group that ends
   in an empty group's heading, there may be no place to break above it. Then it's split, since that
   beats a refusal. If only one of two such groups can be whole, it's the one that starts first.
-- **When is a row "too tall for any page"?** When it doesn't fit with the headings, totals and marks
-  that have to share its page, however the pages before it are broken. So a row that's shorter than
-  the page can be named, even when a later one is taller than the page and shortening that one would
-  place both. The alternative is to name a row that's taller than the page first.
 - **What if a total doesn't fit in an Int?** The report is refused if any band would hold it, even a
   repeated heading, and even if other breaks would avoid that band. The alternative is wider totals.
 - **Should a footer stay with its group's last row?** The spec only asks that of headings, and says to
@@ -25,7 +21,7 @@
    mark that it asks for.
 4. Nothing overlaps, and nothing runs off the page.
 5. A row that's too tall for any page is reported by name, and a report that can be laid out is never
-   called too tall.
+   called too tall. If any row or footer is taller than the page, the refusal names the first of them.
 6. A small group that asks to be kept whole is only split if the report can't be laid out with it
    whole, short of splitting such a group that starts earlier.
 7. A report is only refused if it's too tall, or has a total that's too large.
@@ -38,5 +34,5 @@
 - Totals and marks come directly below a page's last row, and aren't pushed down to its edge.
 - No room is kept for a total or a mark unless the page really breaks inside that group.
 - A group that's kept whole moves with any headings directly above it, and they count toward its size.
-- If several rows are too tall, the first is named. A heading that's too tall is blamed on the row or
-  the footer below it.
+- A heading that's too tall is blamed on the row or the footer below it. It doesn't count as a row or a
+  footer that's taller than the page, so a later one of those is named first.

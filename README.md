@@ -81,6 +81,9 @@ unfinished group's total carried forward and its mark, innermost first.
   marks that would have to share its page.
 - `:total_too_large`: a band's total doesn't fit in an Int.
 
+Only one cause is named, and there may be others. If any row or footer is taller than the page by
+itself, the first of those is named. Otherwise it's the first that can't be placed.
+
 A million rows take about a quarter of a second. The time grows with the rows and groups that go in
 and the bands that come out, however they're nested.
 
@@ -105,8 +108,12 @@ For every report that's laid out:
 
 For every report that's refused:
 - It's only called too tall if no choice of breaks makes all its pages fit.
-- The row or footer that's named is the first that can't be placed. Pages that fit can hold all those
-  above it, but however they're broken, its own page is too tall. `needed` is the least that it could be.
+- If any row or footer is taller than the page, the report is always refused, and the first of them is
+  named. `needed` is the height of the shortest page that could hold it, with all the bands that would
+  share that page, whether or not the other pages would fit.
+- Otherwise the row or footer that's named is the first that can't be placed. Pages that fit can hold
+  all those above it, but however they're broken, its own page is too tall. `needed` is the least that
+  it could be.
 - It only gets `:total_too_large` if some layout fits, and has a band of that name whose total doesn't
   fit in an Int. Other breaks might avoid that band, and aren't tried.
 

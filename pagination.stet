@@ -8,7 +8,7 @@ must only panic explicitly
 import ./flow { Flow, no_heading_is_bare }
 import ./layout/bands
 import ./layout/breaks
-import ./layout/outline { Outline, groups_stay_whole, next_is_to_blame }
+import ./layout/outline { Outline, groups_stay_whole, next_is_to_blame, oversized_is_to_blame }
 import ./rules
 
 // A whole number of any unit, such as lines or hundredths of a point.
@@ -72,7 +72,7 @@ pub data Page { number: Size, bands: List<Band> }
 // `needed` is how tall its page would have to be, with all the bands that must share that page.
 pub data TooTall { name: Text, index: Size, needed: i128 }
 
-// The first case names a row, and the others name a group.
+// The first case names a row, and the others name a group. A report may have other faults too.
 pub type Problem = row_too_tall(TooTall) | footer_too_tall(TooTall) | total_too_large(Text)
 
 Problem is Shown {
@@ -152,6 +152,12 @@ pub fn paginate(report: Group, page_height: Height) -> List<Page> fails Problem 
 
   outline = Outline.of(report)
   gaps = outline.gaps()
+  if outline.first_oversized(page_height) is some(at) {
+    needed = breaks.shortest_page(gaps, at)
+    proof oversized_is_to_blame(outline, gaps, at, needed, page_height)
+    fail outline.blame(at, needed)
+  }
+
   spec measured = gaps
   prove every other: List<Size> {
     if flow.fits(other, page_height) { breaks.is_pagination(gaps, other, page_height) }

@@ -246,6 +246,25 @@ fn find_stuck(gaps: [Gap], page_height: Int) -> Stuck {
   Stuck { at: furthest, needed: least_bottoms(gaps)[furthest + 1] - best_top }
 }
 
+// Returns the height of the shortest page that has the line below a gap, even if no page reaches
+// it.
+pub fn shortest_page(gaps: [Gap], at: Size) -> i128 {
+  proved require at + 1 < gaps.size and gaps[0].can_break and gaps[gaps.size - 1].can_break
+  claim is_shortest_page(gaps, at, result)
+
+  var best_top = gaps[0].top
+  for start in 1..at + 1 {
+    invariant any best in 0..start { gaps[best].can_break and gaps[best].top == best_top }
+    invariant every done in 0..start {
+      if gaps[done].can_break { gaps[done].top <= best_top }
+    }
+
+    if gaps[start].can_break { best_top = max(best_top, gaps[start].top) }
+  }
+
+  least_bottoms(gaps)[at + 1] - best_top
+}
+
 // The rest of this file is only for the proofs.
 
 pub spec fn is_page(gaps: [Gap], start: Int, end: Int, page_height: Int) -> Bool {
@@ -290,6 +309,25 @@ pub spec fn is_stuck(gaps: [Gap], stuck: Stuck, page_height: Int) -> Bool {
         is_reached(gaps, start, page_height)
           and gaps[end].can_break
           and gaps[end].bottom - gaps[start].top == stuck.needed
+      }
+    }
+}
+
+// `Flow.is_shortest_page`, in terms of gaps.
+pub spec fn is_shortest_page(gaps: [Gap], at: Size, height: Int) -> Bool {
+  at < gaps.size
+    and (every start in 0..=at {
+      every end in at + 1..gaps.size {
+        if gaps[start].can_break and gaps[end].can_break {
+          gaps[end].bottom - gaps[start].top >= height
+        }
+      }
+    })
+    and any start in 0..=at {
+      any end in at + 1..gaps.size {
+        gaps[start].can_break
+          and gaps[end].can_break
+          and gaps[end].bottom - gaps[start].top == height
       }
     }
 }

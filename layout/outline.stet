@@ -6,7 +6,8 @@ import ../flow { Flow, Piece, Span, own_piece, room_for, shown_heading }
 import ../pagination { Group, Height, Item, Kind, Level, Problem, Row, TooTall }
 import ../rules { is_empty, rows_in }
 import ./breaks {
-  Gap, Keep, Stuck, are_in_order, is_pagination, is_reached, is_small, is_stuck, keeps_whole,
+  Gap, Keep, Stuck, are_in_order, is_pagination, is_reached, is_shortest_page, is_small, is_stuck,
+  keeps_whole,
 }
 import ./empty { emptiness, find_empty, work_in }
 
@@ -310,6 +311,13 @@ pub fn Outline.keeps(self) -> List<Keep> {
     .map(section => Keep { first: section.first, end: section.end })
 }
 
+// Returns the first row or footer that's taller than the page by itself.
+pub fn Outline.first_oversized(self, page_height: Height) -> Size? {
+  claim result == @flow().first_oversized(page_height)
+
+  @lines.find_where(line => line.kind is not :heading and line.height > page_height)
+}
+
 // Names the row or the footer that no page could get past.
 pub fn Outline.too_tall(self, stuck: Stuck) -> Problem {
   proved require stuck.at < @lines.size and @lines[@lines.size - 1].kind is not :heading
@@ -324,8 +332,14 @@ pub fn Outline.too_tall(self, stuck: Stuck) -> Problem {
     at += 1
   }
 
+  @blame(at, stuck.needed)
+}
+
+pub fn Outline.blame(self, at: Size, needed: i128) -> Problem {
+  proved require at < @lines.size and @lines[at].kind is not :heading
+
   line = @lines[at]
-  culprit = TooTall { name: line.name, index: line.index, needed: stuck.needed }
+  culprit = TooTall { name: line.name, index: line.index, needed }
   if line.kind is :row { :row_too_tall(culprit) } else { :footer_too_tall(culprit) }
 }
 

@@ -47,6 +47,17 @@ fn try_shape(
   }
 }
 
+// The last row is taller than the page, so all the others are looked at first.
+fn try_refusal(take items: List<Item>) {
+  items.push(:row(Row { name: "ladder", height: 61 }))
+  message = "{paginate(Group { name: "refused", level, items }, 60).size} pages" catch problem {
+    "{problem}"
+  }
+
+  Console.print("refused: {message}")
+  if message != `row "ladder" needs a page 66 tall` { panic("wrong refusal") }
+}
+
 fn main() {
   // Three of the 100,000 small groups fit on each page.
   try_shape("grouped", groups(1000, () => groups(100, () => rows(10))), 60, 33_334, 1_000_000)
@@ -63,4 +74,5 @@ fn main() {
   try_shape("deep", nested, 90_000, 2, 100_000)
   try_shape("folded, one page", folded(1_000_000), 2_000_000, 1, 1_000_000)
   try_shape("folded", folded(500_000), 60, 9091, 500_000)
+  try_refusal(rows(1_000_000))
 }

@@ -163,6 +163,36 @@ proof fn length_is_right(outline: Outline, start: Size, end: Size) {
   }
 }
 
+// Every layout has a page that's at least as tall as any one line.
+pub proof fn oversized_is_to_blame(
+  outline: Outline,
+  gaps: [Gap],
+  at: Size,
+  needed: Int,
+  limit: Int,
+) {
+  spec flow = outline.flow()
+
+  require describes(gaps, flow) and is_shortest_page(gaps, at, needed)
+  require at < outline.lines.size and outline.lines[at].height > limit
+
+  claim needed > limit and flow.is_shortest_page(at, needed)
+  claim every cuts: List<Size> { not flow.fits(cuts, limit) }
+
+  prove every start in 0..=at {
+    every end in at + 1..=outline.lines.size { flow.page_height(start, end) > limit }
+  } by {
+    page_height_is_right(outline, start, end)
+    prove length_of(outline.lines[start..end]) >= outline.lines[at].height
+  }
+
+  prove every cuts: List<Size> {
+    if flow.fits(cuts, limit) {
+      every i in 0..cuts.size { cuts[i] <= at }
+    }
+  }
+}
+
 // The next row or footer below the gap where pages are stuck is too tall.
 pub proof fn next_is_to_blame(flow: Flow, gaps: [Gap], stuck: Stuck, limit: Int) {
   require describes(gaps, flow) and is_stuck(gaps, stuck, limit)
