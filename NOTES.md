@@ -1,17 +1,7 @@
 # Notes
 
 ## Open questions about the spec
-- **Is a row or a footer of height 0 enough to have below a heading?** It is, so a heading can be the
-  last thing on a page that takes any room. The alternative is to move it to the next page.
-- **How small is a "small" group?** One that fits on a fresh page, with the headings and totals that
-  have to share that page. A larger one is split where it stands, even if it asked to be kept whole.
-- **What if a small group can't be whole?** No page can end below a heading, so after a group that ends
-  in an empty group's heading, there may be no place to break above it. Then it's split, since that
-  beats a refusal. If only one of two such groups can be whole, it's the one that starts first.
-- **What if a total doesn't fit in an Int?** The report is refused if any band would hold it, even a
-  repeated heading, and even if other breaks would avoid that band. The alternative is wider totals.
-- **Should a footer stay with its group's last row?** The spec only asks that of headings, and says to
-  fill pages. So a footer that doesn't fit starts the next page, below the repeated headings.
+None.
 
 ## Rules that must always hold
 1. Every row appears exactly once, and in order.
@@ -29,6 +19,14 @@
    of later groups.
 
 ## Other rules
+- A row or a footer of height 0 is enough to have below a heading.
+- A group is "small" if it fits on a fresh page, with the headings and totals that have to share that
+  page. A larger one is split where it stands, even if it asked to be kept whole.
+- A small group that can't be whole is split, and of two that can't both be whole, the first stays
+  whole. No report is known to come to that.
+- A total that doesn't fit in an Int refuses the report if any band of the chosen layout would hold it,
+  even a repeated heading, and even if other breaks would avoid that band.
+- A footer that doesn't fit starts the next page, below the repeated headings.
 - Each page takes as much as fits, but ends earlier if that's the only way to place a later row, or
   to keep a later group whole.
 - Totals and marks come directly below a page's last row, and aren't pushed down to its edge.
