@@ -46,6 +46,7 @@ proof fn items_are_nested(flow: Flow, items: [Item], count: Int, group: Int, dep
     above = flow.with_items(items, count - 1, group, depth)
     match items[count - 1] {
       :group(inner) => {
+        // The group is nested by itself, and so are the items above it.
         group_is_nested(above, inner, group, depth + 1)
         nesting_adds_up(flow, above, above.with_group(inner, group, depth + 1), group)
       }
@@ -61,6 +62,7 @@ proof fn nesting_adds_up(a: Flow, b: Flow, c: Flow, open: Int) {
   claim c.is_nested(a, open)
 }
 
+// Whether all of a flow's pieces and groups lie within their own groups and parents.
 spec fn Flow.is_sound(self) -> Bool { @is_nested(Flow { pieces: [], groups: [] }, none) }
 
 // A group that a break splits has a piece below the break.
@@ -84,10 +86,7 @@ proof fn body_is_pieces(flow: Flow, start: Int, end: Int) {
 
   decreases end
 
-  if start < end {
-    body_is_pieces(flow, start, end - 1)
-    prove flow.body(start, end) == flow.body(start, end - 1) + flow.piece_band(end - 1)
-  }
+  if start < end { body_is_pieces(flow, start, end - 1) }
 }
 
 proof fn head_is_of_split_groups(flow: Flow, split: [Int], gap: Int) {
@@ -107,15 +106,13 @@ proof fn heading_is_followed(flow: Flow, bands: [Band], start: Int, end: Int, i:
   claim any j in i + 1..bands.size { flow.belongs_to(bands[j], bands[i].index) }
 
   head = flow.head(flow.split_at(start), start)
-  body = flow.body(start, end)
   body_is_pieces(flow, start, end)
   head_is_of_split_groups(flow, flow.split_at(start), start)
   foot_has_no_heading(flow, flow.split_at(end), end)
   split_groups_run_past(flow, flow.pieces[start].group, start)
 
+  // The heading's group has the piece `at`, which is the heading itself or else the page's first.
   group = bands[i].index
-  prove content_of(bands[i]) == flow.page(start, end)[i]
-  prove i < head.size + body.size
   at = start + max(i - head.size, 0)
   prove if i < head.size {
     flow.split_at(start).has(group)
@@ -123,12 +120,9 @@ proof fn heading_is_followed(flow: Flow, bands: [Band], start: Int, end: Int, i:
     flow.pieces[at].kind is :heading and flow.pieces[at].group == group
   }
 
-  prove group < flow.groups.size and flow.groups[group].first <= at < flow.groups[group].end
+  // This is the row or the footer that's below the heading.
   last = min(end, flow.groups[group].end) - 1
   prove flow.pieces[last].kind is :row | :footer
-  j = head.size + last - start
-  prove i < j < bands.size and content_of(bands[j]) == body[last - start]
-  prove flow.belongs_to(bands[j], group)
 }
 
 pub proof fn no_heading_is_bare(report: Group, pages: [Page], cuts: [Size], limit: Int) {

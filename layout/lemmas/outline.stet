@@ -183,7 +183,6 @@ pub proof fn oversized_is_to_blame(
     every end in at + 1..=outline.lines.size { flow.page_height(start, end) > limit }
   } by {
     page_height_is_right(outline, start, end)
-    prove length_of(outline.lines[start..end]) >= outline.lines[at].height
   }
 
   prove every cuts: List<Size> {
