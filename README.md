@@ -118,7 +118,7 @@ For every report that's refused:
   fit in an Int. Other breaks might avoid that band, and aren't tried.
 
 Pagination always ends and never panics, however deeply groups are nested, unless memory runs out.
-`stet add` lists two guards and three loops, because it doesn't run the proofs that clear them.
+`stet add` lists two guards and four loops, because it doesn't run the proofs that clear them.
 
 ## What's only tested
 Examples, and thousands of random reports that are compared with a slow, plain paginator, test the
