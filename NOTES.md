@@ -17,18 +17,30 @@ None.
 7. A report is only refused if it's too tall, or has a total that's too large.
 8. Adding or removing an empty group changes nothing in the pages or the refusal, except the indexes
    of later groups.
+9. A request (`keep_with_next`, `last_rows` or `first_rows`) gets less than it asked for only if no
+   layout gives it more, short of taking something from one that comes before it. Small groups that
+   ask to be kept whole come first. Then comes each `keep_with_next`, in reading order, then each
+   `last_rows`, from the group that ends last, and then each `first_rows`, in reading order. Of groups
+   that end or start together, the outermost comes first.
+10. The requests never change whether a report is too tall, or what that refusal says. They never
+    split a small group that asks to be kept whole, and is whole without them.
 
 ## Other rules
 - A row or a footer of height 0 is enough to have below a heading.
 - A group is "small" if it fits on a fresh page, with the headings and totals that have to share that
-  page. A larger one is split where it stands, even if it asked to be kept whole.
+  page. A larger one is split where it stands, even if it asked to be kept whole. Requests don't count
+  toward a group's size, and may split a small one that didn't ask to be kept whole.
 - A small group that can't be whole is split, and of two that can't both be whole, the first stays
   whole. No report is known to come to that.
 - A total that doesn't fit in an Int refuses the report if any band of the chosen layout would hold it,
   even a repeated heading, and even if other breaks would avoid that band.
-- A footer that doesn't fit starts the next page, below the repeated headings.
-- Each page takes as much as fits, but ends earlier if that's the only way to place a later row, or
-  to keep a later group whole.
+- A footer that doesn't fit starts the next page, below the repeated headings, unless a request takes
+  rows there with it.
+- Each page takes as much as fits, but ends earlier if that's the only way to place a later row, to
+  keep a later group whole, or to give a request what it was granted.
+- A group's first and last pages are those of its first and last heading, row or footer, counting
+  those of the groups inside it. So a count also holds on to any footers between its rows and that end
+  of the group.
 - Totals and marks come directly below a page's last row, and aren't pushed down to its edge.
 - No room is kept for a total or a mark unless the page really breaks inside that group.
 - A group that's kept whole moves with any headings directly above it, and they count toward its size.
