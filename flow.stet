@@ -9,8 +9,17 @@ import ./rules { are_empty, is_empty, rows_in }
 // A report as it would be on one endless page. Gap n is the place above piece n.
 pub spec data Flow { pieces: [Piece], groups: [Span] }
 
-// A heading, a row or a footer, and the innermost group that it's in. Only a row has an amount.
-pub spec data Piece { kind: Kind, name: Str, index: Int, height: Int, amount: Int, group: Int }
+// A heading, a row or a footer, and the innermost group that it's in. Only a row has an amount, or
+// asks to keep with the next.
+pub spec data Piece {
+  kind: Kind,
+  name: Str,
+  index: Int,
+  height: Int,
+  amount: Int,
+  keep_with_next: Bool,
+  group: Int,
+}
 
 // A group, which has the pieces in `first..end`. An empty group has none.
 pub spec data Span { name: Str, level: Level, parent: Int?, depth: Int, first: Int, end: Int }
@@ -67,9 +76,10 @@ pub spec fn Flow.with_items(self, items: [Item], count: Int, group: Int, depth: 
 }
 
 pub spec fn Flow.with_row(self, row: Row, group: Int) -> Flow {
-  Row { name, height, amount } = row
+  Row { name, height, amount, keep_with_next } = row
   index = @pieces.count(piece => piece.kind is :row)
-  Flow { ..self, pieces: @pieces + [Piece { kind: :row, name, index, height, amount, group }] }
+  piece = Piece { kind: :row, name, index, height, amount, keep_with_next, group }
+  Flow { ..self, pieces: @pieces + [piece] }
 }
 
 pub spec fn shown_heading(group: Group) -> Int? {
@@ -78,7 +88,7 @@ pub spec fn shown_heading(group: Group) -> Int? {
 
 pub spec fn own_piece(kind: Kind, wanted: Int?, name: Str, group: Int) -> [Piece] {
   height = wanted else return []
-  [Piece { kind, name, index: group, height, amount: 0, group }]
+  [Piece { kind, name, index: group, height, amount: 0, keep_with_next: false, group }]
 }
 
 pub spec fn sum_of(pieces: [Piece]) -> Int { pieces.sum(piece => piece.amount) }
@@ -126,7 +136,7 @@ pub spec fn Flow.body(self, start: Int, end: Int) -> [Content] {
 }
 
 pub spec fn Flow.piece_band(self, at: Int) -> [Content] {
-  Piece { kind, name, index, height, amount, group } = @pieces.get(at) else return []
+  Piece { kind, name, index, height, amount, group, .. } = @pieces.get(at) else return []
   if kind is not :row { return @group_band(group, at, kind, height) }
 
   Span { depth, .. } = @groups.get(group) else return []

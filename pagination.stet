@@ -14,8 +14,14 @@ import ./rules
 // A whole number of any unit, such as lines or hundredths of a point.
 pub type Height = Int where it >= 0
 
-// The amount is a whole number too, such as cents.
-pub data Row { name: Text, height: Height, amount: Int = 0 }
+pub data Row {
+  name: Text,
+  height: Height,
+  amount: Int = 0,  // A whole number too, such as cents.
+
+  // Asks that the page not break directly below this row, whatever comes next.
+  keep_with_next: Bool = false,
+}
 
 pub type Item = row(Row) | group(Group)
 
@@ -163,13 +169,13 @@ pub fn paginate(report: Group, page_height: Height) -> List<Page> fails Problem 
     if flow.fits(other, page_height) { breaks.is_pagination(gaps, other, page_height) }
   }
 
-  keeps = outline.keeps()
-  cuts = breaks.choose(gaps, keeps, page_height) catch stuck {
+  requests = outline.requests()
+  cuts = breaks.choose(gaps, requests, page_height) catch stuck {
     proof next_is_to_blame(flow, measured, stuck, page_height)
     fail outline.too_tall(stuck)
   }
 
-  proof groups_stay_whole(flow, measured, keeps, cuts, page_height)
+  proof groups_stay_whole(flow, measured, requests.whole, cuts, page_height)
   pages = bands.pages(outline, cuts) catch overflow { fail Problem.total_too_large(overflow.group) }
   proof no_heading_is_bare(report, pages, cuts, page_height)
   pages

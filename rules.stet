@@ -3,10 +3,10 @@
 
 import ./pagination { Band, Group, Item, Kind, Page, Row }
 
-// All the rows, at any depth, in reading order.
+// All the rows, at any depth, in reading order. Their requests are left out, as a band has none.
 pub spec fn rows_in(items: [Item]) -> [Row] {
   items.flat_map(item => match item {
-    :row(row) => [row]
+    :row(row) => [Row { ..row, keep_with_next: false }]
     :group(inner) => rows_in(inner.items)
   })
 }

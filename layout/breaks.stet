@@ -5,8 +5,8 @@
 // may leave the next one too little room. So a backward pass first finds the breaks from which the
 // rest can be laid out, and each page then runs to the furthest of those that fits.
 //
-// A group is kept whole by closing the gaps inside it before that, so that the pages above it end
-// early too, if that's what it takes.
+// A request is granted by closing gaps before that, so that the pages above it end early too, if
+// that's what it takes. A closed gap is never opened again, so no request can undo an earlier one.
 
 part lemmas/breaks
 
@@ -26,6 +26,9 @@ pub data Gap {
 // Asks that there be no break between the gaps `first` and `end`, if those lines can share a page.
 pub data Keep { first: Size, end: Size }
 
+// The kinds of request, in the order that they're granted. Each list is in reading order.
+pub data Requests { whole: List<Keep> = [], with_next: List<Keep> = [] }
+
 // Pages can get as far as gap `at`, and one that went further would have to be `needed` tall.
 pub data Stuck { at: Size, needed: i128 }
 
@@ -36,11 +39,12 @@ data Outlook {
 }
 
 // Returns the gaps that pages start and end at, from the first gap to the last.
-pub fn choose(take gaps: List<Gap>, keeps: [Keep], page_height: Int) -> List<Size> fails Stuck {
+pub fn choose(take gaps: List<Gap>, requests: Requests, page_height: Int) -> List<Size>
+    fails Stuck {
   proved require gaps.size > 0 and gaps[0].can_break and gaps[gaps.size - 1].can_break
-  proved require are_in_order(keeps, gaps.size)
+  proved require are_in_order(requests.whole, gaps.size)
   claim if succeeds { is_pagination(old gaps, result, page_height) }
-  claim if succeeds { keeps_whole(old gaps, keeps, result, page_height) }
+  claim if succeeds { keeps_whole(old gaps, requests.whole, result, page_height) }
 
   // A report is only refused if there's no way at all to break it.
   claim if fails {
@@ -53,14 +57,20 @@ pub fn choose(take gaps: List<Gap>, keeps: [Keep], page_height: Int) -> List<Siz
   proof reaching_a_usable_gap(gaps, outlooks, page_height, gaps.size - 1)
   if not outlooks[0].is_usable { fail find_stuck(gaps, page_height) }
 
-  small = small_keeps(gaps, keeps, page_height)
-  if small.is_empty() { return fill_pages(gaps, outlooks, page_height) }
-
-  close_gaps(edit gaps, small, outlooks, page_height)
-  outlooks = look_ahead(gaps, page_height)
+  small = small_keeps(gaps, requests.whole, page_height)
+  grant(edit gaps, edit outlooks, small, page_height)
+  grant(edit gaps, edit outlooks, requests.with_next, page_height)
   cuts = fill_pages(gaps, outlooks, page_height)
-  proof closing_keeps_whole(old gaps, gaps, keeps, small, cuts, page_height)
+  proof closing_keeps_whole(old gaps, gaps, requests.whole, small, cuts, page_height)
   cuts
+}
+
+// Grants one kind of request, and brings the outlooks up to date.
+fn grant(edit gaps: [Gap], edit outlooks: List<Outlook>, keeps: [Keep], page_height: Int) {
+  if keeps.is_empty() { return }
+
+  close_gaps(edit gaps, keeps, outlooks, page_height)
+  outlooks = look_ahead(gaps, page_height)
 }
 
 // Runs each page on for as long as a later usable gap would still fit on it.

@@ -6,13 +6,21 @@ import ../flow { Flow, Piece, Span, own_piece, room_for, shown_heading }
 import ../pagination { Group, Height, Item, Kind, Level, Problem, Row, TooTall }
 import ../rules { is_empty, rows_in }
 import ./breaks {
-  Gap, Keep, Stuck, are_in_order, is_pagination, is_reached, is_shortest_page, is_small, is_stuck,
-  keeps_whole,
+  Gap, Keep, Requests, Stuck, are_in_order, is_pagination, is_reached, is_shortest_page, is_small,
+  is_stuck, keeps_whole,
 }
 import ./empty { emptiness, find_empty, work_in }
 
 // A heading, a row or a footer. These are printed once, wherever the pages break.
-pub data Line { kind: Kind, name: Str, index: Size, height: Height, amount: Int = 0, section: Size }
+pub data Line {
+  kind: Kind,
+  name: Str,
+  index: Size,
+  height: Height,
+  amount: Int = 0,
+  keep_with_next: Bool = false,
+  section: Size,
+}
 
 // A group's place in the outline, which is the lines in `first..end`. An empty group has none.
 pub data Section {
@@ -189,8 +197,8 @@ fn Outline.add_row(edit self, row: Row, section: Size) {
   proved require section < @sections.size
   claim @flow() == (old self).flow().with_row(row, section)
 
-  Row { name, height, amount } = row
-  @add_line(Line { kind: :row, name, index: @row_count, height, amount, section })
+  Row { name, height, amount, keep_with_next } = row
+  @add_line(Line { kind: :row, name, index: @row_count, height, amount, keep_with_next, section })
 }
 
 fn Outline.add_line(edit self, take line: Line) {
@@ -302,13 +310,27 @@ pub fn Outline.gaps(self) -> List<Gap> {
   gaps
 }
 
+pub fn Outline.requests(self) -> Requests {
+  Requests { whole: @whole_keeps(), with_next: @next_keeps() }
+}
+
 // Returns the groups that ask to be kept whole.
-pub fn Outline.keeps(self) -> List<Keep> {
+fn Outline.whole_keeps(self) -> List<Keep> {
   claim are_in_order(result, @lines.size + 1) and lists_keeps(result, @flow())
 
   @sections
     .filter(section => section.level.keep_together)
     .map(section => Keep { first: section.first, end: section.end })
+}
+
+// Returns each row that asks to keep with the next line, together with that line.
+fn Outline.next_keeps(self) -> List<Keep> {
+  var keeps = List<Keep>()
+  for next in 1..@lines.size {
+    if @lines[next - 1].keep_with_next { keeps.push(Keep { first: next - 1, end: next + 1 }) }
+  }
+
+  keeps
 }
 
 // Returns the first row or footer that's taller than the page by itself.
@@ -353,8 +375,8 @@ pub spec fn Outline.flow(self) -> Flow {
 }
 
 spec fn piece_of(line: Line) -> Piece {
-  Line { kind, name, index, height, amount, section } = line
-  Piece { kind, name, index, height, amount, group: section }
+  Line { kind, name, index, height, amount, keep_with_next, section } = line
+  Piece { kind, name, index, height, amount, keep_with_next, group: section }
 }
 
 spec fn span_of(section: Section) -> Span {

@@ -4,6 +4,11 @@ pub fn row(name: Str, height: Height, amount: Int = 0) -> Item {
   :row(pagination.Row { name, height, amount })
 }
 
+// A row that asks to keep with the next.
+pub fn tied_row(name: Str, height: Height, amount: Int = 0) -> Item {
+  :row(pagination.Row { name, height, amount, keep_with_next: true })
+}
+
 pub fn group(name: Str, take items: List<Item>, level: Level = Level {}) -> Item {
   :group(Group { name, level, items })
 }

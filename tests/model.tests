@@ -4,7 +4,18 @@
 import pagination { Band, Group, Kind, Level, Page, Problem, TooTall }
 
 // `path` lists the groups that it's inside, outermost first.
-data Piece { kind: Kind, name: Text, index: Size, height: Int, amount: i128, path: List<Size> }
+data Piece {
+  kind: Kind,
+  name: Text,
+  index: Size,
+  height: Int,
+  amount: i128,
+  path: List<Size>,
+  keep_with_next: Bool = false,
+}
+
+// A page that holds the pieces in `start..end`.
+data Span { start: Size, end: Size }
 
 data Info { name: Text, level: Level, depth: Size }
 
@@ -39,6 +50,7 @@ fn Model.add(edit self, group: Group, above: [Size]) {
           height: row.height,
           amount: row.amount,
           path,
+          keep_with_next: row.keep_with_next,
         })
       }
     }
@@ -111,19 +123,52 @@ fn Model.is_good_page(self, start: Size, end: Size) -> Bool {
   @pieces[end - 1].kind is not :heading and @height(start, end) <= @page_height
 }
 
-// For each start, the ends of the good pages after which the report can be finished, without
-// splitting any of the groups in `whole`.
-fn Model.ways_on(self, whole: [Size]) -> List<List<Size>> {
-  var ways = List.filled(@pieces.size + 1, List<Size>())
-  for start in reverse 0..@pieces.size {
+// Every page that fits, in the order of their starts and then their ends.
+fn Model.good_pages(self) -> List<Span> {
+  var pages = List<Span>()
+  for start in 0..@pieces.size {
     for end in start + 1..=@pieces.size {
-      can_finish = end == @pieces.size or not ways[end].is_empty()
-      if not can_finish or @split_by(end).any(group => whole.has(group)) { continue }
-      if @is_good_page(start, end) { ways[start].push(end) }
+      if @is_good_page(start, end) { pages.push(Span { start, end }) }
     }
   }
 
-  ways
+  pages
+}
+
+// Says of each gap whether the report can be finished from there, with only these pages.
+fn Model.can_finish(self, allowed: [Span]) -> List<Bool> {
+  var can_finish = List.filled_by(@pieces.size + 1, gap => gap == @pieces.size)
+  for page in reverse allowed {
+    if can_finish[page.end] { can_finish[page.start] = true }
+  }
+
+  can_finish
+}
+
+// Rules out the pages that don't meet a request, unless that would leave no layout.
+fn Model.grant(self, edit allowed: List<Span>, meets_request: fn(Span) -> Bool) -> Bool {
+  fewer = allowed.filter(page => meets_request(page))
+  is_granted = @can_finish(fewer)[0]
+  if is_granted { allowed = fewer }
+  is_granted
+}
+
+// The pages that are left once the requests have been granted, one by one.
+fn Model.allowed_pages(self) -> List<Span> {
+  var allowed = @good_pages()
+  for group in 0..@groups.size {
+    if @should_stay_whole(group) {
+      _ = @grant(edit allowed, page => not @split_by(page.end).has(group))
+    }
+  }
+
+  for at, piece in @pieces {
+    if piece.keep_with_next and at + 1 < @pieces.size {
+      _ = @grant(edit allowed, page => page.end != at + 1)
+    }
+  }
+
+  allowed
 }
 
 // Whether a group asks to be kept whole, and fits on a fresh page.
@@ -206,19 +251,14 @@ pub fn plain_paginate(report: Group, page_height: Int) -> Outcome {
   var model = Model { page_height }
   model.add(report, [])
 
-  var whole = List<Size>()
-  for group in 0..model.groups.size {
-    if model.should_stay_whole(group) and not model.ways_on(whole + [group])[0].is_empty() {
-      whole.push(group)
-    }
-  }
-
-  ways = model.ways_on(whole)
+  allowed = model.allowed_pages()
+  can_finish = model.can_finish(allowed)
   var pages = List<List<Piece>>(), start = 0
   while start < model.pieces.size {
-    end = ways[start].last() else return :refused(model.too_tall())
-    pages.push(model.page(start, end))
-    start = end
+    fullest = allowed.last_where(page => page.start == start and can_finish[page.end])
+      else return :refused(model.too_tall())
+    pages.push(model.page(start, fullest.end))
+    start = fullest.end
   }
 
   model.numbered(pages)

@@ -163,9 +163,10 @@ test "adding or removing empty groups changes nothing but the indexes of later g
   }
 }
 
+// Their requests are left out, as a band has none.
 fn rows_in(group: Group) -> List<Row> {
   group.items.flat_map(item => match item {
-    :row(row) => List.filled(1, row)
+    :row(row) => List.filled(1, Row { ..row, keep_with_next: false })
     :group(inner) => rows_in(inner)
   })
 }
@@ -317,4 +318,75 @@ test "no small group is split" {
   }
 
   expect whole_count >= 1000
+}
+
+// Each row asks to keep with the next at a chance of one in `rarity`.
+fn with_requests(group: Group, edit rng: Rng, rarity: Int) -> Group {
+  items = group.items.map(item => match item {
+    :row(row) => Item.row(Row { ..row, keep_with_next: rng.below(rarity) == 0 })
+    :group(inner) => Item.group(with_requests(inner, edit rng, rarity))
+  })
+
+  Group { ..group, items }
+}
+
+// Its rows are short, so that many of them share a page and a request has something to move.
+fn long_report(edit rng: Rng) -> Group {
+  var items = List<Item>()
+  for at in 0..4 {
+    var inner = random_group(edit rng, "r.{at}", 2)
+    for more in 0..rng.below(5) {
+      row = Row { name: "r.{at}.x{more}", height: rng.below(4), amount: 1 }
+      inner.items.insert(rng.below(inner.items.size + 1), :row(row))
+    }
+
+    items.push(:group(inner))
+  }
+
+  Group { name: "r", level: random_level(edit rng), items }
+}
+
+// Draws reports with and without requests, and counts those whose pages the requests change.
+fn count_changed(seed: Int, check: fn(Group, Group, Height)) -> Size {
+  var rng = random.new(seed), changed_count = 0
+  for at in 0..3000 {
+    plain = match at % 3 {
+      0 => random_group(edit rng, "r", 0)
+      1 => awkward_report(edit rng)
+      else => long_report(edit rng)
+    }
+
+    asking = with_requests(plain, edit rng, 2 + rng.below(8))
+    page_height = 6 + rng.below(30)
+    check(plain, asking, page_height)
+    if outcome_of(asking, page_height) != outcome_of(plain, page_height) { changed_count += 1 }
+  }
+
+  changed_count
+}
+
+test "requests are granted as the plain paginator grants them" {
+  set_time_limit(120s)
+  changed_count =
+    count_changed(7, (_, asking, page_height) => { _ = expect_plain(asking, page_height) })
+
+  expect changed_count > 150
+}
+
+test "requests change no refusal, and split no small group" {
+  set_time_limit(120s)
+  changed_count = count_changed(8, (plain, asking, page_height) => {
+    match outcome_of(plain, page_height) {
+      :refused(problem) => expect outcome_of(asking, page_height) == :refused(problem)
+      :pages(before) => {
+        pages = paginate(asking, page_height) catch problem { panic("refused: {problem}") }
+        expect_sensible(asking, page_height, pages)
+        expect pages.all(page => has_no_bare_heading(page.bands))
+        expect small_group_splits(plain, page_height, pages)
+          == small_group_splits(plain, page_height, before)
+      }
+    }
+  })
+
+  expect changed_count > 150
 }

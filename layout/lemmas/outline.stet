@@ -22,7 +22,7 @@ proof fn row_is_next(flow: Flow, outer: [Visit], visit: Visit, row: Row) {
 
   spec path = outer + [Visit { section: visit.section, rest: visit.rest[1..] }]
   claim finished(flow.with_row(row, visit.section), path) == finished(flow, outer + [visit])
-  claim [row] + rows_left(path) == rows_left(outer + [visit])
+  claim [Row { ..row, keep_with_next: false }] + rows_left(path) == rows_left(outer + [visit])
   claim emptiness_left(path) == emptiness_left(outer + [visit])
   claim work_left(path) < work_left(outer + [visit])
 
