@@ -14,6 +14,9 @@ import ./rules
 // A whole number of any unit, such as lines or hundredths of a point.
 pub type Height = Int where it >= 0
 
+// A number of rows. It may be more than a group has, and then means all of them.
+pub type Count = Int where it >= 0
+
 pub data Row {
   name: Text,
   height: Height,
@@ -42,6 +45,9 @@ pub data Level {
 
   // Moves the group to a fresh page if that keeps it whole. One that's too tall for that is split.
   keep_together: Bool = false,
+
+  // Asks for at least this many of the group's rows on the first page that it's on.
+  first_rows: Count = 0,
 }
 
 // A report is a group too, whose heading is its title and whose footer is its grand total. A group

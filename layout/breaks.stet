@@ -1,4 +1,4 @@
-// Chooses where pages end. It knows nothing of rows or groups, but only of the gaps between lines.
+// Chooses where pages end. It knows nothing of groups or bands, but only of the gaps between lines.
 //
 // Filling each page until a line doesn't fit isn't enough. What a break costs depends on the groups
 // that are open there, so a later break may fit where an earlier one doesn't, and the fullest page
@@ -11,6 +11,7 @@
 part lemmas/breaks
 
 import ../flow { splits }
+import ../pagination { Count }
 
 // A place on one endless page. No list of heights can add up to this much, and the difference of
 // two positions can't overflow.
@@ -21,13 +22,19 @@ pub data Gap {
   top: Position,     // Where the top edge of a page that starts here would be.
   bottom: Position,  // Where the bottom edge of a page that ends here would be.
   can_break: Bool,
+  rows: Size = 0,  // How many rows are above it.
 }
 
 // Asks that there be no break between the gaps `first` and `end`, if those lines can share a page.
-pub data Keep { first: Size, end: Size }
+// One with a count only asks for that many of their rows, and gets fewer if need be.
+pub data Keep { first: Size, end: Size, count: Count? = none }
 
 // The kinds of request, in the order that they're granted. Each list is in reading order.
-pub data Requests { whole: List<Keep> = [], with_next: List<Keep> = [] }
+pub data Requests {
+  whole: List<Keep> = [],
+  with_next: List<Keep> = [],
+  first_rows: List<Keep> = [],
+}
 
 // Pages can get as far as gap `at`, and one that went further would have to be `needed` tall.
 pub data Stuck { at: Size, needed: i128 }
@@ -60,6 +67,7 @@ pub fn choose(take gaps: List<Gap>, requests: Requests, page_height: Int) -> Lis
   small = small_keeps(gaps, requests.whole, page_height)
   grant(edit gaps, edit outlooks, small, page_height)
   grant(edit gaps, edit outlooks, requests.with_next, page_height)
+  grant(edit gaps, edit outlooks, requests.first_rows, page_height)
   cuts = fill_pages(gaps, outlooks, page_height)
   proof closing_keeps_whole(old gaps, gaps, requests.whole, small, cuts, page_height)
   cuts
@@ -217,17 +225,34 @@ fn close_gaps(edit gaps: [Gap], keeps: [Keep], outlooks: [Outlook], page_height:
     while keeps.get(next) is some(keep) and keep.first == at {
       decreases keeps.size - next
 
-      if outlooks[keep.end].least_bottom - best_top <= page_height {
-        closed_to = max(closed_to, keep.end)
-        spec kept += [keep]
-      }
-
+      closed_to = max(closed_to, granted_end(gaps, outlooks, keep, best_top, page_height))
+      spec kept += [keep]
       next += 1
     }
   }
 
   prove is_pagination(gaps, path + [last], page_height)
   proof sweep_is_right(old gaps, gaps, keeps, kept, tops, outlooks, page_height)
+}
+
+// Returns the gap that a keep can be closed up to, on a page whose top edge is at `top`. It's at or
+// above the keep's first gap if nothing can be granted.
+fn granted_end(
+  gaps: [Gap],
+  outlooks: [Outlook],
+  keep: Keep,
+  top: Position,
+  page_height: Int,
+) -> Size {
+  count = keep.count else {
+    return if outlooks[keep.end].least_bottom - top <= page_height { keep.end } else { keep.first }
+  }
+
+  // These are binary searches, since groups inside each other would all walk the same rows.
+  too_far = outlooks.partition_point(outlook => outlook.least_bottom - top <= page_height)
+  above = gaps[keep.first].rows
+  granted = min(count, gaps[min(keep.end, too_far - 1)].rows - above)
+  gaps.partition_point(gap => gap.rows < above + granted)
 }
 
 // Finds how far pages can get, in a report that can't be laid out.

@@ -3,7 +3,7 @@
 part lemmas/outline
 
 import ../flow { Flow, Piece, Span, own_piece, room_for, shown_heading }
-import ../pagination { Group, Height, Item, Kind, Level, Problem, Row, TooTall }
+import ../pagination { Count, Group, Height, Item, Kind, Level, Problem, Row, TooTall }
 import ../rules { is_empty, rows_in }
 import ./breaks {
   Gap, Keep, Requests, Stuck, are_in_order, is_pagination, is_reached, is_shortest_page, is_small,
@@ -292,17 +292,19 @@ pub fn Outline.banded_sections(self, gap: Size) -> List<Size> {
 pub fn Outline.gaps(self) -> List<Gap> {
   claim describes(result, @flow())
 
-  var gaps: List<Gap> = [Gap { top: 0, bottom: 0, can_break: true }], y: i128 = 0
+  var gaps: List<Gap> = [Gap { top: 0, bottom: 0, can_break: true }], y: i128 = 0, rows = 0
   for at, line in @lines {
     invariant y == length_of(@lines[..at]) and gaps.size == at + 1
     invariant every i, gap in gaps { @measures(i, gap) and gap.can_break == @flow().can_break(i) }
 
     y += line.height
+    if line.kind is :row { rows += 1 }
     open = @innermost_open(at + 1)
     gaps.push(Gap {
       top: y - @head_room(open),
       bottom: y + @foot_room(open),
       can_break: line.kind is not :heading,
+      rows,
     })
   }
 
@@ -311,7 +313,11 @@ pub fn Outline.gaps(self) -> List<Gap> {
 }
 
 pub fn Outline.requests(self) -> Requests {
-  Requests { whole: @whole_keeps(), with_next: @next_keeps() }
+  Requests {
+    whole: @whole_keeps(),
+    with_next: @next_keeps(),
+    first_rows: @counted_keeps(level => level.first_rows),
+  }
 }
 
 // Returns the groups that ask to be kept whole.
@@ -328,6 +334,19 @@ fn Outline.next_keeps(self) -> List<Keep> {
   var keeps = List<Keep>()
   for next in 1..@lines.size {
     if @lines[next - 1].keep_with_next { keeps.push(Keep { first: next - 1, end: next + 1 }) }
+  }
+
+  keeps
+}
+
+// Returns the groups that ask for some of their rows, each with its count.
+fn Outline.counted_keeps(self, count_of: pure fn(Level) -> Count) -> List<Keep> {
+  var keeps = List<Keep>()
+  for section in @sections {
+    count = count_of(section.level)
+    if count > 0 and section.first < section.end {
+      keeps.push(Keep { first: section.first, end: section.end, count })
+    }
   }
 
   keeps

@@ -4,6 +4,11 @@ pub fn row(name: Str, height: Height, amount: Int = 0) -> Item {
   :row(pagination.Row { name, height, amount })
 }
 
+// Makes a row of each name, with an amount of 1.
+pub fn rows(names: Str, height: Height = 1) -> List<Item> {
+  names.split(' ').map(name => row(name, height, 1))
+}
+
 // A row that asks to keep with the next.
 pub fn tied_row(name: Str, height: Height, amount: Int = 0) -> Item {
   :row(pagination.Row { name, height, amount, keep_with_next: true })

@@ -1,9 +1,7 @@
-import pagination { Item, Level, paginate }
-import ./helpers { group, report, row, sketch }
+import pagination { Level, paginate }
+import ./helpers { group, report, row, rows, sketch }
 
 const kept = Level { keep_together: true }
-
-fn rows(names: Str) -> List<Item> { names.split(' ').map(name => row(name, 1, 1)) }
 
 test "a small group moves whole, but only when it's asked to" {
   expect sketch(paginate(report([row("a", 2), group("G", rows("b c d"), kept)]), 4))

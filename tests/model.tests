@@ -153,6 +153,22 @@ fn Model.grant(self, edit allowed: List<Span>, meets_request: fn(Span) -> Bool) 
   is_granted
 }
 
+fn Model.rows_on(self, page: Span, group: Size) -> Size {
+  @pieces[page.start..page.end].count(piece => piece.kind is :row and piece.path.has(group))
+}
+
+// Gives the page that has the piece `at` as many of a group's rows as it can, up to `count`.
+fn Model.grant_rows(self, edit allowed: List<Span>, group: Size, at: Size, count: Int) {
+  all_rows = @rows_on(Span { start: 0, end: @pieces.size }, group)
+  for wanted in reverse 1..=min(count, all_rows) {
+    is_granted = @grant(
+      edit allowed,
+      page => not page.start <= at < page.end or @rows_on(page, group) >= wanted,
+    )
+    if is_granted { return }
+  }
+}
+
 // The pages that are left once the requests have been granted, one by one.
 fn Model.allowed_pages(self) -> List<Span> {
   var allowed = @good_pages()
@@ -166,6 +182,11 @@ fn Model.allowed_pages(self) -> List<Span> {
     if piece.keep_with_next and at + 1 < @pieces.size {
       _ = @grant(edit allowed, page => page.end != at + 1)
     }
+  }
+
+  for group, info in @groups {
+    first = @pieces.find_where(piece => piece.path.has(group)) else continue
+    @grant_rows(edit allowed, group, first, info.level.first_rows)
   }
 
   allowed

@@ -1,4 +1,4 @@
-import pagination { Band, Group, Height, Item, Kind, Level, Page, Row, paginate }
+import pagination { Band, Count, Group, Height, Item, Kind, Level, Page, Row, paginate }
 import random { Rng }
 import ./model { Outcome, plain_paginate, small_group_splits }
 
@@ -320,6 +320,10 @@ test "no small group is split" {
   expect whole_count >= 1000
 }
 
+fn random_count(edit rng: Rng) -> Count {
+  if rng.below(8) == 0 { Int.max_value() } else { rng.below(2) * rng.below(6) }
+}
+
 // Each row asks to keep with the next at a chance of one in `rarity`.
 fn with_requests(group: Group, edit rng: Rng, rarity: Int) -> Group {
   items = group.items.map(item => match item {
@@ -327,7 +331,7 @@ fn with_requests(group: Group, edit rng: Rng, rarity: Int) -> Group {
     :group(inner) => Item.group(with_requests(inner, edit rng, rarity))
   })
 
-  Group { ..group, items }
+  Group { ..group, level: Level { ..group.level, first_rows: random_count(edit rng) }, items }
 }
 
 // Its rows are short, so that many of them share a page and a request has something to move.
