@@ -48,6 +48,9 @@ pub data Level {
 
   // Asks for at least this many of the group's rows on the first page that it's on.
   first_rows: Count = 0,
+
+  // And for at least this many on the last, with its footer.
+  last_rows: Count = 0,
 }
 
 // A report is a group too, whose heading is its title and whose footer is its grand total. A group

@@ -33,6 +33,7 @@ pub data Keep { first: Size, end: Size, count: Count? = none }
 pub data Requests {
   whole: List<Keep> = [],
   with_next: List<Keep> = [],
+  last_rows: List<Keep> = [],
   first_rows: List<Keep> = [],
 }
 
@@ -67,6 +68,7 @@ pub fn choose(take gaps: List<Gap>, requests: Requests, page_height: Int) -> Lis
   small = small_keeps(gaps, requests.whole, page_height)
   grant(edit gaps, edit outlooks, small, page_height)
   grant(edit gaps, edit outlooks, requests.with_next, page_height)
+  grant_from_end(edit gaps, edit outlooks, requests.last_rows, page_height)
   grant(edit gaps, edit outlooks, requests.first_rows, page_height)
   cuts = fill_pages(gaps, outlooks, page_height)
   proof closing_keeps_whole(old gaps, gaps, requests.whole, small, cuts, page_height)
@@ -79,6 +81,36 @@ fn grant(edit gaps: [Gap], edit outlooks: List<Outlook>, keeps: [Keep], page_hei
 
   close_gaps(edit gaps, keeps, outlooks, page_height)
   outlooks = look_ahead(gaps, page_height)
+}
+
+// Last rows are the first rows of the report turned upside down, where the group that ends last
+// starts first. Of groups that end together, each gets the same rows whichever goes first.
+fn grant_from_end(
+  edit gaps: List<Gap>,
+  edit outlooks: List<Outlook>,
+  keeps: [Keep],
+  page_height: Int,
+) {
+  if keeps.is_empty() { return }
+
+  last = gaps.size - 1
+  var flipped_keeps =
+    keeps.map(keep => Keep { ..keep, first: last - keep.end, end: last - keep.first })
+  flipped_keeps.sort_by_int(keep => keep.first)
+
+  var flipped = upside_down(gaps)
+  close_gaps(edit flipped, flipped_keeps, look_ahead(flipped, page_height), page_height)
+  gaps = upside_down(flipped)
+  outlooks = look_ahead(gaps, page_height)
+}
+
+// Each page is as tall as before, but runs from what was its end to what was its start.
+fn upside_down(gaps: [Gap]) -> List<Gap> {
+  last = gaps.size - 1
+  List.filled_by(gaps.size, at => {
+    Gap { top, bottom, can_break, rows } = gaps[last - at]
+    Gap { top: -bottom, bottom: -top, can_break, rows: gaps[last].rows - rows }
+  })
 }
 
 // Runs each page on for as long as a later usable gap would still fit on it.

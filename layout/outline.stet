@@ -316,6 +316,7 @@ pub fn Outline.requests(self) -> Requests {
   Requests {
     whole: @whole_keeps(),
     with_next: @next_keeps(),
+    last_rows: @counted_keeps(level => level.last_rows),
     first_rows: @counted_keeps(level => level.first_rows),
   }
 }

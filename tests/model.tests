@@ -184,6 +184,14 @@ fn Model.allowed_pages(self) -> List<Span> {
     }
   }
 
+  // Of the groups that a piece is the last of, its path has the outermost first.
+  for at, piece in reverse @pieces {
+    for group in piece.path {
+      if @pieces[at + 1..].any(later => later.path.has(group)) { continue }
+      @grant_rows(edit allowed, group, at, @groups[group].level.last_rows)
+    }
+  }
+
   for group, info in @groups {
     first = @pieces.find_where(piece => piece.path.has(group)) else continue
     @grant_rows(edit allowed, group, first, info.level.first_rows)

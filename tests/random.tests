@@ -331,7 +331,9 @@ fn with_requests(group: Group, edit rng: Rng, rarity: Int) -> Group {
     :group(inner) => Item.group(with_requests(inner, edit rng, rarity))
   })
 
-  Group { ..group, level: Level { ..group.level, first_rows: random_count(edit rng) }, items }
+  first_rows = random_count(edit rng)
+  last_rows = random_count(edit rng)
+  Group { ..group, level: Level { ..group.level, first_rows, last_rows }, items }
 }
 
 // Its rows are short, so that many of them share a page and a request has something to move.
@@ -393,4 +395,34 @@ test "requests change no refusal, and split no small group" {
   })
 
   expect changed_count > 150
+}
+
+test "empty groups ask for nothing, and change nothing that's granted" {
+  set_time_limit(120s)
+  var rng = random.new(9)
+  for _ in 0..1000 {
+    report = with_requests(long_report(edit rng), edit rng, 4)
+    var padded = with_empty_groups(report, edit rng)
+    for edit item in padded.items {
+      if edit item is :group(inner) and inner.name == "empty" {
+        inner = with_requests(inner, edit rng, 4)
+      }
+    }
+
+    page_height = 10 + rng.below(30)
+    expect outcome_of(padded, page_height) == renumbered(outcome_of(report, page_height), padded)
+  }
+}
+
+test "requests are granted alike when heights and amounts are near the ends of Int" {
+  set_time_limit(120s)
+  unit = Int.max_value() / 24
+  var rng = random.new(10), endings = List<Ending>()
+  for _ in 0..2000 {
+    var report = random_group(edit rng, "r", 0)
+    make_extreme(edit report, edit rng, unit)
+    endings.push(expect_plain(with_requests(report, edit rng, 4), rng.below(25) * unit))
+  }
+
+  expect Ending.all.all(wanted => endings.count(ending => ending == wanted) >= 20)
 }
