@@ -1,6 +1,6 @@
 // Checks that the time grows only with a report and the bands that it prints, whatever its shape.
 
-import pagination { Group, Height, Item, Level, Row, paginate }
+import pagination { Count, Group, Height, Item, Level, Row, paginate }
 
 const count = 30_000
 
@@ -18,11 +18,14 @@ fn level_at(at: Int, usual: Level) -> Level {
   }
 }
 
-fn row() -> Item { :row(Row { name: "row", height: 1, amount: 1 }) }
+fn row(keep_with_next: Bool = false) -> Item {
+  :row(Row { name: "row", height: 1, amount: 1, keep_with_next })
+}
 
 // Returns a report with `count` rows and `count` groups.
-fn report_of(shape: Shape, usual: Level) -> Group {
-  var items = if shape is :rows_inside { List.filled(count, row()) } else { List<Item>() }
+fn report_of(shape: Shape, usual: Level, keep_with_next: Bool = false) -> Group {
+  one = row(keep_with_next)
+  var items = if shape is :rows_inside { List.filled(count, one) } else { List<Item>() }
   for at in 0..count {
     var group = Group { name: "group", level: level_at(at, usual), items: [] }
     if shape is :rows_inside | :row_before_group | :row_after_group {
@@ -30,15 +33,15 @@ fn report_of(shape: Shape, usual: Level) -> Group {
     }
 
     match shape {
-      :side_by_side => items.push(:group(Group { ..group, items: [row()] }))
+      :side_by_side => items.push(:group(Group { ..group, items: [one] }))
       :rows_inside => items.push(:group(group))
       :row_before_group => {
-        items.push(row())
+        items.push(one)
         items.push(:group(group))
       }
       :row_after_group | :empty_groups => {
         items.push(:group(group))
-        items.push(row())
+        items.push(one)
       }
     }
   }
@@ -72,6 +75,15 @@ fn check(name: Str, report: Group) {
   }
 }
 
+fn check_requests(shape: Shape, rows: Count) {
+  for footer in [none, some(1)] {
+    for keep_with_next in [false, true] {
+      level = Level { footer, first_rows: rows, last_rows: rows }
+      check("{shape.name}, asking for {rows} rows", report_of(shape, level, keep_with_next))
+    }
+  }
+}
+
 fn main() {
   for shape in Shape.all {
     for footer in [none, some(1)] {
@@ -79,6 +91,8 @@ fn main() {
         check(shape.name, report_of(shape, Level { footer, keep_together }))
       }
     }
+
+    for rows in [2, count / 2, Int.max_value()] { check_requests(shape, rows) }
   }
 
   check("headings around nothing", deep_report([]))

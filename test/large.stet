@@ -14,14 +14,23 @@ fn rows(count: Size) -> List<Item> {
   List.filled_by(count, at => Item.row(Row { name: "row {at}", height: 1, amount: 3 }))
 }
 
+// Every third row is free to end a page.
+fn tied_rows(count: Size) -> List<Item> {
+  List.filled_by(count, at => {
+    Item.row(Row { name: "row {at}", height: 1, amount: 3, keep_with_next: at % 3 < 2 })
+  })
+}
+
 fn groups(count: Size, make_items: fn() -> List<Item>) -> List<Item> {
   List.filled_by(count, at => Item.group(Group { name: "group {at}", level, items: make_items() }))
 }
 
 // Adds one row at a time, by wrapping all that came before it in a group with no bands.
-fn folded(count: Size) -> List<Item> {
+fn folded(count: Size, asking: Level = Level {}) -> List<Item> {
   var items = List<Item>()
-  for row in take rows(count) { items = [:group(Group { name: "so far", items }), row] }
+  for row in take rows(count) {
+    items = [:group(Group { name: "so far", level: asking, items }), row]
+  }
 
   items
 }
@@ -75,4 +84,12 @@ fn main() {
   try_shape("folded, one page", folded(1_000_000), 2_000_000, 1, 1_000_000)
   try_shape("folded", folded(500_000), 60, 9091, 500_000)
   try_refusal(rows(1_000_000))
+
+  // A page has room for 55 rows, and so takes 54.
+  try_shape("tied", tied_rows(1_000_000), 60, 18_519, 1_000_000)
+
+  // Each page is filled from the end, since the groups that end last get their rows first. The
+  // last row is in none of them, and so is left for a page of its own.
+  greedy = Level { first_rows: Int.max_value(), last_rows: Int.max_value() }
+  try_shape("folded, asking for all", folded(1_000_000, greedy), 60, 18_183, 1_000_000)
 }
