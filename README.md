@@ -38,7 +38,7 @@ page 2 of 2, at 10: brought_forward Tools 5700
 page 2 of 2, at 20: row Vise 6000
 page 2 of 2, at 50: footer Tools 11700
 ```
-For a three-page invoice with nested groups, drawn as text, run `stet run demo/main.stet`.
+For a three-page invoice with nested groups and requests, drawn as text, run `stet run demo/main.stet`.
 
 ## What goes in
 A report is a `Group`, whose items are rows and other groups. Heights are whole numbers in a unit of
@@ -57,10 +57,40 @@ or give a group its own. A band that you don't set is left out, and one of heigh
 | `running_total` | Adds a `carried_forward` band below each break in the group, and a `brought_forward` band on the next page. |
 | `continuation_mark` | Adds a "continued overleaf" band below each break in the group. |
 | `keep_together` | Moves the group whole to the next page, if it would fit there and doesn't fit here. |
+| `last_rows`, `first_rows` | Ask for that many of the group's rows on its last page, and on its first. See below. |
 
 A group is *empty* if it has no row and no footer, counting those of the groups inside it at any depth.
 Empty groups are left out, heading and all, and a report that's empty has no pages, even if it has a
 title. To make such a group show, give it a footer, even of height 0, or a row such as "None in stock".
+
+## Where pages shouldn't break
+Three requests keep totals with their rows, and rows from being left alone. None is made by default.
+
+| Request | What it asks for |
+|-|-|
+| `Row { keep_with_next: true, … }` | No break directly below the row, whether a row, a heading or a footer comes next. If nothing does, it asks for nothing. |
+| `Level { last_rows: 2, … }` | At least that many of the group's rows on the last page that it's on, and so with its footer. |
+| `Level { first_rows: 2, … }` | At least that many of the group's rows on the first page that it's on. |
+
+A group's rows include those of the groups inside it, at any depth, and rows of height 0. Headings,
+footers, totals and marks aren't rows. A count that's larger than the group has asks for all its rows,
+and a group with no rows asks for nothing.
+
+A report still prints if its requests can't all be met. They're granted in this order, and each gets as
+much as any layout of the whole report can give it, while the earlier ones keep what they got:
+1. Small groups that ask to `keep_together`. The other requests don't count toward a group's size.
+2. Each `keep_with_next`, in reading order. It's granted or it isn't.
+3. Each `last_rows`, starting with the group that ends last, and the outermost of those that end
+   together. So a grand total comes before a subtotal.
+4. Each `first_rows`, in reading order, an outer group before those inside it.
+
+If three rows can't share a page with the footer but two can, it gets two. If not even one can, it gets
+none, and moves nothing.
+
+To grant a request, any earlier page may end early, and the report may take more pages. Once all are
+settled, each page takes as much as fits, short of undoing what was granted. Repeated headings, totals,
+marks and page numbers follow the breaks that result, and so does whether a total is too large.
+Requests never change whether a report is too tall, or what that refusal says.
 
 ## What comes out
 Each `Page` has its `number` and its `bands`. First come the repeated heading and the total brought
@@ -85,7 +115,7 @@ Only one cause is named, and there may be others. If any row or footer is taller
 itself, the first of those is named. Otherwise it's the first that can't be placed.
 
 A million rows take about a quarter of a second. The time grows with the rows and groups that go in
-and the bands that come out, however they're nested.
+and the bands that come out, however they're nested and however large the counts.
 
 ## What's proved
 The claims are on `paginate`. They're worded in rules.stet and flow.stet, which describe a report
@@ -128,4 +158,5 @@ Some of those reports have heights and amounts near the ends of Int. Random repo
 adding or removing an empty group changes nothing but the indexes of later groups, and that no small
 group is split. Nesting is tested a million deep, and speed is tested on reports of many shapes.
 
-A negative height panics where you build it, so check one from outside with `Height.of`.
+A negative height or count panics where you build it, so check one from outside with `Height.of` or
+`Count.of`.

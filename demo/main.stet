@@ -13,13 +13,20 @@ const invoice_level = Level {
   running_total: 1,
   continuation_mark: 1,
   footer: 1,
+  last_rows: 2,
 }
 
-const section_level = Level { heading: 1, footer: 1, keep_together: true }
+const section_level = Level {
+  heading: 1,
+  footer: 1,
+  keep_together: true,
+  first_rows: 2,
+  last_rows: 2,
+}
 
 // A row is measured before it's passed in. Here that means counting its lines.
-fn charge(name: Str, cents: Int) -> Item {
-  :row(Row { name, height: name.lines().size, amount: cents })
+fn charge(name: Str, cents: Int, keep_with_next: Bool = false) -> Item {
+  :row(Row { name, height: name.lines().size, amount: cents, keep_with_next })
 }
 
 fn section(name: Str, take items: List<Item>) -> Item {
@@ -38,7 +45,8 @@ fn invoice() -> Group {
         charge("Walnut veneer", 95_50),
         charge("Beech dowels", 12_80),
         charge("Ash edging", 44_00),
-        charge("Cedar lining", 130_00),
+        charge("Cedar lining", 150_00, keep_with_next: true),
+        charge("Discount on the lining", -20_00),
         charge("Maple drawer sides", 78_20),
         charge("Offcuts returned", -35_00),
       ]),
