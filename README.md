@@ -135,6 +135,9 @@ For every report that's laid out:
 - No two bands overlap, and none runs off the page.
 - A small group that asks to be kept whole is only split if no layout has it whole, short of
   splitting such a group that starts earlier and was kept whole. So if they can all be whole, they are.
+  No request is ever the reason why one is split.
+- A request gets less than it asked for only if every layout that gives it more would split such a
+  group, or take something from a request that comes before it.
 
 For every report that's refused:
 - It's only called too tall if no choice of breaks makes all its pages fit.
@@ -147,16 +150,20 @@ For every report that's refused:
 - It only gets `:total_too_large` if some layout fits, and has a band of that name whose total doesn't
   fit in an Int. Other breaks might avoid that band, and aren't tried.
 
+Whether a report is too tall, and what that refusal says, are both claimed without regard to requests.
+
 Pagination always ends and never panics, however deeply groups are nested, unless memory runs out.
 `stet add` lists two guards and four loops, because it doesn't run the proofs that clear them.
 
 ## What's only tested
 Examples, and thousands of random reports that are compared with a slow, plain paginator, test the
-rest: that pages are filled, that a large group is split where it stands, that bands follow each other
-with no space between, the page numbers, and which group is named if several totals are too large.
-Some of those reports have heights and amounts near the ends of Int. Random reports also test that
-adding or removing an empty group changes nothing but the indexes of later groups, and that no small
-group is split. Nesting is tested a million deep, and speed is tested on reports of many shapes.
+rest: that pages are filled, that a large group is split where it stands, that a request which gets
+nothing moves nothing, that bands follow each other with no space between, the page numbers, and which
+group is named if several totals are too large. Some of those reports have heights, amounts and counts
+near the ends of Int. Random reports also test that adding or removing an empty group changes nothing
+but the indexes of later groups, that no small group is split, and that a report that's too tall gets
+the same refusal with requests as without. Nesting is tested a million deep, and speed is tested on
+reports of many shapes.
 
 A negative height or count panics where you build it, so check one from outside with `Height.of` or
 `Count.of`.

@@ -325,3 +325,79 @@ pub spec fn Flow.should_stay_whole(self, group: Span, limit: Int) -> Bool {
 pub spec fn splits(cuts: [Size], first: Int, end: Int) -> Bool {
   any cut in cuts { first < cut < end }
 }
+
+pub spec type Request = whole_group | keep_with_next | last_rows | first_rows
+
+// The pieces in `first..end`.
+pub spec data Run { first: Int, end: Int }
+
+// A request for some pieces to share a page. A count makes one wish for each number of rows up to
+// it, so it gets more from one layout than another just if that grants one more of its wishes.
+pub spec data Wish { request: Request, run: Run }
+
+// Whether each layout that would grant one more wish would also refuse an earlier one, which these
+// cuts grant.
+pub spec fn Flow.grants_in_order(self, cuts: [Size], limit: Int) -> Bool {
+  every other: List<Size> {
+    every wish: Wish {
+      if @fits(other, limit) and @makes(wish, limit) and does_better(other, cuts, wish.run) {
+        any earlier: Wish {
+          @makes(earlier, limit)
+            and comes_before(earlier, wish)
+            and does_better(cuts, other, earlier.run)
+        }
+      }
+    }
+  }
+}
+
+// Whether one of the report's rows or groups makes a wish.
+pub spec fn Flow.makes(self, wish: Wish, limit: Int) -> Bool {
+  Run { first, end } = wish.run
+  0 <= first < end <= @pieces.size and match wish.request {
+    :whole_group => any group in @groups {
+      first == group.first and end == group.end and @should_stay_whole(group, limit)
+    }
+    :keep_with_next => @pieces[first].keep_with_next and end == first + 2
+    :last_rows => @pieces[first].kind is :row and any group in @groups {
+      first >= group.first
+        and end == group.end
+        and row_count(@pieces[first..end]) <= group.level.last_rows
+    }
+    :first_rows => @pieces[end - 1].kind is :row and any group in @groups {
+      first == group.first
+        and end <= group.end
+        and row_count(@pieces[first..end]) <= group.level.first_rows
+    }
+  }
+}
+
+pub spec fn row_count(pieces: [Piece]) -> Int { pieces.count(piece => piece.kind is :row) }
+
+// Of two groups that start or end together, neither comes before the other here. That only makes
+// the claim stronger, since neither may then be the reason why the other gets less.
+pub spec fn comes_before(a: Wish, b: Wish) -> Bool {
+  if a.request == b.request {
+    is_ahead(a.run, b.run, a.request is :last_rows)
+  } else {
+    turn_of(a.request) < turn_of(b.request)
+  }
+}
+
+pub spec fn turn_of(request: Request) -> Int {
+  match request {
+    :whole_group => 1
+    :keep_with_next => 2
+    :last_rows => 3
+    :first_rows => 4
+  }
+}
+
+pub spec fn is_ahead(a: Run, b: Run, from_end: Bool) -> Bool {
+  if from_end { a.end > b.end } else { a.first < b.first }
+}
+
+// Whether one layout has a run on a single page, and the other doesn't.
+pub spec fn does_better(cuts: [Size], other: [Size], run: Run) -> Bool {
+  not splits(cuts, run.first, run.end) and splits(other, run.first, run.end)
+}

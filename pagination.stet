@@ -5,10 +5,10 @@ pub module
 
 must only panic explicitly
 
-import ./flow { Flow, no_heading_is_bare }
+import ./flow { Flow, groups_stay_whole, no_heading_is_bare }
 import ./layout/bands
 import ./layout/breaks
-import ./layout/outline { Outline, groups_stay_whole, next_is_to_blame, oversized_is_to_blame }
+import ./layout/outline { Outline, next_is_to_blame, oversized_is_to_blame, requests_are_granted }
 import ./rules
 
 // A whole number of any unit, such as lines or hundredths of a point.
@@ -137,6 +137,16 @@ pub fn paginate(report: Group, page_height: Height) -> List<Page> fails Problem 
     }
   }
 
+  // A request only gets less than it asked for if no layout gives it more, short of taking
+  // something from one that comes before it.
+  claim if succeeds {
+    any cuts: List<Size> {
+      flow.fits(cuts, page_height)
+        and flow.is_printed(result, cuts)
+        and flow.grants_in_order(cuts, page_height)
+    }
+  }
+
   // Nothing overlaps, or runs off the page.
   claim if succeeds {
     every page in result { rules.is_within(page.bands, page_height) }
@@ -184,7 +194,8 @@ pub fn paginate(report: Group, page_height: Height) -> List<Page> fails Problem 
     fail outline.too_tall(stuck)
   }
 
-  proof groups_stay_whole(flow, measured, requests.whole, cuts, page_height)
+  proof requests_are_granted(flow, measured, requests, cuts, page_height)
+  proof groups_stay_whole(flow, cuts, page_height)
   pages = bands.pages(outline, cuts) catch overflow { fail Problem.total_too_large(overflow.group) }
   proof no_heading_is_bare(report, pages, cuts, page_height)
   pages

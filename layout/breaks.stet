@@ -8,9 +8,9 @@
 // A request is granted by closing gaps before that, so that the pages above it end early too, if
 // that's what it takes. A closed gap is never opened again, so no request can undo an earlier one.
 
-part lemmas/breaks
+part lemmas/breaks, lemmas/granting
 
-import ../flow { splits }
+import ../flow { Run, Wish, comes_before, does_better, is_ahead, splits }
 import ../pagination { Count }
 
 // A place on one endless page. No list of heights can add up to this much, and the difference of
@@ -26,7 +26,7 @@ pub data Gap {
 }
 
 // Asks that there be no break between the gaps `first` and `end`, if those lines can share a page.
-// One with a count only asks for that many of their rows, and gets fewer if need be.
+// One with a count only asks for that many rows at one end of them, and gets fewer if need be.
 pub data Keep { first: Size, end: Size, count: Count? = none }
 
 // The kinds of request, in the order that they're granted. Each list is in reading order.
@@ -50,9 +50,9 @@ data Outlook {
 pub fn choose(take gaps: List<Gap>, requests: Requests, page_height: Int) -> List<Size>
     fails Stuck {
   proved require gaps.size > 0 and gaps[0].can_break and gaps[gaps.size - 1].can_break
-  proved require are_in_order(requests.whole, gaps.size)
+  proved require counts_rows(gaps) and requests.are_in_order(gaps.size)
   claim if succeeds { is_pagination(old gaps, result, page_height) }
-  claim if succeeds { keeps_whole(old gaps, requests.whole, result, page_height) }
+  claim if succeeds { grants_in_order(old gaps, requests, result, page_height) }
 
   // A report is only refused if there's no way at all to break it.
   claim if fails {
@@ -67,16 +67,33 @@ pub fn choose(take gaps: List<Gap>, requests: Requests, page_height: Int) -> Lis
 
   small = small_keeps(gaps, requests.whole, page_height)
   grant(edit gaps, edit outlooks, small, page_height)
+  spec after_whole = gaps
   grant(edit gaps, edit outlooks, requests.with_next, page_height)
+  spec after_next = gaps
   grant_from_end(edit gaps, edit outlooks, requests.last_rows, page_height)
+  spec after_last = gaps
   grant(edit gaps, edit outlooks, requests.first_rows, page_height)
   cuts = fill_pages(gaps, outlooks, page_height)
-  proof closing_keeps_whole(old gaps, gaps, requests.whole, small, cuts, page_height)
+  proof turns_add_up(
+    old gaps,
+    after_whole,
+    after_next,
+    after_last,
+    gaps,
+    requests,
+    small,
+    cuts,
+    page_height,
+  )
   cuts
 }
 
 // Grants one kind of request, and brings the outlooks up to date.
 fn grant(edit gaps: [Gap], edit outlooks: List<Outlook>, keeps: [Keep], page_height: Int) {
+  proved require can_be_laid_out(gaps, outlooks, page_height) and are_ready(keeps, gaps.size)
+  claim can_be_laid_out(gaps, outlooks, page_height)
+  claim is_settled(old gaps, gaps, keeps, false, page_height)
+
   if keeps.is_empty() { return }
 
   close_gaps(edit gaps, keeps, outlooks, page_height)
@@ -91,26 +108,45 @@ fn grant_from_end(
   keeps: [Keep],
   page_height: Int,
 ) {
+  proved require can_be_laid_out(gaps, outlooks, page_height) and are_ready(keeps, gaps.size)
+  claim can_be_laid_out(gaps, outlooks, page_height)
+  claim is_settled(old gaps, gaps, keeps, true, page_height)
+
   if keeps.is_empty() { return }
 
-  last = gaps.size - 1
-  var flipped_keeps =
-    keeps.map(keep => Keep { ..keep, first: last - keep.end, end: last - keep.first })
-  flipped_keeps.sort_by_int(keep => keep.first)
-
-  var flipped = upside_down(gaps)
+  flipped_keeps = flip_keeps(keeps, gaps.size - 1)
+  var flipped = flip_gaps(gaps)
+  spec before = flipped
+  proof a_layout_exists(gaps, outlooks, page_height)
+  proof a_layout_flips(gaps, flipped, page_height)
   close_gaps(edit flipped, flipped_keeps, look_ahead(flipped, page_height), page_height)
-  gaps = upside_down(flipped)
+  gaps = flip_gaps(flipped)
+  proof a_layout_flips(flipped, gaps, page_height)
+  proof settling_flips(old gaps, gaps, keeps, before, flipped, flipped_keeps, page_height)
   outlooks = look_ahead(gaps, page_height)
 }
 
 // Each page is as tall as before, but runs from what was its end to what was its start.
-fn upside_down(gaps: [Gap]) -> List<Gap> {
+fn flip_gaps(gaps: [Gap]) -> List<Gap> {
+  proved require counts_rows(gaps)
+  claim are_flipped(gaps, result) and counts_rows(result)
+
   last = gaps.size - 1
   List.filled_by(gaps.size, at => {
     Gap { top, bottom, can_break, rows } = gaps[last - at]
     Gap { top: -bottom, bottom: -top, can_break, rows: gaps[last].rows - rows }
   })
+}
+
+// Returns them in the order that they start, once flipped.
+fn flip_keeps(keeps: [Keep], last: Size) -> List<Keep> {
+  proved require are_ready(keeps, last + 1)
+  claim are_ready(result, last + 1)
+  claim has_flips_of(result, keeps, last) and has_flips_of(keeps, result, last)
+
+  var flipped = keeps.map(keep => Keep { ..keep, first: last - keep.end, end: last - keep.first })
+  flipped.sort_by_int(keep => keep.first)
+  flipped
 }
 
 // Runs each page on for as long as a later usable gap would still fit on it.
@@ -213,33 +249,34 @@ fn least_bottoms(gaps: [Gap]) -> List<Position> {
   bottoms
 }
 
-// Closes the gaps inside each keep in turn, unless the report could then no longer be laid out.
+// Closes the gaps that each keep asks for in turn, so long as the report can still be laid out.
 // That takes a page from a break that pages can reach to one that's usable, with the keep on it.
 fn close_gaps(edit gaps: [Gap], keeps: [Keep], outlooks: [Outlook], page_height: Int) {
-  proved require gaps.size > 1 and gaps[0].can_break and gaps[gaps.size - 1].can_break
-  proved require is_outlook_from(gaps, outlooks, page_height, 0) and outlooks[0].is_usable
-  proved require are_in_order(keeps, gaps.size) and every keep in keeps { keep.first < keep.end }
-  claim only_closes(old gaps, gaps) and gaps[0].can_break and gaps[gaps.size - 1].can_break
+  proved require gaps.size > 1 and can_be_laid_out(gaps, outlooks, page_height)
+  proved require are_ready(keeps, gaps.size)
+  claim counts_rows(gaps) and gaps[0].can_break and gaps[gaps.size - 1].can_break
   claim any cuts: List<Size> { is_pagination(gaps, cuts, page_height) }
-  claim every keep in keeps {
-    is_closed(gaps, keep) or is_crowded_out(old gaps, gaps, keeps, keep, page_height)
-  }
+  claim is_settled(old gaps, gaps, keeps, false, page_height)
 
+  proof outlooks_never_fall(gaps, outlooks, page_height)
+  spec rows = row_counts(gaps)
   var best_top = gaps[0].top  // The greatest `top` of the breaks that pages can reach.
   var closed_to = 0, next = 0
   spec var tops: [i128] = []   // What `best_top` was at each gap.
   spec var path: [Size] = [0]  // The cuts that lead to its break.
-  spec var kept: [Keep] = []
+  spec var kept: [Run] = []
   last = gaps.size - 1
   for at in 0..last {
     invariant is_closed_above(old gaps, gaps, kept, at)
+    invariant gaps.size == rows.size and every i, each in gaps { each.rows == rows[i] }
+    invariant 0 <= closed_to <= last
     invariant every later in at..=last { is_inside(kept, later) == (later < closed_to) }
 
-    // This is why no way to keep a group whole is missed.
+    // This is why no way to grant a request is missed.
     invariant tops.size == at and are_best_tops(gaps, tops, page_height)
     invariant best_top == if at == 0 { gaps[0].top } else { tops[at - 1] }
     invariant 0 <= next <= keeps.size and every i in next..keeps.size { keeps[i].first >= at }
-    invariant are_decided(keeps, next, kept, tops, outlooks, page_height)
+    invariant are_decided(rows, keeps, next, kept, tops, outlooks, page_height)
 
     // And this is why the report can still be laid out: pages reach a break that leads on.
     invariant leads_on(gaps, path, page_height) and path.size <= max(at, 1)
@@ -256,9 +293,18 @@ fn close_gaps(edit gaps: [Gap], keeps: [Keep], outlooks: [Outlook], page_height:
     spec tops += [best_top]
     while keeps.get(next) is some(keep) and keep.first == at {
       decreases keeps.size - next
+      invariant 0 <= next <= keeps.size and every i in next..keeps.size { keeps[i].first >= at }
+      invariant are_decided(rows, keeps, next, kept, tops, outlooks, page_height)
+      invariant 0 <= closed_to <= last
+      invariant is_closed_above(old gaps, gaps, kept, at + 1)
+      invariant every later in at + 1..=last { is_inside(kept, later) == (later < closed_to) }
+      invariant outlooks[max(at + 1, closed_to)].least_bottom - best_top <= page_height
 
-      closed_to = max(closed_to, granted_end(gaps, outlooks, keep, best_top, page_height))
-      spec kept += [keep]
+      prove row_counts(gaps) == rows
+      end = granted_end(gaps, outlooks, keep, best_top, page_height)
+      closed_to = max(closed_to, end)
+      proof one_more_is_decided(rows, keeps, next, kept, tops, outlooks, page_height, end)
+      spec kept += if end > at { [Run { first: at, end }] } else { [] }
       next += 1
     }
   }
@@ -276,6 +322,11 @@ fn granted_end(
   top: Position,
   page_height: Int,
 ) -> Size {
+  proved require counts_rows(gaps) and outlooks.size == gaps.size and never_falls(outlooks)
+  proved require keep.first < keep.end < gaps.size
+  proved require outlooks[keep.first].least_bottom - top <= page_height
+  claim is_granted_end(row_counts(gaps), outlooks, keep, top, page_height, result)
+
   count = keep.count else {
     return if outlooks[keep.end].least_bottom - top <= page_height { keep.end } else { keep.first }
   }
@@ -433,21 +484,95 @@ pub spec fn are_in_order(keeps: [Keep], gap_count: Int) -> Bool {
   }
 }
 
-// `Flow.keeps_whole`, in terms of gaps.
-pub spec fn keeps_whole(gaps: [Gap], keeps: [Keep], cuts: [Size], page_height: Int) -> Bool {
-  every keep in keeps {
-    if is_small(gaps, keep, page_height) and splits(cuts, keep.first, keep.end) {
-      every other: List<Size> {
-        if is_pagination(gaps, other, page_height) and not splits(other, keep.first, keep.end) {
-          any earlier in keeps {
-            earlier.first < keep.first
-              and is_small(gaps, earlier, page_height)
-              and not splits(cuts, earlier.first, earlier.end)
-              and splits(other, earlier.first, earlier.end)
-          }
-        }
+pub spec fn are_ready(keeps: [Keep], gap_count: Int) -> Bool {
+  are_in_order(keeps, gap_count) and every keep in keeps { keep.first < keep.end }
+}
+
+pub spec fn Requests.are_in_order(self, gap_count: Int) -> Bool {
+  are_in_order(@whole, gap_count)
+    and are_ready(@with_next, gap_count)
+    and are_ready(@last_rows, gap_count)
+    and are_ready(@first_rows, gap_count)
+}
+
+// Whether the rows above the gaps start from 0, and rise by one at most at each line.
+pub spec fn counts_rows(gaps: [Gap]) -> Bool {
+  gaps.size > 0 and gaps[0].rows == 0 and every at, gap in gaps {
+    every above in 0..at {
+      gaps[above].rows <= gap.rows <= gaps[above].rows + at - above
+    }
+  }
+}
+
+pub spec fn row_counts(gaps: [Gap]) -> [Int] { gaps.map(gap => Int(gap.rows)) }
+
+spec fn can_be_laid_out(gaps: [Gap], outlooks: [Outlook], page_height: Int) -> Bool {
+  counts_rows(gaps)
+    and gaps[0].can_break
+    and gaps[gaps.size - 1].can_break
+    and is_outlook_from(gaps, outlooks, page_height, 0)
+    and outlooks[0].is_usable
+}
+
+// `Flow.grants_in_order`, in terms of gaps.
+pub spec fn grants_in_order(
+  gaps: [Gap],
+  requests: Requests,
+  cuts: [Size],
+  page_height: Int,
+) -> Bool {
+  every other: List<Size> {
+    if is_pagination(gaps, other, page_height) {
+      wins_in_order(gaps, requests, cuts, other, page_height)
+    }
+  }
+}
+
+pub spec fn wins_in_order(
+  gaps: [Gap],
+  requests: Requests,
+  cuts: [Size],
+  other: [Size],
+  page_height: Int,
+) -> Bool {
+  every wish: Wish {
+    if requests.make(wish, gaps, page_height) and does_better(other, cuts, wish.run) {
+      any earlier: Wish {
+        requests.make(earlier, gaps, page_height)
+          and comes_before(earlier, wish)
+          and does_better(cuts, other, earlier.run)
       }
     }
+  }
+}
+
+pub spec fn Requests.make(self, wish: Wish, gaps: [Gap], page_height: Int) -> Bool {
+  rows = row_counts(gaps)
+  match wish.request {
+    :whole_group =>
+      is_asked(rows, @whole.filter(keep => is_small(gaps, keep, page_height)), false, wish.run)
+    :keep_with_next => is_asked(rows, @with_next, false, wish.run)
+    :last_rows => is_asked(rows, @last_rows, true, wish.run)
+    :first_rows => is_asked(rows, @first_rows, false, wish.run)
+  }
+}
+
+pub spec fn is_asked(rows: [Int], keeps: [Keep], from_end: Bool, run: Run) -> Bool {
+  any keep in keeps { asks(rows, keep, from_end, run) }
+}
+
+// Whether a keep asks for a run to share a page. One with a count asks for each run from one of its
+// ends to a row within that count.
+spec fn asks(rows: [Int], keep: Keep, from_end: Bool, run: Run) -> Bool {
+  Run { first, end } = run
+  keep.first <= first < end <= keep.end < rows.size and match keep.count {
+    none => first == keep.first and end == keep.end
+    some(count) => rows[end] - rows[first] <= count
+      and if from_end {
+        end == keep.end and rows[first] < rows[first + 1]
+      } else {
+        first == keep.first and rows[end - 1] < rows[end]
+      }
   }
 }
 
@@ -473,24 +598,53 @@ spec fn only_closes(gaps: [Gap], closed: [Gap]) -> Bool {
   }
 }
 
-spec fn is_closed(gaps: [Gap], keep: Keep) -> Bool {
+spec fn is_closed(gaps: [Gap], run: Run) -> Bool {
   every at, gap in gaps {
-    if keep.first < at < keep.end { not gap.can_break }
+    if run.first < at < run.end { not gap.can_break }
   }
 }
 
-// Whether every way to have a keep whole splits an earlier one that's been closed.
+// Whether one kind of request has had its turn. A gap is only closed for the sake of a run that was
+// asked for, and such a run is only left open if an earlier one has crowded it out.
+spec fn is_settled(
+  gaps: [Gap],
+  closed: [Gap],
+  keeps: [Keep],
+  from_end: Bool,
+  page_height: Int,
+) -> Bool {
+  rows = row_counts(gaps)
+  only_closes(gaps, closed)
+    and (every at, gap in gaps {
+      if gap.can_break and not closed[at].can_break {
+        any run: Run {
+          is_asked(rows, keeps, from_end, run)
+            and is_closed(closed, run)
+            and run.first < at < run.end
+        }
+      }
+    })
+    and every run: Run {
+      if is_asked(rows, keeps, from_end, run) and not is_closed(closed, run) {
+        is_crowded_out(gaps, closed, keeps, from_end, run, page_height)
+      }
+    }
+}
+
+// Whether every way to have a run on one page splits an earlier one that's been closed.
 spec fn is_crowded_out(
   gaps: [Gap],
   closed: [Gap],
   keeps: [Keep],
-  keep: Keep,
+  from_end: Bool,
+  run: Run,
   page_height: Int,
 ) -> Bool {
   every other: List<Size> {
-    if is_pagination(gaps, other, page_height) and not splits(other, keep.first, keep.end) {
-      any earlier in keeps {
-        earlier.first < keep.first
+    if is_pagination(gaps, other, page_height) and not splits(other, run.first, run.end) {
+      any earlier: Run {
+        is_asked(row_counts(gaps), keeps, from_end, earlier)
+          and is_ahead(earlier, run, from_end)
           and is_closed(closed, earlier)
           and splits(other, earlier.first, earlier.end)
       }
@@ -498,10 +652,10 @@ spec fn is_crowded_out(
   }
 }
 
-spec fn is_inside(kept: [Keep], at: Int) -> Bool { kept.any(keep => keep.first < at < keep.end) }
+spec fn is_inside(kept: [Run], at: Int) -> Bool { kept.any(run => run.first < at < run.end) }
 
 // Whether the gaps above `end` that have been closed are just those inside `kept`.
-spec fn is_closed_above(gaps: [Gap], closed: [Gap], kept: [Keep], end: Int) -> Bool {
+spec fn is_closed_above(gaps: [Gap], closed: [Gap], kept: [Run], end: Int) -> Bool {
   end <= gaps.size and closed.size == gaps.size and every at in 0..end {
     closed[at] == Gap { ..gaps[at], can_break: gaps[at].can_break and not is_inside(kept, at) }
   }
@@ -517,21 +671,74 @@ spec fn are_best_tops(gaps: [Gap], tops: [i128], page_height: Int) -> Bool {
   }
 }
 
-// Whether `kept` has each of the first `count` keeps that there was room for, and only keeps.
+// Whether `kept` covers each run of the first `count` keeps that there was room for, and has only
+// runs that were asked for.
 spec fn are_decided(
+  rows: [Int],
   keeps: [Keep],
   count: Int,
-  kept: [Keep],
+  kept: [Run],
   tops: [i128],
   outlooks: [Outlook],
   page_height: Int,
 ) -> Bool {
   kept.size <= count <= keeps.size
-    and (every keep in kept { keeps.has(keep) })
+    and rows.size == outlooks.size
+    and (every run in kept { is_asked(rows, keeps, false, run) })
     and every i in 0..count {
-      keeps[i].first < tops.size
-        and keeps[i].end < outlooks.size
-        and (kept.has(keeps[i])
-          or outlooks[keeps[i].end].least_bottom - tops[keeps[i].first] > page_height)
+      keeps[i].first < tops.size and every run: Run {
+        if asks(rows, keeps[i], false, run)
+            and outlooks[run.end].least_bottom - tops[keeps[i].first] <= page_height {
+          is_covered(kept, run)
+        }
+      }
     }
+}
+
+spec fn is_covered(kept: [Run], run: Run) -> Bool {
+  kept.any(each => each.first <= run.first and run.end <= each.end)
+}
+
+// Whether `end` is that of the longest run that a keep asks for and that there's room for, if any.
+spec fn is_granted_end(
+  rows: [Int],
+  outlooks: [Outlook],
+  keep: Keep,
+  top: Int,
+  page_height: Int,
+  end: Int,
+) -> Bool {
+  rows.size == outlooks.size
+    and (end <= keep.first
+      or (asks(rows, keep, false, Run { first: keep.first, end })
+        and outlooks[end].least_bottom - top <= page_height))
+    and every run: Run {
+      if asks(rows, keep, false, run) and outlooks[run.end].least_bottom - top <= page_height {
+        run.end <= end
+      }
+    }
+}
+
+spec fn never_falls(outlooks: [Outlook]) -> Bool {
+  every at, outlook in outlooks {
+    every above in 0..at { outlooks[above].least_bottom <= outlook.least_bottom }
+  }
+}
+
+spec fn are_flipped(gaps: [Gap], flipped: [Gap]) -> Bool {
+  last = gaps.size - 1
+  flipped.size == gaps.size and every at, gap in flipped {
+    gap.top == -gaps[last - at].bottom
+      and gap.bottom == -gaps[last - at].top
+      and gap.can_break == gaps[last - at].can_break
+      and gap.rows == gaps[last].rows - gaps[last - at].rows
+  }
+}
+
+spec fn has_flips_of(flipped: [Keep], keeps: [Keep], last: Int) -> Bool {
+  every keep in keeps {
+    any each in flipped {
+      each.first == last - keep.end and each.end == last - keep.first and each.count == keep.count
+    }
+  }
 }

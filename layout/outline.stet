@@ -2,12 +2,12 @@
 
 part lemmas/outline
 
-import ../flow { Flow, Piece, Span, own_piece, room_for, shown_heading }
+import ../flow { Flow, Piece, Run, Span, Wish, own_piece, room_for, row_count, shown_heading }
 import ../pagination { Count, Group, Height, Item, Kind, Level, Problem, Row, TooTall }
 import ../rules { is_empty, rows_in }
 import ./breaks {
-  Gap, Keep, Requests, Stuck, are_in_order, is_pagination, is_reached, is_shortest_page, is_small,
-  is_stuck, keeps_whole,
+  Gap, Keep, Requests, Stuck, are_in_order, are_ready, counts_rows, grants_in_order, is_asked,
+  is_pagination, is_reached, is_shortest_page, is_small, is_stuck, row_counts,
 }
 import ./empty { emptiness, find_empty, work_in }
 
@@ -48,6 +48,15 @@ fn own_head_room(level: Level) -> i128 { room(repeated_heading(level)) + room(le
 fn own_foot_room(level: Level) -> i128 { room(level.running_total) + room(level.continuation_mark) }
 
 fn room(band: Height?) -> i128 { band else 0 }
+
+type Side = first | last
+
+fn rows_wanted(level: Level, side: Side) -> Count {
+  match side {
+    :first => level.first_rows
+    :last => level.last_rows
+  }
+}
 
 pub type Outline {
   pub readonly lines: List<Line> = [],
@@ -196,6 +205,7 @@ fn Outline.add_row(edit self, row: Row, section: Size) {
   from row
   proved require section < @sections.size
   claim @flow() == (old self).flow().with_row(row, section)
+  claim rows_of(@lines) == rows_of(old @lines) + [Row { ..row, keep_with_next: false }]
 
   Row { name, height, amount, keep_with_next } = row
   @add_line(Line { kind: :row, name, index: @row_count, height, amount, keep_with_next, section })
@@ -290,11 +300,13 @@ pub fn Outline.banded_sections(self, gap: Size) -> List<Size> {
 
 // Returns the gap above each line, and then the one below the last.
 pub fn Outline.gaps(self) -> List<Gap> {
-  claim describes(result, @flow())
+  claim describes(result, @flow()) and counts_rows(result) and has_row_counts(result, @flow())
 
   var gaps: List<Gap> = [Gap { top: 0, bottom: 0, can_break: true }], y: i128 = 0, rows = 0
   for at, line in @lines {
     invariant y == length_of(@lines[..at]) and gaps.size == at + 1
+    invariant rows == row_count(@flow().pieces[..at]) and rows <= at
+    invariant every i, gap in gaps { gap.rows == row_count(@flow().pieces[..i]) }
     invariant every i, gap in gaps { @measures(i, gap) and gap.can_break == @flow().can_break(i) }
 
     y += line.height
@@ -309,15 +321,18 @@ pub fn Outline.gaps(self) -> List<Gap> {
   }
 
   proof measures_are_right(self, gaps)
+  proof rows_are_counted(@flow(), gaps)
   gaps
 }
 
 pub fn Outline.requests(self) -> Requests {
+  claim result.are_in_order(@lines.size + 1) and lists_requests(result, @flow())
+
   Requests {
     whole: @whole_keeps(),
     with_next: @next_keeps(),
-    last_rows: @counted_keeps(level => level.last_rows),
-    first_rows: @counted_keeps(level => level.first_rows),
+    last_rows: @counted_keeps(:last),
+    first_rows: @counted_keeps(:first),
   }
 }
 
@@ -332,8 +347,12 @@ fn Outline.whole_keeps(self) -> List<Keep> {
 
 // Returns each row that asks to keep with the next line, together with that line.
 fn Outline.next_keeps(self) -> List<Keep> {
+  claim are_ready(result, @lines.size + 1) and lists_ties(result, @flow(), @lines.size)
+
   var keeps = List<Keep>()
   for next in 1..@lines.size {
+    invariant are_ready(keeps, next + 1) and lists_ties(keeps, @flow(), min(next, @lines.size))
+
     if @lines[next - 1].keep_with_next { keeps.push(Keep { first: next - 1, end: next + 1 }) }
   }
 
@@ -341,10 +360,17 @@ fn Outline.next_keeps(self) -> List<Keep> {
 }
 
 // Returns the groups that ask for some of their rows, each with its count.
-fn Outline.counted_keeps(self, count_of: pure fn(Level) -> Count) -> List<Keep> {
+fn Outline.counted_keeps(self, side: Side) -> List<Keep> {
+  claim are_ready(result, @lines.size + 1) and lists_counts(result, @flow().groups, side)
+
   var keeps = List<Keep>()
-  for section in @sections {
-    count = count_of(section.level)
+  for at, section in @sections {
+    invariant are_ready(keeps, @lines.size + 1) and lists_counts(keeps, @flow().groups[..at], side)
+    invariant every keep in keeps {
+      every later in at..@sections.size { keep.first <= @sections[later].first }
+    }
+
+    count = rows_wanted(section.level, side)
     if count > 0 and section.first < section.end {
       keeps.push(Keep { first: section.first, end: section.end, count })
     }
@@ -518,7 +544,55 @@ pub spec fn lists_keeps(keeps: [Keep], flow: Flow) -> Bool {
 }
 
 spec fn is_keep_of(keep: Keep, group: Span) -> Bool {
-  group.level.keep_together and keep.first == group.first and keep.end == group.end
+  group.level.keep_together
+    and keep.first == group.first
+    and keep.end == group.end
+    and keep.count is none
+}
+
+pub spec fn has_row_counts(gaps: [Gap], flow: Flow) -> Bool {
+  gaps.size == flow.pieces.size + 1
+    and every at, gap in gaps { gap.rows == row_count(flow.pieces[..at]) }
+}
+
+pub spec fn lists_requests(requests: Requests, flow: Flow) -> Bool {
+  lists_keeps(requests.whole, flow)
+    and lists_ties(requests.with_next, flow, flow.pieces.size)
+    and lists_counts(requests.last_rows, flow.groups, :last)
+    and lists_counts(requests.first_rows, flow.groups, :first)
+}
+
+// Whether these are just the pairs of pieces above gap `end` whose first keeps with the next.
+spec fn lists_ties(keeps: [Keep], flow: Flow, end: Int) -> Bool {
+  end <= flow.pieces.size
+    and (every keep in keeps {
+      keep.end == keep.first + 2 <= end
+        and keep.count is none
+        and flow.pieces[keep.first].keep_with_next
+    })
+    and every at in 0..end - 1 {
+      if flow.pieces[at].keep_with_next {
+        any keep in keeps { keep.first == at }
+      }
+    }
+}
+
+// Whether these are the places and counts of just the groups that ask for rows on one side.
+spec fn lists_counts(keeps: [Keep], groups: [Span], side: Side) -> Bool {
+  (every keep in keeps {
+    any group in groups { is_count_of(keep, group, side) }
+  })
+    and every group in groups {
+      if rows_wanted(group.level, side) > 0 and group.first < group.end {
+        any keep in keeps { is_count_of(keep, group, side) }
+      }
+    }
+}
+
+spec fn is_count_of(keep: Keep, group: Span, side: Side) -> Bool {
+  keep.first == group.first
+    and keep.end == group.end
+    and keep.count == rows_wanted(group.level, side)
 }
 
 // Whether a refusal names the first row or footer below the gap where pages are stuck.

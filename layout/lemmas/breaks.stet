@@ -28,89 +28,130 @@ proof fn reaching_a_usable_gap(gaps: [Gap], outlooks: [Outlook], page_height: In
   }
 }
 
-// `close_gaps` only leaves a keep open if an earlier one has crowded it out.
+proof fn outlooks_never_fall(gaps: [Gap], outlooks: [Outlook], page_height: Int) {
+  require is_outlook_from(gaps, outlooks, page_height, 0)
+  claim never_falls(outlooks)
+
+  prove every at in 1..gaps.size { outlooks[at - 1].least_bottom <= outlooks[at].least_bottom } by {
+    outlook_is_of_a_usable_gap(gaps, outlooks, page_height, at)
+  }
+}
+
+proof fn outlook_is_of_a_usable_gap(gaps: [Gap], outlooks: [Outlook], page_height: Int, at: Size) {
+  require is_outlook_from(gaps, outlooks, page_height, 0) and at < gaps.size
+  claim any later in at..gaps.size {
+    outlooks[later].is_usable and outlooks[at].least_bottom == gaps[later].bottom
+  }
+
+  decreases gaps.size - at
+
+  if at + 1 < gaps.size {
+    outlook_is_of_a_usable_gap(gaps, outlooks, page_height, at + 1)
+  }
+}
+
+proof fn a_layout_exists(gaps: [Gap], outlooks: [Outlook], page_height: Int) {
+  require can_be_laid_out(gaps, outlooks, page_height)
+  claim any cuts: List<Size> { is_pagination(gaps, cuts, page_height) }
+
+  prove is_pagination(gaps, fill_pages(gaps, outlooks, page_height), page_height)
+}
+
+proof fn one_more_is_decided(
+  rows: [Int],
+  keeps: [Keep],
+  count: Size,
+  kept: [Run],
+  tops: [i128],
+  outlooks: [Outlook],
+  page_height: Int,
+  end: Int,
+) {
+  require are_decided(rows, keeps, count, kept, tops, outlooks, page_height)
+  require count < keeps.size and keeps[count].first < tops.size
+  require is_granted_end(rows, outlooks, keeps[count], tops[keeps[count].first], page_height, end)
+
+  spec first = keeps[count].first
+  spec more = kept + if end > first { [Run { first, end }] } else { [] }
+  claim are_decided(rows, keeps, count + 1, more, tops, outlooks, page_height)
+
+  prove every run: Run {
+    if is_covered(kept, run) { is_covered(more, run) }
+  }
+}
+
+// `close_gaps` only leaves a run open if an earlier one has crowded it out.
 proof fn sweep_is_right(
   gaps: [Gap],
   closed: [Gap],
   keeps: [Keep],
-  kept: [Keep],
+  kept: [Run],
   tops: [i128],
   outlooks: [Outlook],
   page_height: Int,
 ) {
+  spec rows = row_counts(gaps)
+
   require is_outlook_from(gaps, outlooks, page_height, 0) and gaps[0].can_break
   require is_closed_above(gaps, closed, kept, gaps.size)
     and are_best_tops(closed, tops, page_height)
-  require are_decided(keeps, keeps.size, kept, tops, outlooks, page_height)
-  require every keep in keeps { keep.first < keep.end }
-  claim every keep in keeps {
-    is_closed(closed, keep) or is_crowded_out(gaps, closed, keeps, keep, page_height)
+  require are_decided(rows, keeps, keeps.size, kept, tops, outlooks, page_height)
+
+  claim is_settled(gaps, closed, keeps, false, page_height)
+
+  prove every run in kept { is_closed(closed, run) and is_asked(rows, keeps, false, run) }
+  prove every run: Run {
+    if is_covered(kept, run) { is_closed(closed, run) }
   }
 
-  prove every keep in kept { is_closed(closed, keep) }
-  prove every keep in keeps {
+  prove every run: Run {
+    if is_asked(rows, keeps, false, run) and not is_covered(kept, run) {
+      0 <= run.first < run.end < gaps.size
+        and run.first < tops.size
+        and outlooks[run.end].least_bottom - tops[run.first] > page_height
+    }
+  }
+
+  prove every run: Run {
     every other: List<Size> {
-      if not kept.has(keep)
+      if is_asked(rows, keeps, false, run)
+          and not is_covered(kept, run)
           and is_pagination(gaps, other, page_height)
-          and not splits(other, keep.first, keep.end) {
-        any cut in other { cut <= keep.first and is_inside(kept, cut) }
+          and not splits(other, run.first, run.end) {
+        any cut in other { cut <= run.first and is_inside(kept, cut) }
       }
     }
   } by {
-    room_is_found(gaps, closed, kept, tops, outlooks, page_height, keep, other, 0)
+    room_is_found(gaps, closed, kept, tops, outlooks, page_height, run, other, 0)
   }
 }
 
-// If some layout has a keep whole, and breaks in no closed gap above it, the sweep finds room for
-// it.
+// If some layout has a run on one page, and breaks in no closed gap above it, the sweep finds room
+// for it.
 proof fn room_is_found(
   gaps: [Gap],
   closed: [Gap],
-  kept: [Keep],
+  kept: [Run],
   tops: [i128],
   outlooks: [Outlook],
   page_height: Int,
-  keep: Keep,
+  run: Run,
   cuts: [Size],
   i: Size,
 ) {
   require is_outlook_from(gaps, outlooks, page_height, 0) and gaps[0].can_break
   require is_closed_above(gaps, closed, kept, gaps.size)
     and are_best_tops(closed, tops, page_height)
-  require keep.first < keep.end < gaps.size and keep.first < tops.size
-  require is_pagination(gaps, cuts, page_height) and not splits(cuts, keep.first, keep.end)
-  require i < cuts.size and cuts[i] <= keep.first and gaps[cuts[i]].top <= tops[cuts[i]]
-  claim outlooks[keep.end].least_bottom - tops[keep.first] <= page_height
-    or any cut in cuts { cut <= keep.first and is_inside(kept, cut) }
+  require 0 <= run.first < run.end < gaps.size and run.first < tops.size
+  require is_pagination(gaps, cuts, page_height) and not splits(cuts, run.first, run.end)
+  require i < cuts.size and cuts[i] <= run.first and gaps[cuts[i]].top <= tops[cuts[i]]
+  claim outlooks[run.end].least_bottom - tops[run.first] <= page_height
+    or any cut in cuts { cut <= run.first and is_inside(kept, cut) }
   decreases cuts.size - i
 
-  if cuts[i + 1] > keep.first {
+  if cuts[i + 1] > run.first {
     cut_is_usable(gaps, outlooks, page_height, cuts, i + 1)
   } else if not is_inside(kept, cuts[i + 1]) {
-    room_is_found(gaps, closed, kept, tops, outlooks, page_height, keep, cuts, i + 1)
+    room_is_found(gaps, closed, kept, tops, outlooks, page_height, run, cuts, i + 1)
   }
-}
-
-// Any pagination of the closed gaps keeps groups whole.
-proof fn closing_keeps_whole(
-  gaps: [Gap],
-  closed: [Gap],
-  keeps: [Keep],
-  small: [Keep],
-  cuts: [Size],
-  page_height: Int,
-) {
-  require small == keeps.filter(keep => is_small(gaps, keep, page_height))
-  require only_closes(gaps, closed) and is_pagination(closed, cuts, page_height)
-  require every keep in small {
-    is_closed(closed, keep) or is_crowded_out(gaps, closed, small, keep, page_height)
-  }
-
-  claim is_pagination(gaps, cuts, page_height) and keeps_whole(gaps, keeps, cuts, page_height)
-
-  prove every keep in small {
-    if is_closed(closed, keep) { not splits(cuts, keep.first, keep.end) }
-  }
-
-  prove every keep in small { keeps.has(keep) and is_small(gaps, keep, page_height) }
 }

@@ -218,21 +218,92 @@ proof fn reach_is_right(flow: Flow, gaps: [Gap], at: Size, limit: Int) {
   }
 }
 
-pub proof fn groups_stay_whole(flow: Flow, gaps: [Gap], keeps: [Keep], cuts: [Size], limit: Int) {
-  require describes(gaps, flow)
-    and lists_keeps(keeps, flow)
-    and keeps_whole(gaps, keeps, cuts, limit)
-  claim flow.keeps_whole(cuts, limit)
-
-  prove every other: List<Size> {
-    if flow.fits(other, limit) { is_pagination(gaps, other, limit) }
+proof fn rows_are_counted(flow: Flow, gaps: [Gap]) {
+  require has_row_counts(gaps, flow)
+  claim counts_rows(gaps)
+  claim every end in 0..gaps.size {
+    every first in 0..end {
+      gaps[end].rows - gaps[first].rows == row_count(flow.pieces[first..end])
+    }
   }
+}
 
-  prove every keep in keeps {
+// The report's rows and groups make just the wishes that its keeps do.
+proof fn wishes_are_listed(flow: Flow, gaps: [Gap], requests: Requests, wish: Wish, limit: Int) {
+  require describes(gaps, flow) and has_row_counts(gaps, flow)
+  require lists_requests(requests, flow) and requests.are_in_order(gaps.size)
+  claim flow.makes(wish, limit) == requests.make(wish, gaps, limit)
+
+  match wish.request {
+    :whole_group => small_groups_are_listed(flow, gaps, requests, wish, limit)
+    :keep_with_next => {}
+    :last_rows => counts_are_listed(flow, gaps, requests.last_rows, :last, wish, limit)
+    :first_rows => counts_are_listed(flow, gaps, requests.first_rows, :first, wish, limit)
+  }
+}
+
+proof fn small_groups_are_listed(
+  flow: Flow,
+  gaps: [Gap],
+  requests: Requests,
+  wish: Wish,
+  limit: Int,
+) {
+  require describes(gaps, flow)
+    and lists_keeps(requests.whole, flow)
+    and wish.request is :whole_group
+  claim flow.makes(wish, limit) == requests.make(wish, gaps, limit)
+
+  prove every keep in requests.whole {
     every group in flow.groups {
       if is_keep_of(keep, group) {
         flow.should_stay_whole(group, limit) == is_small(gaps, keep, limit)
       }
     }
+  }
+}
+
+proof fn counts_are_listed(
+  flow: Flow,
+  gaps: [Gap],
+  keeps: [Keep],
+  side: Side,
+  wish: Wish,
+  limit: Int,
+) {
+  require has_row_counts(gaps, flow)
+    and lists_counts(keeps, flow.groups, side)
+    and are_ready(keeps, gaps.size)
+  require if side is :last { wish.request is :last_rows } else { wish.request is :first_rows }
+  claim flow.makes(wish, limit) == is_asked(row_counts(gaps), keeps, side is :last, wish.run)
+
+  Run { first, end } = wish.run
+  spec rows = row_counts(gaps)
+  if 0 <= first < end < gaps.size {
+    prove rows[end] - rows[first] == row_count(flow.pieces[first..end])
+    prove (rows[first] < rows[first + 1]) == (flow.pieces[first].kind is :row)
+    prove (rows[end - 1] < rows[end]) == (flow.pieces[end - 1].kind is :row)
+    prove rows[first + 1] <= rows[end] and rows[first] <= rows[end - 1]
+  }
+}
+
+pub proof fn requests_are_granted(
+  flow: Flow,
+  gaps: [Gap],
+  requests: Requests,
+  cuts: [Size],
+  limit: Int,
+) {
+  require describes(gaps, flow) and has_row_counts(gaps, flow)
+  require lists_requests(requests, flow) and requests.are_in_order(gaps.size)
+  require grants_in_order(gaps, requests, cuts, limit)
+  claim flow.grants_in_order(cuts, limit)
+
+  prove every other: List<Size> {
+    if flow.fits(other, limit) { is_pagination(gaps, other, limit) }
+  }
+
+  prove every wish: Wish { flow.makes(wish, limit) == requests.make(wish, gaps, limit) } by {
+    wishes_are_listed(flow, gaps, requests, wish, limit)
   }
 }

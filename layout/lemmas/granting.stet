@@ -1,0 +1,277 @@
+// The lemmas that turn a report upside down, and that put the kinds of request together.
+
+part of breaks
+
+spec fn flip_cuts(cuts: [Size], last: Size) -> [Size] {
+  cuts.reversed().map(cut => max(last - cut, 0))
+}
+
+spec fn flip_run(run: Run, last: Int) -> Run {
+  Run { first: last - run.end, end: last - run.first }
+}
+
+proof fn cuts_flip(gaps: [Gap], flipped: [Gap], cuts: List<Size>, page_height: Int) {
+  require are_flipped(gaps, flipped) and gaps.size > 0 and gaps[0].can_break
+  require is_pagination(gaps, cuts, page_height)
+
+  spec last = gaps.size - 1
+  claim any other: List<Size> {
+    is_pagination(flipped, other, page_height) and every run: Run {
+      splits(other, run.first, run.end) == splits(cuts, last - run.end, last - run.first)
+    }
+  }
+
+  spec other = flip_cuts(cuts, last)
+  prove every cut in cuts { cut <= last and gaps[cut].can_break }
+  prove other.size == cuts.size and every i, cut in other { cut == last - cuts[cuts.size - 1 - i] }
+  prove every i, cut in cuts { cut == last - other[cuts.size - 1 - i] }
+  prove is_pagination(flipped, other, page_height)
+  prove every run: Run {
+    splits(other, run.first, run.end) == splits(cuts, last - run.end, last - run.first)
+  }
+}
+
+proof fn a_layout_flips(gaps: [Gap], flipped: [Gap], page_height: Int) {
+  require are_flipped(gaps, flipped) and gaps.size > 0 and gaps[0].can_break
+  require any cuts: List<Size> { is_pagination(gaps, cuts, page_height) }
+  claim any cuts: List<Size> { is_pagination(flipped, cuts, page_height) }
+
+  prove every cuts: List<Size> {
+    if is_pagination(gaps, cuts, page_height) {
+      any other: List<Size> { is_pagination(flipped, other, page_height) }
+    }
+  } by {
+    cuts_flip(gaps, flipped, cuts, page_height)
+  }
+}
+
+proof fn asking_flips(gaps: [Gap], keeps: [Keep], flipped: [Gap], flipped_keeps: [Keep], run: Run) {
+  spec last = gaps.size - 1
+
+  require are_flipped(gaps, flipped)
+  require has_flips_of(flipped_keeps, keeps, last) and has_flips_of(keeps, flipped_keeps, last)
+
+  claim is_asked(row_counts(gaps), keeps, true, run)
+    == is_asked(row_counts(flipped), flipped_keeps, false, flip_run(run, last))
+}
+
+proof fn closing_flips(gaps: [Gap], flipped: [Gap], run: Run) {
+  require are_flipped(flipped, gaps)
+  claim is_closed(gaps, run) == is_closed(flipped, flip_run(run, gaps.size - 1))
+
+  prove every at, gap in flipped { gap.can_break == gaps[gaps.size - 1 - at].can_break }
+}
+
+// What's settled from the start of the flipped gaps is settled from the end of the real ones.
+proof fn settling_flips(
+  gaps: [Gap],
+  closed: [Gap],
+  keeps: [Keep],
+  flipped: [Gap],
+  flipped_closed: [Gap],
+  flipped_keeps: [Keep],
+  page_height: Int,
+) {
+  spec last = gaps.size - 1
+
+  require gaps.size > 0 and gaps[0].can_break and gaps[0].rows == 0
+  require are_flipped(gaps, flipped) and are_flipped(flipped_closed, closed)
+  require has_flips_of(flipped_keeps, keeps, last) and has_flips_of(keeps, flipped_keeps, last)
+  require is_settled(flipped, flipped_closed, flipped_keeps, false, page_height)
+
+  claim is_settled(gaps, closed, keeps, true, page_height)
+
+  spec rows = row_counts(gaps)
+  spec flipped_rows = row_counts(flipped)
+  prove only_closes(gaps, closed)
+  prove every run: Run {
+    is_asked(flipped_rows, flipped_keeps, false, run)
+        == is_asked(rows, keeps, true, flip_run(run, last))
+      and is_closed(flipped_closed, run) == is_closed(closed, flip_run(run, last))
+  } by {
+    asking_flips(gaps, keeps, flipped, flipped_keeps, flip_run(run, last))
+    closing_flips(closed, flipped_closed, flip_run(run, last))
+  }
+
+  prove every at, gap in gaps {
+    if gap.can_break and not closed[at].can_break {
+      any run: Run {
+        is_asked(rows, keeps, true, run) and is_closed(closed, run) and run.first < at < run.end
+      }
+    }
+  } by {
+    prove flipped[last - at].can_break and not flipped_closed[last - at].can_break
+  }
+
+  prove every run: Run {
+    if is_asked(rows, keeps, true, run) and not is_closed(closed, run) {
+      is_crowded_out(gaps, closed, keeps, true, run, page_height)
+    }
+  } by {
+    asking_flips(gaps, keeps, flipped, flipped_keeps, run)
+    closing_flips(closed, flipped_closed, run)
+    prove is_crowded_out(
+      flipped,
+      flipped_closed,
+      flipped_keeps,
+      false,
+      flip_run(run, last),
+      page_height,
+    )
+    prove every other: List<Size> {
+      if is_pagination(gaps, other, page_height) and not splits(other, run.first, run.end) {
+        any earlier: Run {
+          is_asked(rows, keeps, true, earlier)
+            and is_ahead(earlier, run, true)
+            and is_closed(closed, earlier)
+            and splits(other, earlier.first, earlier.end)
+        }
+      }
+    } by {
+      cuts_flip(gaps, flipped, other, page_height)
+    }
+  }
+}
+
+// Whether `cuts` grants a run of these keeps that `other` doesn't.
+spec fn wins_a_run(
+  rows: [Int],
+  keeps: [Keep],
+  from_end: Bool,
+  cuts: [Size],
+  other: [Size],
+) -> Bool {
+  any run: Run {
+    is_asked(rows, keeps, from_end, run) and does_better(cuts, other, run)
+  }
+}
+
+// Whether `other` only does better than `cuts` on a run of these keeps at an earlier one's expense.
+spec fn wins_first(
+  rows: [Int],
+  keeps: [Keep],
+  from_end: Bool,
+  cuts: [Size],
+  other: [Size],
+) -> Bool {
+  every run: Run {
+    if is_asked(rows, keeps, from_end, run) and does_better(other, cuts, run) {
+      any earlier: Run {
+        is_asked(rows, keeps, from_end, earlier)
+          and is_ahead(earlier, run, from_end)
+          and does_better(cuts, other, earlier)
+      }
+    }
+  }
+}
+
+// Compares a layout of the gaps that are left after one turn with a layout of those before it.
+proof fn turn_is_fair(
+  gaps: [Gap],
+  closed: [Gap],
+  keeps: [Keep],
+  from_end: Bool,
+  cuts: [Size],
+  other: List<Size>,
+  page_height: Int,
+) {
+  spec rows = row_counts(gaps)
+
+  require is_settled(gaps, closed, keeps, from_end, page_height)
+  require is_pagination(closed, cuts, page_height)
+
+  claim is_pagination(gaps, cuts, page_height) and row_counts(closed) == rows
+  claim if is_pagination(gaps, other, page_height) {
+    wins_first(rows, keeps, from_end, cuts, other)
+  }
+
+  claim if is_pagination(gaps, other, page_height) {
+    is_pagination(closed, other, page_height) or wins_a_run(rows, keeps, from_end, cuts, other)
+  }
+
+  prove every run: Run {
+    if is_asked(rows, keeps, from_end, run) and is_closed(closed, run) {
+      not splits(cuts, run.first, run.end)
+    }
+  }
+}
+
+// A layout that an earlier turn ruled out has lost one of that turn's runs. Any other layout was
+// still to be had in the wish's own turn.
+proof fn turns_add_up(
+  gaps: [Gap],
+  after_whole: [Gap],
+  after_next: [Gap],
+  after_last: [Gap],
+  after_first: [Gap],
+  requests: Requests,
+  small: [Keep],
+  cuts: [Size],
+  page_height: Int,
+) {
+  require small == requests.whole.filter(keep => is_small(gaps, keep, page_height))
+  require is_settled(gaps, after_whole, small, false, page_height)
+  require is_settled(after_whole, after_next, requests.with_next, false, page_height)
+  require is_settled(after_next, after_last, requests.last_rows, true, page_height)
+  require is_settled(after_last, after_first, requests.first_rows, false, page_height)
+  require is_pagination(after_first, cuts, page_height)
+  claim is_pagination(gaps, cuts, page_height)
+  claim grants_in_order(gaps, requests, cuts, page_height)
+
+  prove every other: List<Size> {
+    is_pagination(gaps, cuts, page_height)
+      and if is_pagination(gaps, other, page_height) {
+        wins_in_order(gaps, requests, cuts, other, page_height)
+      }
+  } by {
+    turn_is_fair(after_last, after_first, requests.first_rows, false, cuts, other, page_height)
+    turn_is_fair(after_next, after_last, requests.last_rows, true, cuts, other, page_height)
+    turn_is_fair(after_whole, after_next, requests.with_next, false, cuts, other, page_height)
+    turn_is_fair(gaps, after_whole, small, false, cuts, other, page_height)
+    if is_pagination(gaps, other, page_height) {
+      wins_add_up(gaps, requests, small, cuts, other, page_height)
+    }
+  }
+}
+
+proof fn wins_add_up(
+  gaps: [Gap],
+  requests: Requests,
+  small: [Keep],
+  cuts: [Size],
+  other: [Size],
+  page_height: Int,
+) {
+  spec rows = row_counts(gaps)
+
+  require small == requests.whole.filter(keep => is_small(gaps, keep, page_height))
+  require wins_first(rows, small, false, cuts, other)
+  require wins_a_run(rows, small, false, cuts, other)
+    or (wins_first(rows, requests.with_next, false, cuts, other)
+      and (wins_a_run(rows, requests.with_next, false, cuts, other)
+        or (wins_first(rows, requests.last_rows, true, cuts, other)
+          and (wins_a_run(rows, requests.last_rows, true, cuts, other)
+            or wins_first(rows, requests.first_rows, false, cuts, other)))))
+
+  claim wins_in_order(gaps, requests, cuts, other, page_height)
+
+  prove every run: Run {
+    is_asked(rows, small, false, run)
+      == requests.make(Wish { request: :whole_group, run }, gaps, page_height)
+  }
+
+  prove every run: Run {
+    is_asked(rows, requests.with_next, false, run)
+      == requests.make(Wish { request: :keep_with_next, run }, gaps, page_height)
+  }
+
+  prove every run: Run {
+    is_asked(rows, requests.last_rows, true, run)
+      == requests.make(Wish { request: :last_rows, run }, gaps, page_height)
+  }
+
+  prove every run: Run {
+    is_asked(rows, requests.first_rows, false, run)
+      == requests.make(Wish { request: :first_rows, run }, gaps, page_height)
+  }
+}
