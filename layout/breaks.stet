@@ -210,9 +210,6 @@ fn small_keeps(gaps: [Gap], keeps: [Keep], page_height: Int) -> List<Keep> {
   prove every keep in keeps {
     is_small(gaps, keep, page_height)
       == (keep.first < keep.end and bottoms[keep.end] - tops[keep.first] <= page_height)
-  } by {
-    prove is_fresh_top(gaps, keep.first, tops[keep.first])
-      and is_least_bottom(gaps, keep.end, bottoms[keep.end])
   }
 
   keeps.filter(
@@ -269,7 +266,6 @@ fn close_gaps(edit gaps: [Gap], keeps: [Keep], outlooks: [Outlook], page_height:
   for at in 0..last {
     invariant is_closed_above(old gaps, gaps, kept, at)
     invariant gaps.size == rows.size and every i, each in gaps { each.rows == rows[i] }
-    invariant 0 <= closed_to <= last
     invariant every later in at..=last { is_inside(kept, later) == (later < closed_to) }
 
     // This is why no way to grant a request is missed.
@@ -293,17 +289,12 @@ fn close_gaps(edit gaps: [Gap], keeps: [Keep], outlooks: [Outlook], page_height:
     spec tops += [best_top]
     while keeps.get(next) is some(keep) and keep.first == at {
       decreases keeps.size - next
-      invariant 0 <= next <= keeps.size and every i in next..keeps.size { keeps[i].first >= at }
-      invariant are_decided(rows, keeps, next, kept, tops, outlooks, page_height)
-      invariant 0 <= closed_to <= last
       invariant is_closed_above(old gaps, gaps, kept, at + 1)
-      invariant every later in at + 1..=last { is_inside(kept, later) == (later < closed_to) }
       invariant outlooks[max(at + 1, closed_to)].least_bottom - best_top <= page_height
 
       prove row_counts(gaps) == rows
       end = granted_end(gaps, outlooks, keep, best_top, page_height)
       closed_to = max(closed_to, end)
-      proof one_more_is_decided(rows, keeps, next, kept, tops, outlooks, page_height, end)
       spec kept += if end > at { [Run { first: at, end }] } else { [] }
       next += 1
     }

@@ -321,7 +321,6 @@ pub fn Outline.gaps(self) -> List<Gap> {
   }
 
   proof measures_are_right(self, gaps)
-  proof rows_are_counted(@flow(), gaps)
   gaps
 }
 
@@ -366,9 +365,6 @@ fn Outline.counted_keeps(self, side: Side) -> List<Keep> {
   var keeps = List<Keep>()
   for at, section in @sections {
     invariant are_ready(keeps, @lines.size + 1) and lists_counts(keeps, @flow().groups[..at], side)
-    invariant every keep in keeps {
-      every later in at..@sections.size { keep.first <= @sections[later].first }
-    }
 
     count = rows_wanted(section.level, side)
     if count > 0 and section.first < section.end {

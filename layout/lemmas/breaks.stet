@@ -31,23 +31,6 @@ proof fn reaching_a_usable_gap(gaps: [Gap], outlooks: [Outlook], page_height: In
 proof fn outlooks_never_fall(gaps: [Gap], outlooks: [Outlook], page_height: Int) {
   require is_outlook_from(gaps, outlooks, page_height, 0)
   claim never_falls(outlooks)
-
-  prove every at in 1..gaps.size { outlooks[at - 1].least_bottom <= outlooks[at].least_bottom } by {
-    outlook_is_of_a_usable_gap(gaps, outlooks, page_height, at)
-  }
-}
-
-proof fn outlook_is_of_a_usable_gap(gaps: [Gap], outlooks: [Outlook], page_height: Int, at: Size) {
-  require is_outlook_from(gaps, outlooks, page_height, 0) and at < gaps.size
-  claim any later in at..gaps.size {
-    outlooks[later].is_usable and outlooks[at].least_bottom == gaps[later].bottom
-  }
-
-  decreases gaps.size - at
-
-  if at + 1 < gaps.size {
-    outlook_is_of_a_usable_gap(gaps, outlooks, page_height, at + 1)
-  }
 }
 
 proof fn a_layout_exists(gaps: [Gap], outlooks: [Outlook], page_height: Int) {
@@ -55,29 +38,6 @@ proof fn a_layout_exists(gaps: [Gap], outlooks: [Outlook], page_height: Int) {
   claim any cuts: List<Size> { is_pagination(gaps, cuts, page_height) }
 
   prove is_pagination(gaps, fill_pages(gaps, outlooks, page_height), page_height)
-}
-
-proof fn one_more_is_decided(
-  rows: [Int],
-  keeps: [Keep],
-  count: Size,
-  kept: [Run],
-  tops: [i128],
-  outlooks: [Outlook],
-  page_height: Int,
-  end: Int,
-) {
-  require are_decided(rows, keeps, count, kept, tops, outlooks, page_height)
-  require count < keeps.size and keeps[count].first < tops.size
-  require is_granted_end(rows, outlooks, keeps[count], tops[keeps[count].first], page_height, end)
-
-  spec first = keeps[count].first
-  spec more = kept + if end > first { [Run { first, end }] } else { [] }
-  claim are_decided(rows, keeps, count + 1, more, tops, outlooks, page_height)
-
-  prove every run: Run {
-    if is_covered(kept, run) { is_covered(more, run) }
-  }
 }
 
 // `close_gaps` only leaves a run open if an earlier one has crowded it out.
@@ -100,17 +60,6 @@ proof fn sweep_is_right(
   claim is_settled(gaps, closed, keeps, false, page_height)
 
   prove every run in kept { is_closed(closed, run) and is_asked(rows, keeps, false, run) }
-  prove every run: Run {
-    if is_covered(kept, run) { is_closed(closed, run) }
-  }
-
-  prove every run: Run {
-    if is_asked(rows, keeps, false, run) and not is_covered(kept, run) {
-      0 <= run.first < run.end < gaps.size
-        and run.first < tops.size
-        and outlooks[run.end].least_bottom - tops[run.first] > page_height
-    }
-  }
 
   prove every run: Run {
     every other: List<Size> {

@@ -10,6 +10,7 @@ spec fn flip_run(run: Run, last: Int) -> Run {
   Run { first: last - run.end, end: last - run.first }
 }
 
+// Each layout has a mirror image, which splits the mirror images of the same runs.
 proof fn cuts_flip(gaps: [Gap], flipped: [Gap], cuts: List<Size>, page_height: Int) {
   require are_flipped(gaps, flipped) and gaps.size > 0 and gaps[0].can_break
   require is_pagination(gaps, cuts, page_height)
@@ -22,13 +23,8 @@ proof fn cuts_flip(gaps: [Gap], flipped: [Gap], cuts: List<Size>, page_height: I
   }
 
   spec other = flip_cuts(cuts, last)
-  prove every cut in cuts { cut <= last and gaps[cut].can_break }
   prove other.size == cuts.size and every i, cut in other { cut == last - cuts[cuts.size - 1 - i] }
-  prove every i, cut in cuts { cut == last - other[cuts.size - 1 - i] }
   prove is_pagination(flipped, other, page_height)
-  prove every run: Run {
-    splits(other, run.first, run.end) == splits(cuts, last - run.end, last - run.first)
-  }
 }
 
 proof fn a_layout_flips(gaps: [Gap], flipped: [Gap], page_height: Int) {
@@ -43,23 +39,6 @@ proof fn a_layout_flips(gaps: [Gap], flipped: [Gap], page_height: Int) {
   } by {
     cuts_flip(gaps, flipped, cuts, page_height)
   }
-}
-
-proof fn asking_flips(gaps: [Gap], keeps: [Keep], flipped: [Gap], flipped_keeps: [Keep], run: Run) {
-  spec last = gaps.size - 1
-
-  require are_flipped(gaps, flipped)
-  require has_flips_of(flipped_keeps, keeps, last) and has_flips_of(keeps, flipped_keeps, last)
-
-  claim is_asked(row_counts(gaps), keeps, true, run)
-    == is_asked(row_counts(flipped), flipped_keeps, false, flip_run(run, last))
-}
-
-proof fn closing_flips(gaps: [Gap], flipped: [Gap], run: Run) {
-  require are_flipped(flipped, gaps)
-  claim is_closed(gaps, run) == is_closed(flipped, flip_run(run, gaps.size - 1))
-
-  prove every at, gap in flipped { gap.can_break == gaps[gaps.size - 1 - at].can_break }
 }
 
 // What's settled from the start of the flipped gaps is settled from the end of the real ones.
@@ -83,24 +62,10 @@ proof fn settling_flips(
 
   spec rows = row_counts(gaps)
   spec flipped_rows = row_counts(flipped)
-  prove only_closes(gaps, closed)
   prove every run: Run {
     is_asked(flipped_rows, flipped_keeps, false, run)
         == is_asked(rows, keeps, true, flip_run(run, last))
       and is_closed(flipped_closed, run) == is_closed(closed, flip_run(run, last))
-  } by {
-    asking_flips(gaps, keeps, flipped, flipped_keeps, flip_run(run, last))
-    closing_flips(closed, flipped_closed, flip_run(run, last))
-  }
-
-  prove every at, gap in gaps {
-    if gap.can_break and not closed[at].can_break {
-      any run: Run {
-        is_asked(rows, keeps, true, run) and is_closed(closed, run) and run.first < at < run.end
-      }
-    }
-  } by {
-    prove flipped[last - at].can_break and not flipped_closed[last - at].can_break
   }
 
   prove every run: Run {
@@ -108,8 +73,6 @@ proof fn settling_flips(
       is_crowded_out(gaps, closed, keeps, true, run, page_height)
     }
   } by {
-    asking_flips(gaps, keeps, flipped, flipped_keeps, run)
-    closing_flips(closed, flipped_closed, run)
     prove is_crowded_out(
       flipped,
       flipped_closed,

@@ -218,16 +218,6 @@ proof fn reach_is_right(flow: Flow, gaps: [Gap], at: Size, limit: Int) {
   }
 }
 
-proof fn rows_are_counted(flow: Flow, gaps: [Gap]) {
-  require has_row_counts(gaps, flow)
-  claim counts_rows(gaps)
-  claim every end in 0..gaps.size {
-    every first in 0..end {
-      gaps[end].rows - gaps[first].rows == row_count(flow.pieces[first..end])
-    }
-  }
-}
-
 // The report's rows and groups make just the wishes that its keeps do.
 proof fn wishes_are_listed(flow: Flow, gaps: [Gap], requests: Requests, wish: Wish, limit: Int) {
   require describes(gaps, flow) and has_row_counts(gaps, flow)
@@ -276,15 +266,6 @@ proof fn counts_are_listed(
     and are_ready(keeps, gaps.size)
   require if side is :last { wish.request is :last_rows } else { wish.request is :first_rows }
   claim flow.makes(wish, limit) == is_asked(row_counts(gaps), keeps, side is :last, wish.run)
-
-  Run { first, end } = wish.run
-  spec rows = row_counts(gaps)
-  if 0 <= first < end < gaps.size {
-    prove rows[end] - rows[first] == row_count(flow.pieces[first..end])
-    prove (rows[first] < rows[first + 1]) == (flow.pieces[first].kind is :row)
-    prove (rows[end - 1] < rows[end]) == (flow.pieces[end - 1].kind is :row)
-    prove rows[first + 1] <= rows[end] and rows[first] <= rows[end - 1]
-  }
 }
 
 pub proof fn requests_are_granted(
