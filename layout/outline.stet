@@ -303,6 +303,7 @@ pub fn Outline.gaps(self) -> List<Gap> {
   claim describes(result, @flow()) and counts_rows(result) and has_row_counts(result, @flow())
 
   var gaps: List<Gap> = [Gap { top: 0, bottom: 0, can_break: true }], y: i128 = 0, rows = 0
+  gaps.reserve(@lines.size)
   for at, line in @lines {
     invariant y == length_of(@lines[..at]) and gaps.size == at + 1
     invariant rows == row_count(@flow().pieces[..at]) and rows <= at
@@ -339,9 +340,9 @@ pub fn Outline.requests(self) -> Requests {
 fn Outline.whole_keeps(self) -> List<Keep> {
   claim are_in_order(result, @lines.size + 1) and lists_keeps(result, @flow())
 
-  @sections
-    .filter(section => section.level.keep_together)
-    .map(section => Keep { first: section.first, end: section.end })
+  @sections.filter_map(section => {
+    if section.level.keep_together { Keep { first: section.first, end: section.end } } else { none }
+  })
 }
 
 // Returns each row that asks to keep with the next line, together with that line.
