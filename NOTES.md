@@ -24,20 +24,26 @@ None.
    that end or start together, the outermost comes first.
 10. The requests never change whether a report is too tall, or what that refusal says. They never
     split a small group that asks to be kept whole, and is whole without them.
+11. No page has both a part of a group that sets `new_page`, and a row or a footer that comes before
+    that group. Only layouts that have these breaks count in rules 5, 6 and 9, and no page is blank.
 
 ## Other rules
 - A row or a footer of height 0 is enough to have below a heading.
 - A group is "small" if it fits on a fresh page, with the headings and totals that have to share that
-  page. A larger one is split where it stands, even if it asked to be kept whole. Requests don't count
-  toward a group's size, and may split a small one that didn't ask to be kept whole.
+  page. That page can't run across a `new_page` break, so a group with one inside it isn't small. A
+  larger one is split where it stands, even if it asked to be kept whole. Requests don't count toward a
+  group's size, and may split a small one that didn't ask to be kept whole.
+- A `new_page` break goes above any headings that are directly above its group, because of rule 2. So
+  a report's title stays with its first group, and the break isn't inside the groups of those headings.
+  An empty group makes no break, because of rule 8.
 - A small group that can't be whole is split, and of two that can't both be whole, the first stays
   whole. No report is known to come to that.
 - A total that doesn't fit in an Int refuses the report if any band of the chosen layout would hold it,
   even a repeated heading, and even if other breaks would avoid that band.
 - A footer that doesn't fit starts the next page, below the repeated headings, unless a request takes
   rows there with it.
-- Each page takes as much as fits, but ends earlier if that's the only way to place a later row, to
-  keep a later group whole, or to give a request what it was granted.
+- Each page takes as much as fits, up to the next `new_page` break. It ends earlier if that's the only
+  way to place a later row, to keep a later group whole, or to give a request what it was granted.
 - A group's first and last pages are those of its first and last heading, row or footer, counting
   those of the groups inside it. So a count also holds on to any footers between its rows and that end
   of the group.
