@@ -46,6 +46,10 @@ pub data Level {
   // Moves the group to a fresh page if that keeps it whole. One that's too tall for that is split.
   keep_together: Bool = false,
 
+  // Starts the group on a new page, along with any headings directly above it. Unlike a request,
+  // this is never turned down.
+  new_page: Bool = false,
+
   // Asks for at least this many of the group's rows on the first page that it's on.
   first_rows: Count = 0,
 

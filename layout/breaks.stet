@@ -7,6 +7,9 @@
 //
 // A request is granted by closing gaps before that, so that the pages above it end early too, if
 // that's what it takes. A closed gap is never opened again, so no request can undo an earlier one.
+//
+// A forced break is a gap with a spacer in it, which is too tall for any page and which a break
+// there drops. So every layout has that break, and only a refusal has to look for it.
 
 part lemmas/breaks, lemmas/granting
 
@@ -17,12 +20,16 @@ import ../pagination { Count }
 // two positions can't overflow.
 pub type Position = i128 where -(1 << 120) <= it <= 1 << 120
 
-// A page from gap a to gap b is `b.bottom - a.top` tall.
+// More than any page's height.
+pub const spacer: i128 = 1 << 63
+
+// A page from gap a to gap b is `b.bottom - a.top` tall, counting any spacers between them.
 pub data Gap {
   top: Position,     // Where the top edge of a page that starts here would be.
   bottom: Position,  // Where the bottom edge of a page that ends here would be.
   can_break: Bool,
-  rows: Size = 0,  // How many rows are above it.
+  must_break: Bool = false,  // Whether it has a spacer.
+  rows: Size = 0,            // How many rows are above it.
 }
 
 // Asks that there be no break between the gaps `first` and `end`, if those lines can share a page.
@@ -133,8 +140,8 @@ fn flip_gaps(gaps: [Gap]) -> List<Gap> {
 
   last = gaps.size - 1
   List.filled_by(gaps.size, at => {
-    Gap { top, bottom, can_break, rows } = gaps[last - at]
-    Gap { top: -bottom, bottom: -top, can_break, rows: gaps[last].rows - rows }
+    Gap { top, bottom, can_break, must_break, rows } = gaps[last - at]
+    Gap { top: -bottom, bottom: -top, can_break, must_break, rows: gaps[last].rows - rows }
   })
 }
 
@@ -348,11 +355,11 @@ fn find_stuck(gaps: [Gap], page_height: Int) -> Stuck {
 
     if gaps[at].can_break and gaps[at].bottom - best_top <= page_height {
       furthest = at
-      best_top = max(best_top, gaps[at].top)
+      best_top = best_top_after(gaps[at], best_top)
     }
   }
 
-  Stuck { at: furthest, needed: least_bottoms(gaps)[furthest + 1] - best_top }
+  Stuck { at: furthest, needed: best_bottom(gaps, furthest + 1) - best_top }
 }
 
 // Returns the height of the shortest page that has the line below a gap, even if no page reaches
@@ -368,10 +375,30 @@ pub fn shortest_page(gaps: [Gap], at: Size) -> i128 {
       if gaps[done].can_break { gaps[done].top <= best_top }
     }
 
-    if gaps[start].can_break { best_top = max(best_top, gaps[start].top) }
+    if gaps[start].can_break { best_top = best_top_after(gaps[start], best_top) }
   }
 
-  least_bottoms(gaps)[at + 1] - best_top
+  best_bottom(gaps, at + 1) - best_top
+}
+
+// Takes in one more break that a page could start at. If it's forced, those above it don't count.
+fn best_top_after(gap: Gap, best_top: Position) -> Position {
+  if gap.must_break { gap.top } else { max(best_top, gap.top) }
+}
+
+// Returns the least bottom of the breaks from a gap on, as far as the first that's forced.
+fn best_bottom(gaps: [Gap], first: Size) -> Position {
+  proved require first < gaps.size and gaps[gaps.size - 1].can_break
+
+  var best = gaps[gaps.size - 1].bottom
+  for at in reverse first..gaps.size - 1 {
+    gap = gaps[at]
+    if gap.can_break {
+      best = if gap.must_break { gap.bottom } else { min(best, gap.bottom) }
+    }
+  }
+
+  best
 }
 
 // The rest of this file is only for the proofs.

@@ -7,7 +7,7 @@ import ../pagination { Count, Group, Height, Item, Kind, Level, Problem, Row, To
 import ../rules { is_empty, rows_in }
 import ./breaks {
   Gap, Keep, Requests, Stuck, are_in_order, are_ready, counts_rows, grants_in_order, is_asked,
-  is_pagination, is_reached, is_shortest_page, is_small, is_stuck, row_counts,
+  is_pagination, is_reached, is_shortest_page, is_small, is_stuck, row_counts, spacer,
 }
 import ./empty { emptiness, find_empty, work_in }
 
@@ -302,6 +302,7 @@ pub fn Outline.banded_sections(self, gap: Size) -> List<Size> {
 pub fn Outline.gaps(self) -> List<Gap> {
   claim describes(result, @flow()) and counts_rows(result) and has_row_counts(result, @flow())
 
+  forced = @forced_breaks()
   var gaps: List<Gap> = [Gap { top: 0, bottom: 0, can_break: true }], y: i128 = 0, rows = 0
   gaps.reserve(@lines.size)
   for at, line in @lines {
@@ -313,16 +314,38 @@ pub fn Outline.gaps(self) -> List<Gap> {
     y += line.height
     if line.kind is :row { rows += 1 }
     open = @innermost_open(at + 1)
+    bottom = y + @foot_room(open)
+    if forced[at + 1] { y += spacer }
     gaps.push(Gap {
       top: y - @head_room(open),
-      bottom: y + @foot_room(open),
+      bottom,
       can_break: line.kind is not :heading,
+      must_break: forced[at + 1],
       rows,
     })
   }
 
   proof measures_are_right(self, gaps)
   gaps
+}
+
+// Says of each gap whether a page has to end there, so that a group starts on a new one.
+fn Outline.forced_breaks(self) -> List<Bool> {
+  var forced = List.filled(@lines.size + 1, false)
+  for section in @sections {
+    if section.level.new_page and section.first < section.end { forced[section.first] = true }
+  }
+
+  // A page can't end in a heading, so each break moves up past those.
+  for at, line in reverse @lines {
+    if forced[at + 1] and line.kind is :heading {
+      forced[at + 1] = false
+      forced[at] = true
+    }
+  }
+
+  forced[0] = false  // The first page is new already.
+  forced
 }
 
 pub fn Outline.requests(self) -> Requests {

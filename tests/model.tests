@@ -119,8 +119,21 @@ fn Model.height(self, start: Size, end: Size) -> i128 {
   height
 }
 
+// Whether a page has a piece of a `new_page` group, and a row or a footer from before that group.
+fn Model.misses_new_page(self, start: Size, end: Size) -> Bool {
+  above = @pieces[start..end].first_where(piece => piece.kind is not :heading) else return false
+  @pieces[start..end].any(
+    piece => piece.path.any(group => @groups[group].level.new_page and not above.path.has(group))
+  )
+}
+
+// Whether a page would do, if it were tall enough.
+fn Model.is_possible_page(self, start: Size, end: Size) -> Bool {
+  @pieces[end - 1].kind is not :heading and not @misses_new_page(start, end)
+}
+
 fn Model.is_good_page(self, start: Size, end: Size) -> Bool {
-  @pieces[end - 1].kind is not :heading and @height(start, end) <= @page_height
+  @is_possible_page(start, end) and @height(start, end) <= @page_height
 }
 
 // Every page that fits, in the order of their starts and then their ends.
@@ -241,7 +254,7 @@ fn Model.blame(self, at: Size, starts: [Size]) -> Problem {
   var heights = List<i128>()
   for start in starts {
     for end in at + 1..=@pieces.size {
-      if @pieces[end - 1].kind is not :heading { heights.push(@height(start, end)) }
+      if @is_possible_page(start, end) { heights.push(@height(start, end)) }
     }
   }
 

@@ -1,0 +1,134 @@
+import pagination { Group, Item, Level, TooTall, paginate }
+import ./helpers { group, row, rows, sketch, tied_row }
+
+const fresh = Level { new_page: true }
+const headed = Level { ..fresh, heading: 1 }
+
+fn stock(take items: List<Item>, level: Level = Level {}) -> Group {
+  Group { name: "Stock", level, items }
+}
+
+fn warehouses(new_page: Bool) -> Group {
+  level = Level { heading: 1, footer: 1, new_page }
+  items: List<Item> = [group("North", rows("A B"), level), group("South", rows("C"), level)]
+  stock(items, Level { footer: 1 })
+}
+
+test "each group starts on a new page, but only if its level says so" {
+  expect sketch(paginate(warehouses(true), 10))
+    == ["North: A B North=2", "South: C South=1 Stock=3"]
+  expect sketch(paginate(warehouses(false), 10)) == ["North: A B North=2 South: C South=1 Stock=3"]
+}
+
+test "the break gets its headings, totals and marks, and there's none below the group" {
+  level = Level { heading: 1, running_total: 1, continuation_mark: 1, footer: 1 }
+  pages = paginate(stock(rows("A") + [group("South", rows("B C"), headed)] + rows("D"), level), 10)
+  expect sketch(pages) == ["Stock: A Stock>1 Stock...", "(Stock): 1>Stock South: B C D Stock=4"]
+  expect pages[0].bands[2].top == 2 and pages[1].bands[6].top == 6
+  expect (pages[1].bands[0].page_in_group, pages[1].bands[0].pages_in_group) == (2, 2)
+  expect (pages[1].bands[2].page_in_group, pages[1].bands[2].pages_in_group) == (1, 1)
+}
+
+test "no page is blank, and groups that start together share a break" {
+  south = group("South", [group("Yard", rows("C D E"), headed)], fresh)
+  expect sketch(paginate(stock([group("North", rows("A B"), headed), south], fresh), 3))
+    == ["North: A B", "Yard: C D", "(Yard): E"]
+}
+
+test "no request undoes the break" {
+  level = Level { footer: 1, keep_together: true, last_rows: 3 }
+  items: List<Item> = [row("A", 1, 1), tied_row("B", 1, 1), group("South", rows("C"), fresh)]
+  expect sketch(paginate(stock(items, level), 10)) == ["A B", "C Stock=3"]
+}
+
+test "requests are still granted above it" {
+  north = group("North", rows("A B C D"), Level { ..fresh, footer: 1, last_rows: 2 })
+  expect sketch(paginate(stock([north, group("South", rows("E"), fresh)]), 4))
+    == ["A B", "C D North=4", "E"]
+}
+
+test "room is made for the total that it carries forward" {
+  report = stock(rows("A B C D") + [group("South", rows("E"), fresh)], Level { running_total: 1 })
+  expect sketch(paginate(report, 4)) == ["A B C Stock>3", "3>Stock D Stock>4", "4>Stock E"]
+}
+
+fn tall_first(height: Size, new_page: Bool) -> Group {
+  south = group("South", rows("B"), Level { new_page })
+  stock([row("A", height, 1), south], Level { running_total: 2 })
+}
+
+test "a report is too tall if it only fits without the break" {
+  expect paginate(tall_first(3, true), 4) fails :row_too_tall(TooTall {
+    name: "A",
+    index: 0,
+    needed: 5,
+  })
+
+  expect sketch(paginate(tall_first(3, false), 4)) == ["A B"]
+}
+
+test "a page across the break doesn't count toward what an oversized row needs" {
+  expect paginate(tall_first(5, true), 4) fails :row_too_tall(TooTall {
+    name: "A",
+    index: 0,
+    needed: 7,
+  })
+
+  expect paginate(tall_first(5, false), 4) fails :row_too_tall(TooTall {
+    name: "A",
+    index: 0,
+    needed: 6,
+  })
+}
+
+test "nor does it count when the bands at the break add up to more than an Int" {
+  most = Int.max_value()
+  height = each(1, 5)
+  south = group("South", [row("B", height)], fresh)
+
+  above = stock([row("A", height), south], Level { running_total: most, continuation_mark: most })
+  expect paginate(above, 4) fails :row_too_tall(TooTall {
+    name: "A",
+    index: 0,
+    needed: 2 * i128(most) + height,
+  })
+
+  repeating = Level { repeated_heading: most }
+  below = stock([group("Yard", [row("A", 1), south], repeating)], repeating)
+  expect paginate(below, 4) fails :row_too_tall(TooTall {
+    name: "B",
+    index: 1,
+    needed: 2 * i128(most) + height,
+  })
+}
+
+test "headings directly above the group go with it" {
+  titled = Level { heading: 1 }
+  north = group("North", rows("A"), headed)
+  expect sketch(paginate(stock([north], titled), 10)) == ["Stock: North: A"]
+
+  region = group("Region", [group("South", rows("B"), headed)], titled)
+  expect sketch(paginate(stock([north, region], titled), 10))
+    == ["Stock: North: A", "(Stock): Region: South: B"]
+}
+
+test "an empty group makes no break, but one with just a footer does" {
+  expect sketch(paginate(stock(rows("A") + [group("South", [], headed)] + rows("B")), 10))
+    == ["A B"]
+
+  totaled = group("South", [], Level { ..fresh, footer: 0 })
+  expect sketch(paginate(stock(rows("A") + [totaled] + rows("B")), 10)) == ["A", "South=0 B"]
+}
+
+test "a group with the break inside it isn't small, and is split where it stands" {
+  items = rows("B C") + [group("South", rows("D"), fresh)]
+  region = group("Region", items, Level { keep_together: true })
+  expect sketch(paginate(stock([row("A", 3), region]), 4)) == ["A B", "C", "D"]
+}
+
+test "a group that only starts with the break can still be small" {
+  south = group("South", rows("B C"), fresh)
+  region = group("Region", [south], Level { heading: 1, keep_together: true })
+  report = stock(rows("A") + [region] + rows("D E"), Level { last_rows: 3 })
+  expect sketch(paginate(report, 4)) == ["A", "Region: B C", "D E"]
+}
