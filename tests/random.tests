@@ -426,3 +426,106 @@ test "requests are granted alike when heights and amounts are near the ends of I
 
   expect Ending.all.all(wanted => endings.count(ending => ending == wanted) >= 20)
 }
+
+// Each group starts on a new page at a chance of one in `rarity`.
+fn with_new_pages(group: Group, edit rng: Rng, rarity: Int) -> Group {
+  items = group.items.map(item => match item {
+    :row(_) => item
+    :group(inner) => Item.group(with_new_pages(inner, edit rng, rarity))
+  })
+
+  Group { ..group, level: Level { ..group.level, new_page: rng.below(rarity) == 0 }, items }
+}
+
+fn new_page_groups(group: Group) -> List<Text> {
+  inner =
+    group.items.flat_map(item => if item is :group(each) { new_page_groups(each) } else { [] })
+  if group.level.new_page { inner + [group.name] } else { inner }
+}
+
+// Whether a page's first row or footer is in every `new_page` group that has a band on the page.
+// This goes by names too.
+fn starts_groups_afresh(bands: [Band], groups: [Text]) -> Bool {
+  first = bands.first_where(band => band.kind is :row | :footer) else return false
+  groups.all(name => {
+    "{first.name}.".starts_with("{name}.")
+      or not bands.any(band => "{band.name}.".starts_with("{name}."))
+  })
+}
+
+// Draws reports of each shape, with and without new pages. Returns how many of them those change.
+fn count_moved(seed: Int, check: fn(Group, Group, Height)) -> Size {
+  var rng = random.new(seed), moved_count = 0
+  _ = count_changed(seed, (plain, asking, page_height) => {
+    rarity = 1 + rng.below(5)
+    var twin = copy rng  // So that both reports get the same new pages.
+    forced = with_new_pages(plain, edit twin, rarity)
+    check(forced, with_new_pages(asking, edit rng, rarity), page_height)
+    if outcome_of(forced, page_height) != outcome_of(plain, page_height) { moved_count += 1 }
+  })
+
+  moved_count
+}
+
+test "new pages come out as the plain paginator has them, with requests and without" {
+  set_time_limit(120s)
+  moved_count = count_moved(11, (forced, asking, page_height) => {
+    _ = expect_plain(forced, page_height)
+    _ = expect_plain(asking, page_height)
+  })
+
+  expect moved_count > 1000
+}
+
+test "no page has a row from before a new page's group, and requests still do no harm" {
+  set_time_limit(120s)
+  moved_count = count_moved(12, (forced, asking, page_height) => {
+    match outcome_of(forced, page_height) {
+      :refused(problem) => expect outcome_of(asking, page_height) == :refused(problem)
+      :pages(before) => {
+        after = paginate(asking, page_height) catch problem { panic("refused: {problem}") }
+        for pages in [before, after] {
+          expect_sensible(forced, page_height, pages)
+          expect pages.all(page => has_no_bare_heading(page.bands))
+          expect pages.all(page => starts_groups_afresh(page.bands, new_page_groups(forced)))
+          expect not small_group_splits(forced, page_height, pages).has(true)
+        }
+      }
+    }
+  })
+
+  expect moved_count > 1000
+}
+
+test "an empty group makes no new page" {
+  set_time_limit(120s)
+  var rng = random.new(13)
+  for _ in 0..1000 {
+    report = with_new_pages(long_report(edit rng), edit rng, 4)
+    var padded = with_empty_groups(report, edit rng)
+    for edit item in padded.items {
+      if edit item is :group(inner) and inner.name == "empty" {
+        inner = with_new_pages(inner, edit rng, 1)
+      }
+    }
+
+    page_height = 10 + rng.below(30)
+    expect outcome_of(padded, page_height) == renumbered(outcome_of(report, page_height), padded)
+  }
+}
+
+test "new pages come out alike when heights and amounts are near the ends of Int" {
+  set_time_limit(120s)
+  var rng = random.new(14), endings = List<Ending>()
+  for at in 0..3000 {
+    // With the larger unit, the bands at one break often add up to more than an Int.
+    parts = if at % 2 == 0 { 24 } else { 8 }
+    unit = Int.max_value() / parts
+    var report = random_group(edit rng, "r", 0)
+    make_extreme(edit report, edit rng, unit)
+    forced = with_new_pages(with_requests(report, edit rng, 4), edit rng, 3)
+    endings.push(expect_plain(forced, rng.below(parts + 1) * unit))
+  }
+
+  expect Ending.all.all(wanted => endings.count(ending => ending == wanted) >= 20)
+}
