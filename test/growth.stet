@@ -50,10 +50,10 @@ fn report_of(shape: Shape, usual: Level, keep_with_next: Bool = false) -> Group 
 }
 
 // Only the innermost group can tell whether the others are empty, and each has a heading to drop.
-fn deep_report(take innermost: List<Item>) -> Group {
+fn deep_report(take innermost: List<Item>, new_page: Bool = false) -> Group {
   var group = Group { name: "group", items: innermost }
   for _ in 0..count {
-    group = Group { name: "group", level: Level { heading: 0 }, items: [:group(group)] }
+    group = Group { name: "group", level: Level { heading: 0, new_page }, items: [:group(group)] }
   }
 
   group
@@ -84,6 +84,16 @@ fn check_requests(shape: Shape, rows: Count) {
   }
 }
 
+fn check_new_pages(shape: Shape) {
+  for footer in [none, some(1)] {
+    level = Level { footer, new_page: true }
+    check("{shape.name}, on new pages", report_of(shape, level))
+
+    asking = Level { ..level, keep_together: true, first_rows: count, last_rows: count }
+    check("{shape.name}, on new pages and asking", report_of(shape, asking, keep_with_next: true))
+  }
+}
+
 fn main() {
   for shape in Shape.all {
     for footer in [none, some(1)] {
@@ -93,8 +103,10 @@ fn main() {
     }
 
     for rows in [2, count / 2, Int.max_value()] { check_requests(shape, rows) }
+    check_new_pages(shape)
   }
 
   check("headings around nothing", deep_report([]))
   check("headings around one row", deep_report([row()]))
+  check("headings that share a new page", deep_report([row()], new_page: true))
 }

@@ -25,6 +25,12 @@ fn groups(count: Size, make_items: fn() -> List<Item>) -> List<Item> {
   List.filled_by(count, at => Item.group(Group { name: "group {at}", level, items: make_items() }))
 }
 
+// Each has one row, and starts on a new page.
+fn warehouses(count: Size) -> List<Item> {
+  fresh = Level { ..level, new_page: true }
+  rows(count).map(row => Item.group(Group { name: "warehouse", level: fresh, items: [row] }))
+}
+
 // Adds one row at a time, by wrapping all that came before it in a group with no bands.
 fn folded(count: Size, asking: Level = Level {}) -> List<Item> {
   var items = List<Item>()
@@ -92,4 +98,7 @@ fn main() {
   // last row is in none of them, and so is left for a page of its own.
   greedy = Level { first_rows: Int.max_value(), last_rows: Int.max_value() }
   try_shape("folded, asking for all", folded(1_000_000, greedy), 60, 18_183, 1_000_000)
+
+  try_shape("new pages", warehouses(500_000), 60, 500_000, 500_000)
+  try_refusal(warehouses(500_000))
 }
