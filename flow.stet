@@ -200,7 +200,7 @@ pub spec fn Flow.started_above(self, group: Int, gap: Int) -> [Int] {
   if span.first < gap { [group] + outer } else { outer }
 }
 
-// Whether these cuts break the whole report into pages that fit.
+// Whether these cuts break the whole report into pages that fit, and miss no forced break.
 pub spec fn Flow.fits(self, cuts: [Size], limit: Int) -> Bool {
   cuts.size > 0
     and cuts[0] == 0
@@ -209,7 +209,40 @@ pub spec fn Flow.fits(self, cuts: [Size], limit: Int) -> Bool {
 }
 
 pub spec fn Flow.is_page(self, start: Int, end: Int, limit: Int) -> Bool {
-  0 <= start < end and @can_break(end) and @page_height(start, end) <= limit
+  0 <= start < end and @can_end(start, end) and @page_height(start, end) <= limit
+}
+
+// Whether a page may run from one gap to another, if it's tall enough.
+pub spec fn Flow.can_end(self, start: Int, end: Int) -> Bool {
+  @can_break(end) and every gap in start + 1..end { not @must_break(gap) }
+}
+
+// A page has to break above a `new_page` group that isn't empty, and the headings just above it.
+pub spec fn Flow.must_break(self, gap: Int) -> Bool {
+  opaque
+  gap > 0 and @can_break(gap) and @leads_to_new_page(gap)
+}
+
+// Whether there's nothing but headings between a gap and the start of such a group.
+pub spec fn Flow.leads_to_new_page(self, gap: Int) -> Bool {
+  any group in @groups {
+    group.level.new_page
+      and gap <= group.first < group.end
+      and every later in gap + 1..=group.first { not @can_break(later) }
+  }
+}
+
+// Whether each page that gets as far as a `new_page` group has only headings from before it.
+pub spec fn Flow.starts_afresh(self, cuts: [Size]) -> Bool {
+  every i in 1..cuts.size {
+    every group in @groups {
+      if group.level.new_page and group.first < min(group.end, cuts[i]) {
+        every at, piece in @pieces {
+          if cuts[i - 1] <= at < group.first { piece.kind is :heading }
+        }
+      }
+    }
+  }
 }
 
 // A page can break anywhere but below a heading.
@@ -246,12 +279,12 @@ pub spec fn Flow.first_oversized(self, limit: Int) -> Int? {
 pub spec fn Flow.is_shortest_page(self, at: Int, height: Int) -> Bool {
   (every start in 0..=at {
     every end in at + 1..=@pieces.size {
-      if @can_break(start) and @can_break(end) { @page_height(start, end) >= height }
+      if @can_break(start) and @can_end(start, end) { @page_height(start, end) >= height }
     }
   })
     and any start in 0..=at {
       any end in at + 1..=@pieces.size {
-        @can_break(start) and @can_break(end) and @page_height(start, end) == height
+        @can_break(start) and @can_end(start, end) and @page_height(start, end) == height
       }
     }
 }
@@ -268,12 +301,12 @@ pub spec fn Flow.is_next(self, at: Int, limit: Int) -> Bool {
 pub spec fn Flow.needs(self, at: Int, needed: Int, limit: Int) -> Bool {
   (every start in 0..=at {
     every end in at + 1..=@pieces.size {
-      if @is_reached(start, limit) and @can_break(end) { @page_height(start, end) >= needed }
+      if @is_reached(start, limit) and @can_end(start, end) { @page_height(start, end) >= needed }
     }
   })
     and any start in 0..=at {
       any end in at + 1..=@pieces.size {
-        @is_reached(start, limit) and @can_break(end) and @page_height(start, end) == needed
+        @is_reached(start, limit) and @can_end(start, end) and @page_height(start, end) == needed
       }
     }
 }

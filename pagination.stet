@@ -5,7 +5,7 @@ pub module
 
 must only panic explicitly
 
-import ./flow { Flow, groups_stay_whole, no_heading_is_bare }
+import ./flow { Flow, groups_start_afresh, groups_stay_whole, no_heading_is_bare }
 import ./layout/bands
 import ./layout/breaks
 import ./layout/outline { Outline, next_is_to_blame, oversized_is_to_blame, requests_are_granted }
@@ -132,6 +132,13 @@ pub fn paginate(report: Group, page_height: Height) -> List<Page> fails Problem 
     }
   }
 
+  // No page has both a part of a `new_page` group, and a row or a footer from before that group.
+  claim if succeeds {
+    any cuts: List<Size> {
+      flow.fits(cuts, page_height) and flow.is_printed(result, cuts) and flow.starts_afresh(cuts)
+    }
+  }
+
   // A small group is only split if the report can't be laid out with it whole.
   claim if succeeds {
     any cuts: List<Size> {
@@ -200,6 +207,7 @@ pub fn paginate(report: Group, page_height: Height) -> List<Page> fails Problem 
 
   proof requests_are_granted(flow, measured, requests, cuts, page_height)
   proof groups_stay_whole(flow, cuts, page_height)
+  proof groups_start_afresh(flow, cuts, page_height)
   pages = bands.pages(outline, cuts) catch overflow { fail Problem.total_too_large(overflow.group) }
   proof no_heading_is_bare(report, pages, cuts, page_height)
   pages

@@ -57,7 +57,7 @@ data Outlook {
 pub fn choose(take gaps: List<Gap>, requests: Requests, page_height: Int) -> List<Size>
     fails Stuck {
   proved require gaps.size > 0 and gaps[0].can_break and gaps[gaps.size - 1].can_break
-  proved require counts_rows(gaps) and requests.are_in_order(gaps.size)
+  proved require counts_rows(gaps) and are_spaced(gaps) and requests.are_in_order(gaps.size)
   claim if succeeds { is_pagination(old gaps, result, page_height) }
   claim if succeeds { grants_in_order(old gaps, requests, result, page_height) }
 
@@ -338,7 +338,7 @@ fn granted_end(
 
 // Finds how far pages can get, in a report that can't be laid out.
 fn find_stuck(gaps: [Gap], page_height: Int) -> Stuck {
-  proved require gaps.size > 0 and gaps[gaps.size - 1].can_break
+  proved require gaps.size > 0 and gaps[gaps.size - 1].can_break and are_spaced(gaps)
   proved require not is_reached(gaps, gaps.size - 1, page_height)
   claim is_stuck(gaps, result, page_height)
 
@@ -346,11 +346,15 @@ fn find_stuck(gaps: [Gap], page_height: Int) -> Stuck {
   for at in 1..gaps.size {
     invariant 0 <= furthest < at and is_reached(gaps, furthest, page_height)
     invariant any best in 0..=furthest {
-      is_reached(gaps, best, page_height) and gaps[best].top == best_top
+      is_reached(gaps, best, page_height)
+        and is_unforced(gaps, best, furthest + 1)
+        and gaps[best].top == best_top
     }
 
     invariant every done in 0..at {
-      if is_reached(gaps, done, page_height) { done <= furthest and gaps[done].top <= best_top }
+      if is_reached(gaps, done, page_height) {
+        done <= furthest and if is_unforced(gaps, done, furthest + 1) { gaps[done].top <= best_top }
+      }
     }
 
     if gaps[at].can_break and gaps[at].bottom - best_top <= page_height {
@@ -366,13 +370,17 @@ fn find_stuck(gaps: [Gap], page_height: Int) -> Stuck {
 // it.
 pub fn shortest_page(gaps: [Gap], at: Size) -> i128 {
   proved require at + 1 < gaps.size and gaps[0].can_break and gaps[gaps.size - 1].can_break
+  proved require are_spaced(gaps)
   claim is_shortest_page(gaps, at, result)
 
   var best_top = gaps[0].top
   for start in 1..at + 1 {
-    invariant any best in 0..start { gaps[best].can_break and gaps[best].top == best_top }
+    invariant any best in 0..start {
+      gaps[best].can_break and is_unforced(gaps, best, start) and gaps[best].top == best_top
+    }
+
     invariant every done in 0..start {
-      if gaps[done].can_break { gaps[done].top <= best_top }
+      if gaps[done].can_break and is_unforced(gaps, done, start) { gaps[done].top <= best_top }
     }
 
     if gaps[start].can_break { best_top = best_top_after(gaps[start], best_top) }
@@ -388,10 +396,13 @@ fn best_top_after(gap: Gap, best_top: Position) -> Position {
 
 // Returns the least bottom of the breaks from a gap on, as far as the first that's forced.
 fn best_bottom(gaps: [Gap], first: Size) -> Position {
-  proved require first < gaps.size and gaps[gaps.size - 1].can_break
+  proved require first < gaps.size and gaps[gaps.size - 1].can_break and are_spaced(gaps)
+  claim is_best_bottom(gaps, first, result)
 
   var best = gaps[gaps.size - 1].bottom
   for at in reverse first..gaps.size - 1 {
+    invariant is_best_bottom(gaps, at, best)
+
     gap = gaps[at]
     if gap.can_break {
       best = if gap.must_break { gap.bottom } else { min(best, gap.bottom) }
@@ -407,6 +418,27 @@ pub spec fn is_page(gaps: [Gap], start: Int, end: Int, page_height: Int) -> Bool
   0 <= start < end < gaps.size
     and gaps[end].can_break
     and gaps[end].bottom - gaps[start].top <= page_height
+}
+
+// Whether no break is forced between two gaps.
+pub spec fn is_unforced(gaps: [Gap], start: Int, end: Int) -> Bool {
+  every at, gap in gaps {
+    if start < at < end { not gap.must_break }
+  }
+}
+
+// Whether a page may run from one gap to another, if it's tall enough.
+pub spec fn can_end(gaps: [Gap], start: Int, end: Int) -> Bool {
+  0 <= end < gaps.size and gaps[end].can_break and is_unforced(gaps, start, end)
+}
+
+// Whether each forced break is allowed, and no page has room to run across one.
+pub spec fn are_spaced(gaps: [Gap]) -> Bool {
+  (every gap in gaps { gap.can_break or not gap.must_break }) and every end in 0..gaps.size {
+    every start in 0..end {
+      is_unforced(gaps, start, end) or gaps[end].bottom - gaps[start].top >= spacer
+    }
+  }
 }
 
 spec fn leads_on(gaps: [Gap], cuts: [Size], page_height: Int) -> Bool {
@@ -436,14 +468,14 @@ pub spec fn is_stuck(gaps: [Gap], stuck: Stuck, page_height: Int) -> Bool {
     and (every start in 0..gaps.size {
       if is_reached(gaps, start, page_height) {
         start <= stuck.at and every end in stuck.at + 1..gaps.size {
-          if gaps[end].can_break { gaps[end].bottom - gaps[start].top >= stuck.needed }
+          if can_end(gaps, start, end) { gaps[end].bottom - gaps[start].top >= stuck.needed }
         }
       }
     })
     and any start in 0..=stuck.at {
       any end in stuck.at + 1..gaps.size {
         is_reached(gaps, start, page_height)
-          and gaps[end].can_break
+          and can_end(gaps, start, end)
           and gaps[end].bottom - gaps[start].top == stuck.needed
       }
     }
@@ -454,7 +486,7 @@ pub spec fn is_shortest_page(gaps: [Gap], at: Size, height: Int) -> Bool {
   at < gaps.size
     and (every start in 0..=at {
       every end in at + 1..gaps.size {
-        if gaps[start].can_break and gaps[end].can_break {
+        if gaps[start].can_break and can_end(gaps, start, end) {
           gaps[end].bottom - gaps[start].top >= height
         }
       }
@@ -462,7 +494,7 @@ pub spec fn is_shortest_page(gaps: [Gap], at: Size, height: Int) -> Bool {
     and any start in 0..=at {
       any end in at + 1..gaps.size {
         gaps[start].can_break
-          and gaps[end].can_break
+          and can_end(gaps, start, end)
           and gaps[end].bottom - gaps[start].top == height
       }
     }
@@ -472,6 +504,13 @@ spec fn is_least_bottom(gaps: [Gap], at: Size, bottom: Int) -> Bool {
   (every end in at..gaps.size {
     if gaps[end].can_break { bottom <= gaps[end].bottom }
   }) and any end in at..gaps.size { gaps[end].can_break and bottom == gaps[end].bottom }
+}
+
+// The same, for just the breaks that a page from above the gap can end at.
+spec fn is_best_bottom(gaps: [Gap], at: Size, bottom: Int) -> Bool {
+  (every end in at..gaps.size {
+    if can_end(gaps, at - 1, end) { bottom <= gaps[end].bottom }
+  }) and any end in at..gaps.size { can_end(gaps, at - 1, end) and bottom == gaps[end].bottom }
 }
 
 // Whether the backward pass has been done for the gaps from `first` on.
@@ -749,6 +788,7 @@ spec fn are_flipped(gaps: [Gap], flipped: [Gap]) -> Bool {
     gap.top == -gaps[last - at].bottom
       and gap.bottom == -gaps[last - at].top
       and gap.can_break == gaps[last - at].can_break
+      and gap.must_break == gaps[last - at].must_break
       and gap.rows == gaps[last].rows - gaps[last - at].rows
   }
 }

@@ -6,8 +6,9 @@ import ../flow { Flow, Piece, Run, Span, Wish, own_piece, room_for, row_count, s
 import ../pagination { Count, Group, Height, Item, Kind, Level, Problem, Row, TooTall }
 import ../rules { is_empty, rows_in }
 import ./breaks {
-  Gap, Keep, Requests, Stuck, are_in_order, are_ready, counts_rows, grants_in_order, is_asked,
-  is_pagination, is_reached, is_shortest_page, is_small, is_stuck, row_counts, spacer,
+  Gap, Keep, Requests, Stuck, are_in_order, are_ready, are_spaced, can_end, counts_rows,
+  grants_in_order, is_asked, is_pagination, is_reached, is_shortest_page, is_small, is_stuck,
+  is_unforced, row_counts, spacer,
 }
 import ./empty { emptiness, find_empty, work_in }
 
@@ -301,15 +302,20 @@ pub fn Outline.banded_sections(self, gap: Size) -> List<Size> {
 // Returns the gap above each line, and then the one below the last.
 pub fn Outline.gaps(self) -> List<Gap> {
   claim describes(result, @flow()) and counts_rows(result) and has_row_counts(result, @flow())
+  claim are_spaced(result)
 
   forced = @forced_breaks()
   var gaps: List<Gap> = [Gap { top: 0, bottom: 0, can_break: true }], y: i128 = 0, rows = 0
   gaps.reserve(@lines.size)
   for at, line in @lines {
-    invariant y == length_of(@lines[..at]) and gaps.size == at + 1
+    invariant y == length_of(@lines[..at]) + spacers_above(forced, at + 1) and gaps.size == at + 1
+    invariant y <= at << 64
     invariant rows == row_count(@flow().pieces[..at]) and rows <= at
     invariant every i, gap in gaps { gap.rows == row_count(@flow().pieces[..i]) }
-    invariant every i, gap in gaps { @measures(i, gap) and gap.can_break == @flow().can_break(i) }
+    invariant every i, gap in gaps { @measures(forced, i, gap) }
+    invariant every i, gap in gaps {
+      gap.can_break == @flow().can_break(i) and gap.must_break == forced[i]
+    }
 
     y += line.height
     if line.kind is :row { rows += 1 }
@@ -325,19 +331,33 @@ pub fn Outline.gaps(self) -> List<Gap> {
     })
   }
 
-  proof measures_are_right(self, gaps)
+  proof measures_are_right(self, forced, gaps)
   gaps
 }
 
 // Says of each gap whether a page has to end there, so that a group starts on a new one.
 fn Outline.forced_breaks(self) -> List<Bool> {
+  claim result.size == @lines.size + 1 and not result[0]
+  claim every gap, is_forced in result { is_forced == @flow().must_break(gap) }
+
   var forced = List.filled(@lines.size + 1, false)
-  for section in @sections {
+  for at, section in @sections {
+    invariant forced.size == @lines.size + 1
+    invariant every gap, is_forced in forced {
+      is_forced == starts_new_page(@flow().groups[..at], gap)
+    }
+
     if section.level.new_page and section.first < section.end { forced[section.first] = true }
   }
 
   // A page can't end in a heading, so each break moves up past those.
+  proof new_page_is_next(@flow(), @lines.size)
   for at, line in reverse @lines {
+    invariant forced.size == @lines.size + 1 and forced[at] == @flow().leads_to_new_page(at)
+    invariant every gap in 0..at { forced[gap] == starts_new_page(@flow().groups, gap) }
+    invariant every gap in at + 1..forced.size { forced[gap] == @flow().must_break(gap) }
+
+    proof new_page_is_next(@flow(), at)
     if forced[at + 1] and line.kind is :heading {
       forced[at + 1] = false
       forced[at] = true
@@ -545,10 +565,27 @@ pub spec fn describes(gaps: [Gap], flow: Flow) -> Bool {
   gaps.size == flow.pieces.size + 1
     and (every at, gap in gaps { gap.can_break == flow.can_break(at) })
     and every end in 0..gaps.size {
-      every start in 0..end {
-        flow.page_height(start, end) == gaps[end].bottom - gaps[start].top
-      }
+      every start in 0..end { describes_page(gaps, flow, start, end) }
     }
+}
+
+// No page has room for a spacer, so the gaps only have to be right about a page that has none.
+spec fn describes_page(gaps: [Gap], flow: Flow, start: Int, end: Int) -> Bool {
+  0 <= start < end < gaps.size
+    and flow.can_end(start, end) == can_end(gaps, start, end)
+    and if is_unforced(gaps, start, end) {
+      gaps[end].bottom - gaps[start].top == flow.page_height(start, end)
+    } else {
+      gaps[end].bottom - gaps[start].top >= spacer
+    }
+}
+
+spec fn starts_new_page(groups: [Span], gap: Int) -> Bool {
+  any group in groups { group.level.new_page and gap == group.first < group.end }
+}
+
+spec fn spacers_above(forced: [Bool], gap: Int) -> Int {
+  if 0 <= gap <= forced.size { forced[..gap].count(is_forced => is_forced) * spacer } else { 0 }
 }
 
 // Whether these are the places of just the groups that ask to be kept whole.
@@ -624,9 +661,9 @@ pub spec fn names_next(flow: Flow, stuck: Stuck, kind: Kind, culprit: TooTall) -
   }
 }
 
-spec fn Outline.measures(self, at: Int, gap: Gap) -> Bool {
-  gap.top == length_of(@lines[..at]) - @head_at(at)
-    and gap.bottom == length_of(@lines[..at]) + @foot_at(at)
+spec fn Outline.measures(self, forced: [Bool], at: Int, gap: Gap) -> Bool {
+  gap.top == length_of(@lines[..at]) + spacers_above(forced, at + 1) - @head_at(at)
+    and gap.bottom == length_of(@lines[..at]) + spacers_above(forced, at) + @foot_at(at)
 }
 
 // A section and its ancestors, innermost first.

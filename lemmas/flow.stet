@@ -158,3 +158,30 @@ pub proof fn groups_stay_whole(flow: Flow, cuts: [Size], limit: Int) {
     }
   }
 }
+
+// Below a row or a footer that comes before a `new_page` group, there's a forced break.
+proof fn break_is_between(flow: Flow, at: Int, gap: Int) {
+  require 0 <= at < gap <= flow.pieces.size and flow.pieces[at].kind is not :heading
+  require flow.leads_to_new_page(gap)
+  claim any forced in at + 1..=gap { flow.must_break(forced) }
+  decreases gap
+
+  if flow.can_break(gap) { prove flow.must_break(gap) } else { break_is_between(flow, at, gap - 1) }
+}
+
+pub proof fn groups_start_afresh(flow: Flow, cuts: [Size], limit: Int) {
+  require flow.fits(cuts, limit)
+  claim flow.starts_afresh(cuts)
+
+  prove every i in 1..cuts.size {
+    every group in flow.groups {
+      every at, piece in flow.pieces {
+        if group.level.new_page and cuts[i - 1] <= at < group.first < min(group.end, cuts[i]) {
+          piece.kind is :heading
+        }
+      }
+    }
+  } by {
+    if piece.kind is not :heading { break_is_between(flow, at, group.first) }
+  }
+}
