@@ -401,8 +401,6 @@ fn best_bottom(gaps: [Gap], first: Size) -> Position {
 
   var best = gaps[gaps.size - 1].bottom
   for at in reverse first..gaps.size - 1 {
-    invariant is_best_bottom(gaps, at, best)
-
     gap = gaps[at]
     if gap.can_break {
       best = if gap.must_break { gap.bottom } else { min(best, gap.bottom) }

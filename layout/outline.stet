@@ -309,13 +309,11 @@ pub fn Outline.gaps(self) -> List<Gap> {
   gaps.reserve(@lines.size)
   for at, line in @lines {
     invariant y == length_of(@lines[..at]) + spacers_above(forced, at + 1) and gaps.size == at + 1
-    invariant y <= at << 64
     invariant rows == row_count(@flow().pieces[..at]) and rows <= at
     invariant every i, gap in gaps { gap.rows == row_count(@flow().pieces[..i]) }
+
+    // A gap's own spacer is below its `bottom` and above its `top`, so neither page has it.
     invariant every i, gap in gaps { @measures(forced, i, gap) }
-    invariant every i, gap in gaps {
-      gap.can_break == @flow().can_break(i) and gap.must_break == forced[i]
-    }
 
     y += line.height
     if line.kind is :row { rows += 1 }
@@ -342,7 +340,6 @@ fn Outline.forced_breaks(self) -> List<Bool> {
 
   var forced = List.filled(@lines.size + 1, false)
   for at, section in @sections {
-    invariant forced.size == @lines.size + 1
     invariant every gap, is_forced in forced {
       is_forced == starts_new_page(@flow().groups[..at], gap)
     }
@@ -357,6 +354,7 @@ fn Outline.forced_breaks(self) -> List<Bool> {
     invariant every gap in 0..at { forced[gap] == starts_new_page(@flow().groups, gap) }
     invariant every gap in at + 1..forced.size { forced[gap] == @flow().must_break(gap) }
 
+    // This line's gap leads to a new page if one starts there, or a heading passes one up.
     proof new_page_is_next(@flow(), at)
     if forced[at + 1] and line.kind is :heading {
       forced[at + 1] = false

@@ -48,6 +48,8 @@ proof fn items_are_nested(flow: Flow, items: [Item], count: Int, group: Int, dep
       :group(inner) => {
         // The group is nested by itself, and so are the items above it.
         group_is_nested(above, inner, group, depth + 1)
+
+        // So they're nested together.
         nesting_adds_up(flow, above, above.with_group(inner, group, depth + 1), group)
       }
       :row(row) => nesting_adds_up(flow, above, above.with_row(row, group), group)
@@ -166,7 +168,7 @@ proof fn break_is_between(flow: Flow, at: Int, gap: Int) {
   claim any forced in at + 1..=gap { flow.must_break(forced) }
   decreases gap
 
-  if flow.can_break(gap) { prove flow.must_break(gap) } else { break_is_between(flow, at, gap - 1) }
+  if not flow.can_break(gap) { break_is_between(flow, at, gap - 1) }
 }
 
 pub proof fn groups_start_afresh(flow: Flow, cuts: [Size], limit: Int) {

@@ -26,6 +26,8 @@ proof fn cuts_flip(gaps: [Gap], flipped: [Gap], cuts: List<Size>, page_height: I
 
   // Its cuts are those of the original, counted from the other end.
   prove other.size == cuts.size and every i, cut in other { cut == last - cuts[cuts.size - 1 - i] }
+
+  // So each of its pages is as tall as one of the original's.
   prove is_pagination(flipped, other, page_height)
 }
 
