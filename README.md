@@ -43,8 +43,7 @@ For a three-page invoice with nested groups and requests, drawn as text, run `st
 ## What goes in
 A report is a `Group`, whose items are rows and other groups. Heights are whole numbers in a unit of
 your choice, such as hundredths of a point, and so are amounts, such as cents. The page height is the
-room that's left inside your margins and page furniture. To start each invoice of a batch on a new
-page, paginate each by itself.
+room that's left inside your margins and page furniture.
 
 Each group has a `Level`, which gives the heights of its bands. Share one among the groups at a level,
 or give a group its own. A band that you don't set is left out, and one of height 0 takes no room.
@@ -57,11 +56,28 @@ or give a group its own. A band that you don't set is left out, and one of heigh
 | `running_total` | Adds a `carried_forward` band below each break in the group, and a `brought_forward` band on the next page. |
 | `continuation_mark` | Adds a "continued overleaf" band below each break in the group. |
 | `keep_together` | Moves the group whole to the next page, if it would fit there and doesn't fit here. |
+| `new_page` | Starts the group on a new page, however much room is left on this one. See below. |
 | `last_rows`, `first_rows` | Ask for that many of the group's rows on its last page, and on its first. See below. |
 
 A group is *empty* if it has no row and no footer, counting those of the groups inside it at any depth.
 Empty groups are left out, heading and all, and a report that's empty has no pages, even if it has a
 title. To make such a group show, give it a footer, even of height 0, or a row such as "None in stock".
+
+## Starting each group on a new page
+To give each invoice of a batch or each warehouse of a stock list its own pages, make them the groups
+of one report, and give them a `Level { new_page: true, … }`. The page then breaks just above each, and
+you keep the grand total, the totals carried forward and the page numbers of the whole report.
+
+- Any headings directly above the group, such as the report's title, go with it.
+- No page is left blank. A group that's at the top of a page anyway stays there, groups that start
+  together share one break, and an empty group makes none.
+- It's a break like any other, so the groups that it splits get their repeated headings, totals and
+  marks, and room is made for them.
+- It asks for no break below the group. What follows, such as the grand total, may share its last page.
+- It's never turned down. Only layouts that have these breaks count, so small groups are kept whole and
+  the requests below are granted as far as those allow. A group with such a break inside it isn't small.
+- If none of those layouts fits, the report is refused as too tall, even if it would fit without them.
+  A page that would run across such a break doesn't count toward the height that's `needed`.
 
 ## Where pages shouldn't break
 Three requests keep totals with their rows, and rows from being left alone. None is made by default.
@@ -119,7 +135,8 @@ and the bands that come out, however they're nested and however large the counts
 
 ## What's proved
 The claims are on `paginate`. They're worded in rules.stet and flow.stet, which describe a report
-from its own fields and share no code with the package.
+from its own fields and share no code with the package. In them, a page never runs across a `new_page`
+break, so a layout has all of those breaks.
 
 For every report that's laid out:
 - Every row appears exactly once and in order, with its name, height and amount.
@@ -132,6 +149,8 @@ For every report that's laid out:
 - Every total, in a footer or any other band of a group, is the sum of that group's rows so far.
 - Each page brings forward exactly the totals that the page before it carried forward. The first page
   brings none, and the last carries none.
+- No page has both a part of a `new_page` group, and a row or a footer that comes before that group.
+- No page is blank.
 - No two bands overlap, and none runs off the page.
 - A small group that asks to be kept whole is only split if no layout has it whole, short of
   splitting such a group that starts earlier and was kept whole. So if they can all be whole, they are.
@@ -140,7 +159,7 @@ For every report that's laid out:
   group, or take something from a request that comes before it.
 
 For every report that's refused:
-- It's only called too tall if no choice of breaks makes all its pages fit.
+- It's only called too tall if no layout has pages that all fit.
 - If any row or footer is taller than the page, the report is always refused, and the first of them is
   named. `needed` is the height of the shortest page that could hold it, with all the bands that would
   share that page, whether or not the other pages would fit.
@@ -157,13 +176,13 @@ Pagination always ends and never panics, however deeply groups are nested, unles
 
 ## What's only tested
 Examples, and thousands of random reports that are compared with a slow, plain paginator, test the
-rest: that pages are filled, that a large group is split where it stands, that a request which gets
-nothing moves nothing, that bands follow each other with no space between, the page numbers, and which
-group is named if several totals are too large. Some of those reports have heights, amounts and counts
-near the ends of Int. Random reports also test that adding or removing an empty group changes nothing
-but the indexes of later groups, that no small group is split, and that a report that's too tall gets
-the same refusal with requests as without. Nesting is tested a million deep, and speed is tested on
-reports of many shapes.
+rest: that pages are filled, and so that `new_page` makes no other break than its own, that a large
+group is split where it stands, that a request which gets nothing moves nothing, that bands follow each
+other with no space between, the page numbers, and which group is named if several totals are too
+large. Some of those reports have heights, amounts and counts near the ends of Int. Random reports also
+test that adding or removing an empty group changes nothing but the indexes of later groups, that no
+small group is split, and that a report that's too tall gets the same refusal with requests as without.
+Nesting is tested a million deep, and speed is tested on reports of many shapes.
 
 A negative height or count panics where you build it, so check one from outside with `Height.of` or
 `Count.of`.
