@@ -135,8 +135,11 @@ and the bands that come out, however they're nested and however large the counts
 
 ## What's proved
 The claims are on `paginate`. They're worded in rules.stet and flow.stet, which describe a report
-from its own fields and share no code with the package. In them, a page never runs across a `new_page`
-break, so a layout has all of those breaks.
+from its own fields and share no code with the package. A *layout* is a way to break a report into
+pages that all fit, with every `new_page` break, and no break directly below a heading.
+
+A row or a footer of height 0 counts like any other in these rules. So if you use one, a heading may
+seem to end its page, or a page may look blank.
 
 For every report that's laid out:
 - Every row appears exactly once and in order, with its name, height and amount.
@@ -150,36 +153,42 @@ For every report that's laid out:
 - Each page brings forward exactly the totals that the page before it carried forward. The first page
   brings none, and the last carries none.
 - No page has both a part of a `new_page` group, and a row or a footer that comes before that group.
-- No page is blank.
+- No page is blank: each has a row or a footer.
 - No two bands overlap, and none runs off the page.
-- A small group that asks to be kept whole is only split if no layout has it whole, short of
-  splitting such a group that starts earlier and was kept whole. So if they can all be whole, they are.
-  No request is ever the reason why one is split.
-- A request gets less than it asked for only if every layout that gives it more would split such a
-  group, or take something from a request that comes before it.
+- The small groups that ask to be kept whole all stay whole, if any layout allows that. One is only
+  split if every layout that has it whole would split an earlier one instead, and never for a request.
+  A group is *small* if it fits on a fresh page, with the bands that have to share that page.
+- A request gets less than it asked for only if every layout that gives it more would split one of
+  those groups, or take something from a request that comes before it.
 
 For every report that's refused:
-- It's only called too tall if no layout has pages that all fit.
+- It's only called too tall if it has no layout.
 - If any row or footer is taller than the page, the report is always refused, and the first of them is
   named. `needed` is the height of the shortest page that could hold it, with all the bands that would
   share that page, whether or not the other pages would fit.
 - Otherwise the row or footer that's named is the first that can't be placed. Pages that fit can hold
   all those above it, but however they're broken, its own page is too tall. `needed` is the least that
   it could be.
-- It only gets `:total_too_large` if some layout fits, and has a band of that name whose total doesn't
-  fit in an Int. Other breaks might avoid that band, and aren't tried.
+- It only gets `:total_too_large` if some layout has a band of that name whose total doesn't fit in an
+  Int. Other breaks might avoid that band, and aren't tried.
 
-Whether a report is too tall, and what that refusal says, are both claimed without regard to requests.
+These rules don't depend on requests, so a request never changes whether a report is too tall, or what
+that refusal says.
 
 Pagination always ends and never panics, however deeply groups are nested, unless memory runs out.
 `stet add` lists two guards and four loops, because it doesn't run the proofs that clear them.
 
 ## What's only tested
 Examples, and thousands of random reports that are compared with a slow, plain paginator, test the
-rest: that pages are filled, and so that `new_page` makes no other break than its own, that a large
-group is split where it stands, that a request which gets nothing moves nothing, that bands follow each
-other with no space between, the page numbers, and which group is named if several totals are too
-large. Some of those reports have heights, amounts and counts near the ends of Int. Random reports also
+rest:
+- Pages are filled, so `new_page` makes no other break than its own.
+- A large group is split where it stands.
+- A request that gets nothing moves nothing.
+- Bands follow each other with no space between.
+- The page numbers are right, both for the report and within each group.
+- If several totals are too large, the first is named.
+
+Some of those reports have heights, amounts and counts near the ends of Int. Random reports also
 test that adding or removing an empty group changes nothing but the indexes of later groups, that no
 small group is split, and that a report that's too tall gets the same refusal with requests as without.
 Nesting is tested a million deep, and speed is tested on reports of many shapes.
