@@ -1,5 +1,5 @@
-import pagination { Level, paginate }
-import ./helpers { group, report, row, rows, sketch }
+import pagination { Count, Group, Item, Level, paginate }
+import ./helpers { group, report, row, rows, sketch, tied_row }
 
 const kept = Level { keep_together: true }
 
@@ -62,4 +62,37 @@ test "an empty group between two small ones leaves both whole" {
   inner = group("K", rows("a b"), kept)
   before = group("P", [inner, group("E", [], Level { heading: 0 })], Level { continuation_mark: 2 })
   expect sketch(paginate(report([before, group("L", rows("c d"), kept)]), 3)) == ["a b", "c d"]
+}
+
+// North fits below A, but not between two running totals.
+fn stock(take north: Item, last_rows: Count = 0) -> Group {
+  level = Level { running_total: 2, footer: 1, last_rows }
+  Group { name: "Stock", level, items: [row("A", 1, 1), north, row("F", 2, 1)] }
+}
+
+test "no request splits a group that only fits where it stands" {
+  whole: List<Text> = ["A B C D E Stock>5", "5>Stock F Stock=6"]
+  expect sketch(paginate(stock(group("North", rows("B C D E"), kept), each(0, 2)), 7)) == whole
+
+  tied = rows("B C D") + [tied_row("E", 1, 1)]
+  expect sketch(paginate(stock(group("North", tied, kept)), 7)) == whole
+}
+
+test "a request may split a group that didn't ask to be kept whole" {
+  expect sketch(paginate(stock(group("North", rows("B C D E")), 2), 7))
+    == ["A B C D Stock>4", "4>Stock E F Stock=6"]
+}
+
+fn depot(north_rows: Str) -> Group {
+  items: List<Item> = [row("A", 1, 1), group("North", rows(north_rows), kept), row("G", 3, 1)]
+  report([row("X", 2, 1), group("Depot", items, Level { running_total: 2 })])
+}
+
+test "an earlier page ends early if that's the only way to keep a group whole" {
+  expect sketch(paginate(depot("B C D E"), 7)) == ["X", "A B C D E Depot>5", "5>Depot G"]
+}
+
+test "a group that no layout has whole moves nothing" {
+  expect sketch(paginate(depot("B C D E F"), 7))
+    == ["X A B C Depot>3", "3>Depot D E F Depot>6", "6>Depot G"]
 }
