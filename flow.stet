@@ -327,16 +327,16 @@ pub spec fn has_overflow(bands: [Content], name: Str) -> Bool {
   bands.any(band => band.name == name and not Int.min_value() <= band.amount <= Int.max_value())
 }
 
-// Whether a small group is only split if every layout that has it whole splits another instead,
-// which starts earlier and which these cuts leave whole.
+// Whether a group that asks to be kept whole is only split if every layout that has it whole splits
+// another such group instead, which starts earlier and which these cuts leave whole.
 pub spec fn Flow.keeps_whole(self, cuts: [Size], limit: Int) -> Bool {
   every group in @groups {
-    if @should_stay_whole(group, limit) and splits(cuts, group.first, group.end) {
+    if group.asks_to_be_whole() and splits(cuts, group.first, group.end) {
       every other: List<Size> {
         if @fits(other, limit) and not splits(other, group.first, group.end) {
           any earlier in @groups {
             earlier.first < group.first
-              and @should_stay_whole(earlier, limit)
+              and earlier.asks_to_be_whole()
               and not splits(cuts, earlier.first, earlier.end)
               and splits(other, earlier.first, earlier.end)
           }
@@ -346,14 +346,8 @@ pub spec fn Flow.keeps_whole(self, cuts: [Size], limit: Int) -> Bool {
   }
 }
 
-// Whether a group asks to be kept whole, and fits on a fresh page with the headings just above it.
-pub spec fn Flow.should_stay_whole(self, group: Span, limit: Int) -> Bool {
-  group.level.keep_together and group.first < group.end and any start in 0..=group.first {
-    @can_break(start)
-      and (every gap in start + 1..=group.first { not @can_break(gap) })
-      and any end in group.end..=@pieces.size { @is_page(start, end, limit) }
-  }
-}
+// An empty group asks for nothing.
+pub spec fn Span.asks_to_be_whole(self) -> Bool { @level.keep_together and @first < @end }
 
 pub spec fn splits(cuts: [Size], first: Int, end: Int) -> Bool {
   any cut in cuts { first < cut < end }
@@ -373,11 +367,9 @@ pub spec data Wish { request: Request, run: Run }
 pub spec fn Flow.grants_in_order(self, cuts: [Size], limit: Int) -> Bool {
   every other: List<Size> {
     every wish: Wish {
-      if @fits(other, limit) and @makes(wish, limit) and does_better(other, cuts, wish.run) {
+      if @fits(other, limit) and @makes(wish) and does_better(other, cuts, wish.run) {
         any earlier: Wish {
-          @makes(earlier, limit)
-            and comes_before(earlier, wish)
-            and does_better(cuts, other, earlier.run)
+          @makes(earlier) and comes_before(earlier, wish) and does_better(cuts, other, earlier.run)
         }
       }
     }
@@ -385,11 +377,11 @@ pub spec fn Flow.grants_in_order(self, cuts: [Size], limit: Int) -> Bool {
 }
 
 // Whether one of the report's rows or groups makes a wish.
-pub spec fn Flow.makes(self, wish: Wish, limit: Int) -> Bool {
+pub spec fn Flow.makes(self, wish: Wish) -> Bool {
   Run { first, end } = wish.run
   0 <= first < end <= @pieces.size and match wish.request {
     :whole_group => any group in @groups {
-      first == group.first and end == group.end and @should_stay_whole(group, limit)
+      first == group.first and end == group.end and group.asks_to_be_whole()
     }
     :keep_with_next => @pieces[first].keep_with_next and end == first + 2
     :last_rows => @pieces[first].kind is :row and any group in @groups {

@@ -139,7 +139,8 @@ pub fn paginate(report: Group, page_height: Height) -> List<Page> fails Problem 
     }
   }
 
-  // A small group is only split if the report can't be laid out with it whole.
+  // A group that asks to be kept whole is only split if no layout has it whole, short of splitting
+  // such a group that comes before it.
   claim if succeeds {
     any cuts: List<Size> {
       flow.fits(cuts, page_height)

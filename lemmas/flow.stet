@@ -146,17 +146,14 @@ pub proof fn no_heading_is_bare(report: Group, pages: [Page], cuts: [Size], limi
   }
 }
 
-// Small groups come first, so no other request can be the reason why one is split.
+// Whole groups come first, so no request can be the reason why one is split.
 pub proof fn groups_stay_whole(flow: Flow, cuts: [Size], limit: Int) {
   require flow.grants_in_order(cuts, limit)
   claim flow.keeps_whole(cuts, limit)
 
   prove every group in flow.groups {
-    if flow.should_stay_whole(group, limit) {
-      flow.makes(
-        Wish { request: :whole_group, run: Run { first: group.first, end: group.end } },
-        limit,
-      )
+    if group.asks_to_be_whole() {
+      flow.makes(Wish { request: :whole_group, run: Run { first: group.first, end: group.end } })
     }
   }
 }

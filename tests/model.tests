@@ -185,8 +185,8 @@ fn Model.grant_rows(self, edit allowed: List<Span>, group: Size, at: Size, count
 // The pages that are left once the requests have been granted, one by one.
 fn Model.allowed_pages(self) -> List<Span> {
   var allowed = @good_pages()
-  for group in 0..@groups.size {
-    if @should_stay_whole(group) {
+  for group, info in @groups {
+    if info.level.keep_together {
       _ = @grant(edit allowed, page => not @split_by(page.end).has(group))
     }
   }
@@ -211,20 +211,6 @@ fn Model.allowed_pages(self) -> List<Span> {
   }
 
   allowed
-}
-
-// Whether a group asks to be kept whole, and fits on a fresh page.
-fn Model.should_stay_whole(self, group: Size) -> Bool {
-  if not @groups[group].level.keep_together { return false }
-
-  var start = @pieces.find_where(piece => piece.path.has(group)) else return false
-  last = @pieces.find_last_where(piece => piece.path.has(group)) else return false
-  while start > 0 and @pieces[start - 1].kind is :heading { start -= 1 }
-  for end in last + 1..=@pieces.size {
-    if @is_good_page(start, end) { return true }
-  }
-
-  false
 }
 
 fn Model.too_tall(self) -> Problem {
@@ -306,12 +292,22 @@ pub fn plain_paginate(report: Group, page_height: Int) -> Outcome {
   model.numbered(pages)
 }
 
-fn Model.splits(self, ends: [Size], group: Size) -> Bool {
-  ends.any(end => @split_by(end).has(group))
+// Whether a group fits at the top of a page, along with the headings just above it.
+fn Model.fits_fresh_page(self, group: Size) -> Bool {
+  var start = @pieces.find_where(piece => piece.path.has(group)) else return true
+  last = @pieces.find_last_where(piece => piece.path.has(group)) else return true
+  while start > 0 and @pieces[start - 1].kind is :heading { start -= 1 }
+  for end in last + 1..=@pieces.size {
+    if @is_good_page(start, end) { return true }
+  }
+
+  false
 }
 
-// Says of each small group that asks to be kept whole whether some pages split it.
-pub fn small_group_splits(report: Group, page_height: Int, pages: [Page]) -> List<Bool> {
+pub data Verdict { is_split: Bool, fits_fresh_page: Bool }
+
+// Says what some pages do to each group that asks to be kept whole.
+pub fn kept_groups(report: Group, page_height: Int, pages: [Page]) -> List<Verdict> {
   var model = Model { page_height }
   model.add(report, [])
 
@@ -322,9 +318,11 @@ pub fn small_group_splits(report: Group, page_height: Int, pages: [Page]) -> Lis
     )
   }
 
-  var verdicts = List<Bool>()
-  for group in 0..model.groups.size {
-    if model.should_stay_whole(group) { verdicts.push(model.splits(ends, group)) }
+  var verdicts = List<Verdict>()
+  for group, info in model.groups {
+    if not info.level.keep_together { continue }
+    is_split = ends.any(end => model.split_by(end).has(group))
+    verdicts.push(Verdict { is_split, fits_fresh_page: model.fits_fresh_page(group) })
   }
 
   verdicts

@@ -1,6 +1,6 @@
 import pagination { Band, Count, Group, Height, Item, Kind, Level, Page, Row, paginate }
 import random { Rng }
-import ./model { Outcome, plain_paginate, small_group_splits }
+import ./model { Outcome, kept_groups, plain_paginate }
 
 fn random_band(edit rng: Rng) -> Height? {
   if rng.below(2) == 0 { none } else { rng.below(4) }
@@ -304,15 +304,15 @@ fn awkward_report(edit rng: Rng) -> Group {
   Group { name: "r", items }
 }
 
-test "no small group is split" {
+test "a kept group that fits on a fresh page is never split" {
   set_time_limit(120s)
   var rng = random.new(4), whole_count = 0
   for at in 0..6000 {
     report = if at < 3000 { awkward_report(edit rng) } else { random_group(edit rng, "r", 0) }
     page_height = 12 + rng.below(12)
     pages = paginate(report, page_height) catch _ { continue }
-    verdicts = small_group_splits(report, page_height, pages)
-    expect not verdicts.has(true)
+    verdicts = kept_groups(report, page_height, pages).filter(group => group.fits_fresh_page)
+    expect not verdicts.any(group => group.is_split)
     if pages.size > 1 { whole_count += verdicts.size }
     _ = expect_plain(report, page_height)
   }
@@ -379,7 +379,7 @@ test "requests are granted as the plain paginator grants them" {
   expect changed_count > 150
 }
 
-test "requests change no refusal, and split no small group" {
+test "requests change no refusal, and split no kept group" {
   set_time_limit(120s)
   changed_count = count_changed(8, (plain, asking, page_height) => {
     match outcome_of(plain, page_height) {
@@ -388,8 +388,7 @@ test "requests change no refusal, and split no small group" {
         pages = paginate(asking, page_height) catch problem { panic("refused: {problem}") }
         expect_sensible(asking, page_height, pages)
         expect pages.all(page => has_no_bare_heading(page.bands))
-        expect small_group_splits(plain, page_height, pages)
-          == small_group_splits(plain, page_height, before)
+        expect kept_groups(plain, page_height, pages) == kept_groups(plain, page_height, before)
       }
     }
   })
@@ -488,8 +487,11 @@ test "no page has a row from before a new page's group, and requests still do no
           expect_sensible(forced, page_height, pages)
           expect pages.all(page => has_no_bare_heading(page.bands))
           expect pages.all(page => starts_groups_afresh(page.bands, new_page_groups(forced)))
-          expect not small_group_splits(forced, page_height, pages).has(true)
+          verdicts = kept_groups(forced, page_height, pages)
+          expect not verdicts.any(group => group.is_split and group.fits_fresh_page)
         }
+
+        expect kept_groups(forced, page_height, after) == kept_groups(forced, page_height, before)
       }
     }
   })
@@ -528,4 +530,50 @@ test "new pages come out alike when heights and amounts are near the ends of Int
   }
 
   expect Ending.all.all(wanted => endings.count(ending => ending == wanted) >= 20)
+}
+
+// Its groups have short rows and tall bands at a break, so one often fits further down a page and
+// not at the top.
+fn cramped_group(edit rng: Rng, name: Str, depth: Size) -> Group {
+  var items = List<Item>()
+  for at in 0..2 + rng.below(2) {
+    items.push(
+      if depth < 3 and rng.below(2) == 0 {
+        :group(cramped_group(edit rng, "{name}.{at}", depth + 1))
+      } else {
+        :row(Row { name: "{name}.{at}", height: 1 + rng.below(2), amount: 1 })
+      }
+    )
+  }
+
+  level = Level {
+    heading: random_band(edit rng).map(height => height / 2),
+    footer: random_band(edit rng).map(height => height / 2),
+    repeated_heading: if depth == 1 { rng.below(8) } else { none },
+    running_total: if depth < 2 { random_band(edit rng) } else { none },
+    keep_together: rng.below(4) > 0,
+  }
+
+  Group { name, level, items }
+}
+
+test "a kept group is whole wherever a layout has it whole, whatever the requests" {
+  set_time_limit(120s)
+  var rng = random.new(15), tight_count = 0, split_count = 0
+  for _ in 0..3000 {
+    plain = with_new_pages(cramped_group(edit rng, "r", 0), edit rng, 12)
+    asking = with_requests(plain, edit rng, 3)
+    page_height = 8 + rng.below(10)
+    for report in [plain, asking] { _ = expect_plain(report, page_height) }
+
+    pages = paginate(plain, page_height) catch _ { continue }
+    verdicts = kept_groups(plain, page_height, pages)
+    expect kept_groups(asking, page_height, paginate(asking, page_height)) == verdicts
+    expect not verdicts.any(group => group.is_split and group.fits_fresh_page)
+    tight_count += verdicts.count(group => not group.is_split and not group.fits_fresh_page)
+    split_count += verdicts.count(group => group.is_split)
+  }
+
+  expect tight_count > 100
+  expect split_count > 1000
 }

@@ -248,13 +248,13 @@ proof fn reach_is_right(flow: Flow, gaps: [Gap], at: Size, limit: Int) {
 proof fn wishes_are_listed(flow: Flow, gaps: [Gap], requests: Requests, wish: Wish, limit: Int) {
   require describes(gaps, flow) and has_row_counts(gaps, flow)
   require lists_requests(requests, flow) and requests.are_in_order(gaps.size)
-  claim flow.makes(wish, limit) == requests.make(wish, gaps, limit)
+  claim flow.makes(wish) == requests.make(wish, gaps, limit)
 
   match wish.request {
     :whole_group => small_groups_are_listed(flow, gaps, requests, wish, limit)
     :keep_with_next => {}
-    :last_rows => counts_are_listed(flow, gaps, requests.last_rows, :last, wish, limit)
-    :first_rows => counts_are_listed(flow, gaps, requests.first_rows, :first, wish, limit)
+    :last_rows => counts_are_listed(flow, gaps, requests.last_rows, :last, wish)
+    :first_rows => counts_are_listed(flow, gaps, requests.first_rows, :first, wish)
   }
 }
 
@@ -268,30 +268,21 @@ proof fn small_groups_are_listed(
   require describes(gaps, flow)
     and lists_keeps(requests.whole, flow)
     and wish.request is :whole_group
-  claim flow.makes(wish, limit) == requests.make(wish, gaps, limit)
+  claim flow.makes(wish) == requests.make(wish, gaps, limit)
 
   prove every keep in requests.whole {
     every group in flow.groups {
-      if is_keep_of(keep, group) {
-        flow.should_stay_whole(group, limit) == is_small(gaps, keep, limit)
-      }
+      if is_keep_of(keep, group) { group.asks_to_be_whole() == is_small(gaps, keep, limit) }
     }
   }
 }
 
-proof fn counts_are_listed(
-  flow: Flow,
-  gaps: [Gap],
-  keeps: [Keep],
-  side: Side,
-  wish: Wish,
-  limit: Int,
-) {
+proof fn counts_are_listed(flow: Flow, gaps: [Gap], keeps: [Keep], side: Side, wish: Wish) {
   require has_row_counts(gaps, flow)
     and lists_counts(keeps, flow.groups, side)
     and are_ready(keeps, gaps.size)
   require if side is :last { wish.request is :last_rows } else { wish.request is :first_rows }
-  claim flow.makes(wish, limit) == is_asked(row_counts(gaps), keeps, side is :last, wish.run)
+  claim flow.makes(wish) == is_asked(row_counts(gaps), keeps, side is :last, wish.run)
 }
 
 pub proof fn requests_are_granted(
@@ -310,7 +301,7 @@ pub proof fn requests_are_granted(
     if flow.fits(other, limit) { is_pagination(gaps, other, limit) }
   }
 
-  prove every wish: Wish { flow.makes(wish, limit) == requests.make(wish, gaps, limit) } by {
+  prove every wish: Wish { flow.makes(wish) == requests.make(wish, gaps, limit) } by {
     wishes_are_listed(flow, gaps, requests, wish, limit)
   }
 }
