@@ -55,13 +55,22 @@ or give a group its own. A band that you don't set is left out, and one of heigh
 | `footer` | Closes the group, with its total. |
 | `running_total` | Adds a `carried_forward` band below each break in the group, and a `brought_forward` band on the next page. |
 | `continuation_mark` | Adds a "continued overleaf" band below each break in the group. |
-| `keep_together` | Moves the group whole to the next page, if it would fit there and doesn't fit here. |
+| `keep_together` | Keeps the group on one page, if any layout of the report can. See below. |
 | `new_page` | Starts the group on a new page, however much room is left on this one. See below. |
 | `last_rows`, `first_rows` | Ask for that many of the group's rows on its last page, and on its first. See below. |
 
 A group is *empty* if it has no row and no footer, counting those of the groups inside it at any depth.
 Empty groups are left out, heading and all, and a report that's empty has no pages, even if it has a
 title. To make such a group show, give it a footer, even of height 0, or a row such as "None in stock".
+
+## Keeping a group whole
+A group with `keep_together` is whole if any layout of the report has it whole, along with the earlier
+such groups that were kept. They go in reading order, an outer group before those inside it.
+
+- Any earlier page may end early for it, and the report may take more pages.
+- It comes after `new_page` and before every request, and never makes a report too tall.
+- One that no layout has whole moves nothing, and the groups inside it still get their turn.
+- Once all is settled, each page takes as much as fits.
 
 ## Starting each group on a new page
 To give each invoice of a batch or each warehouse of a stock list its own pages, make them the groups
@@ -74,8 +83,8 @@ you keep the grand total, the totals carried forward and the page numbers of the
 - It's a break like any other, so the groups that it splits get their repeated headings, totals and
   marks, and room is made for them.
 - It asks for no break below the group. What follows, such as the grand total, may share its last page.
-- It's never turned down. Only layouts that have these breaks count, so small groups are kept whole and
-  the requests below are granted as far as those allow. A group with such a break inside it isn't small.
+- It's never turned down. Only layouts that have these breaks count, so groups are kept whole and the
+  requests below are granted as far as those allow. A group with such a break inside it can't be whole.
 - If none of those layouts fits, the report is refused as too tall, even if it would fit without them.
   A page that would run across such a break doesn't count toward the height that's `needed`.
 
@@ -94,7 +103,7 @@ and a group with no rows asks for nothing.
 
 A report still prints if its requests can't all be met. They're granted in this order, and each gets as
 much as any layout of the whole report can give it, while the earlier ones keep what they got:
-1. Small groups that ask to `keep_together`. The other requests don't count toward a group's size.
+1. The groups that ask to `keep_together`. So no request splits one that's whole without it.
 2. Each `keep_with_next`, in reading order. It's granted or it isn't.
 3. Each `last_rows`, starting with the group that ends last, and the outermost of those that end
    together. So a grand total comes before a subtotal.
@@ -155,9 +164,8 @@ For every report that's laid out:
 - No page has both a part of a `new_page` group, and a row or a footer that comes before that group.
 - No page is blank: each has a row or a footer.
 - No two bands overlap, and none runs off the page.
-- The small groups that ask to be kept whole all stay whole, if any layout allows that. One is only
-  split if every layout that has it whole would split an earlier one instead, and never for a request.
-  A group is *small* if it fits on a fresh page, with the bands that have to share that page.
+- The groups that ask to be kept whole all stay whole, if any layout allows that. One is only split if
+  every layout that has it whole would split an earlier one instead, and never for a request.
 - A request gets less than it asked for only if every layout that gives it more would split one of
   those groups, or take something from a request that comes before it.
 
@@ -182,15 +190,15 @@ Pagination always ends and never panics, however deeply groups are nested, unles
 Examples, and thousands of random reports that are compared with a slow, plain paginator, test the
 rest:
 - Pages are filled, so `new_page` makes no other break than its own.
-- A large group is split where it stands.
-- A request that gets nothing moves nothing.
+- A group that can't be kept whole moves nothing, and nor does a request that gets nothing.
 - Bands follow each other with no space between.
 - The page numbers are right, both for the report and within each group.
 - If several totals are too large, the first is named.
 
 Some of those reports have heights, amounts and counts near the ends of Int. Random reports also
-test that adding or removing an empty group changes nothing but the indexes of later groups, that no
-small group is split, and that a report that's too tall gets the same refusal with requests as without.
+test that adding or removing an empty group changes nothing but the indexes of later groups, that a
+`keep_together` group that fits on a fresh page is never split, and that a report keeps the same groups
+whole, or gets the same refusal for being too tall, with requests as without.
 Nesting is tested a million deep, and speed is tested on reports of many shapes.
 
 A negative height or count panics where you build it, so check one from outside with `Height.of` or

@@ -43,7 +43,8 @@ pub data Level {
   // Says "continued overleaf" at the foot of each page that the group runs past.
   continuation_mark: Height? = none,
 
-  // Moves the group to a fresh page if that keeps it whole. One that's too tall for that is split.
+  // Keeps the group on one page if any layout can, even if earlier pages have to end early.
+  // Otherwise it moves nothing.
   keep_together: Bool = false,
 
   // Starts the group on a new page, along with any headings directly above it. Unlike a request,

@@ -72,8 +72,7 @@ pub fn choose(take gaps: List<Gap>, requests: Requests, page_height: Int) -> Lis
   proof reaching_a_usable_gap(gaps, outlooks, page_height, gaps.size - 1)
   if not outlooks[0].is_usable { fail find_stuck(gaps, page_height) }
 
-  small = small_keeps(gaps, requests.whole, page_height)
-  grant(edit gaps, edit outlooks, small, page_height)
+  grant(edit gaps, edit outlooks, requests.whole, page_height)
   spec after_whole = gaps
   grant(edit gaps, edit outlooks, requests.with_next, page_height)
   spec after_next = gaps
@@ -88,7 +87,6 @@ pub fn choose(take gaps: List<Gap>, requests: Requests, page_height: Int) -> Lis
     after_last,
     gaps,
     requests,
-    small,
     cuts,
     page_height,
   )
@@ -201,56 +199,6 @@ fn look_ahead(gaps: [Gap], page_height: Int) -> List<Outlook> {
   }
 
   outlooks
-}
-
-// Returns the keeps that fit on a fresh page, along with any headings just above them.
-fn small_keeps(gaps: [Gap], keeps: [Keep], page_height: Int) -> List<Keep> {
-  proved require gaps.size > 0 and gaps[gaps.size - 1].can_break
-  proved require gaps[0].can_break and are_in_order(keeps, gaps.size)
-  claim result == keeps.filter(keep => is_small(gaps, keep, page_height))
-  claim are_in_order(result, gaps.size)
-
-  if keeps.is_empty() { return [] }
-
-  tops = fresh_tops(gaps)
-  bottoms = least_bottoms(gaps)
-  prove every keep in keeps {
-    is_small(gaps, keep, page_height)
-      == (keep.first < keep.end and bottoms[keep.end] - tops[keep.first] <= page_height)
-  }
-
-  keeps.filter(
-    keep => keep.first < keep.end and bottoms[keep.end] - tops[keep.first] <= page_height
-  )
-}
-
-// Returns, for each gap, the top of the nearest break at or above it.
-fn fresh_tops(gaps: [Gap]) -> List<Position> {
-  proved require gaps.size > 0 and gaps[0].can_break
-  claim result.size == gaps.size and every at, top in result { is_fresh_top(gaps, at, top) }
-
-  var tops = List.filled(gaps.size, gaps[0].top)
-  for at in 1..gaps.size {
-    tops[at] = if gaps[at].can_break { gaps[at].top } else { tops[at - 1] }
-  }
-
-  tops
-}
-
-// Returns, for each gap, the least bottom of the breaks at or below it.
-fn least_bottoms(gaps: [Gap]) -> List<Position> {
-  proved require gaps.size > 0 and gaps[gaps.size - 1].can_break
-  claim result.size == gaps.size
-    and every at, bottom in result { is_least_bottom(gaps, at, bottom) }
-
-  last = gaps.size - 1
-  var bottoms = List.filled(gaps.size, gaps[last].bottom)
-  for at in reverse 0..last {
-    later = bottoms[at + 1]
-    bottoms[at] = if gaps[at].can_break { min(gaps[at].bottom, later) } else { later }
-  }
-
-  bottoms
 }
 
 // Closes the gaps that each keep asks for in turn, so long as the report can still be laid out.
@@ -498,13 +446,7 @@ pub spec fn is_shortest_page(gaps: [Gap], at: Size, height: Int) -> Bool {
     }
 }
 
-spec fn is_least_bottom(gaps: [Gap], at: Size, bottom: Int) -> Bool {
-  (every end in at..gaps.size {
-    if gaps[end].can_break { bottom <= gaps[end].bottom }
-  }) and any end in at..gaps.size { gaps[end].can_break and bottom == gaps[end].bottom }
-}
-
-// The same, for just the breaks that a page from above the gap can end at.
+// Whether `bottom` is the least among the breaks that a page from above a gap can end at.
 spec fn is_best_bottom(gaps: [Gap], at: Size, bottom: Int) -> Bool {
   (every end in at..gaps.size {
     if can_end(gaps, at - 1, end) { bottom <= gaps[end].bottom }
@@ -533,18 +475,15 @@ spec fn is_outlook_from(gaps: [Gap], outlooks: [Outlook], page_height: Int, firs
     }
 }
 
-pub spec fn are_in_order(keeps: [Keep], gap_count: Int) -> Bool {
+// Whether the keeps are in reading order, and each has some lines.
+pub spec fn are_ready(keeps: [Keep], gap_count: Int) -> Bool {
   every i, keep in keeps {
-    keep.first <= keep.end < gap_count and every j in 0..i { keeps[j].first <= keep.first }
+    keep.first < keep.end < gap_count and every j in 0..i { keeps[j].first <= keep.first }
   }
 }
 
-pub spec fn are_ready(keeps: [Keep], gap_count: Int) -> Bool {
-  are_in_order(keeps, gap_count) and every keep in keeps { keep.first < keep.end }
-}
-
 pub spec fn Requests.are_in_order(self, gap_count: Int) -> Bool {
-  are_in_order(@whole, gap_count)
+  are_ready(@whole, gap_count)
     and are_ready(@with_next, gap_count)
     and are_ready(@last_rows, gap_count)
     and are_ready(@first_rows, gap_count)
@@ -577,23 +516,15 @@ pub spec fn grants_in_order(
   page_height: Int,
 ) -> Bool {
   every other: List<Size> {
-    if is_pagination(gaps, other, page_height) {
-      wins_in_order(gaps, requests, cuts, other, page_height)
-    }
+    if is_pagination(gaps, other, page_height) { wins_in_order(gaps, requests, cuts, other) }
   }
 }
 
-pub spec fn wins_in_order(
-  gaps: [Gap],
-  requests: Requests,
-  cuts: [Size],
-  other: [Size],
-  page_height: Int,
-) -> Bool {
+pub spec fn wins_in_order(gaps: [Gap], requests: Requests, cuts: [Size], other: [Size]) -> Bool {
   every wish: Wish {
-    if requests.make(wish, gaps, page_height) and does_better(other, cuts, wish.run) {
+    if requests.make(wish, gaps) and does_better(other, cuts, wish.run) {
       any earlier: Wish {
-        requests.make(earlier, gaps, page_height)
+        requests.make(earlier, gaps)
           and comes_before(earlier, wish)
           and does_better(cuts, other, earlier.run)
       }
@@ -601,11 +532,10 @@ pub spec fn wins_in_order(
   }
 }
 
-pub spec fn Requests.make(self, wish: Wish, gaps: [Gap], page_height: Int) -> Bool {
+pub spec fn Requests.make(self, wish: Wish, gaps: [Gap]) -> Bool {
   rows = row_counts(gaps)
   match wish.request {
-    :whole_group =>
-      is_asked(rows, @whole.filter(keep => is_small(gaps, keep, page_height)), false, wish.run)
+    :whole_group => is_asked(rows, @whole, false, wish.run)
     :keep_with_next => is_asked(rows, @with_next, false, wish.run)
     :last_rows => is_asked(rows, @last_rows, true, wish.run)
     :first_rows => is_asked(rows, @first_rows, false, wish.run)
@@ -628,22 +558,6 @@ spec fn asks(rows: [Int], keep: Keep, from_end: Bool, run: Run) -> Bool {
       } else {
         first == keep.first and rows[end - 1] < rows[end]
       }
-  }
-}
-
-pub spec fn is_small(gaps: [Gap], keep: Keep, page_height: Int) -> Bool {
-  keep.first < keep.end < gaps.size and any start in 0..=keep.first {
-    gaps[start].can_break
-      and (every at in start + 1..=keep.first { not gaps[at].can_break })
-      and any end in keep.end..gaps.size { is_page(gaps, start, end, page_height) }
-  }
-}
-
-spec fn is_fresh_top(gaps: [Gap], at: Size, top: Int) -> Bool {
-  at < gaps.size and any start in 0..=at {
-    gaps[start].can_break
-      and gaps[start].top == top
-      and every later in start + 1..=at { not gaps[later].can_break }
   }
 }
 

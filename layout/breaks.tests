@@ -28,12 +28,12 @@ test "an earlier page ends early if that's the only way to keep a group whole" {
   expect choose(gaps, Requests { whole: [keep(5, 7)] }, 8) == [0, 1, 4, 7]
 }
 
-test "a small group inside one that has to be split is still kept whole" {
+test "a group inside one that has to be split is still kept whole" {
   gaps: List<Gap> = [gap(0), gap(1, 0, 9), no_break(1), gap(2), gap(3), gap(4)]
   expect choose(gaps, Requests { whole: [keep(2, 5), keep(3, 5)] }, 3) == [0, 3, 5]
 }
 
-test "if only one of two small groups can be whole, it's the first" {
+test "if only one of two groups can be whole, it's the first" {
   gaps: List<Gap> = [gap(0), gap(1, 0, 2), gap(2, 0, 2), no_break(2), gap(3), gap(4)]
   expect choose(gaps, Requests { whole: [keep(0, 2), keep(3, 5)] }, 3) == [0, 4, 5]
 }

@@ -6,9 +6,8 @@ import ../flow { Flow, Piece, Run, Span, Wish, own_piece, room_for, row_count, s
 import ../pagination { Count, Group, Height, Item, Kind, Level, Problem, Row, TooTall }
 import ../rules { is_empty, rows_in }
 import ./breaks {
-  Gap, Keep, Requests, Stuck, are_in_order, are_ready, are_spaced, can_end, counts_rows,
-  grants_in_order, is_asked, is_pagination, is_reached, is_shortest_page, is_small, is_stuck,
-  is_unforced, row_counts, spacer,
+  Gap, Keep, Requests, Stuck, are_ready, are_spaced, can_end, counts_rows, grants_in_order,
+  is_asked, is_pagination, is_reached, is_shortest_page, is_stuck, is_unforced, row_counts, spacer,
 }
 import ./empty { emptiness, find_empty, work_in }
 
@@ -377,12 +376,13 @@ pub fn Outline.requests(self) -> Requests {
   }
 }
 
-// Returns the groups that ask to be kept whole.
+// Returns the groups that ask to be kept whole, and aren't empty.
 fn Outline.whole_keeps(self) -> List<Keep> {
-  claim are_in_order(result, @lines.size + 1) and lists_keeps(result, @flow())
+  claim are_ready(result, @lines.size + 1) and lists_keeps(result, @flow())
 
   @sections.filter_map(section => {
-    if section.level.keep_together { Keep { first: section.first, end: section.end } } else { none }
+    Section { first, end, .. } = section
+    if section.level.keep_together and first < end { Keep { first, end } } else { none }
   })
 }
 
@@ -592,14 +592,14 @@ pub spec fn lists_keeps(keeps: [Keep], flow: Flow) -> Bool {
     any group in flow.groups { is_keep_of(keep, group) }
   })
     and every group in flow.groups {
-      if group.level.keep_together {
+      if group.asks_to_be_whole() {
         any keep in keeps { is_keep_of(keep, group) }
       }
     }
 }
 
 spec fn is_keep_of(keep: Keep, group: Span) -> Bool {
-  group.level.keep_together
+  group.asks_to_be_whole()
     and keep.first == group.first
     and keep.end == group.end
     and keep.count is none

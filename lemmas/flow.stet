@@ -148,6 +148,7 @@ pub proof fn no_heading_is_bare(report: Group, pages: [Page], cuts: [Size], limi
 
 // Whole groups come first, so no request can be the reason why one is split.
 pub proof fn groups_stay_whole(flow: Flow, cuts: [Size], limit: Int) {
+  require every group in flow.groups { group.first >= 0 and group.end <= flow.pieces.size }
   require flow.grants_in_order(cuts, limit)
   claim flow.keeps_whole(cuts, limit)
 

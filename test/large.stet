@@ -74,7 +74,7 @@ fn try_refusal(take items: List<Item>) {
 }
 
 fn main() {
-  // Three of the 100,000 small groups fit on each page.
+  // Three of the 100,000 inner groups fit on each page.
   try_shape("grouped", groups(1000, () => groups(100, () => rows(10))), 60, 33_334, 1_000_000)
 
   // The last page has two rows, since it needs no mark.

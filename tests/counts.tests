@@ -78,7 +78,7 @@ test "a grand total gets its last rows before a subtotal" {
     == ["A B C", "D E Timber=5 report=5"]
 }
 
-test "a small group stays whole, even if the footer then gets no row" {
+test "a kept group stays whole, even if the footer then gets no row" {
   items = rows("A") + [group("Fittings", rows("B C D"), Level { heading: 1, keep_together: true })]
   expect sketch(paginate(report(items, Level { footer: 2, last_rows: 1 }), 6))
     == ["A", "Fittings: B C D report=4"]

@@ -3,7 +3,7 @@ import ./helpers { group, report, row, rows, sketch, tied_row }
 
 const kept = Level { keep_together: true }
 
-test "a small group moves whole, but only when it's asked to" {
+test "a group moves whole, but only when it's asked to" {
   expect sketch(paginate(report([row("a", 2), group("G", rows("b c d"), kept)]), 4))
     == ["a", "b c d"]
   expect sketch(paginate(report([row("a", 2), group("G", rows("b c d"))]), 4)) == ["a b c", "d"]
@@ -32,12 +32,12 @@ test "a fresh page has less room, once the outer groups' bands are on it" {
   expect sketch(paginate(outer, 6))[0] == "report: a report>0"
 }
 
-test "the small groups inside a large one are still kept whole" {
+test "the groups inside one that can't be whole are still kept whole" {
   large = report([group("G", rows("a b"), kept), group("H", rows("c d"), kept)], kept)
   expect sketch(paginate(large, 3)) == ["a b", "c d"]
 }
 
-test "an empty group above a small one doesn't get it split" {
+test "an empty group above a kept one doesn't get it split" {
   // If E's heading were printed, it would have to move with K, and a break above it needs P's mark.
   empty = group("E", [], Level { heading: 1 })
   before = group("P", [row("a", 2), empty], Level { continuation_mark: 9 })
@@ -51,14 +51,14 @@ test "nor does it make an earlier page end early" {
   expect sketch(paginate(report([row("z", 3), before, after]), 8)) == ["z P: a b", "c d"]
 }
 
-test "nor does it get the outer of two small groups split" {
+test "nor does it get the outer of two kept groups split" {
   before =
     group("P", [row("a", 1), group("E", [], Level { heading: 0 })], Level { continuation_mark: 9 })
   outer = group("K", [row("b", 1), group("L", rows("c d"), kept)], kept)
   expect sketch(paginate(report([before, outer]), 3)) == ["a", "b c d"]
 }
 
-test "an empty group between two small ones leaves both whole" {
+test "an empty group between two kept ones leaves both whole" {
   inner = group("K", rows("a b"), kept)
   before = group("P", [inner, group("E", [], Level { heading: 0 })], Level { continuation_mark: 2 })
   expect sketch(paginate(report([before, group("L", rows("c d"), kept)]), 3)) == ["a b", "c d"]

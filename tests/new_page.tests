@@ -120,13 +120,13 @@ test "an empty group makes no break, but one with just a footer does" {
   expect sketch(paginate(stock(rows("A") + [totaled] + rows("B")), 10)) == ["A", "South=0 B"]
 }
 
-test "a group with the break inside it isn't small, and is split where it stands" {
+test "a group with the break inside it can't be whole, and is split where it stands" {
   items = rows("B C") + [group("South", rows("D"), fresh)]
   region = group("Region", items, Level { keep_together: true })
   expect sketch(paginate(stock([row("A", 3), region]), 4)) == ["A B", "C", "D"]
 }
 
-test "a group that only starts with the break can still be small" {
+test "a group that only starts with the break can still be kept whole" {
   south = group("South", rows("B C"), fresh)
   region = group("Region", [south], Level { heading: 1, keep_together: true })
   report = stock(rows("A") + [region] + rows("D E"), Level { last_rows: 3 })

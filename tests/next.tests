@@ -26,12 +26,12 @@ test "a request that can't be granted moves nothing" {
   expect sketch(paginate(report([row("a", 1), tied_row("b", 2), row("c", 2)]), 3)) == ["a b", "c"]
 }
 
-test "a small group stays whole, though the row above it can't then be with it" {
+test "a kept group stays whole, though the row above it can't then be with it" {
   kept = group("K", [row("c", 1), row("d", 1), row("e", 1)], Level { keep_together: true })
   expect sketch(paginate(report([row("a", 1), tied_row("b", 1), kept]), 3)) == ["a b", "c d e"]
 }
 
-test "nor does the row below a small group count toward its size" {
+test "it also stays whole though its last row can't then be with the next" {
   kept = group("K", [row("b", 1), row("c", 1), tied_row("d", 1)], Level { keep_together: true })
   expect sketch(paginate(report([row("a", 1), kept, row("e", 1)]), 3)) == ["a", "b c d", "e"]
 }

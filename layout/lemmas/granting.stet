@@ -172,12 +172,10 @@ proof fn turns_add_up(
   after_last: [Gap],
   after_first: [Gap],
   requests: Requests,
-  small: [Keep],
   cuts: [Size],
   page_height: Int,
 ) {
-  require small == requests.whole.filter(keep => is_small(gaps, keep, page_height))
-  require is_settled(gaps, after_whole, small, false, page_height)
+  require is_settled(gaps, after_whole, requests.whole, false, page_height)
   require is_settled(after_whole, after_next, requests.with_next, false, page_height)
   require is_settled(after_next, after_last, requests.last_rows, true, page_height)
   require is_settled(after_last, after_first, requests.first_rows, false, page_height)
@@ -187,58 +185,46 @@ proof fn turns_add_up(
 
   prove every other: List<Size> {
     is_pagination(gaps, cuts, page_height)
-      and if is_pagination(gaps, other, page_height) {
-        wins_in_order(gaps, requests, cuts, other, page_height)
-      }
+      and if is_pagination(gaps, other, page_height) { wins_in_order(gaps, requests, cuts, other) }
   } by {
     turn_is_fair(after_last, after_first, requests.first_rows, false, cuts, other, page_height)
     turn_is_fair(after_next, after_last, requests.last_rows, true, cuts, other, page_height)
     turn_is_fair(after_whole, after_next, requests.with_next, false, cuts, other, page_height)
-    turn_is_fair(gaps, after_whole, small, false, cuts, other, page_height)
-    if is_pagination(gaps, other, page_height) {
-      wins_add_up(gaps, requests, small, cuts, other, page_height)
-    }
+    turn_is_fair(gaps, after_whole, requests.whole, false, cuts, other, page_height)
+    if is_pagination(gaps, other, page_height) { wins_add_up(gaps, requests, cuts, other) }
   }
 }
 
-proof fn wins_add_up(
-  gaps: [Gap],
-  requests: Requests,
-  small: [Keep],
-  cuts: [Size],
-  other: [Size],
-  page_height: Int,
-) {
+proof fn wins_add_up(gaps: [Gap], requests: Requests, cuts: [Size], other: [Size]) {
   spec rows = row_counts(gaps)
 
-  require small == requests.whole.filter(keep => is_small(gaps, keep, page_height))
-  require wins_first(rows, small, false, cuts, other)
-  require wins_a_run(rows, small, false, cuts, other)
+  require wins_first(rows, requests.whole, false, cuts, other)
+  require wins_a_run(rows, requests.whole, false, cuts, other)
     or (wins_first(rows, requests.with_next, false, cuts, other)
       and (wins_a_run(rows, requests.with_next, false, cuts, other)
         or (wins_first(rows, requests.last_rows, true, cuts, other)
           and (wins_a_run(rows, requests.last_rows, true, cuts, other)
             or wins_first(rows, requests.first_rows, false, cuts, other)))))
 
-  claim wins_in_order(gaps, requests, cuts, other, page_height)
+  claim wins_in_order(gaps, requests, cuts, other)
 
   prove every run: Run {
-    is_asked(rows, small, false, run)
-      == requests.make(Wish { request: :whole_group, run }, gaps, page_height)
+    is_asked(rows, requests.whole, false, run)
+      == requests.make(Wish { request: :whole_group, run }, gaps)
   }
 
   prove every run: Run {
     is_asked(rows, requests.with_next, false, run)
-      == requests.make(Wish { request: :keep_with_next, run }, gaps, page_height)
+      == requests.make(Wish { request: :keep_with_next, run }, gaps)
   }
 
   prove every run: Run {
     is_asked(rows, requests.last_rows, true, run)
-      == requests.make(Wish { request: :last_rows, run }, gaps, page_height)
+      == requests.make(Wish { request: :last_rows, run }, gaps)
   }
 
   prove every run: Run {
     is_asked(rows, requests.first_rows, false, run)
-      == requests.make(Wish { request: :first_rows, run }, gaps, page_height)
+      == requests.make(Wish { request: :first_rows, run }, gaps)
   }
 }

@@ -245,35 +245,15 @@ proof fn reach_is_right(flow: Flow, gaps: [Gap], at: Size, limit: Int) {
 }
 
 // The report's rows and groups make just the wishes that its keeps do.
-proof fn wishes_are_listed(flow: Flow, gaps: [Gap], requests: Requests, wish: Wish, limit: Int) {
+proof fn wishes_are_listed(flow: Flow, gaps: [Gap], requests: Requests, wish: Wish) {
   require describes(gaps, flow) and has_row_counts(gaps, flow)
   require lists_requests(requests, flow) and requests.are_in_order(gaps.size)
-  claim flow.makes(wish) == requests.make(wish, gaps, limit)
+  claim flow.makes(wish) == requests.make(wish, gaps)
 
   match wish.request {
-    :whole_group => small_groups_are_listed(flow, gaps, requests, wish, limit)
-    :keep_with_next => {}
+    :whole_group | :keep_with_next => {}
     :last_rows => counts_are_listed(flow, gaps, requests.last_rows, :last, wish)
     :first_rows => counts_are_listed(flow, gaps, requests.first_rows, :first, wish)
-  }
-}
-
-proof fn small_groups_are_listed(
-  flow: Flow,
-  gaps: [Gap],
-  requests: Requests,
-  wish: Wish,
-  limit: Int,
-) {
-  require describes(gaps, flow)
-    and lists_keeps(requests.whole, flow)
-    and wish.request is :whole_group
-  claim flow.makes(wish) == requests.make(wish, gaps, limit)
-
-  prove every keep in requests.whole {
-    every group in flow.groups {
-      if is_keep_of(keep, group) { group.asks_to_be_whole() == is_small(gaps, keep, limit) }
-    }
   }
 }
 
@@ -301,7 +281,7 @@ pub proof fn requests_are_granted(
     if flow.fits(other, limit) { is_pagination(gaps, other, limit) }
   }
 
-  prove every wish: Wish { flow.makes(wish) == requests.make(wish, gaps, limit) } by {
-    wishes_are_listed(flow, gaps, requests, wish, limit)
+  prove every wish: Wish { flow.makes(wish) == requests.make(wish, gaps) } by {
+    wishes_are_listed(flow, gaps, requests, wish)
   }
 }
