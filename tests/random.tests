@@ -577,3 +577,50 @@ test "a kept group is whole wherever a layout has it whole, whatever the request
   expect tight_count > 100
   expect split_count > 1000
 }
+
+// Each row and footer, as a message would name it, with its height.
+fn own_heights(group: Group) -> List<(Text, Height)> {
+  var heights = List<(Text, Height)>()
+  for item in group.items {
+    match item {
+      :row(row) => heights.push(("row \"{row.name}\"", row.height))
+      :group(inner) => heights += own_heights(inner)
+    }
+  }
+
+  if group.level.footer is some(height) { heights.push(("the footer of \"{group.name}\"", height)) }
+
+  heights
+}
+
+test "a refusal says how much of the height is that of the row or footer that it names" {
+  set_time_limit(120s)
+  var rng = random.new(16), alone_count = 0, shared_count = 0
+  for at in 0..3000 {
+    // With the larger unit, the rest of the page is often taller than an Int.
+    unit = if at % 2 == 0 { 1 } else { Int.max_value() / 8 }
+    var plain = random_group(edit rng, "r", 0)
+    make_extreme(edit plain, edit rng, unit)
+    report = with_new_pages(plain, edit rng, 4)
+    :refused(problem) = outcome_of(report, rng.below(9) * unit) else continue
+    needed = match problem {
+      :row_too_tall(culprit) | :footer_too_tall(culprit) => culprit.needed
+      :total_too_large(_) => continue
+    }
+
+    message = "{problem}"
+    (named, figures) = message.cut_text(" needs a page ")
+    height = Map.of_pairs(own_heights(report)).get(named) else panic("no such row or footer")
+    if needed == height {
+      expect figures == "{needed} tall"
+      alone_count += 1
+    } else {
+      expect figures
+        == "{needed} tall: {height} for itself, "
+          + "and {needed - height} for the bands that must share its page"
+      shared_count += 1
+    }
+  }
+
+  expect alone_count > 30 and shared_count > 1000
+}
