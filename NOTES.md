@@ -12,6 +12,7 @@ None.
 4. Nothing overlaps, and nothing runs off the page.
 5. A row that's too tall for any page is reported by name, and a report that can be laid out is never
    called too tall. If any row or footer is taller than the page, the refusal names the first of them.
+   A refusal for being too tall gives the true height of the row or footer that it names.
 6. A group that asks to be kept whole is only split if no layout has it whole, short of splitting such
    a group that comes before it. They go in reading order, an outer group before those inside it.
 7. A report is only refused if it's too tall, or has a total that's too large.

@@ -139,6 +139,16 @@ unfinished group's total carried forward and its mark, innermost first.
 Only one cause is named, and there may be others. If any row or footer is taller than the page by
 itself, the first of those is named. Otherwise it's the first that can't be placed.
 
+Both refusals for being too tall give its `name` and `index`, its own `height`, and the page height
+that's `needed`. If that's more than its own, the message splits it:
+
+```text
+row "A" needs a page 12 tall: 1 for itself, and 11 for the bands that must share its page
+```
+
+A heading, a running total or a mark is never named, so look at those when the second figure is large.
+That figure can also count other rows and footers, if a break would take more room than they do.
+
 A million rows take about a quarter of a second. The time grows with the rows and groups that go in
 and the bands that come out, however they're nested and however large the counts.
 
@@ -170,7 +180,7 @@ For every report that's laid out:
   those groups, or take something from a request that comes before it.
 
 For every report that's refused:
-- It's only called too tall if it has no layout.
+- It's only called too tall if it has no layout, and `height` is that of the row or footer it names.
 - If any row or footer is taller than the page, the report is always refused, and the first of them is
   named. `needed` is the height of the shortest page that could hold it, with all the bands that would
   share that page, whether or not the other pages would fit.
@@ -194,6 +204,7 @@ rest:
 - Bands follow each other with no space between.
 - The page numbers are right, both for the report and within each group.
 - If several totals are too large, the first is named.
+- A refusal's message has the right words and figures.
 
 Some of those reports have heights, amounts and counts near the ends of Int. Random reports also
 test that adding or removing an empty group changes nothing but the indexes of later groups, that a

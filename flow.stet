@@ -257,11 +257,12 @@ pub spec fn Flow.page_height(self, start: Int, end: Int) -> Int {
 
 pub spec fn room_for(bands: [Content]) -> Int { bands.sum(band => band.height) }
 
-// Whether a refusal names the right piece, and the room that it needs. That's the first that's
-// taller than the page, or else the first that no page has room for.
+// Whether a refusal names the right piece, with its height and the room that it needs. That's the
+// first that's taller than the page, or else the first that no page has room for.
 pub spec fn Flow.is_to_blame(self, kind: Kind, culprit: TooTall, limit: Int) -> Bool {
   culprit.needed > limit and any at, piece in @pieces {
     (piece.kind, piece.name, piece.index) == (kind, culprit.name, culprit.index)
+      and piece.height == culprit.height
       and if @first_oversized(limit) is some(first) {
         at == first and @is_shortest_page(at, culprit.needed)
       } else {

@@ -89,8 +89,16 @@ pub data Band {
 // Pages are numbered from 1, and their bands run from top to bottom.
 pub data Page { number: Size, bands: List<Band> }
 
-// `needed` is how tall its page would have to be, with all the bands that must share that page.
-pub data TooTall { name: Text, index: Size, needed: i128 }
+// `height` is the row's or the footer's own. `needed` is how tall its page would have to be, with
+// all the bands that must share that page. A heading, a running total or a mark is never named, so
+// look at those if `needed` is much more than `height`.
+pub data TooTall { name: Text, index: Size, height: Height, needed: i128 }
+
+fn TooTall.needed_page(self) -> Text {
+  page = "a page {@needed} tall"
+  if @needed <= @height { return page }
+  "{page}: {@height} for itself, and {@needed - @height} for the bands that must share its page"
+}
 
 // The first case names a row, and the others name a group. A report may have other faults too.
 pub type Problem = row_too_tall(TooTall) | footer_too_tall(TooTall) | total_too_large(Text)
@@ -98,8 +106,8 @@ pub type Problem = row_too_tall(TooTall) | footer_too_tall(TooTall) | total_too_
 Problem is Shown {
   fn text(self) -> Text {
     match self {
-      :row_too_tall(row) => "row \"{row.name}\" needs a page {row.needed} tall"
-      :footer_too_tall(group) => "the footer of \"{group.name}\" needs a page {group.needed} tall"
+      :row_too_tall(row) => "row \"{row.name}\" needs {row.needed_page()}"
+      :footer_too_tall(group) => "the footer of \"{group.name}\" needs {group.needed_page()}"
       :total_too_large(name) => "a total of \"{name}\" doesn't fit in an Int"
     }
   }
@@ -171,7 +179,7 @@ pub fn paginate(report: Group, page_height: Height) -> List<Page> fails Problem 
   }
 
   // What's named is the first row or footer that's taller than the page, whenever there is one, or
-  // else the first that no page has room for.
+  // else the first that no page has room for. The refusal gives its true height.
   claim if flow.first_oversized(page_height) is not none {
     fails :row_too_tall(_) | :footer_too_tall(_)
   }

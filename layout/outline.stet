@@ -445,7 +445,7 @@ pub fn Outline.blame(self, at: Size, needed: i128) -> Problem {
   proved require at < @lines.size and @lines[at].kind is not :heading
 
   line = @lines[at]
-  culprit = TooTall { name: line.name, index: line.index, needed }
+  culprit = TooTall { name: line.name, index: line.index, height: line.height, needed }
   if line.kind is :row { :row_too_tall(culprit) } else { :footer_too_tall(culprit) }
 }
 
@@ -654,6 +654,7 @@ spec fn is_count_of(keep: Keep, group: Span, side: Side) -> Bool {
 pub spec fn names_next(flow: Flow, stuck: Stuck, kind: Kind, culprit: TooTall) -> Bool {
   culprit.needed == stuck.needed and any at, piece in flow.pieces {
     (piece.kind, piece.name, piece.index) == (kind, culprit.name, culprit.index)
+      and piece.height == culprit.height
       and stuck.at <= at
       and every gap in stuck.at + 1..=at { not flow.can_break(gap) }
   }

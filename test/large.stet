@@ -70,7 +70,8 @@ fn try_refusal(take items: List<Item>) {
   }
 
   Console.print("refused: {message}")
-  if message != `row "ladder" needs a page 66 tall` { panic("wrong refusal") }
+  shares = "61 for itself, and 5 for the bands that must share its page"
+  if message != "row \"ladder\" needs a page 66 tall: {shares}" { panic("wrong refusal") }
 }
 
 fn main() {

@@ -30,6 +30,7 @@ test "a first row is too tall if it can't share a page with its heading" {
   expect paginate(report([group("G", [row("a", 10)], headed)]), 10) fails :row_too_tall(TooTall {
     name: "a",
     index: 0,
+    height: 10,
     needed: 11,
   })
 }
@@ -38,7 +39,7 @@ test "a footer that's too tall is reported by its group's name" {
   expect paginate(
     report([group("G", [row("a", 1)], Level { footer: 11 })]),
     10,
-  ) fails :footer_too_tall(TooTall { name: "G", index: 1, needed: 11 })
+  ) fails :footer_too_tall(TooTall { name: "G", index: 1, height: 11, needed: 11 })
 }
 
 test "a total is only refused if it's printed and doesn't fit" {
@@ -66,7 +67,7 @@ test "a total can reach either end of Int, whatever the rows outside its group a
 }
 
 test "each problem has a message that names its cause" {
-  ladder = TooTall { name: "ladder", index: 3, needed: 12 }
+  ladder = TooTall { name: "ladder", index: 3, height: 12, needed: 12 }
   expect "{pagination.Problem.row_too_tall(ladder)}" == `row "ladder" needs a page 12 tall`
   expect "{pagination.Problem.footer_too_tall(ladder)}"
     == `the footer of "ladder" needs a page 12 tall`
@@ -96,6 +97,7 @@ test "a later row is too tall if it can't share a page with the repeated heading
   expect paginate(report([row("a", 1), row("b", 10)], headed), 10) fails :row_too_tall(TooTall {
     name: "b",
     index: 1,
+    height: 10,
     needed: 11,
   })
 }

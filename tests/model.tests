@@ -246,7 +246,7 @@ fn Model.blame(self, at: Size, starts: [Size]) -> Problem {
 
   piece = @pieces[at]
   needed = heights.min() else panic("the last piece isn't a heading")
-  culprit = TooTall { name: piece.name, index: piece.index, needed }
+  culprit = TooTall { name: piece.name, index: piece.index, height: piece.height, needed }
   if piece.kind is :row { :row_too_tall(culprit) } else { :footer_too_tall(culprit) }
 }
 

@@ -61,6 +61,7 @@ test "a report is too tall if it only fits without the break" {
   expect paginate(tall_first(3, true), 4) fails :row_too_tall(TooTall {
     name: "A",
     index: 0,
+    height: 3,
     needed: 5,
   })
 
@@ -71,12 +72,14 @@ test "a page across the break doesn't count toward what an oversized row needs" 
   expect paginate(tall_first(5, true), 4) fails :row_too_tall(TooTall {
     name: "A",
     index: 0,
+    height: 5,
     needed: 7,
   })
 
   expect paginate(tall_first(5, false), 4) fails :row_too_tall(TooTall {
     name: "A",
     index: 0,
+    height: 5,
     needed: 6,
   })
 }
@@ -90,6 +93,7 @@ test "nor does it count when the bands at the break add up to more than an Int" 
   expect paginate(above, 4) fails :row_too_tall(TooTall {
     name: "A",
     index: 0,
+    height,
     needed: 2 * i128(most) + height,
   })
 
@@ -98,6 +102,7 @@ test "nor does it count when the bands at the break add up to more than an Int" 
   expect paginate(below, 4) fails :row_too_tall(TooTall {
     name: "B",
     index: 1,
+    height,
     needed: 2 * i128(most) + height,
   })
 }

@@ -7,20 +7,25 @@ const carrying = Level { running_total: 3 }
 
 test "a row that's taller than the page is named before an earlier one that can't be placed" {
   expect paginate(stock([row("Saw", 8), row("Ladder", 11)], carrying), 10) fails :row_too_tall(
-    TooTall { name: "Ladder", index: 1, needed: 14 }
+    TooTall { name: "Ladder", index: 1, height: 11, needed: 14 }
   )
 }
 
 test "a row that's just as tall as the page isn't" {
   expect paginate(stock([row("Saw", 8), row("Ladder", 10)], carrying), 10) fails :row_too_tall(
-    TooTall { name: "Saw", index: 0, needed: 11 }
+    TooTall { name: "Saw", index: 0, height: 8, needed: 11 }
   )
 }
 
 test "the first such row is named, with the bands that would share its page" {
   level = Level { heading: 2, repeated_heading: 1, continuation_mark: 9 }
   report = stock([row("Saw", 2), row("Ladder", 50), row("Pole", 70), row("Nail", 1)], level)
-  expect paginate(report, 10) fails :row_too_tall(TooTall { name: "Ladder", index: 1, needed: 60 })
+  expect paginate(report, 10) fails :row_too_tall(TooTall {
+    name: "Ladder",
+    index: 1,
+    height: 50,
+    needed: 60,
+  })
 }
 
 test "a footer that's taller than the page is named first too" {
@@ -28,6 +33,7 @@ test "a footer that's taller than the page is named first too" {
   expect paginate(report, 10) fails :footer_too_tall(TooTall {
     name: "Stock",
     index: 0,
+    height: 11,
     needed: 14,
   })
 }
@@ -38,7 +44,15 @@ fn refusal(report: Group, page_height: Height) -> Text? {
 }
 
 test "a refusal shows that a short row isn't at fault for a tall heading" {
-  expect refusal(stock(rows("A"), Level { heading: 11 }), 10)
+  report = stock(rows("A"), Level { heading: 11 })
+  expect paginate(report, 10) fails :row_too_tall(TooTall {
+    name: "A",
+    index: 0,
+    height: 1,
+    needed: 12,
+  })
+
+  expect refusal(report, 10)
     == `row "A" needs a page 12 tall: 1 for itself, and 11 for the bands that must share its page`
 }
 
@@ -57,5 +71,13 @@ test "a footer's height is told apart in the same way" {
 }
 
 test "a row that would have its page to itself gets just one figure" {
-  expect refusal(stock([row("Ladder", 11)], Level {}), 10) == `row "Ladder" needs a page 11 tall`
+  report = stock([row("Ladder", 11)], Level {})
+  expect paginate(report, 10) fails :row_too_tall(TooTall {
+    name: "Ladder",
+    index: 0,
+    height: 11,
+    needed: 11,
+  })
+
+  expect refusal(report, 10) == `row "Ladder" needs a page 11 tall`
 }

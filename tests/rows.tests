@@ -22,7 +22,12 @@ test "a report with nothing to print has no pages" {
 
 test "the first row that's too tall is reported by name" {
   rows = report([row("a", 10), group("G", [row("ladder", 11)]), row("mast", 50)])
-  expect paginate(rows, 10) fails :row_too_tall(TooTall { name: "ladder", index: 1, needed: 11 })
+  expect paginate(rows, 10) fails :row_too_tall(TooTall {
+    name: "ladder",
+    index: 1,
+    height: 11,
+    needed: 11,
+  })
 }
 
 test "the largest heights don't overflow" {

@@ -45,7 +45,7 @@ test "a row is too tall if it leaves no room for the running totals" {
   expect paginate(
     report([row("a", 5), row("b", 9), row("c", 5)], carrying),
     10,
-  ) fails :row_too_tall(TooTall { name: "b", index: 1, needed: 11 })
+  ) fails :row_too_tall(TooTall { name: "b", index: 1, height: 9, needed: 11 })
 }
 
 test "a row that only fits as its group's last is placed" {
