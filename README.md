@@ -88,6 +88,25 @@ you keep the grand total, the totals carried forward and the page numbers of the
 - If none of those layouts fits, the report is refused as too tall, even if it would fit without them.
   A page that would run across such a break doesn't count toward the height that's `needed`.
 
+### Two traps
+**One customer's pages can show figures that aren't theirs.** In a batch of invoices, they can have the
+batch's total brought forward, its grand total, and any later group that doesn't set `new_page`. If the
+pages are sent out:
+- Set `new_page` on every invoice.
+- Give the batch no `running_total`.
+- End the batch with a `new_page` group that has a footer of height 0 and nothing in it. That takes the
+  grand total to a page of its own.
+
+```stet
+:group(Group { name: "Summary", level: Level { footer: 0, new_page: true }, items: [] })
+```
+
+If the batch has a repeated heading or a mark, don't draw its `amount`, which is the batch's total so far.
+
+**A warehouse that holds only groups, and has no bands, gets no page numbers of its own.** A band only
+counts the pages of its own group, such as an aisle. Give the warehouse `heading: 0`, which takes no
+room, and puts a band with its "page 1 of 2" on each of its pages.
+
 ## Where pages shouldn't break
 Three requests keep totals with their rows, and rows from being left alone. None is made by default.
 

@@ -1,4 +1,4 @@
-import pagination { Group, Item, Level, TooTall, paginate }
+import pagination { Group, Height, Item, Level, TooTall, paginate }
 import ./helpers { group, row, rows, sketch, tied_row }
 
 const fresh = Level { new_page: true }
@@ -136,4 +136,27 @@ test "a group that only starts with the break can still be kept whole" {
   region = group("Region", [south], Level { heading: 1, keep_together: true })
   report = stock(rows("A") + [region] + rows("D E"), Level { last_rows: 3 })
   expect sketch(paginate(report, 4)) == ["A", "Region: B C", "D E"]
+}
+
+fn aisles(heading: Height?) -> Item {
+  aisle = Level { heading: 1 }
+  items: List<Item> = [group("Aisle 1", rows("A B"), aisle), group("Aisle 2", rows("C D"), aisle)]
+  group("North", items, Level { ..fresh, heading })
+}
+
+test "a last group with just a footer takes the grand total to a page of its own" {
+  summary = group("Summary", [], Level { ..fresh, footer: 0 })
+  report = stock([aisles(0), summary], Level { footer: 1 })
+  expect sketch(paginate(report, 3))
+    == ["North: Aisle 1: A B", "(North): Aisle 2: C D", "Summary=0 Stock=4"]
+  expect sketch(paginate(report, 10)) == ["North: Aisle 1: A B Aisle 2: C D", "Summary=0 Stock=4"]
+}
+
+test "a group that holds only groups needs a band for its page numbers, even one of height 0" {
+  bare = paginate(stock([aisles(none)]), 3)
+  expect bare.size == 2 and bare.all(page => page.bands.all(band => band.pages_in_group == 1))
+
+  tops = paginate(stock([aisles(0)]), 3).map(page => page.bands[0])
+  expect tops.map(band => "{band.name} {band.page_in_group} of {band.pages_in_group}")
+    == ["North 1 of 2", "North 2 of 2"]
 }
