@@ -244,27 +244,6 @@ proof fn reach_is_right(flow: Flow, gaps: [Gap], at: Size, limit: Int) {
   }
 }
 
-// The report's rows and groups make just the wishes that its keeps do.
-proof fn wishes_are_listed(flow: Flow, gaps: [Gap], requests: Requests, wish: Wish) {
-  require describes(gaps, flow) and has_row_counts(gaps, flow)
-  require lists_requests(requests, flow) and requests.are_in_order(gaps.size)
-  claim flow.makes(wish) == requests.make(wish, gaps)
-
-  match wish.request {
-    :whole_group | :keep_with_next => {}
-    :last_rows => counts_are_listed(flow, gaps, requests.last_rows, :last, wish)
-    :first_rows => counts_are_listed(flow, gaps, requests.first_rows, :first, wish)
-  }
-}
-
-proof fn counts_are_listed(flow: Flow, gaps: [Gap], keeps: [Keep], side: Side, wish: Wish) {
-  require has_row_counts(gaps, flow)
-    and lists_counts(keeps, flow.groups, side)
-    and are_ready(keeps, gaps.size)
-  require if side is :last { wish.request is :last_rows } else { wish.request is :first_rows }
-  claim flow.makes(wish) == is_asked(row_counts(gaps), keeps, side is :last, wish.run)
-}
-
 pub proof fn requests_are_granted(
   flow: Flow,
   gaps: [Gap],
@@ -281,7 +260,6 @@ pub proof fn requests_are_granted(
     if flow.fits(other, limit) { is_pagination(gaps, other, limit) }
   }
 
-  prove every wish: Wish { flow.makes(wish) == requests.make(wish, gaps) } by {
-    wishes_are_listed(flow, gaps, requests, wish)
-  }
+  // The report's rows and groups make just the wishes that its keeps do.
+  prove every wish: Wish { flow.makes(wish) == requests.make(wish, gaps) }
 }
