@@ -1,11 +1,5 @@
-import pagination { Group, Item, Level, Page, paginate }
-import ./helpers { group, report, row, sketch }
-
-const headed = Level { heading: 1 }
-
-fn stock(take items: List<Item>, level: Level = Level {}) -> Group {
-  Group { name: "Stock", level, items }
-}
+import pagination { Level, Page, paginate }
+import ./helpers { group, headed, row, sketch, stock }
 
 // The top and the index of each band.
 fn places(page: Page) -> List<(Int, Int)> {
@@ -29,7 +23,7 @@ test "empty groups take no room, but are still counted" {
 test "a report that's empty has no pages, even if it has a title" {
   paint = group("Paint", [group("Gloss", [], headed)], headed)
   expect paginate(stock([paint], headed), 10).is_empty()
-  expect paginate(report([], Level { heading: 99 }), 10).is_empty()
+  expect paginate(stock([], Level { heading: 99 }), 10).is_empty()
 }
 
 test "a footer of height 0 makes its group show, and those around it" {

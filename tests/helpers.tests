@@ -1,25 +1,35 @@
-import pagination { Band, Group, Height, Item, Level, Page }
+// What the example tests build their reports from, and read their pages with.
 
-pub fn row(name: Str, height: Height, amount: Int = 0) -> Item {
-  :row(pagination.Row { name, height, amount })
+import pagination { Band, Group, Height, Item, Level, Page, Row }
+
+pub const headed = Level { heading: 1 }
+pub const totaled = Level { footer: 1 }
+pub const carrying = Level { running_total: 1 }
+pub const kept = Level { keep_together: true }
+pub const fresh = Level { new_page: true }
+
+// Every row has an amount of 1 unless it's given another, so a total usually counts its rows.
+pub fn row(name: Str, height: Height, amount: Int = 1) -> Item {
+  :row(Row { name, height, amount })
 }
 
-// Makes a row of each name, with an amount of 1.
+// Makes a row of each name.
 pub fn rows(names: Str, height: Height = 1) -> List<Item> {
-  names.split(' ').map(name => row(name, height, 1))
+  names.split(' ').map(name => row(name, height))
 }
 
 // A row that asks to keep with the next.
-pub fn tied_row(name: Str, height: Height, amount: Int = 0) -> Item {
-  :row(pagination.Row { name, height, amount, keep_with_next: true })
+pub fn tied_row(name: Str, height: Height, amount: Int = 1) -> Item {
+  :row(Row { name, height, amount, keep_with_next: true })
 }
 
 pub fn group(name: Str, take items: List<Item>, level: Level = Level {}) -> Item {
   :group(Group { name, level, items })
 }
 
-pub fn report(take items: List<Item>, level: Level = Level {}) -> Group {
-  Group { name: "report", level, items }
+// A whole report.
+pub fn stock(take items: List<Item>, level: Level = Level {}) -> Group {
+  Group { name: "Stock", level, items }
 }
 
 // Writes each page as one short text.

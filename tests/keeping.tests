@@ -1,91 +1,90 @@
 import pagination { Count, Group, Item, Level, paginate }
-import ./helpers { group, report, row, rows, sketch, tied_row }
-
-const kept = Level { keep_together: true }
+import ./helpers { group, headed, kept, row, rows, sketch, stock, tied_row }
 
 test "a group moves whole, but only when it's asked to" {
-  expect sketch(paginate(report([row("a", 2), group("G", rows("b c d"), kept)]), 4))
+  expect sketch(paginate(stock([row("a", 2), group("G", rows("b c d"), kept)]), 4))
     == ["a", "b c d"]
-  expect sketch(paginate(report([row("a", 2), group("G", rows("b c d"))]), 4)) == ["a b c", "d"]
+  expect sketch(paginate(stock([row("a", 2), group("G", rows("b c d"))]), 4)) == ["a b c", "d"]
 }
 
 test "a group that fits where it is stays there" {
-  expect sketch(paginate(report([row("a", 2), group("G", rows("b c"), kept), row("d", 1)]), 4))
+  expect sketch(paginate(stock([row("a", 2), group("G", rows("b c"), kept), row("d", 1)]), 4))
     == ["a b c", "d"]
 }
 
 test "a group that no page could hold is split where it stands" {
-  expect sketch(paginate(report([row("a", 2), group("G", rows("b c d e f"), kept)]), 4))
+  expect sketch(paginate(stock([row("a", 2), group("G", rows("b c d e f"), kept)]), 4))
     == ["a b c", "d e f"]
 }
 
 test "a group moves with its footer, and with the headings above it" {
   inner = group("H", rows("b"), Level { ..kept, heading: 1, footer: 1 })
-  nested = report([row("a", 1), group("G", [inner], Level { heading: 1 })])
+  nested = stock([row("a", 1), group("G", [inner], headed)])
   expect sketch(paginate(nested, 4)) == ["a", "G: H: b H=1"]
 }
 
 test "a fresh page has less room, once the outer groups' bands are on it" {
   level = Level { heading: 1, running_total: 1 }
-  outer = report([row("a", 2), group("G", rows("b c d"), kept), row("e", 2)], level)
-  expect sketch(paginate(outer, 5))[0] == "report: a b report>1"
-  expect sketch(paginate(outer, 6))[0] == "report: a report>0"
+  outer = stock([row("a", 2, 0), group("G", rows("b c d"), kept), row("e", 2)], level)
+  expect sketch(paginate(outer, 5))[0] == "Stock: a b Stock>1"
+  expect sketch(paginate(outer, 6))[0] == "Stock: a Stock>0"
 }
 
 test "the groups inside one that can't be whole are still kept whole" {
-  large = report([group("G", rows("a b"), kept), group("H", rows("c d"), kept)], kept)
+  large = stock([group("G", rows("a b"), kept), group("H", rows("c d"), kept)], kept)
   expect sketch(paginate(large, 3)) == ["a b", "c d"]
 }
 
 test "an empty group above a kept one doesn't get it split" {
   // If E's heading were printed, it would have to move with K, and a break above it needs P's mark.
-  empty = group("E", [], Level { heading: 1 })
+  empty = group("E", [], headed)
   before = group("P", [row("a", 2), empty], Level { continuation_mark: 9 })
-  expect sketch(paginate(report([before, group("K", rows("b c"), kept)]), 4)) == ["a b c"]
+  expect sketch(paginate(stock([before, group("K", rows("b c"), kept)]), 4)) == ["a b c"]
 }
 
 test "nor does it make an earlier page end early" {
   level = Level { heading: 1, repeated_heading: 3, continuation_mark: 3 }
   before = group("P", [row("a", 1), row("b", 3), group("E", [], Level { heading: 0 })], level)
   after = group("K", [row("c", 1), row("d", 4)], kept)
-  expect sketch(paginate(report([row("z", 3), before, after]), 8)) == ["z P: a b", "c d"]
+  expect sketch(paginate(stock([row("z", 3), before, after]), 8)) == ["z P: a b", "c d"]
 }
 
 test "nor does it get the outer of two kept groups split" {
   before =
     group("P", [row("a", 1), group("E", [], Level { heading: 0 })], Level { continuation_mark: 9 })
   outer = group("K", [row("b", 1), group("L", rows("c d"), kept)], kept)
-  expect sketch(paginate(report([before, outer]), 3)) == ["a", "b c d"]
+  expect sketch(paginate(stock([before, outer]), 3)) == ["a", "b c d"]
 }
 
 test "an empty group between two kept ones leaves both whole" {
   inner = group("K", rows("a b"), kept)
   before = group("P", [inner, group("E", [], Level { heading: 0 })], Level { continuation_mark: 2 })
-  expect sketch(paginate(report([before, group("L", rows("c d"), kept)]), 3)) == ["a b", "c d"]
+  expect sketch(paginate(stock([before, group("L", rows("c d"), kept)]), 3)) == ["a b", "c d"]
 }
 
 // North fits below A, but not between two running totals.
-fn stock(take north: Item, last_rows: Count = 0) -> Group {
+fn tight_stock(take north: Item, last_rows: Count = 0) -> Group {
   level = Level { running_total: 2, footer: 1, last_rows }
-  Group { name: "Stock", level, items: [row("A", 1, 1), north, row("F", 2, 1)] }
+  Group { name: "Stock", level, items: [row("A", 1), north, row("F", 2)] }
 }
 
 test "no request splits a group that only fits where it stands" {
   whole: List<Text> = ["A B C D E Stock>5", "5>Stock F Stock=6"]
-  expect sketch(paginate(stock(group("North", rows("B C D E"), kept), each(0, 2)), 7)) == whole
+  expect sketch(paginate(tight_stock(group("North", rows("B C D E"), kept), each(0, 2)), 7))
+    == whole
 
-  tied = rows("B C D") + [tied_row("E", 1, 1)]
-  expect sketch(paginate(stock(group("North", tied, kept)), 7)) == whole
+  tied = rows("B C D") + [tied_row("E", 1)]
+  expect sketch(paginate(tight_stock(group("North", tied, kept)), 7)) == whole
 }
 
 test "a request may split a group that didn't ask to be kept whole" {
-  expect sketch(paginate(stock(group("North", rows("B C D E")), 2), 7))
+  expect sketch(paginate(tight_stock(group("North", rows("B C D E")), 2), 7))
     == ["A B C D Stock>4", "4>Stock E F Stock=6"]
 }
 
 fn depot(north_rows: Str) -> Group {
-  items: List<Item> = [row("A", 1, 1), group("North", rows(north_rows), kept), row("G", 3, 1)]
-  report([row("X", 2, 1), group("Depot", items, Level { running_total: 2 })])
+  items: List<Item> = [row("A", 1), group("North", rows(north_rows), kept), row("G", 3)]
+  stock([row("X", 2), group("Depot", items, Level { running_total: 2 })])
 }
 
 test "an earlier page ends early if that's the only way to keep a group whole" {

@@ -1,17 +1,14 @@
 import pagination { Group, Height, Item, Level, TooTall, paginate }
-import ./helpers { group, row, rows, sketch, tied_row }
-
-const fresh = Level { new_page: true }
-const headed = Level { ..fresh, heading: 1 }
-
-fn stock(take items: List<Item>, level: Level = Level {}) -> Group {
-  Group { name: "Stock", level, items }
+import ./helpers {
+  carrying, fresh, group, headed, kept, row, rows, sketch, stock, tied_row, totaled,
 }
+
+const fresh_headed = Level { ..fresh, heading: 1 }
 
 fn warehouses(new_page: Bool) -> Group {
   level = Level { heading: 1, footer: 1, new_page }
   items: List<Item> = [group("North", rows("A B"), level), group("South", rows("C"), level)]
-  stock(items, Level { footer: 1 })
+  stock(items, totaled)
 }
 
 test "each group starts on a new page, but only if its level says so" {
@@ -22,7 +19,8 @@ test "each group starts on a new page, but only if its level says so" {
 
 test "the break gets its headings, totals and marks, and there's none below the group" {
   level = Level { heading: 1, running_total: 1, continuation_mark: 1, footer: 1 }
-  pages = paginate(stock(rows("A") + [group("South", rows("B C"), headed)] + rows("D"), level), 10)
+  pages =
+    paginate(stock(rows("A") + [group("South", rows("B C"), fresh_headed)] + rows("D"), level), 10)
   expect sketch(pages) == ["Stock: A Stock>1 Stock...", "(Stock): 1>Stock South: B C D Stock=4"]
   expect pages[0].bands[2].top == 2 and pages[1].bands[6].top == 6
   expect (pages[1].bands[0].page_in_group, pages[1].bands[0].pages_in_group) == (2, 2)
@@ -30,14 +28,14 @@ test "the break gets its headings, totals and marks, and there's none below the 
 }
 
 test "no page is blank, and groups that start together share a break" {
-  south = group("South", [group("Yard", rows("C D E"), headed)], fresh)
-  expect sketch(paginate(stock([group("North", rows("A B"), headed), south], fresh), 3))
+  south = group("South", [group("Yard", rows("C D E"), fresh_headed)], fresh)
+  expect sketch(paginate(stock([group("North", rows("A B"), fresh_headed), south], fresh), 3))
     == ["North: A B", "Yard: C D", "(Yard): E"]
 }
 
 test "no request undoes the break" {
   level = Level { footer: 1, keep_together: true, last_rows: 3 }
-  items: List<Item> = [row("A", 1, 1), tied_row("B", 1, 1), group("South", rows("C"), fresh)]
+  items: List<Item> = [row("A", 1), tied_row("B", 1), group("South", rows("C"), fresh)]
   expect sketch(paginate(stock(items, level), 10)) == ["A B", "C Stock=3"]
 }
 
@@ -48,13 +46,13 @@ test "requests are still granted above it" {
 }
 
 test "room is made for the total that it carries forward" {
-  report = stock(rows("A B C D") + [group("South", rows("E"), fresh)], Level { running_total: 1 })
+  report = stock(rows("A B C D") + [group("South", rows("E"), fresh)], carrying)
   expect sketch(paginate(report, 4)) == ["A B C Stock>3", "3>Stock D Stock>4", "4>Stock E"]
 }
 
 fn tall_first(height: Size, new_page: Bool) -> Group {
   south = group("South", rows("B"), Level { new_page })
-  stock([row("A", height, 1), south], Level { running_total: 2 })
+  stock([row("A", height), south], Level { running_total: 2 })
 }
 
 test "a report is too tall if it only fits without the break" {
@@ -108,26 +106,25 @@ test "nor does it count when the bands at the break add up to more than an Int" 
 }
 
 test "headings directly above the group go with it" {
-  titled = Level { heading: 1 }
-  north = group("North", rows("A"), headed)
-  expect sketch(paginate(stock([north], titled), 10)) == ["Stock: North: A"]
+  north = group("North", rows("A"), fresh_headed)
+  expect sketch(paginate(stock([north], headed), 10)) == ["Stock: North: A"]
 
-  region = group("Region", [group("South", rows("B"), headed)], titled)
-  expect sketch(paginate(stock([north, region], titled), 10))
+  region = group("Region", [group("South", rows("B"), fresh_headed)], headed)
+  expect sketch(paginate(stock([north, region], headed), 10))
     == ["Stock: North: A", "(Stock): Region: South: B"]
 }
 
 test "an empty group makes no break, but one with just a footer does" {
-  expect sketch(paginate(stock(rows("A") + [group("South", [], headed)] + rows("B")), 10))
+  expect sketch(paginate(stock(rows("A") + [group("South", [], fresh_headed)] + rows("B")), 10))
     == ["A B"]
 
-  totaled = group("South", [], Level { ..fresh, footer: 0 })
-  expect sketch(paginate(stock(rows("A") + [totaled] + rows("B")), 10)) == ["A", "South=0 B"]
+  south = group("South", [], Level { ..fresh, footer: 0 })
+  expect sketch(paginate(stock(rows("A") + [south] + rows("B")), 10)) == ["A", "South=0 B"]
 }
 
 test "a group with the break inside it can't be whole, and is split where it stands" {
   items = rows("B C") + [group("South", rows("D"), fresh)]
-  region = group("Region", items, Level { keep_together: true })
+  region = group("Region", items, kept)
   expect sketch(paginate(stock([row("A", 3), region]), 4)) == ["A B", "C", "D"]
 }
 
@@ -139,14 +136,13 @@ test "a group that only starts with the break can still be kept whole" {
 }
 
 fn aisles(heading: Height?) -> Item {
-  aisle = Level { heading: 1 }
-  items: List<Item> = [group("Aisle 1", rows("A B"), aisle), group("Aisle 2", rows("C D"), aisle)]
+  items: List<Item> = [group("Aisle 1", rows("A B"), headed), group("Aisle 2", rows("C D"), headed)]
   group("North", items, Level { ..fresh, heading })
 }
 
 test "a last group with just a footer takes the grand total to a page of its own" {
   summary = group("Summary", [], Level { ..fresh, footer: 0 })
-  report = stock([aisles(0), summary], Level { footer: 1 })
+  report = stock([aisles(0), summary], totaled)
   expect sketch(paginate(report, 3))
     == ["North: Aisle 1: A B", "(North): Aisle 2: C D", "Summary=0 Stock=4"]
   expect sketch(paginate(report, 10)) == ["North: Aisle 1: A B Aisle 2: C D", "Summary=0 Stock=4"]

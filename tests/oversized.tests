@@ -1,20 +1,18 @@
-import pagination { Group, Height, Item, Level, TooTall, paginate }
-import ./helpers { row, rows }
-
-fn stock(take items: List<Item>, level: Level) -> Group { Group { name: "Stock", level, items } }
-
-const carrying = Level { running_total: 3 }
+import pagination { Group, Height, Level, TooTall, paginate }
+import ./helpers { row, rows, stock }
 
 test "a row that's taller than the page is named before an earlier one that can't be placed" {
-  expect paginate(stock([row("Saw", 8), row("Ladder", 11)], carrying), 10) fails :row_too_tall(
-    TooTall { name: "Ladder", index: 1, height: 11, needed: 14 }
-  )
+  expect paginate(
+    stock([row("Saw", 8), row("Ladder", 11)], Level { running_total: 3 }),
+    10,
+  ) fails :row_too_tall(TooTall { name: "Ladder", index: 1, height: 11, needed: 14 })
 }
 
 test "a row that's just as tall as the page isn't" {
-  expect paginate(stock([row("Saw", 8), row("Ladder", 10)], carrying), 10) fails :row_too_tall(
-    TooTall { name: "Saw", index: 0, height: 8, needed: 11 }
-  )
+  expect paginate(
+    stock([row("Saw", 8), row("Ladder", 10)], Level { running_total: 3 }),
+    10,
+  ) fails :row_too_tall(TooTall { name: "Saw", index: 0, height: 8, needed: 11 })
 }
 
 test "the first such row is named, with the bands that would share its page" {
@@ -29,7 +27,7 @@ test "the first such row is named, with the bands that would share its page" {
 }
 
 test "a footer that's taller than the page is named first too" {
-  report = stock([row("Saw", 8), row("Vise", 1)], Level { ..carrying, footer: 11 })
+  report = stock([row("Saw", 8), row("Vise", 1)], Level { running_total: 3, footer: 11 })
   expect paginate(report, 10) fails :footer_too_tall(TooTall {
     name: "Stock",
     index: 0,
@@ -64,14 +62,14 @@ test "nor for a tall mark, which only takes room once the page breaks" {
 }
 
 test "a footer's height is told apart in the same way" {
-  report = stock([row("Saw", 8), row("Vise", 1)], Level { ..carrying, footer: 11 })
+  report = stock([row("Saw", 8), row("Vise", 1)], Level { running_total: 3, footer: 11 })
   expect refusal(report, 10)
     == `the footer of "Stock" needs a page 14 tall: `
       + "11 for itself, and 3 for the bands that must share its page"
 }
 
 test "a row that would have its page to itself gets just one figure" {
-  report = stock([row("Ladder", 11)], Level {})
+  report = stock([row("Ladder", 11)])
   expect paginate(report, 10) fails :row_too_tall(TooTall {
     name: "Ladder",
     index: 0,

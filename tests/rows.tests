@@ -1,8 +1,8 @@
 import pagination { TooTall, paginate }
-import ./helpers { group, report, row, sketch }
+import ./helpers { group, row, sketch, stock }
 
 test "rows fill each page in order, right to its edge" {
-  rows = report([row("a", 4), row("b", 6), row("c", 5), row("d", 6), row("e", 0)])
+  rows = stock([row("a", 4), row("b", 6), row("c", 5), row("d", 6), row("e", 0)])
   pages = paginate(rows, 10)
   expect sketch(pages) == ["a b", "c", "d e"]
   expect pages.map(page => page.number) == [1, 2, 3]
@@ -10,18 +10,18 @@ test "rows fill each page in order, right to its edge" {
 }
 
 test "rows are counted through nested groups" {
-  nested = report([row("a", 1, 5), group("G", [group("H", [row("b", 1, -7)])]), row("c", 1)])
+  nested = stock([row("a", 1, 5), group("G", [group("H", [row("b", 1, -7)])]), row("c", 1, 0)])
   pages = paginate(nested, 9)
   expect pages[0].bands.map(band => (band.index, band.depth, band.amount))
     == [(0, 0, 5), (1, 2, -7), (2, 0, 0)]
 }
 
 test "a report with nothing to print has no pages" {
-  expect paginate(report([group("G", [])]), 10).is_empty()
+  expect paginate(stock([group("G", [])]), 10).is_empty()
 }
 
 test "the first row that's too tall is reported by name" {
-  rows = report([row("a", 10), group("G", [row("ladder", 11)]), row("mast", 50)])
+  rows = stock([row("a", 10), group("G", [row("ladder", 11)]), row("mast", 50)])
   expect paginate(rows, 10) fails :row_too_tall(TooTall {
     name: "ladder",
     index: 1,
@@ -32,5 +32,5 @@ test "the first row that's too tall is reported by name" {
 
 test "the largest heights don't overflow" {
   most = Int.max_value()
-  expect sketch(paginate(report([row("a", most), row("b", most)]), most)) == ["a", "b"]
+  expect sketch(paginate(stock([row("a", most), row("b", most)]), most)) == ["a", "b"]
 }

@@ -1,54 +1,51 @@
 import pagination { Level, TooTall, paginate }
-import ./helpers { group, report, row, sketch }
-
-const carrying = Level { running_total: 1 }
+import ./helpers { carrying, group, row, sketch, stock }
 
 test "each open group's total is carried forward, and brought forward on the next page" {
   inner = group("G", [row("b", 2, 10), row("c", 2, 20), row("d", 2, -5)], carrying)
-  nested = report([row("a", 1, 100), inner, row("e", 4, 1)], Level { ..carrying, footer: 1 })
+  nested = stock([row("a", 1, 100), inner, row("e", 4, 1)], Level { ..carrying, footer: 1 })
   expect sketch(paginate(nested, 6)) == [
-    "a b G>10 report>110",
-    "110>report 10>G c G>30 report>130",
-    "130>report 30>G d report>125",
-    "125>report e report=126",
+    "a b G>10 Stock>110",
+    "110>Stock 10>G c G>30 Stock>130",
+    "130>Stock 30>G d Stock>125",
+    "125>Stock e Stock=126",
   ]
 }
 
 test "each group's bands come in order, and are stacked without gaps" {
   level = Level { heading: 1, footer: 2, running_total: 3, continuation_mark: 4 }
   inner = group("G", [row("a", 9, 1), row("b", 12, 2)], level)
-  pages = paginate(report([inner], level), 25)
+  pages = paginate(stock([inner], level), 25)
   expect sketch(pages)
-    == ["report: G: a G>1 G... report>1 report...", "(report): 1>report (G): 1>G b G=3 report=3"]
+    == ["Stock: G: a G>1 G... Stock>1 Stock...", "(Stock): 1>Stock (G): 1>G b G=3 Stock=3"]
   expect pages[0].bands.map(band => band.top) == [0, 1, 2, 11, 14, 18, 21]
   expect pages[1].bands.map(band => band.top) == [0, 1, 4, 5, 8, 20, 22]
 }
 
 test "no room is kept for a total that won't be carried" {
   // There's no room to break after the second row, but all three fit if the page doesn't break.
-  rows = report([row("a", 4), row("b", 5), row("c", 1)], Level { running_total: 3 })
+  rows = stock([row("a", 4), row("b", 5), row("c", 1)], Level { running_total: 3 })
   expect sketch(paginate(rows, 10)) == ["a b c"]
 }
 
 test "a group that ends at the foot of a page carries nothing forward" {
   level = Level { heading: 1, running_total: 1, continuation_mark: 1 }
-  two = report([group("G", [row("a", 4, 1)], level), group("H", [row("b", 4, 2)], level)])
+  two = stock([group("G", [row("a", 4, 1)], level), group("H", [row("b", 4, 2)], level)])
   expect sketch(paginate(two, 5)) == ["G: a", "H: b"]
 }
 
 test "a band with no height is still returned, for drawing in the margin" {
-  rows = report([row("a", 5, 1), row("b", 5, 2)], Level { running_total: 0, continuation_mark: 0 })
-  expect sketch(paginate(rows, 5)) == ["a report>1 report...", "1>report b"]
+  rows = stock([row("a", 5, 1), row("b", 5, 2)], Level { running_total: 0, continuation_mark: 0 })
+  expect sketch(paginate(rows, 5)) == ["a Stock>1 Stock...", "1>Stock b"]
 }
 
 test "a row is too tall if it leaves no room for the running totals" {
-  expect paginate(
-    report([row("a", 5), row("b", 9), row("c", 5)], carrying),
-    10,
-  ) fails :row_too_tall(TooTall { name: "b", index: 1, height: 9, needed: 11 })
+  expect paginate(stock([row("a", 5), row("b", 9), row("c", 5)], carrying), 10) fails :row_too_tall(
+    TooTall { name: "b", index: 1, height: 9, needed: 11 }
+  )
 }
 
 test "a row that only fits as its group's last is placed" {
-  expect sketch(paginate(report([row("a", 5, 2), row("b", 9)], carrying), 10))
-    == ["a report>2", "2>report b"]
+  expect sketch(paginate(stock([row("a", 5, 2), row("b", 9)], carrying), 10))
+    == ["a Stock>2", "2>Stock b"]
 }
