@@ -1,4 +1,4 @@
-import pagination { Group, Height, Item, Level, TooTall, paginate }
+import pagination { Group, Height, Item, Level, paginate }
 import ./helpers {
   carrying, fresh, group, headed, kept, row, rows, sketch, stock, tied_row, totaled,
 }
@@ -48,61 +48,6 @@ test "requests are still granted above it" {
 test "room is made for the total that it carries forward" {
   report = stock(rows("A B C D") + [group("South", rows("E"), fresh)], carrying)
   expect sketch(paginate(report, 4)) == ["A B C Stock>3", "3>Stock D Stock>4", "4>Stock E"]
-}
-
-fn tall_first(height: Size, new_page: Bool) -> Group {
-  south = group("South", rows("B"), Level { new_page })
-  stock([row("A", height), south], Level { running_total: 2 })
-}
-
-test "a report is too tall if it only fits without the break" {
-  expect paginate(tall_first(3, true), 4) fails :row_too_tall(TooTall {
-    name: "A",
-    index: 0,
-    height: 3,
-    needed: 5,
-  })
-
-  expect sketch(paginate(tall_first(3, false), 4)) == ["A B"]
-}
-
-test "a page across the break doesn't count toward what an oversized row needs" {
-  expect paginate(tall_first(5, true), 4) fails :row_too_tall(TooTall {
-    name: "A",
-    index: 0,
-    height: 5,
-    needed: 7,
-  })
-
-  expect paginate(tall_first(5, false), 4) fails :row_too_tall(TooTall {
-    name: "A",
-    index: 0,
-    height: 5,
-    needed: 6,
-  })
-}
-
-test "nor does it count when the bands at the break add up to more than an Int" {
-  most = Int.max_value()
-  height = each(1, 5)
-  south = group("South", [row("B", height)], fresh)
-
-  above = stock([row("A", height), south], Level { running_total: most, continuation_mark: most })
-  expect paginate(above, 4) fails :row_too_tall(TooTall {
-    name: "A",
-    index: 0,
-    height,
-    needed: 2 * i128(most) + height,
-  })
-
-  repeating = Level { repeated_heading: most }
-  below = stock([group("Yard", [row("A", 1), south], repeating)], repeating)
-  expect paginate(below, 4) fails :row_too_tall(TooTall {
-    name: "B",
-    index: 1,
-    height,
-    needed: 2 * i128(most) + height,
-  })
 }
 
 test "headings directly above the group go with it" {

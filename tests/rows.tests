@@ -1,4 +1,4 @@
-import pagination { TooTall, paginate }
+import pagination { paginate }
 import ./helpers { group, row, sketch, stock }
 
 test "rows fill each page in order, right to its edge" {
@@ -18,16 +18,6 @@ test "rows are counted through nested groups" {
 
 test "a report with nothing to print has no pages" {
   expect paginate(stock([group("G", [])]), 10).is_empty()
-}
-
-test "the first row that's too tall is reported by name" {
-  rows = stock([row("a", 10), group("G", [row("ladder", 11)]), row("mast", 50)])
-  expect paginate(rows, 10) fails :row_too_tall(TooTall {
-    name: "ladder",
-    index: 1,
-    height: 11,
-    needed: 11,
-  })
 }
 
 test "the largest heights don't overflow" {

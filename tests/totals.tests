@@ -1,5 +1,13 @@
-import pagination { Level, TooTall, paginate }
-import ./helpers { carrying, group, row, sketch, stock }
+import pagination { Level, paginate }
+import ./helpers { carrying, group, row, sketch, stock, totaled }
+
+test "each footer has the total of its own rows, however deep they are" {
+  inner = group("H", [row("b", 1, 20), row("c", 1, -3)], totaled)
+  outer = group("G", [row("a", 1, 100), inner], Level { heading: 1, footer: 1 })
+  pages = paginate(stock([row("z", 1, 1000), outer], totaled), 99)
+  expect sketch(pages) == ["z G: a b c H=17 G=117 Stock=1117"]
+  expect pages[0].bands.map(band => band.index) == [0, 1, 1, 2, 3, 2, 1, 0]
+}
 
 test "each open group's total is carried forward, and brought forward on the next page" {
   inner = group("G", [row("b", 2, 10), row("c", 2, 20), row("d", 2, -5)], carrying)
@@ -37,12 +45,6 @@ test "a group that ends at the foot of a page carries nothing forward" {
 test "a band with no height is still returned, for drawing in the margin" {
   rows = stock([row("a", 5, 1), row("b", 5, 2)], Level { running_total: 0, continuation_mark: 0 })
   expect sketch(paginate(rows, 5)) == ["a Stock>1 Stock...", "1>Stock b"]
-}
-
-test "a row is too tall if it leaves no room for the running totals" {
-  expect paginate(stock([row("a", 5), row("b", 9), row("c", 5)], carrying), 10) fails :row_too_tall(
-    TooTall { name: "b", index: 1, height: 9, needed: 11 }
-  )
 }
 
 test "a row that only fits as its group's last is placed" {

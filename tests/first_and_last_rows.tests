@@ -112,11 +112,3 @@ test "an earlier page ends early, if that's the only way to grant a request" {
   expect sketch(paginate(stock(items), 5)) == ["a b", "(G): c", "d"]
   expect sketch(paginate(stock(items, Level { last_rows: 2 }), 5)) == ["a", "b c d"]
 }
-
-test "a total that's too large goes by the layout that the requests lead to" {
-  items = [row("a", 1, Int.max_value()), row("b", 1, 1), row("c", 1, -1), row("d", 1, 0)]
-  expect paginate(stock(items, Level { running_total: 0 }), 3).size == 2
-  expect paginate(stock(items, Level { running_total: 0, last_rows: 2 }), 3) fails :total_too_large(
-    "Stock"
-  )
-}

@@ -31,7 +31,7 @@ test "a kept group stays whole, though the row above it can't then be with it" {
   expect sketch(paginate(stock([row("a", 1), tied_row("b", 1), whole]), 3)) == ["a b", "c d e"]
 }
 
-test "it also stays whole though its last row can't then be with the next" {
+test "a kept group stays whole, though its last row can't then be with the next" {
   whole = group("K", [row("b", 1), row("c", 1), tied_row("d", 1)], kept)
   expect sketch(paginate(stock([row("a", 1), whole, row("e", 1)]), 3)) == ["a", "b c d", "e"]
 }
