@@ -1,5 +1,5 @@
 import pagination { Level, Page, paginate }
-import ./helpers { group, headed, row, sketch, stock }
+import ./helpers { group, headed, kept, row, rows, sketch, stock }
 
 // The top and the index of each band.
 fn places(page: Page) -> List<(Int, Int)> {
@@ -40,4 +40,34 @@ test "an empty group doesn't make the group around it run onto another page" {
   expect sketch(pages) == ["Tools: Saw Vise", "Paint: Gloss"]
   expect pages.map(page => places(page)) == [[(0, 1), (1, 0), (3, 1)], [(0, 3), (1, 2)]]
   expect pages[0].bands.all(band => (band.page_in_group, band.pages_in_group) == (1, 1))
+}
+
+// In the tests below, P ends in the empty group E, and has a tall mark. If E left any trace, P
+// would run past its last row and need room for that mark, which would move the kept group that
+// follows.
+
+test "an empty group's heading takes no room from a kept group that just fits" {
+  empty = group("E", [], headed)
+  before = group("P", [row("a", 2), empty], Level { continuation_mark: 9 })
+  expect sketch(paginate(stock([before, group("K", rows("b c"), kept)]), 4)) == ["a b c"]
+}
+
+test "a group that ends in an empty one can fill its page, with no mark or repeated heading" {
+  level = Level { heading: 1, repeated_heading: 3, continuation_mark: 3 }
+  before = group("P", [row("a", 1), row("b", 3), group("E", [], Level { heading: 0 })], level)
+  after = group("K", [row("c", 1), row("d", 4)], kept)
+  expect sketch(paginate(stock([row("z", 3), before, after]), 8)) == ["z P: a b", "c d"]
+}
+
+test "a page can break below an empty group, so that nested kept groups move whole" {
+  before =
+    group("P", [row("a", 1), group("E", [], Level { heading: 0 })], Level { continuation_mark: 9 })
+  outer = group("K", [row("b", 1), group("L", rows("c d"), kept)], kept)
+  expect sketch(paginate(stock([before, outer]), 3)) == ["a", "b c d"]
+}
+
+test "a page can break at an empty group between two kept ones, so that both are whole" {
+  inner = group("K", rows("a b"), kept)
+  before = group("P", [inner, group("E", [], Level { heading: 0 })], Level { continuation_mark: 2 })
+  expect sketch(paginate(stock([before, group("L", rows("c d"), kept)]), 3)) == ["a b", "c d"]
 }

@@ -35,33 +35,6 @@ test "the groups inside one that can't be whole are still kept whole" {
   expect sketch(paginate(large, 3)) == ["a b", "c d"]
 }
 
-test "an empty group above a kept one doesn't get it split" {
-  // If E's heading were printed, it would have to move with K, and a break above it needs P's mark.
-  empty = group("E", [], headed)
-  before = group("P", [row("a", 2), empty], Level { continuation_mark: 9 })
-  expect sketch(paginate(stock([before, group("K", rows("b c"), kept)]), 4)) == ["a b c"]
-}
-
-test "nor does it make an earlier page end early" {
-  level = Level { heading: 1, repeated_heading: 3, continuation_mark: 3 }
-  before = group("P", [row("a", 1), row("b", 3), group("E", [], Level { heading: 0 })], level)
-  after = group("K", [row("c", 1), row("d", 4)], kept)
-  expect sketch(paginate(stock([row("z", 3), before, after]), 8)) == ["z P: a b", "c d"]
-}
-
-test "nor does it get the outer of two kept groups split" {
-  before =
-    group("P", [row("a", 1), group("E", [], Level { heading: 0 })], Level { continuation_mark: 9 })
-  outer = group("K", [row("b", 1), group("L", rows("c d"), kept)], kept)
-  expect sketch(paginate(stock([before, outer]), 3)) == ["a", "b c d"]
-}
-
-test "an empty group between two kept ones leaves both whole" {
-  inner = group("K", rows("a b"), kept)
-  before = group("P", [inner, group("E", [], Level { heading: 0 })], Level { continuation_mark: 2 })
-  expect sketch(paginate(stock([before, group("L", rows("c d"), kept)]), 3)) == ["a b", "c d"]
-}
-
 // North fits below A, but not between two running totals.
 fn tight_stock(take north: Item, last_rows: Count = 0) -> Group {
   level = Level { running_total: 2, footer: 1, last_rows }

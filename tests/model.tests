@@ -292,7 +292,10 @@ pub fn plain_paginate(report: Group, page_height: Int) -> Outcome {
   model.numbered(pages)
 }
 
-// Whether a group fits at the top of a page, along with the headings just above it.
+// Whether a group fits at the top of a page, along with the headings just above it. This isn't the
+// rule for `keep_together`, and `plain_paginate` doesn't use it. But a reader would be sure that
+// such a group shouldn't be split, so the random tests check that too. It needs no search of the
+// layouts, and so can catch a mistake that the package and this model share.
 fn Model.fits_fresh_page(self, group: Size) -> Bool {
   var start = @pieces.find_where(piece => piece.path.has(group)) else return true
   last = @pieces.find_last_where(piece => piece.path.has(group)) else return true
