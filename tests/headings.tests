@@ -15,6 +15,11 @@ test "a heading with no rows stays with its footer, or else is left out" {
   expect sketch(paginate(without, 3)) == ["a b"]
 }
 
+test "a row of height 0 is enough to have below a heading" {
+  east = group("East", [row("Z", 0), row("B", 1)], headed)
+  expect sketch(paginate(stock([row("A", 2), east]), 3)) == ["A East: Z", "(East): B"]
+}
+
 test "the headings of open groups are repeated, outermost first, and take room" {
   inner = group("H", [row("a", 1), row("b", 1), row("c", 1)], headed)
   nested = stock([group("G", [inner, row("d", 1), row("e", 1), row("f", 1)], headed), row("g", 4)])

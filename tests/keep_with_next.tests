@@ -1,5 +1,5 @@
-import pagination { paginate }
-import ./helpers { group, headed, kept, row, sketch, stock, tied_row, totaled }
+import pagination { Level, paginate }
+import ./helpers { group, headed, kept, row, rows, sketch, stock, tied_row, totaled }
 
 test "a row moves to be with the next, whether that's a row, a heading or a footer" {
   expect sketch(paginate(stock([row("a", 1), tied_row("b", 1), row("c", 1)]), 2)) == ["a", "b c"]
@@ -34,4 +34,10 @@ test "a kept group stays whole, though the row above it can't then be with it" {
 test "a kept group stays whole, though its last row can't then be with the next" {
   whole = group("K", [row("b", 1), row("c", 1), tied_row("d", 1)], kept)
   expect sketch(paginate(stock([row("a", 1), whole, row("e", 1)]), 3)) == ["a", "b c d", "e"]
+}
+
+test "a chain that fills its page leaves the footer alone, despite its last rows" {
+  items = ["A", "B", "C", "D"].map(name => tied_row(name, 1)) + rows("E")
+  expect sketch(paginate(stock(items, Level { footer: 1, last_rows: 2 }), 5))
+    == ["A B C D E", "Stock=5"]
 }

@@ -80,6 +80,18 @@ test "a group that only starts with the break can still be kept whole" {
   expect sketch(paginate(report, 4)) == ["A", "Region: B C", "D E"]
 }
 
+test "a group's page can show the report's totals, and a later group that has no break" {
+  report = stock(
+    [
+      group("North", [row("A", 1, 700)], fresh),
+      group("South", [row("B", 1, 5)], fresh),
+      group("Office", [row("C", 1, 40)]),
+    ],
+    Level { running_total: 1, footer: 1 },
+  )
+  expect sketch(paginate(report, 10)) == ["A Stock>700", "700>Stock B C Stock=745"]
+}
+
 fn aisles(heading: Height?) -> Item {
   items: List<Item> = [group("Aisle 1", rows("A B"), headed), group("Aisle 2", rows("C D"), headed)]
   group("North", items, Level { ..fresh, heading })

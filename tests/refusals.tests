@@ -1,4 +1,4 @@
-import pagination { Group, Height, Level, TooTall, paginate }
+import pagination { Group, Height, Item, Level, TooTall, paginate }
 import ./helpers { carrying, fresh, group, headed, row, rows, sketch, stock, totaled }
 
 fn refusal(report: Group, page_height: Height) -> Text? {
@@ -16,6 +16,18 @@ test "the first row that's too tall is reported by name" {
     height: 11,
     needed: 11,
   })
+}
+
+test "a row of height 1 is too tall for a page of height 0" {
+  report = stock([row("A", 0), row("B", 1)], Level { heading: 0, footer: 0 })
+  expect paginate(report, 0) fails :row_too_tall(TooTall {
+    name: "B",
+    index: 1,
+    height: 1,
+    needed: 1,
+  })
+
+  expect refusal(report, 0) == `row "B" needs a page 1 tall`
 }
 
 test "a footer that's too tall is reported by its group's name" {
@@ -169,6 +181,18 @@ test "a total can reach either end of Int, whatever the rows outside its group a
   expect paginate(below, 9) fails :total_too_large("G")
 }
 
+test "a total is too large even if only a repeated heading would hold it" {
+  report = stock([row("A", 1, Int.max_value()), row("B", 1), row("C", 1, -1)], headed)
+  expect refusal(report, 3) == `a total of "Stock" doesn't fit in an Int`
+  expect sketch(paginate(report, 4)) == ["Stock: A B C"]
+}
+
+test "of several totals that are too large, the first is named" {
+  items: List<Item> = [row("A", 1, Int.max_value()), row("B", 1)]
+  report = stock([group("North", items, totaled), group("South", items, totaled)], totaled)
+  expect paginate(report, 10) fails :total_too_large("North")
+}
+
 test "a total that's too large goes by the layout that the requests lead to" {
   items = [row("a", 1, Int.max_value()), row("b", 1, 1), row("c", 1, -1), row("d", 1, 0)]
   expect paginate(stock(items, Level { running_total: 0 }), 3).size == 2
@@ -205,6 +229,11 @@ test "a refusal shows the room for a tall mark, which is only needed once the pa
   expect paginate(stock(rows("A B C D E"), marked), 5).size == 1
   expect refusal(stock(rows("A B C D E F"), marked), 5)
     == `row "A" needs a page 6 tall: 1 for itself, and 5 for the bands that must share its page`
+}
+
+test "a refusal counts the next row, if that takes less room than a break would" {
+  expect refusal(stock([row("A", 3), row("B", 2)], Level { running_total: 4 }), 4)
+    == `row "A" needs a page 5 tall: 3 for itself, and 2 for the bands that must share its page`
 }
 
 test "a refusal tells a footer's own height from that of the bands around it" {

@@ -1,5 +1,5 @@
-import pagination { paginate }
-import ./helpers { group, row, sketch, stock }
+import pagination { Level, paginate }
+import ./helpers { group, row, rows, sketch, stock }
 
 test "rows fill each page in order, right to its edge" {
   rows = stock([row("a", 4), row("b", 6), row("c", 5), row("d", 6), row("e", 0)])
@@ -23,4 +23,10 @@ test "a report with nothing to print has no pages" {
 test "the largest heights don't overflow" {
   most = Int.max_value()
   expect sketch(paginate(stock([row("a", most), row("b", most)]), most)) == ["a", "b"]
+}
+
+test "a page of height 0 holds any bands of height 0" {
+  pages = paginate(stock(rows("A B", 0), Level { heading: 0, footer: 0 }), 0)
+  expect sketch(pages) == ["Stock: A B Stock=2"]
+  expect pages[0].bands.all(band => band.top == 0)
 }

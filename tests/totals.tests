@@ -1,5 +1,5 @@
 import pagination { Level, paginate }
-import ./helpers { carrying, group, row, sketch, stock, totaled }
+import ./helpers { carrying, group, row, rows, sketch, stock, totaled }
 
 test "each footer has the total of its own rows, however deep they are" {
   inner = group("H", [row("b", 1, 20), row("c", 1, -3)], totaled)
@@ -50,4 +50,13 @@ test "a band with no height is still returned, for drawing in the margin" {
 test "a row that only fits as its group's last is placed" {
   expect sketch(paginate(stock([row("a", 5, 2), row("b", 9)], carrying), 10))
     == ["a Stock>2", "2>Stock b"]
+}
+
+test "headings and marks hold their group's total so far" {
+  level = Level { heading: 1, continuation_mark: 1 }
+  north = group("North", [row("B", 1, 20)] + rows("C D", 2), level)
+  pages = paginate(stock([row("A", 1, 100), north], level), 6)
+  expect sketch(pages) == ["Stock: A North: B North... Stock...", "(Stock): (North): C D"]
+  expect pages[0].bands.map(band => band.amount) == [0, 100, 0, 20, 20, 120]
+  expect pages[1].bands.map(band => band.amount) == [120, 20, 1, 1]
 }
