@@ -5,8 +5,8 @@ import pagination { Group, Height, Item, Level, paginate }
 import random
 import ./model { kept_groups }
 import ./random_checks {
-  Ending, expect_plain, expect_sensible, has_no_bare_heading, new_page_groups, outcome_of,
-  oversized_in, own_heights, renumbered, short_kept_groups, starts_groups_afresh,
+  Ending, Suspect, expect_plain, expect_sensible, group_names, has_no_bare_heading, height_of,
+  is_in_group, outcome_of, renumbered, starts_groups_afresh, suspects_in,
 }
 import ./random_reports {
   awkward_report, cramped_group, long_report, make_extreme, random_group, with_empty_groups,
@@ -56,13 +56,13 @@ test "if any row or footer is taller than the page, the first of them is named" 
   for _ in 0..3000 {
     report = random_group(edit rng, "r", 0)
     page_height = rng.below(8)
-    first = oversized_in(report, page_height).first() else continue
+    first = suspects_in(report).first_where(suspect => suspect.height > page_height) else continue
     named = match outcome_of(report, page_height) {
       :refused(:row_too_tall(culprit) | :footer_too_tall(culprit)) => some(culprit.name)
       else => none
     }
 
-    expect named == first
+    expect named == first.name
     endings.push(expect_plain(report, page_height))
   }
 
@@ -85,8 +85,8 @@ test "on roomy pages, nothing is too tall, no heading is bare and no short group
     pages = paginate(report, 70)
     expect_sensible(report, 70, pages)
     expect pages.all(page => has_no_bare_heading(page.bands))
-    for name in short_kept_groups(report) {
-      expect pages.count(page => page.bands.any(band => "{band.name}.".starts_with("{name}."))) <= 1
+    for name in group_names(report, group => group.level.keep_together and height_of(group) <= 20) {
+      expect pages.count(page => page.bands.any(band => is_in_group(band, name))) <= 1
     }
 
     if pages.size >= 3 { long_count += 1 }
@@ -219,7 +219,7 @@ test "no page has a row from before a new page's group, and requests still do no
         for pages in [before, after] {
           expect_sensible(forced, page_height, pages)
           expect pages.all(page => has_no_bare_heading(page.bands))
-          expect pages.all(page => starts_groups_afresh(page.bands, new_page_groups(forced)))
+          expect pages.all(page => starts_groups_afresh(page.bands, forced))
           verdicts = kept_groups(forced, page_height, pages)
           expect not verdicts.any(group => group.is_split and group.fits_fresh_page)
         }
@@ -303,7 +303,8 @@ test "a refusal says how much of the height is that of the row or footer that it
 
     message = "{problem}"
     (named, figures) = message.cut_text(" needs a page ")
-    height = Map.of_pairs(own_heights(report)).get(named) else panic("no such row or footer")
+    Suspect { height, .. } = suspects_in(report).first_where(suspect => suspect.in_message == named)
+      else panic("no such row or footer")
     if needed == height {
       expect figures == "{needed} tall"
       alone_count += 1

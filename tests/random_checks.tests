@@ -51,12 +51,14 @@ fn totals(page: Page, kind: Kind) -> List<(Size, Int)> {
   page.bands.filter(band => band.kind == kind).map(band => (band.index, band.amount))
 }
 
-// This goes by names, so it only suits what `random_group` makes.
+// Whether a band belongs to a group, or to one inside it. This goes by how random_reports.tests
+// names things: "r.1.0" is in "r.1", and the last dot keeps "r.10" out of it.
+pub fn is_in_group(band: Band, group: Str) -> Bool { "{band.name}.".starts_with("{group}.") }
+
 pub fn has_no_bare_heading(bands: [Band]) -> Bool {
   for at, band in bands {
-    is_followed = bands[at + 1..].any(
-      below => below.kind is :row | :footer and "{below.name}.".starts_with("{band.name}.")
-    )
+    is_followed =
+      bands[at + 1..].any(below => below.kind is :row | :footer and is_in_group(below, band.name))
     if band.kind is :heading | :repeated_heading and not is_followed { return false }
   }
 
@@ -64,18 +66,15 @@ pub fn has_no_bare_heading(bands: [Band]) -> Bool {
 }
 
 // Whether a page's first row or footer is in every `new_page` group that has a band on the page.
-// This goes by names too.
-pub fn starts_groups_afresh(bands: [Band], groups: [Text]) -> Bool {
+pub fn starts_groups_afresh(bands: [Band], report: Group) -> Bool {
   first = bands.first_where(band => band.kind is :row | :footer) else return false
-  groups.all(name => {
-    "{first.name}.".starts_with("{name}.")
-      or not bands.any(band => "{band.name}.".starts_with("{name}."))
-  })
+  group_names(report, group => group.level.new_page)
+    .all(name => is_in_group(first, name) or not bands.any(band => is_in_group(band, name)))
 }
 
 // Gives each group the index that its name has in another report.
 pub fn renumbered(take outcome: Outcome, report: Group) -> Outcome {
-  names = group_names(report)
+  names = group_names(report, _ => true)
   match edit outcome {
     :pages(pages) => {
       for edit page in pages {
@@ -95,25 +94,18 @@ pub fn renumbered(take outcome: Outcome, report: Group) -> Outcome {
   outcome
 }
 
-fn group_names(group: Group) -> List<Text> {
-  [group.name]
-    + group.items.flat_map(item => if item is :group(inner) { group_names(inner) } else { [] })
+// Returns the names of the groups that are wanted, at any depth, in reading order.
+pub fn group_names(group: Group, is_wanted: fn(Group) -> Bool) -> List<Text> {
+  inner = group.items.flat_map(item => if item is :group(each) {
+    group_names(each, is_wanted)
+  } else {
+    []
+  })
+
+  if is_wanted(group) { [group.name] + inner } else { inner }
 }
 
-pub fn new_page_groups(group: Group) -> List<Text> {
-  inner =
-    group.items.flat_map(item => if item is :group(each) { new_page_groups(each) } else { [] })
-  if group.level.new_page { inner + [group.name] } else { inner }
-}
-
-// Returns the names of the groups that ask to be kept whole, and are at most 20 tall.
-pub fn short_kept_groups(group: Group) -> List<Text> {
-  inner =
-    group.items.flat_map(item => if item is :group(each) { short_kept_groups(each) } else { [] })
-  if group.level.keep_together and height_of(group) <= 20 { inner + [group.name] } else { inner }
-}
-
-fn height_of(group: Group) -> Int {
+pub fn height_of(group: Group) -> Int {
   (group.level.heading else 0) + (group.level.footer else 0) + group.items.sum(item => match item {
     :row(row) => Int(row.height)
     :group(inner) => height_of(inner)
@@ -128,31 +120,24 @@ fn rows_in(group: Group) -> List<Row> {
   })
 }
 
-// The names of the rows, and of the groups of the footers, that are taller than the page.
-pub fn oversized_in(group: Group, page_height: Height) -> List<Text> {
-  inner = group.items.flat_map(item => match item {
-    :row(row) => if row.height > page_height { List.filled(1, row.name) } else { [] }
-    :group(each) => oversized_in(each, page_height)
-  })
+// A row or a footer, which are all that a refusal for being too tall can name.
+pub data Suspect { name: Text, in_message: Text, height: Height }
 
-  if group.level.footer is some(height) and height > page_height {
-    inner + [group.name]
-  } else {
-    inner
-  }
-}
-
-// Each row and footer, as a message would name it, with its height.
-pub fn own_heights(group: Group) -> List<(Text, Height)> {
-  var heights = List<(Text, Height)>()
+// Returns them in reading order.
+pub fn suspects_in(group: Group) -> List<Suspect> {
+  var suspects = List<Suspect>()
   for item in group.items {
     match item {
-      :row(row) => heights.push(("row \"{row.name}\"", row.height))
-      :group(inner) => heights += own_heights(inner)
+      :row(Row { name, height, .. }) =>
+        suspects.push(Suspect { name, in_message: "row \"{name}\"", height })
+      :group(inner) => suspects += suspects_in(inner)
     }
   }
 
-  if group.level.footer is some(height) { heights.push(("the footer of \"{group.name}\"", height)) }
+  if group.level.footer is some(height) {
+    name = group.name
+    suspects.push(Suspect { name, in_message: "the footer of \"{name}\"", height })
+  }
 
-  heights
+  suspects
 }
