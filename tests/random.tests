@@ -5,12 +5,12 @@ import pagination { Group, Height, Item, Level, paginate }
 import random
 import ./model { kept_groups }
 import ./random_checks {
-  Ending, Suspect, expect_plain, expect_sensible, group_names, has_no_bare_heading, height_of,
-  is_in_group, outcome_of, renumbered, starts_groups_afresh, suspects_in,
+  Ending, Suspect, come_out_differently, expect_harmless_requests, expect_plain, expect_sensible,
+  group_names, has_no_bare_heading, height_of, is_in_group, outcome_of, renumbered, suspects_in,
 }
 import ./random_reports {
-  awkward_report, cramped_group, long_report, make_extreme, random_group, with_empty_groups,
-  with_new_pages, with_requests,
+  awkward_report, cramped_group, long_report, make_extreme, random_group, random_trials,
+  with_empty_groups, with_new_pages, with_requests,
 }
 
 test "random reports come out as the plain paginator has them" {
@@ -111,48 +111,22 @@ test "a kept group that fits on a fresh page is never split" {
   expect whole_count >= 1000
 }
 
-// Draws reports with and without requests, and counts those whose pages the requests change.
-fn count_changed(seed: Int, check: fn(Group, Group, Height)) -> Size {
-  var rng = random.new(seed), changed_count = 0
-  for at in 0..3000 {
-    plain = match at % 3 {
-      0 => random_group(edit rng, "r", 0)
-      1 => awkward_report(edit rng)
-      else => long_report(edit rng)
-    }
-
-    asking = with_requests(plain, edit rng, 2 + rng.below(8))
-    page_height = 6 + rng.below(30)
-    check(plain, asking, page_height)
-    if outcome_of(asking, page_height) != outcome_of(plain, page_height) { changed_count += 1 }
-  }
-
-  changed_count
-}
-
 test "requests are granted as the plain paginator grants them" {
   set_time_limit(120s)
-  changed_count =
-    count_changed(7, (_, asking, page_height) => { _ = expect_plain(asking, page_height) })
+  trials = random_trials(7)
+  for trial in trials { _ = expect_plain(trial.asking, trial.page_height) }
 
-  expect changed_count > 150
+  expect trials.count(trial => come_out_differently(trial.plain, trial.asking, trial.page_height))
+    > 150
 }
 
 test "requests change no refusal, and split no kept group" {
   set_time_limit(120s)
-  changed_count = count_changed(8, (plain, asking, page_height) => {
-    match outcome_of(plain, page_height) {
-      :refused(problem) => expect outcome_of(asking, page_height) == :refused(problem)
-      :pages(before) => {
-        pages = paginate(asking, page_height) catch problem { panic("refused: {problem}") }
-        expect_sensible(asking, page_height, pages)
-        expect pages.all(page => has_no_bare_heading(page.bands))
-        expect kept_groups(plain, page_height, pages) == kept_groups(plain, page_height, before)
-      }
-    }
-  })
+  trials = random_trials(8)
+  for trial in trials { expect_harmless_requests(trial) }
 
-  expect changed_count > 150
+  expect trials.count(trial => come_out_differently(trial.plain, trial.asking, trial.page_height))
+    > 150
 }
 
 test "empty groups ask for nothing, and change nothing that's granted" {
@@ -185,49 +159,26 @@ test "requests are granted alike when heights and amounts are near the ends of I
   expect Ending.all.all(wanted => endings.count(ending => ending == wanted) >= 20)
 }
 
-// Draws reports of each shape, with and without new pages. Returns how many of them those change.
-fn count_moved(seed: Int, check: fn(Group, Group, Height)) -> Size {
-  var rng = random.new(seed), moved_count = 0
-  _ = count_changed(seed, (plain, asking, page_height) => {
-    rarity = 1 + rng.below(5)
-    var twin = copy rng  // So that both reports get the same new pages.
-    forced = with_new_pages(plain, edit twin, rarity)
-    check(forced, with_new_pages(asking, edit rng, rarity), page_height)
-    if outcome_of(forced, page_height) != outcome_of(plain, page_height) { moved_count += 1 }
-  })
-
-  moved_count
-}
-
 test "new pages come out as the plain paginator has them, with requests and without" {
   set_time_limit(120s)
-  moved_count = count_moved(11, (forced, asking, page_height) => {
-    _ = expect_plain(forced, page_height)
-    _ = expect_plain(asking, page_height)
-  })
+  var rng = random.new(11), moved_count = 0
+  for trial in random_trials(11) {
+    forced = trial.on_new_pages(edit rng)
+    for report in [forced.plain, forced.asking] { _ = expect_plain(report, trial.page_height) }
+    if come_out_differently(trial.plain, forced.plain, trial.page_height) { moved_count += 1 }
+  }
 
   expect moved_count > 1000
 }
 
 test "no page has a row from before a new page's group, and requests still do no harm" {
   set_time_limit(120s)
-  moved_count = count_moved(12, (forced, asking, page_height) => {
-    match outcome_of(forced, page_height) {
-      :refused(problem) => expect outcome_of(asking, page_height) == :refused(problem)
-      :pages(before) => {
-        after = paginate(asking, page_height) catch problem { panic("refused: {problem}") }
-        for pages in [before, after] {
-          expect_sensible(forced, page_height, pages)
-          expect pages.all(page => has_no_bare_heading(page.bands))
-          expect pages.all(page => starts_groups_afresh(page.bands, forced))
-          verdicts = kept_groups(forced, page_height, pages)
-          expect not verdicts.any(group => group.is_split and group.fits_fresh_page)
-        }
-
-        expect kept_groups(forced, page_height, after) == kept_groups(forced, page_height, before)
-      }
-    }
-  })
+  var rng = random.new(12), moved_count = 0
+  for trial in random_trials(12) {
+    forced = trial.on_new_pages(edit rng)
+    expect_harmless_requests(forced)
+    if come_out_differently(trial.plain, forced.plain, trial.page_height) { moved_count += 1 }
+  }
 
   expect moved_count > 1000
 }

@@ -1,12 +1,17 @@
 // What random.tests checks of a report's pages or its refusal.
 
 import pagination { Band, Group, Height, Kind, Page, Row, paginate }
-import ./model { Outcome, plain_paginate }
+import ./model { Outcome, kept_groups, plain_paginate }
+import ./random_reports { Trial }
 
 pub type Ending = few_pages | many_pages | row_too_tall | footer_too_tall | too_large
 
 pub fn outcome_of(report: Group, page_height: Height) -> Outcome {
   Outcome.pages(paginate(report, page_height)) catch problem { Outcome.refused(problem) }
+}
+
+pub fn come_out_differently(a: Group, b: Group, page_height: Height) -> Bool {
+  outcome_of(a, page_height) != outcome_of(b, page_height)
 }
 
 // Compares every field of the pages or the refusal, and returns how the call ended.
@@ -51,6 +56,27 @@ fn totals(page: Page, kind: Kind) -> List<(Size, Int)> {
   page.bands.filter(band => band.kind == kind).map(band => (band.index, band.amount))
 }
 
+// Expects the same refusal with requests as without, or else sound pages with the same groups
+// whole.
+pub fn expect_harmless_requests(trial: Trial) {
+  Trial { plain, asking, page_height } = trial
+  before = paginate(plain, page_height) catch problem {
+    expect outcome_of(asking, page_height) == :refused(problem)
+    return
+  }
+
+  after = paginate(asking, page_height)
+  for pages in [before, after] {
+    expect_sensible(plain, page_height, pages)
+    expect pages.all(page => has_no_bare_heading(page.bands))
+    expect pages.all(page => starts_groups_afresh(page.bands, plain))
+  }
+
+  verdicts = kept_groups(plain, page_height, before)
+  expect not verdicts.any(group => group.is_split and group.fits_fresh_page)
+  expect kept_groups(plain, page_height, after) == verdicts
+}
+
 // Whether a band belongs to a group, or to one inside it. This goes by how random_reports.tests
 // names things: "r.1.0" is in "r.1", and the last dot keeps "r.10" out of it.
 pub fn is_in_group(band: Band, group: Str) -> Bool { "{band.name}.".starts_with("{group}.") }
@@ -66,7 +92,7 @@ pub fn has_no_bare_heading(bands: [Band]) -> Bool {
 }
 
 // Whether a page's first row or footer is in every `new_page` group that has a band on the page.
-pub fn starts_groups_afresh(bands: [Band], report: Group) -> Bool {
+fn starts_groups_afresh(bands: [Band], report: Group) -> Bool {
   first = bands.first_where(band => band.kind is :row | :footer) else return false
   group_names(report, group => group.level.new_page)
     .all(name => is_in_group(first, name) or not bands.any(band => is_in_group(band, name)))

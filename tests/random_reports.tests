@@ -166,3 +166,27 @@ pub fn with_empty_groups(group: Group, edit rng: Rng) -> Group {
 
   Group { ..group, items }
 }
+
+// One report, without requests and with them, and a page to try both on.
+pub data Trial { plain: Group, asking: Group, page_height: Height }
+
+pub fn random_trials(seed: Int) -> List<Trial> {
+  var rng = random.new(seed)
+  List.filled_by(3000, at => {
+    plain = match at % 3 {
+      0 => random_group(edit rng, "r", 0)
+      1 => awkward_report(edit rng)
+      else => long_report(edit rng)
+    }
+
+    asking = with_requests(plain, edit rng, 2 + rng.below(8))
+    Trial { plain, asking, page_height: 6 + rng.below(30) }
+  })
+}
+
+pub fn Trial.on_new_pages(self, edit rng: Rng) -> Trial {
+  rarity = 1 + rng.below(5)
+  var twin = copy rng  // So that both reports get the same new pages.
+  plain = with_new_pages(@plain, edit twin, rarity)
+  Trial { ..self, plain, asking: with_new_pages(@asking, edit rng, rarity) }
+}
