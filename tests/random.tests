@@ -9,9 +9,11 @@ import ./random_checks {
   group_names, has_no_bare_heading, height_of, is_in_group, outcome_of, renumbered, suspects_in,
 }
 import ./random_reports {
-  awkward_report, cramped_group, long_report, make_extreme, random_group, random_trials,
-  with_empty_groups, with_new_pages, with_requests,
+  Features, awkward_report, cramped_group, long_report, make_extreme, random_group, random_trials,
+  with_empty_groups, with_features, with_new_pages, with_requests,
 }
+
+// Reports of every kind.
 
 test "random reports come out as the plain paginator has them" {
   set_time_limit(120s)
@@ -25,49 +27,23 @@ test "random reports come out as the plain paginator has them" {
   expect Ending.all.filter(ending => not endings.has(ending)) == [:too_large]
 }
 
-test "so do reports whose heights and amounts are near the ends of Int" {
+test "heights and amounts near the ends of Int come out as the plain paginator has them" {
   set_time_limit(120s)
-  unit = Int.max_value() / 24
+  features = each(Features.all)
   var rng = random.new(3), endings = List<Ending>()
-  for _ in 0..2000 {
-    var report = random_group(edit rng, "r", 0)
-    make_extreme(edit report, edit rng, unit)
-    endings.push(expect_plain(report, rng.below(25) * unit))
-  }
 
-  expect Ending.all.all(wanted => endings.count(ending => ending == wanted) >= 20)
-}
-
-test "adding or removing empty groups changes nothing but the indexes of later groups" {
-  set_time_limit(120s)
-  var rng = random.new(5)
-  for at in 0..3000 {
-    var report = random_group(edit rng, "r", 0)
-    if at % 3 == 0 { make_extreme(edit report, edit rng, 1) }
-    padded = with_empty_groups(report, edit rng)
-    page_height = rng.below(40)
-    expect outcome_of(padded, page_height) == renumbered(outcome_of(report, page_height), padded)
-  }
-}
-
-test "if any row or footer is taller than the page, the first of them is named" {
-  set_time_limit(120s)
-  var rng = random.new(6), endings = List<Ending>()
-  for _ in 0..3000 {
-    report = random_group(edit rng, "r", 0)
-    page_height = rng.below(8)
-    first = suspects_in(report).first_where(suspect => suspect.height > page_height) else continue
-    named = match outcome_of(report, page_height) {
-      :refused(:row_too_tall(culprit) | :footer_too_tall(culprit)) => some(culprit.name)
-      else => none
+  // With the larger unit, the bands at one break often add up to more than an Int.
+  for parts in [24, 8] {
+    unit = Int.max_value() / parts
+    for _ in 0..2000 {
+      var plain = random_group(edit rng, "r", 0)
+      make_extreme(edit plain, edit rng, unit)
+      report = with_features(plain, edit rng, features, rarity: 3 + rng.below(2))
+      endings.push(expect_plain(report, rng.below(parts + 1) * unit))
     }
-
-    expect named == first.name
-    endings.push(expect_plain(report, page_height))
   }
 
-  expect endings.count(ending => ending is :row_too_tall) > 1000
-  expect endings.count(ending => ending is :footer_too_tall) > 50
+  expect Ending.all.all(wanted => endings.count(ending => ending == wanted) >= 40)
 }
 
 test "any report is laid out sensibly or refused" (report: Group, page_height: Height) {
@@ -95,6 +71,22 @@ test "on roomy pages, nothing is too tall, no heading is bare and no short group
   expect long_count > 200
 }
 
+test "adding or removing empty groups changes nothing but the indexes of later groups" {
+  set_time_limit(120s)
+  features = each(Features.all)
+  var rng = random.new(5)
+  for at in 0..6000 {
+    var plain = if at < 3000 { random_group(edit rng, "r", 0) } else { long_report(edit rng) }
+    if at % 3 == 0 { make_extreme(edit plain, edit rng, 1) }
+    report = with_features(plain, edit rng, features, rarity: 4)
+    padded = with_empty_groups(report, edit rng, features)
+    page_height = rng.below(40)
+    expect outcome_of(padded, page_height) == renumbered(outcome_of(report, page_height), padded)
+  }
+}
+
+// Groups that are kept whole.
+
 test "a kept group that fits on a fresh page is never split" {
   set_time_limit(120s)
   var rng = random.new(4), whole_count = 0
@@ -110,6 +102,29 @@ test "a kept group that fits on a fresh page is never split" {
 
   expect whole_count >= 1000
 }
+
+test "a kept group is whole wherever a layout has it whole, whatever the requests" {
+  set_time_limit(120s)
+  var rng = random.new(15), tight_count = 0, split_count = 0
+  for _ in 0..3000 {
+    plain = with_new_pages(cramped_group(edit rng, "r", 0), edit rng, 12)
+    asking = with_requests(plain, edit rng, 3)
+    page_height = 8 + rng.below(10)
+    for report in [plain, asking] { _ = expect_plain(report, page_height) }
+
+    pages = paginate(plain, page_height) catch _ { continue }
+    verdicts = kept_groups(plain, page_height, pages)
+    expect kept_groups(asking, page_height, paginate(asking, page_height)) == verdicts
+    expect not verdicts.any(group => group.is_split and group.fits_fresh_page)
+    tight_count += verdicts.count(group => not group.is_split and not group.fits_fresh_page)
+    split_count += verdicts.count(group => group.is_split)
+  }
+
+  expect tight_count > 100
+  expect split_count > 1000
+}
+
+// Requests and new pages.
 
 test "requests are granted as the plain paginator grants them" {
   set_time_limit(120s)
@@ -127,36 +142,6 @@ test "requests change no refusal, and split no kept group" {
 
   expect trials.count(trial => come_out_differently(trial.plain, trial.asking, trial.page_height))
     > 150
-}
-
-test "empty groups ask for nothing, and change nothing that's granted" {
-  set_time_limit(120s)
-  var rng = random.new(9)
-  for _ in 0..1000 {
-    report = with_requests(long_report(edit rng), edit rng, 4)
-    var padded = with_empty_groups(report, edit rng)
-    for edit item in padded.items {
-      if edit item is :group(inner) and inner.name == "empty" {
-        inner = with_requests(inner, edit rng, 4)
-      }
-    }
-
-    page_height = 10 + rng.below(30)
-    expect outcome_of(padded, page_height) == renumbered(outcome_of(report, page_height), padded)
-  }
-}
-
-test "requests are granted alike when heights and amounts are near the ends of Int" {
-  set_time_limit(120s)
-  unit = Int.max_value() / 24
-  var rng = random.new(10), endings = List<Ending>()
-  for _ in 0..2000 {
-    var report = random_group(edit rng, "r", 0)
-    make_extreme(edit report, edit rng, unit)
-    endings.push(expect_plain(with_requests(report, edit rng, 4), rng.below(25) * unit))
-  }
-
-  expect Ending.all.all(wanted => endings.count(ending => ending == wanted) >= 20)
 }
 
 test "new pages come out as the plain paginator has them, with requests and without" {
@@ -183,58 +168,26 @@ test "no page has a row from before a new page's group, and requests still do no
   expect moved_count > 1000
 }
 
-test "an empty group makes no new page" {
+// Refusals.
+
+test "if any row or footer is taller than the page, the first of them is named" {
   set_time_limit(120s)
-  var rng = random.new(13)
-  for _ in 0..1000 {
-    report = with_new_pages(long_report(edit rng), edit rng, 4)
-    var padded = with_empty_groups(report, edit rng)
-    for edit item in padded.items {
-      if edit item is :group(inner) and inner.name == "empty" {
-        inner = with_new_pages(inner, edit rng, 1)
-      }
+  var rng = random.new(6), endings = List<Ending>()
+  for _ in 0..3000 {
+    report = random_group(edit rng, "r", 0)
+    page_height = rng.below(8)
+    first = suspects_in(report).first_where(suspect => suspect.height > page_height) else continue
+    named = match outcome_of(report, page_height) {
+      :refused(:row_too_tall(culprit) | :footer_too_tall(culprit)) => some(culprit.name)
+      else => none
     }
 
-    page_height = 10 + rng.below(30)
-    expect outcome_of(padded, page_height) == renumbered(outcome_of(report, page_height), padded)
-  }
-}
-
-test "new pages come out alike when heights and amounts are near the ends of Int" {
-  set_time_limit(120s)
-  var rng = random.new(14), endings = List<Ending>()
-  for at in 0..3000 {
-    // With the larger unit, the bands at one break often add up to more than an Int.
-    parts = if at % 2 == 0 { 24 } else { 8 }
-    unit = Int.max_value() / parts
-    var report = random_group(edit rng, "r", 0)
-    make_extreme(edit report, edit rng, unit)
-    forced = with_new_pages(with_requests(report, edit rng, 4), edit rng, 3)
-    endings.push(expect_plain(forced, rng.below(parts + 1) * unit))
+    expect named == first.name
+    endings.push(expect_plain(report, page_height))
   }
 
-  expect Ending.all.all(wanted => endings.count(ending => ending == wanted) >= 20)
-}
-
-test "a kept group is whole wherever a layout has it whole, whatever the requests" {
-  set_time_limit(120s)
-  var rng = random.new(15), tight_count = 0, split_count = 0
-  for _ in 0..3000 {
-    plain = with_new_pages(cramped_group(edit rng, "r", 0), edit rng, 12)
-    asking = with_requests(plain, edit rng, 3)
-    page_height = 8 + rng.below(10)
-    for report in [plain, asking] { _ = expect_plain(report, page_height) }
-
-    pages = paginate(plain, page_height) catch _ { continue }
-    verdicts = kept_groups(plain, page_height, pages)
-    expect kept_groups(asking, page_height, paginate(asking, page_height)) == verdicts
-    expect not verdicts.any(group => group.is_split and group.fits_fresh_page)
-    tight_count += verdicts.count(group => not group.is_split and not group.fits_fresh_page)
-    split_count += verdicts.count(group => group.is_split)
-  }
-
-  expect tight_count > 100
-  expect split_count > 1000
+  expect endings.count(ending => ending is :row_too_tall) > 1000
+  expect endings.count(ending => ending is :footer_too_tall) > 50
 }
 
 test "a refusal says how much of the height is that of the row or footer that it names" {

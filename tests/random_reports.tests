@@ -147,20 +147,42 @@ pub fn with_new_pages(group: Group, edit rng: Rng, rarity: Int) -> Group {
   Group { ..group, level: Level { ..group.level, new_page: rng.below(rarity) == 0 }, items }
 }
 
-fn random_empty_group(edit rng: Rng, depth: Size) -> Item {
-  level = Level { ..random_level(edit rng), footer: none }
-  items = List.filled_by(rng.below(3 - depth), _ => random_empty_group(edit rng, depth + 1))
-  :group(Group { name: "empty", level, items })
+// Which of the optional settings a report uses.
+pub type Features = neither | requests | new_pages | both
+
+pub fn with_features(group: Group, edit rng: Rng, features: Features, rarity: Int) -> Group {
+  match features {
+    :neither => group
+    :requests => with_requests(group, edit rng, rarity)
+    :new_pages => with_new_pages(group, edit rng, rarity)
+    :both => with_new_pages(with_requests(group, edit rng, rarity), edit rng, rarity)
+  }
 }
 
-// Each place before, between and after the items, at any depth, may get some.
-pub fn with_empty_groups(group: Group, edit rng: Rng) -> Group {
+fn random_empty_group(edit rng: Rng, depth: Size) -> Group {
+  level = Level { ..random_level(edit rng), footer: none }
+  items =
+    List.filled_by(rng.below(3 - depth), _ => Item.group(random_empty_group(edit rng, depth + 1)))
+  Group { name: "empty", level, items }
+}
+
+// Each place before, between and after the items, at any depth, may get some. They all use the
+// features, which should make no difference.
+pub fn with_empty_groups(group: Group, edit rng: Rng, features: Features) -> Group {
   var items = List<Item>()
   for at in 0..=group.items.size {
-    while rng.below(3) == 0 { items.push(random_empty_group(edit rng, 0)) }
+    while rng.below(3) == 0 {
+      empty = random_empty_group(edit rng, 0)
+      items.push(:group(with_features(empty, edit rng, features, rarity: 1)))
+    }
+
     item = group.items.get(at) else break
     items.push(
-      if item is :group(inner) { :group(with_empty_groups(inner, edit rng)) } else { item }
+      if item is :group(inner) {
+        :group(with_empty_groups(inner, edit rng, features))
+      } else {
+        item
+      }
     )
   }
 
