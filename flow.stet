@@ -354,14 +354,15 @@ pub spec fn splits(cuts: [Size], first: Int, end: Int) -> Bool {
   any cut in cuts { first < cut < end }
 }
 
-pub spec type Request = whole_group | keep_with_next | last_rows | first_rows
+// A wish comes from a `keep_together` group, or from one of the three requests.
+pub spec type WishKind = whole_group | with_next | last_rows | first_rows
 
 // The pieces in `first..end`.
 pub spec data Run { first: Int, end: Int }
 
-// A request for some pieces to share a page. A count makes one wish for each number of rows up to
-// it, so it gets more from one layout than another just if that grants one more of its wishes.
-pub spec data Wish { request: Request, run: Run }
+// Asks for some pieces to share a page. A count makes one wish for each number of rows up to it,
+// so it gets more from one layout than another just if that grants one more of its wishes.
+pub spec data Wish { kind: WishKind, run: Run }
 
 // Whether each layout that would grant one more wish would also refuse an earlier one, which these
 // cuts grant.
@@ -380,11 +381,11 @@ pub spec fn Flow.grants_in_order(self, cuts: [Size], limit: Int) -> Bool {
 // Whether one of the report's rows or groups makes a wish.
 pub spec fn Flow.makes(self, wish: Wish) -> Bool {
   Run { first, end } = wish.run
-  0 <= first < end <= @pieces.size and match wish.request {
+  0 <= first < end <= @pieces.size and match wish.kind {
     :whole_group => any group in @groups {
       first == group.first and end == group.end and group.asks_to_be_whole()
     }
-    :keep_with_next => @pieces[first].keep_with_next and end == first + 2
+    :with_next => @pieces[first].keep_with_next and end == first + 2
     :last_rows => @pieces[first].kind is :row and any group in @groups {
       first >= group.first
         and end == group.end
@@ -403,17 +404,17 @@ pub spec fn row_count(pieces: [Piece]) -> Int { pieces.count(piece => piece.kind
 // Of two groups that start or end together, neither comes before the other here. That only makes
 // the claim stronger, since neither may then be the reason why the other gets less.
 pub spec fn comes_before(a: Wish, b: Wish) -> Bool {
-  if a.request == b.request {
-    is_ahead(a.run, b.run, a.request is :last_rows)
+  if a.kind == b.kind {
+    is_ahead(a.run, b.run, a.kind is :last_rows)
   } else {
-    turn_of(a.request) < turn_of(b.request)
+    turn_of(a.kind) < turn_of(b.kind)
   }
 }
 
-pub spec fn turn_of(request: Request) -> Int {
-  match request {
+pub spec fn turn_of(kind: WishKind) -> Int {
+  match kind {
     :whole_group => 1
-    :keep_with_next => 2
+    :with_next => 2
     :last_rows => 3
     :first_rows => 4
   }

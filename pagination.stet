@@ -8,7 +8,7 @@ must only panic explicitly
 import ./flow { Flow, groups_start_afresh, groups_stay_whole, no_heading_is_bare }
 import ./layout/bands
 import ./layout/breaks
-import ./layout/outline { Outline, next_is_to_blame, oversized_is_to_blame, requests_are_granted }
+import ./layout/outline { Outline, next_is_to_blame, oversized_is_to_blame, wishes_are_granted }
 import ./rules
 
 // A whole number of any unit, such as lines or hundredths of a point.
@@ -209,13 +209,13 @@ pub fn paginate(report: Group, page_height: Height) -> List<Page> fails Problem 
     if flow.fits(other, page_height) { breaks.is_pagination(gaps, other, page_height) }
   }
 
-  requests = outline.requests()
-  cuts = breaks.choose(gaps, requests, page_height) catch stuck {
+  keeps = outline.keeps()
+  cuts = breaks.choose(gaps, keeps, page_height) catch stuck {
     proof next_is_to_blame(flow, measured, stuck, page_height)
     fail outline.too_tall(stuck)
   }
 
-  proof requests_are_granted(flow, measured, requests, cuts, page_height)
+  proof wishes_are_granted(flow, measured, keeps, cuts, page_height)
   proof groups_stay_whole(flow, cuts, page_height)
   proof groups_start_afresh(flow, cuts, page_height)
   pages = bands.pages(outline, cuts) catch overflow { fail Problem.total_too_large(overflow.group) }

@@ -5,15 +5,15 @@
 // may leave the next one too little room. So a backward pass first finds the breaks from which the
 // rest can be laid out, and each page then runs to the furthest of those that fits.
 //
-// A request is granted by closing gaps before that, so that the pages above it end early too, if
-// that's what it takes. A closed gap is never opened again, so no request can undo an earlier one.
+// A keep is granted by closing gaps before that, so that the pages above it end early too, if
+// that's what it takes. A closed gap is never opened again, so no keep can undo an earlier one.
 //
 // A forced break is a gap with a spacer in it, which is too tall for any page and which a break
 // there drops. So every layout has that break, and only a refusal has to look for it.
 
 part lemmas/breaks, lemmas/granting
 
-import ../flow { Run, Wish, comes_before, does_better, is_ahead, splits }
+import ../flow { Run, Wish, WishKind, comes_before, does_better, is_ahead, splits }
 import ../pagination { Count }
 
 // A place on one endless page. No list of heights can add up to this much, and the difference of
@@ -33,12 +33,13 @@ pub data Gap {
 }
 
 // Asks that there be no break between the gaps `first` and `end`, if those lines can share a page.
-// One with a count only asks for that many rows at one end of them, and gets fewer if need be.
+// It stands for a `keep_together` group, or for any of the three requests. One with a count only
+// asks for that many rows at one end of the lines, and gets fewer if need be.
 pub data Keep { first: Size, end: Size, count: Count? = none }
 
-// The kinds of request, in the order that they're granted. Each list is in reading order.
-pub data Requests {
-  whole: List<Keep> = [],
+// A report's keeps by kind, in the order that they're granted. Each list is in reading order.
+pub data Keeps {
+  whole_group: List<Keep> = [],
   with_next: List<Keep> = [],
   last_rows: List<Keep> = [],
   first_rows: List<Keep> = [],
@@ -54,12 +55,11 @@ data Outlook {
 }
 
 // Returns the gaps that pages start and end at, from the first gap to the last.
-pub fn choose(take gaps: List<Gap>, requests: Requests, page_height: Int) -> List<Size>
-    fails Stuck {
+pub fn choose(take gaps: List<Gap>, keeps: Keeps, page_height: Int) -> List<Size> fails Stuck {
   proved require gaps.size > 0 and gaps[0].can_break and gaps[gaps.size - 1].can_break
-  proved require counts_rows(gaps) and are_spaced(gaps) and requests.are_in_order(gaps.size)
+  proved require counts_rows(gaps) and are_spaced(gaps) and keeps.are_each_sorted_within(gaps.size)
   claim if succeeds { is_pagination(old gaps, result, page_height) }
-  claim if succeeds { grants_in_order(old gaps, requests, result, page_height) }
+  claim if succeeds { grants_in_order(old gaps, keeps, result, page_height) }
 
   // A report is only refused if there's no way at all to break it.
   claim if fails {
@@ -72,30 +72,22 @@ pub fn choose(take gaps: List<Gap>, requests: Requests, page_height: Int) -> Lis
   proof reaching_a_usable_gap(gaps, outlooks, page_height, gaps.size - 1)
   if not outlooks[0].is_usable { fail find_stuck(gaps, page_height) }
 
-  grant(edit gaps, edit outlooks, requests.whole, page_height)
+  grant(edit gaps, edit outlooks, keeps.whole_group, page_height)
   spec after_whole = gaps
-  grant(edit gaps, edit outlooks, requests.with_next, page_height)
+  grant(edit gaps, edit outlooks, keeps.with_next, page_height)
   spec after_next = gaps
-  grant_from_end(edit gaps, edit outlooks, requests.last_rows, page_height)
+  grant_from_end(edit gaps, edit outlooks, keeps.last_rows, page_height)
   spec after_last = gaps
-  grant(edit gaps, edit outlooks, requests.first_rows, page_height)
+  grant(edit gaps, edit outlooks, keeps.first_rows, page_height)
   cuts = fill_pages(gaps, outlooks, page_height)
-  proof turns_add_up(
-    old gaps,
-    after_whole,
-    after_next,
-    after_last,
-    gaps,
-    requests,
-    cuts,
-    page_height,
-  )
+  proof turns_add_up(old gaps, after_whole, after_next, after_last, gaps, keeps, cuts, page_height)
   cuts
 }
 
-// Grants one kind of request, and brings the outlooks up to date.
+// Grants one kind of keep, and brings the outlooks up to date.
 fn grant(edit gaps: [Gap], edit outlooks: List<Outlook>, keeps: [Keep], page_height: Int) {
-  proved require can_be_laid_out(gaps, outlooks, page_height) and are_ready(keeps, gaps.size)
+  proved require can_be_laid_out(gaps, outlooks, page_height)
+    and are_sorted_within(keeps, gaps.size)
   claim can_be_laid_out(gaps, outlooks, page_height)
   claim is_settled(old gaps, gaps, keeps, false, page_height)
 
@@ -113,7 +105,8 @@ fn grant_from_end(
   keeps: [Keep],
   page_height: Int,
 ) {
-  proved require can_be_laid_out(gaps, outlooks, page_height) and are_ready(keeps, gaps.size)
+  proved require can_be_laid_out(gaps, outlooks, page_height)
+    and are_sorted_within(keeps, gaps.size)
   claim can_be_laid_out(gaps, outlooks, page_height)
   claim is_settled(old gaps, gaps, keeps, true, page_height)
 
@@ -145,8 +138,8 @@ fn flip_gaps(gaps: [Gap]) -> List<Gap> {
 
 // Returns them in the order that they start, once flipped.
 fn flip_keeps(keeps: [Keep], last: Size) -> List<Keep> {
-  proved require are_ready(keeps, last + 1)
-  claim are_ready(result, last + 1)
+  proved require are_sorted_within(keeps, last + 1)
+  claim are_sorted_within(result, last + 1)
   claim has_flips_of(result, keeps, last) and has_flips_of(keeps, result, last)
 
   var flipped = keeps.map(keep => Keep { ..keep, first: last - keep.end, end: last - keep.first })
@@ -205,7 +198,7 @@ fn look_ahead(gaps: [Gap], page_height: Int) -> List<Outlook> {
 // That takes a page from a break that pages can reach to one that's usable, with the keep on it.
 fn close_gaps(edit gaps: [Gap], keeps: [Keep], outlooks: [Outlook], page_height: Int) {
   proved require gaps.size > 1 and can_be_laid_out(gaps, outlooks, page_height)
-  proved require are_ready(keeps, gaps.size)
+  proved require are_sorted_within(keeps, gaps.size)
   claim counts_rows(gaps) and gaps[0].can_break and gaps[gaps.size - 1].can_break
   claim any cuts: List<Size> { is_pagination(gaps, cuts, page_height) }
   claim is_settled(old gaps, gaps, keeps, false, page_height)
@@ -223,7 +216,7 @@ fn close_gaps(edit gaps: [Gap], keeps: [Keep], outlooks: [Outlook], page_height:
     invariant gaps.size == rows.size and every i, each in gaps { each.rows == rows[i] }
     invariant every later in at..=last { is_inside(kept, later) == (later < closed_to) }
 
-    // This is why no way to grant a request is missed.
+    // This is why no way to grant a keep is missed.
     invariant tops.size == at and are_best_tops(gaps, tops, page_height)
     invariant best_top == if at == 0 { gaps[0].top } else { tops[at - 1] }
     invariant 0 <= next <= keeps.size and every i in next..keeps.size { keeps[i].first >= at }
@@ -475,18 +468,24 @@ spec fn is_outlook_from(gaps: [Gap], outlooks: [Outlook], page_height: Int, firs
     }
 }
 
-// Whether the keeps are in reading order, and each has some lines.
-pub spec fn are_ready(keeps: [Keep], gap_count: Int) -> Bool {
+// Whether the keeps are sorted by where they start, and each has some of the report's lines.
+pub spec fn are_sorted_within(keeps: [Keep], gap_count: Int) -> Bool {
   every i, keep in keeps {
     keep.first < keep.end < gap_count and every j in 0..i { keeps[j].first <= keep.first }
   }
 }
 
-pub spec fn Requests.are_in_order(self, gap_count: Int) -> Bool {
-  are_ready(@whole, gap_count)
-    and are_ready(@with_next, gap_count)
-    and are_ready(@last_rows, gap_count)
-    and are_ready(@first_rows, gap_count)
+spec fn Keeps.of_kind(self, kind: WishKind) -> [Keep] {
+  match kind {
+    :whole_group => @whole_group
+    :with_next => @with_next
+    :last_rows => @last_rows
+    :first_rows => @first_rows
+  }
+}
+
+pub spec fn Keeps.are_each_sorted_within(self, gap_count: Int) -> Bool {
+  every kind: WishKind { are_sorted_within(@of_kind(kind), gap_count) }
 }
 
 // Whether the rows above the gaps start from 0, and rise by one at most at each line.
@@ -509,22 +508,17 @@ spec fn can_be_laid_out(gaps: [Gap], outlooks: [Outlook], page_height: Int) -> B
 }
 
 // `Flow.grants_in_order`, in terms of gaps.
-pub spec fn grants_in_order(
-  gaps: [Gap],
-  requests: Requests,
-  cuts: [Size],
-  page_height: Int,
-) -> Bool {
+pub spec fn grants_in_order(gaps: [Gap], keeps: Keeps, cuts: [Size], page_height: Int) -> Bool {
   every other: List<Size> {
-    if is_pagination(gaps, other, page_height) { wins_in_order(gaps, requests, cuts, other) }
+    if is_pagination(gaps, other, page_height) { wins_in_order(gaps, keeps, cuts, other) }
   }
 }
 
-pub spec fn wins_in_order(gaps: [Gap], requests: Requests, cuts: [Size], other: [Size]) -> Bool {
+pub spec fn wins_in_order(gaps: [Gap], keeps: Keeps, cuts: [Size], other: [Size]) -> Bool {
   every wish: Wish {
-    if requests.make(wish, gaps) and does_better(other, cuts, wish.run) {
+    if keeps.make(wish, gaps) and does_better(other, cuts, wish.run) {
       any earlier: Wish {
-        requests.make(earlier, gaps)
+        keeps.make(earlier, gaps)
           and comes_before(earlier, wish)
           and does_better(cuts, other, earlier.run)
       }
@@ -532,11 +526,11 @@ pub spec fn wins_in_order(gaps: [Gap], requests: Requests, cuts: [Size], other: 
   }
 }
 
-pub spec fn Requests.make(self, wish: Wish, gaps: [Gap]) -> Bool {
+pub spec fn Keeps.make(self, wish: Wish, gaps: [Gap]) -> Bool {
   rows = row_counts(gaps)
-  match wish.request {
-    :whole_group => is_asked(rows, @whole, false, wish.run)
-    :keep_with_next => is_asked(rows, @with_next, false, wish.run)
+  match wish.kind {
+    :whole_group => is_asked(rows, @whole_group, false, wish.run)
+    :with_next => is_asked(rows, @with_next, false, wish.run)
     :last_rows => is_asked(rows, @last_rows, true, wish.run)
     :first_rows => is_asked(rows, @first_rows, false, wish.run)
   }
@@ -573,7 +567,7 @@ spec fn is_closed(gaps: [Gap], run: Run) -> Bool {
   }
 }
 
-// Whether one kind of request has had its turn. A gap is only closed for the sake of a run that was
+// Whether one kind of keep has had its turn. A gap is only closed for the sake of a run that was
 // asked for, and such a run is only left open if an earlier one has crowded it out.
 spec fn is_settled(
   gaps: [Gap],

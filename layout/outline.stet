@@ -6,7 +6,7 @@ import ../flow { Flow, Piece, Run, Span, Wish, own_piece, room_for, row_count, s
 import ../pagination { Count, Group, Height, Item, Kind, Level, Problem, Row, TooTall }
 import ../rules { is_empty, rows_in }
 import ./breaks {
-  Gap, Keep, Requests, Stuck, are_ready, are_spaced, can_end, counts_rows, grants_in_order,
+  Gap, Keep, Keeps, Stuck, are_sorted_within, are_spaced, can_end, counts_rows, grants_in_order,
   is_asked, is_pagination, is_reached, is_shortest_page, is_stuck, is_unforced, row_counts, spacer,
 }
 import ./empty { emptiness, find_empty, work_in }
@@ -365,20 +365,20 @@ fn Outline.forced_breaks(self) -> List<Bool> {
   forced
 }
 
-pub fn Outline.requests(self) -> Requests {
-  claim result.are_in_order(@lines.size + 1) and lists_requests(result, @flow())
+pub fn Outline.keeps(self) -> Keeps {
+  claim result.are_each_sorted_within(@lines.size + 1) and are_keeps_of(result, @flow())
 
-  Requests {
-    whole: @whole_keeps(),
-    with_next: @next_keeps(),
-    last_rows: @counted_keeps(:last),
-    first_rows: @counted_keeps(:first),
+  Keeps {
+    whole_group: @whole_group_keeps(),
+    with_next: @with_next_keeps(),
+    last_rows: @count_keeps(:last),
+    first_rows: @count_keeps(:first),
   }
 }
 
 // Returns the groups that ask to be kept whole, and aren't empty.
-fn Outline.whole_keeps(self) -> List<Keep> {
-  claim are_ready(result, @lines.size + 1) and lists_keeps(result, @flow())
+fn Outline.whole_group_keeps(self) -> List<Keep> {
+  claim are_sorted_within(result, @lines.size + 1) and are_whole_group_keeps(result, @flow())
 
   @sections.filter_map(section => {
     Section { first, end, .. } = section
@@ -387,12 +387,14 @@ fn Outline.whole_keeps(self) -> List<Keep> {
 }
 
 // Returns each row that asks to keep with the next line, together with that line.
-fn Outline.next_keeps(self) -> List<Keep> {
-  claim are_ready(result, @lines.size + 1) and lists_ties(result, @flow(), @lines.size)
+fn Outline.with_next_keeps(self) -> List<Keep> {
+  claim are_sorted_within(result, @lines.size + 1)
+    and are_with_next_keeps(result, @flow(), @lines.size)
 
   var keeps = List<Keep>()
   for next in 1..@lines.size {
-    invariant are_ready(keeps, next + 1) and lists_ties(keeps, @flow(), min(next, @lines.size))
+    invariant are_sorted_within(keeps, next + 1)
+      and are_with_next_keeps(keeps, @flow(), min(next, @lines.size))
 
     if @lines[next - 1].keep_with_next { keeps.push(Keep { first: next - 1, end: next + 1 }) }
   }
@@ -401,12 +403,13 @@ fn Outline.next_keeps(self) -> List<Keep> {
 }
 
 // Returns the groups that ask for some of their rows, each with its count.
-fn Outline.counted_keeps(self, side: Side) -> List<Keep> {
-  claim are_ready(result, @lines.size + 1) and lists_counts(result, @flow().groups, side)
+fn Outline.count_keeps(self, side: Side) -> List<Keep> {
+  claim are_sorted_within(result, @lines.size + 1) and are_count_keeps(result, @flow().groups, side)
 
   var keeps = List<Keep>()
   for at, section in @sections {
-    invariant are_ready(keeps, @lines.size + 1) and lists_counts(keeps, @flow().groups[..at], side)
+    invariant are_sorted_within(keeps, @lines.size + 1)
+      and are_count_keeps(keeps, @flow().groups[..at], side)
 
     count = rows_wanted(section.level, side)
     if count > 0 and section.first < section.end {
@@ -587,18 +590,18 @@ spec fn spacers_above(forced: [Bool], gap: Int) -> Int {
 }
 
 // Whether these are the places of just the groups that ask to be kept whole.
-pub spec fn lists_keeps(keeps: [Keep], flow: Flow) -> Bool {
+pub spec fn are_whole_group_keeps(keeps: [Keep], flow: Flow) -> Bool {
   (every keep in keeps {
-    any group in flow.groups { is_keep_of(keep, group) }
+    any group in flow.groups { is_whole_group_keep(keep, group) }
   })
     and every group in flow.groups {
       if group.asks_to_be_whole() {
-        any keep in keeps { is_keep_of(keep, group) }
+        any keep in keeps { is_whole_group_keep(keep, group) }
       }
     }
 }
 
-spec fn is_keep_of(keep: Keep, group: Span) -> Bool {
+spec fn is_whole_group_keep(keep: Keep, group: Span) -> Bool {
   group.asks_to_be_whole()
     and keep.first == group.first
     and keep.end == group.end
@@ -610,15 +613,15 @@ pub spec fn has_row_counts(gaps: [Gap], flow: Flow) -> Bool {
     and every at, gap in gaps { gap.rows == row_count(flow.pieces[..at]) }
 }
 
-pub spec fn lists_requests(requests: Requests, flow: Flow) -> Bool {
-  lists_keeps(requests.whole, flow)
-    and lists_ties(requests.with_next, flow, flow.pieces.size)
-    and lists_counts(requests.last_rows, flow.groups, :last)
-    and lists_counts(requests.first_rows, flow.groups, :first)
+pub spec fn are_keeps_of(keeps: Keeps, flow: Flow) -> Bool {
+  are_whole_group_keeps(keeps.whole_group, flow)
+    and are_with_next_keeps(keeps.with_next, flow, flow.pieces.size)
+    and are_count_keeps(keeps.last_rows, flow.groups, :last)
+    and are_count_keeps(keeps.first_rows, flow.groups, :first)
 }
 
 // Whether these are just the pairs of pieces above gap `end` whose first keeps with the next.
-spec fn lists_ties(keeps: [Keep], flow: Flow, end: Int) -> Bool {
+spec fn are_with_next_keeps(keeps: [Keep], flow: Flow, end: Int) -> Bool {
   end <= flow.pieces.size
     and (every keep in keeps {
       keep.end == keep.first + 2 <= end
@@ -633,18 +636,18 @@ spec fn lists_ties(keeps: [Keep], flow: Flow, end: Int) -> Bool {
 }
 
 // Whether these are the places and counts of just the groups that ask for rows on one side.
-spec fn lists_counts(keeps: [Keep], groups: [Span], side: Side) -> Bool {
+spec fn are_count_keeps(keeps: [Keep], groups: [Span], side: Side) -> Bool {
   (every keep in keeps {
-    any group in groups { is_count_of(keep, group, side) }
+    any group in groups { is_count_keep(keep, group, side) }
   })
     and every group in groups {
       if rows_wanted(group.level, side) > 0 and group.first < group.end {
-        any keep in keeps { is_count_of(keep, group, side) }
+        any keep in keeps { is_count_keep(keep, group, side) }
       }
     }
 }
 
-spec fn is_count_of(keep: Keep, group: Span, side: Side) -> Bool {
+spec fn is_count_keep(keep: Keep, group: Span, side: Side) -> Bool {
   keep.first == group.first
     and keep.end == group.end
     and keep.count == rows_wanted(group.level, side)

@@ -154,7 +154,7 @@ pub proof fn groups_stay_whole(flow: Flow, cuts: [Size], limit: Int) {
 
   prove every group in flow.groups {
     if group.asks_to_be_whole() {
-      flow.makes(Wish { request: :whole_group, run: Run { first: group.first, end: group.end } })
+      flow.makes(Wish { kind: :whole_group, run: Run { first: group.first, end: group.end } })
     }
   }
 }

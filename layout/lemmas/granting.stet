@@ -1,4 +1,4 @@
-// The lemmas that turn a report upside down, and that put the kinds of request together.
+// The lemmas that turn a report upside down, and that put the kinds of keep together.
 
 part of breaks
 
@@ -171,60 +171,58 @@ proof fn turns_add_up(
   after_next: [Gap],
   after_last: [Gap],
   after_first: [Gap],
-  requests: Requests,
+  keeps: Keeps,
   cuts: [Size],
   page_height: Int,
 ) {
-  require is_settled(gaps, after_whole, requests.whole, false, page_height)
-  require is_settled(after_whole, after_next, requests.with_next, false, page_height)
-  require is_settled(after_next, after_last, requests.last_rows, true, page_height)
-  require is_settled(after_last, after_first, requests.first_rows, false, page_height)
+  require is_settled(gaps, after_whole, keeps.whole_group, false, page_height)
+  require is_settled(after_whole, after_next, keeps.with_next, false, page_height)
+  require is_settled(after_next, after_last, keeps.last_rows, true, page_height)
+  require is_settled(after_last, after_first, keeps.first_rows, false, page_height)
   require is_pagination(after_first, cuts, page_height)
   claim is_pagination(gaps, cuts, page_height)
-  claim grants_in_order(gaps, requests, cuts, page_height)
+  claim grants_in_order(gaps, keeps, cuts, page_height)
 
   prove every other: List<Size> {
     is_pagination(gaps, cuts, page_height)
-      and if is_pagination(gaps, other, page_height) { wins_in_order(gaps, requests, cuts, other) }
+      and if is_pagination(gaps, other, page_height) { wins_in_order(gaps, keeps, cuts, other) }
   } by {
-    turn_is_fair(after_last, after_first, requests.first_rows, false, cuts, other, page_height)
-    turn_is_fair(after_next, after_last, requests.last_rows, true, cuts, other, page_height)
-    turn_is_fair(after_whole, after_next, requests.with_next, false, cuts, other, page_height)
-    turn_is_fair(gaps, after_whole, requests.whole, false, cuts, other, page_height)
-    if is_pagination(gaps, other, page_height) { wins_add_up(gaps, requests, cuts, other) }
+    turn_is_fair(after_last, after_first, keeps.first_rows, false, cuts, other, page_height)
+    turn_is_fair(after_next, after_last, keeps.last_rows, true, cuts, other, page_height)
+    turn_is_fair(after_whole, after_next, keeps.with_next, false, cuts, other, page_height)
+    turn_is_fair(gaps, after_whole, keeps.whole_group, false, cuts, other, page_height)
+    if is_pagination(gaps, other, page_height) { wins_add_up(gaps, keeps, cuts, other) }
   }
 }
 
-proof fn wins_add_up(gaps: [Gap], requests: Requests, cuts: [Size], other: [Size]) {
+proof fn wins_add_up(gaps: [Gap], keeps: Keeps, cuts: [Size], other: [Size]) {
   spec rows = row_counts(gaps)
 
-  require wins_first(rows, requests.whole, false, cuts, other)
-  require wins_a_run(rows, requests.whole, false, cuts, other)
-    or (wins_first(rows, requests.with_next, false, cuts, other)
-      and (wins_a_run(rows, requests.with_next, false, cuts, other)
-        or (wins_first(rows, requests.last_rows, true, cuts, other)
-          and (wins_a_run(rows, requests.last_rows, true, cuts, other)
-            or wins_first(rows, requests.first_rows, false, cuts, other)))))
+  require wins_first(rows, keeps.whole_group, false, cuts, other)
+  require wins_a_run(rows, keeps.whole_group, false, cuts, other)
+    or (wins_first(rows, keeps.with_next, false, cuts, other)
+      and (wins_a_run(rows, keeps.with_next, false, cuts, other)
+        or (wins_first(rows, keeps.last_rows, true, cuts, other)
+          and (wins_a_run(rows, keeps.last_rows, true, cuts, other)
+            or wins_first(rows, keeps.first_rows, false, cuts, other)))))
 
-  claim wins_in_order(gaps, requests, cuts, other)
+  claim wins_in_order(gaps, keeps, cuts, other)
 
   prove every run: Run {
-    is_asked(rows, requests.whole, false, run)
-      == requests.make(Wish { request: :whole_group, run }, gaps)
+    is_asked(rows, keeps.whole_group, false, run)
+      == keeps.make(Wish { kind: :whole_group, run }, gaps)
   }
 
   prove every run: Run {
-    is_asked(rows, requests.with_next, false, run)
-      == requests.make(Wish { request: :keep_with_next, run }, gaps)
+    is_asked(rows, keeps.with_next, false, run) == keeps.make(Wish { kind: :with_next, run }, gaps)
   }
 
   prove every run: Run {
-    is_asked(rows, requests.last_rows, true, run)
-      == requests.make(Wish { request: :last_rows, run }, gaps)
+    is_asked(rows, keeps.last_rows, true, run) == keeps.make(Wish { kind: :last_rows, run }, gaps)
   }
 
   prove every run: Run {
-    is_asked(rows, requests.first_rows, false, run)
-      == requests.make(Wish { request: :first_rows, run }, gaps)
+    is_asked(rows, keeps.first_rows, false, run)
+      == keeps.make(Wish { kind: :first_rows, run }, gaps)
   }
 }

@@ -244,16 +244,10 @@ proof fn reach_is_right(flow: Flow, gaps: [Gap], at: Size, limit: Int) {
   }
 }
 
-pub proof fn requests_are_granted(
-  flow: Flow,
-  gaps: [Gap],
-  requests: Requests,
-  cuts: [Size],
-  limit: Int,
-) {
+pub proof fn wishes_are_granted(flow: Flow, gaps: [Gap], keeps: Keeps, cuts: [Size], limit: Int) {
   require describes(gaps, flow) and has_row_counts(gaps, flow)
-  require lists_requests(requests, flow) and requests.are_in_order(gaps.size)
-  require grants_in_order(gaps, requests, cuts, limit)
+  require are_keeps_of(keeps, flow) and keeps.are_each_sorted_within(gaps.size)
+  require grants_in_order(gaps, keeps, cuts, limit)
   claim flow.grants_in_order(cuts, limit)
 
   prove every other: List<Size> {
@@ -261,5 +255,5 @@ pub proof fn requests_are_granted(
   }
 
   // The report's rows and groups make just the wishes that its keeps do.
-  prove every wish: Wish { flow.makes(wish) == requests.make(wish, gaps) }
+  prove every wish: Wish { flow.makes(wish) == keeps.make(wish, gaps) }
 }
