@@ -404,11 +404,8 @@ pub spec fn row_count(pieces: [Piece]) -> Int { pieces.count(piece => piece.kind
 // Of two groups that start or end together, neither comes before the other here. That only makes
 // the claim stronger, since neither may then be the reason why the other gets less.
 pub spec fn comes_before(a: Wish, b: Wish) -> Bool {
-  if a.kind == b.kind {
-    is_ahead(a.run, b.run, a.kind is :last_rows)
-  } else {
-    turn_of(a.kind) < turn_of(b.kind)
-  }
+  if a.kind != b.kind { return turn_of(a.kind) < turn_of(b.kind) }
+  if a.kind is :last_rows { a.run.end > b.run.end } else { a.run.first < b.run.first }
 }
 
 pub spec fn turn_of(kind: WishKind) -> Int {
@@ -418,10 +415,6 @@ pub spec fn turn_of(kind: WishKind) -> Int {
     :last_rows => 3
     :first_rows => 4
   }
-}
-
-pub spec fn is_ahead(a: Run, b: Run, from_end: Bool) -> Bool {
-  if from_end { a.end > b.end } else { a.first < b.first }
 }
 
 // Whether one layout has a run on a single page, and the other doesn't.

@@ -13,7 +13,7 @@
 
 part lemmas/breaks, lemmas/granting
 
-import ../flow { Run, Wish, WishKind, comes_before, does_better, is_ahead, splits }
+import ../flow { Run, Wish, WishKind, comes_before, does_better, splits }
 import ../pagination { Count }
 
 // A place on one endless page. No list of heights can add up to this much, and the difference of
@@ -36,6 +36,10 @@ pub data Gap {
 // It stands for a `keep_together` group, or for any of the three requests. One with a count only
 // asks for that many rows at one end of the lines, and gets fewer if need be.
 pub data Keep { first: Size, end: Size, count: Count? = none }
+
+// Which end of a keep its count starts from. Keeps of one kind are granted from that end of the
+// report too. Only `last_rows` goes from the end.
+pub type Direction = from_start | from_end
 
 // A report's keeps by kind, in the order that they're granted. Each list is in reading order.
 pub data Keeps {
@@ -89,7 +93,7 @@ fn grant(edit gaps: [Gap], edit outlooks: List<Outlook>, keeps: [Keep], page_hei
   proved require can_be_laid_out(gaps, outlooks, page_height)
     and are_sorted_within(keeps, gaps.size)
   claim can_be_laid_out(gaps, outlooks, page_height)
-  claim is_settled(old gaps, gaps, keeps, false, page_height)
+  claim is_settled(old gaps, gaps, keeps, :from_start, page_height)
 
   if keeps.is_empty() { return }
 
@@ -108,7 +112,7 @@ fn grant_from_end(
   proved require can_be_laid_out(gaps, outlooks, page_height)
     and are_sorted_within(keeps, gaps.size)
   claim can_be_laid_out(gaps, outlooks, page_height)
-  claim is_settled(old gaps, gaps, keeps, true, page_height)
+  claim is_settled(old gaps, gaps, keeps, :from_end, page_height)
 
   if keeps.is_empty() { return }
 
@@ -201,7 +205,7 @@ fn close_gaps(edit gaps: [Gap], keeps: [Keep], outlooks: [Outlook], page_height:
   proved require are_sorted_within(keeps, gaps.size)
   claim counts_rows(gaps) and gaps[0].can_break and gaps[gaps.size - 1].can_break
   claim any cuts: List<Size> { is_pagination(gaps, cuts, page_height) }
-  claim is_settled(old gaps, gaps, keeps, false, page_height)
+  claim is_settled(old gaps, gaps, keeps, :from_start, page_height)
 
   proof outlooks_never_fall(gaps, outlooks, page_height)
   spec rows = row_counts(gaps)
@@ -529,29 +533,37 @@ pub spec fn wins_in_order(gaps: [Gap], keeps: Keeps, cuts: [Size], other: [Size]
 pub spec fn Keeps.make(self, wish: Wish, gaps: [Gap]) -> Bool {
   rows = row_counts(gaps)
   match wish.kind {
-    :whole_group => is_asked(rows, @whole_group, false, wish.run)
-    :with_next => is_asked(rows, @with_next, false, wish.run)
-    :last_rows => is_asked(rows, @last_rows, true, wish.run)
-    :first_rows => is_asked(rows, @first_rows, false, wish.run)
+    :whole_group => is_asked(rows, @whole_group, :from_start, wish.run)
+    :with_next => is_asked(rows, @with_next, :from_start, wish.run)
+    :last_rows => is_asked(rows, @last_rows, :from_end, wish.run)
+    :first_rows => is_asked(rows, @first_rows, :from_start, wish.run)
   }
 }
 
-pub spec fn is_asked(rows: [Int], keeps: [Keep], from_end: Bool, run: Run) -> Bool {
-  any keep in keeps { asks(rows, keep, from_end, run) }
+pub spec fn is_asked(rows: [Int], keeps: [Keep], direction: Direction, run: Run) -> Bool {
+  any keep in keeps { asks(rows, keep, direction, run) }
 }
 
 // Whether a keep asks for a run to share a page. One with a count asks for each run from one of its
 // ends to a row within that count.
-spec fn asks(rows: [Int], keep: Keep, from_end: Bool, run: Run) -> Bool {
+spec fn asks(rows: [Int], keep: Keep, direction: Direction, run: Run) -> Bool {
   Run { first, end } = run
   keep.first <= first < end <= keep.end < rows.size and match keep.count {
     none => first == keep.first and end == keep.end
     some(count) => rows[end] - rows[first] <= count
-      and if from_end {
+      and if direction is :from_end {
         end == keep.end and rows[first] < rows[first + 1]
       } else {
         first == keep.first and rows[end - 1] < rows[end]
       }
+  }
+}
+
+// Whether one run has its turn before another of the same kind.
+spec fn is_ahead(a: Run, b: Run, direction: Direction) -> Bool {
+  match direction {
+    :from_start => a.first < b.first
+    :from_end => a.end > b.end
   }
 }
 
@@ -573,7 +585,7 @@ spec fn is_settled(
   gaps: [Gap],
   closed: [Gap],
   keeps: [Keep],
-  from_end: Bool,
+  direction: Direction,
   page_height: Int,
 ) -> Bool {
   rows = row_counts(gaps)
@@ -581,15 +593,15 @@ spec fn is_settled(
     and (every at, gap in gaps {
       if gap.can_break and not closed[at].can_break {
         any run: Run {
-          is_asked(rows, keeps, from_end, run)
+          is_asked(rows, keeps, direction, run)
             and is_closed(closed, run)
             and run.first < at < run.end
         }
       }
     })
     and every run: Run {
-      if is_asked(rows, keeps, from_end, run) and not is_closed(closed, run) {
-        is_crowded_out(gaps, closed, keeps, from_end, run, page_height)
+      if is_asked(rows, keeps, direction, run) and not is_closed(closed, run) {
+        is_crowded_out(gaps, closed, keeps, direction, run, page_height)
       }
     }
 }
@@ -599,15 +611,15 @@ spec fn is_crowded_out(
   gaps: [Gap],
   closed: [Gap],
   keeps: [Keep],
-  from_end: Bool,
+  direction: Direction,
   run: Run,
   page_height: Int,
 ) -> Bool {
   every other: List<Size> {
     if is_pagination(gaps, other, page_height) and not splits(other, run.first, run.end) {
       any earlier: Run {
-        is_asked(row_counts(gaps), keeps, from_end, earlier)
-          and is_ahead(earlier, run, from_end)
+        is_asked(row_counts(gaps), keeps, direction, earlier)
+          and is_ahead(earlier, run, direction)
           and is_closed(closed, earlier)
           and splits(other, earlier.first, earlier.end)
       }
@@ -647,10 +659,10 @@ spec fn are_decided(
 ) -> Bool {
   kept.size <= count <= keeps.size
     and rows.size == outlooks.size
-    and (every run in kept { is_asked(rows, keeps, false, run) })
+    and (every run in kept { is_asked(rows, keeps, :from_start, run) })
     and every i in 0..count {
       keeps[i].first < tops.size and every run: Run {
-        if asks(rows, keeps[i], false, run)
+        if asks(rows, keeps[i], :from_start, run)
             and outlooks[run.end].least_bottom - tops[keeps[i].first] <= page_height {
           is_covered(kept, run)
         }
@@ -673,10 +685,11 @@ spec fn is_granted_end(
 ) -> Bool {
   rows.size == outlooks.size
     and (end <= keep.first
-      or (asks(rows, keep, false, Run { first: keep.first, end })
+      or (asks(rows, keep, :from_start, Run { first: keep.first, end })
         and outlooks[end].least_bottom - top <= page_height))
     and every run: Run {
-      if asks(rows, keep, false, run) and outlooks[run.end].least_bottom - top <= page_height {
+      if asks(rows, keep, :from_start, run)
+          and outlooks[run.end].least_bottom - top <= page_height {
         run.end <= end
       }
     }

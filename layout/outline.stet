@@ -6,8 +6,9 @@ import ../flow { Flow, Piece, Run, Span, Wish, own_piece, room_for, row_count, s
 import ../pagination { Count, Group, Height, Item, Kind, Level, Problem, Row, TooTall }
 import ../rules { is_empty, rows_in }
 import ./breaks {
-  Gap, Keep, Keeps, Stuck, are_sorted_within, are_spaced, can_end, counts_rows, grants_in_order,
-  is_asked, is_pagination, is_reached, is_shortest_page, is_stuck, is_unforced, row_counts, spacer,
+  Direction, Gap, Keep, Keeps, Stuck, are_sorted_within, are_spaced, can_end, counts_rows,
+  grants_in_order, is_asked, is_pagination, is_reached, is_shortest_page, is_stuck, is_unforced,
+  row_counts, spacer,
 }
 import ./empty { emptiness, find_empty, work_in }
 
@@ -49,12 +50,10 @@ fn own_foot_room(level: Level) -> i128 { room(level.running_total) + room(level.
 
 fn room(band: Height?) -> i128 { band else 0 }
 
-type Side = first | last
-
-fn rows_wanted(level: Level, side: Side) -> Count {
-  match side {
-    :first => level.first_rows
-    :last => level.last_rows
+fn rows_wanted(level: Level, direction: Direction) -> Count {
+  match direction {
+    :from_start => level.first_rows
+    :from_end => level.last_rows
   }
 }
 
@@ -371,8 +370,8 @@ pub fn Outline.keeps(self) -> Keeps {
   Keeps {
     whole_group: @whole_group_keeps(),
     with_next: @with_next_keeps(),
-    last_rows: @count_keeps(:last),
-    first_rows: @count_keeps(:first),
+    last_rows: @count_keeps(:from_end),
+    first_rows: @count_keeps(:from_start),
   }
 }
 
@@ -403,15 +402,16 @@ fn Outline.with_next_keeps(self) -> List<Keep> {
 }
 
 // Returns the groups that ask for some of their rows, each with its count.
-fn Outline.count_keeps(self, side: Side) -> List<Keep> {
-  claim are_sorted_within(result, @lines.size + 1) and are_count_keeps(result, @flow().groups, side)
+fn Outline.count_keeps(self, direction: Direction) -> List<Keep> {
+  claim are_sorted_within(result, @lines.size + 1)
+    and are_count_keeps(result, @flow().groups, direction)
 
   var keeps = List<Keep>()
   for at, section in @sections {
     invariant are_sorted_within(keeps, @lines.size + 1)
-      and are_count_keeps(keeps, @flow().groups[..at], side)
+      and are_count_keeps(keeps, @flow().groups[..at], direction)
 
-    count = rows_wanted(section.level, side)
+    count = rows_wanted(section.level, direction)
     if count > 0 and section.first < section.end {
       keeps.push(Keep { first: section.first, end: section.end, count })
     }
@@ -616,8 +616,8 @@ pub spec fn has_row_counts(gaps: [Gap], flow: Flow) -> Bool {
 pub spec fn are_keeps_of(keeps: Keeps, flow: Flow) -> Bool {
   are_whole_group_keeps(keeps.whole_group, flow)
     and are_with_next_keeps(keeps.with_next, flow, flow.pieces.size)
-    and are_count_keeps(keeps.last_rows, flow.groups, :last)
-    and are_count_keeps(keeps.first_rows, flow.groups, :first)
+    and are_count_keeps(keeps.last_rows, flow.groups, :from_end)
+    and are_count_keeps(keeps.first_rows, flow.groups, :from_start)
 }
 
 // Whether these are just the pairs of pieces above gap `end` whose first keeps with the next.
@@ -635,22 +635,22 @@ spec fn are_with_next_keeps(keeps: [Keep], flow: Flow, end: Int) -> Bool {
     }
 }
 
-// Whether these are the places and counts of just the groups that ask for rows on one side.
-spec fn are_count_keeps(keeps: [Keep], groups: [Span], side: Side) -> Bool {
+// Whether these are the places and counts of just the groups that ask for rows at one end.
+spec fn are_count_keeps(keeps: [Keep], groups: [Span], direction: Direction) -> Bool {
   (every keep in keeps {
-    any group in groups { is_count_keep(keep, group, side) }
+    any group in groups { is_count_keep(keep, group, direction) }
   })
     and every group in groups {
-      if rows_wanted(group.level, side) > 0 and group.first < group.end {
-        any keep in keeps { is_count_keep(keep, group, side) }
+      if rows_wanted(group.level, direction) > 0 and group.first < group.end {
+        any keep in keeps { is_count_keep(keep, group, direction) }
       }
     }
 }
 
-spec fn is_count_keep(keep: Keep, group: Span, side: Side) -> Bool {
+spec fn is_count_keep(keep: Keep, group: Span, direction: Direction) -> Bool {
   keep.first == group.first
     and keep.end == group.end
-    and keep.count == rows_wanted(group.level, side)
+    and keep.count == rows_wanted(group.level, direction)
 }
 
 // Whether a refusal names the first row or footer below the gap where pages are stuck.

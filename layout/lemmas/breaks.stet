@@ -57,13 +57,15 @@ proof fn sweep_is_right(
     and are_best_tops(closed, tops, page_height)
   require are_decided(rows, keeps, keeps.size, kept, tops, outlooks, page_height)
 
-  claim is_settled(gaps, closed, keeps, false, page_height)
+  claim is_settled(gaps, closed, keeps, :from_start, page_height)
 
-  prove every run in kept { is_closed(closed, run) and is_asked(rows, keeps, false, run) }
+  prove every run in kept {
+    is_closed(closed, run) and is_asked(rows, keeps, :from_start, run)
+  }
 
   prove every run: Run {
     every other: List<Size> {
-      if is_asked(rows, keeps, false, run)
+      if is_asked(rows, keeps, :from_start, run)
           and not is_covered(kept, run)
           and is_pagination(gaps, other, page_height)
           and not splits(other, run.first, run.end) {

@@ -60,36 +60,36 @@ proof fn settling_flips(
   require gaps.size > 0 and gaps[0].can_break and gaps[0].rows == 0
   require are_flipped(gaps, flipped) and are_flipped(flipped_closed, closed)
   require has_flips_of(flipped_keeps, keeps, last) and has_flips_of(keeps, flipped_keeps, last)
-  require is_settled(flipped, flipped_closed, flipped_keeps, false, page_height)
+  require is_settled(flipped, flipped_closed, flipped_keeps, :from_start, page_height)
 
-  claim is_settled(gaps, closed, keeps, true, page_height)
+  claim is_settled(gaps, closed, keeps, :from_end, page_height)
 
   spec rows = row_counts(gaps)
   spec flipped_rows = row_counts(flipped)
   prove every run: Run {
-    is_asked(flipped_rows, flipped_keeps, false, run)
-        == is_asked(rows, keeps, true, flip_run(run, last))
+    is_asked(flipped_rows, flipped_keeps, :from_start, run)
+        == is_asked(rows, keeps, :from_end, flip_run(run, last))
       and is_closed(flipped_closed, run) == is_closed(closed, flip_run(run, last))
   }
 
   prove every run: Run {
-    if is_asked(rows, keeps, true, run) and not is_closed(closed, run) {
-      is_crowded_out(gaps, closed, keeps, true, run, page_height)
+    if is_asked(rows, keeps, :from_end, run) and not is_closed(closed, run) {
+      is_crowded_out(gaps, closed, keeps, :from_end, run, page_height)
     }
   } by {
     prove is_crowded_out(
       flipped,
       flipped_closed,
       flipped_keeps,
-      false,
+      :from_start,
       flip_run(run, last),
       page_height,
     )
     prove every other: List<Size> {
       if is_pagination(gaps, other, page_height) and not splits(other, run.first, run.end) {
         any earlier: Run {
-          is_asked(rows, keeps, true, earlier)
-            and is_ahead(earlier, run, true)
+          is_asked(rows, keeps, :from_end, earlier)
+            and is_ahead(earlier, run, :from_end)
             and is_closed(closed, earlier)
             and splits(other, earlier.first, earlier.end)
         }
@@ -104,12 +104,12 @@ proof fn settling_flips(
 spec fn wins_a_run(
   rows: [Int],
   keeps: [Keep],
-  from_end: Bool,
+  direction: Direction,
   cuts: [Size],
   other: [Size],
 ) -> Bool {
   any run: Run {
-    is_asked(rows, keeps, from_end, run) and does_better(cuts, other, run)
+    is_asked(rows, keeps, direction, run) and does_better(cuts, other, run)
   }
 }
 
@@ -117,15 +117,15 @@ spec fn wins_a_run(
 spec fn wins_first(
   rows: [Int],
   keeps: [Keep],
-  from_end: Bool,
+  direction: Direction,
   cuts: [Size],
   other: [Size],
 ) -> Bool {
   every run: Run {
-    if is_asked(rows, keeps, from_end, run) and does_better(other, cuts, run) {
+    if is_asked(rows, keeps, direction, run) and does_better(other, cuts, run) {
       any earlier: Run {
-        is_asked(rows, keeps, from_end, earlier)
-          and is_ahead(earlier, run, from_end)
+        is_asked(rows, keeps, direction, earlier)
+          and is_ahead(earlier, run, direction)
           and does_better(cuts, other, earlier)
       }
     }
@@ -137,27 +137,27 @@ proof fn turn_is_fair(
   gaps: [Gap],
   closed: [Gap],
   keeps: [Keep],
-  from_end: Bool,
+  direction: Direction,
   cuts: [Size],
   other: List<Size>,
   page_height: Int,
 ) {
   spec rows = row_counts(gaps)
 
-  require is_settled(gaps, closed, keeps, from_end, page_height)
+  require is_settled(gaps, closed, keeps, direction, page_height)
   require is_pagination(closed, cuts, page_height)
 
   claim is_pagination(gaps, cuts, page_height) and row_counts(closed) == rows
   claim if is_pagination(gaps, other, page_height) {
-    wins_first(rows, keeps, from_end, cuts, other)
+    wins_first(rows, keeps, direction, cuts, other)
   }
 
   claim if is_pagination(gaps, other, page_height) {
-    is_pagination(closed, other, page_height) or wins_a_run(rows, keeps, from_end, cuts, other)
+    is_pagination(closed, other, page_height) or wins_a_run(rows, keeps, direction, cuts, other)
   }
 
   prove every run: Run {
-    if is_asked(rows, keeps, from_end, run) and is_closed(closed, run) {
+    if is_asked(rows, keeps, direction, run) and is_closed(closed, run) {
       not splits(cuts, run.first, run.end)
     }
   }
@@ -175,10 +175,10 @@ proof fn turns_add_up(
   cuts: [Size],
   page_height: Int,
 ) {
-  require is_settled(gaps, after_whole, keeps.whole_group, false, page_height)
-  require is_settled(after_whole, after_next, keeps.with_next, false, page_height)
-  require is_settled(after_next, after_last, keeps.last_rows, true, page_height)
-  require is_settled(after_last, after_first, keeps.first_rows, false, page_height)
+  require is_settled(gaps, after_whole, keeps.whole_group, :from_start, page_height)
+  require is_settled(after_whole, after_next, keeps.with_next, :from_start, page_height)
+  require is_settled(after_next, after_last, keeps.last_rows, :from_end, page_height)
+  require is_settled(after_last, after_first, keeps.first_rows, :from_start, page_height)
   require is_pagination(after_first, cuts, page_height)
   claim is_pagination(gaps, cuts, page_height)
   claim grants_in_order(gaps, keeps, cuts, page_height)
@@ -187,10 +187,10 @@ proof fn turns_add_up(
     is_pagination(gaps, cuts, page_height)
       and if is_pagination(gaps, other, page_height) { wins_in_order(gaps, keeps, cuts, other) }
   } by {
-    turn_is_fair(after_last, after_first, keeps.first_rows, false, cuts, other, page_height)
-    turn_is_fair(after_next, after_last, keeps.last_rows, true, cuts, other, page_height)
-    turn_is_fair(after_whole, after_next, keeps.with_next, false, cuts, other, page_height)
-    turn_is_fair(gaps, after_whole, keeps.whole_group, false, cuts, other, page_height)
+    turn_is_fair(after_last, after_first, keeps.first_rows, :from_start, cuts, other, page_height)
+    turn_is_fair(after_next, after_last, keeps.last_rows, :from_end, cuts, other, page_height)
+    turn_is_fair(after_whole, after_next, keeps.with_next, :from_start, cuts, other, page_height)
+    turn_is_fair(gaps, after_whole, keeps.whole_group, :from_start, cuts, other, page_height)
     if is_pagination(gaps, other, page_height) { wins_add_up(gaps, keeps, cuts, other) }
   }
 }
@@ -198,31 +198,33 @@ proof fn turns_add_up(
 proof fn wins_add_up(gaps: [Gap], keeps: Keeps, cuts: [Size], other: [Size]) {
   spec rows = row_counts(gaps)
 
-  require wins_first(rows, keeps.whole_group, false, cuts, other)
-  require wins_a_run(rows, keeps.whole_group, false, cuts, other)
-    or (wins_first(rows, keeps.with_next, false, cuts, other)
-      and (wins_a_run(rows, keeps.with_next, false, cuts, other)
-        or (wins_first(rows, keeps.last_rows, true, cuts, other)
-          and (wins_a_run(rows, keeps.last_rows, true, cuts, other)
-            or wins_first(rows, keeps.first_rows, false, cuts, other)))))
+  require wins_first(rows, keeps.whole_group, :from_start, cuts, other)
+  require wins_a_run(rows, keeps.whole_group, :from_start, cuts, other)
+    or (wins_first(rows, keeps.with_next, :from_start, cuts, other)
+      and (wins_a_run(rows, keeps.with_next, :from_start, cuts, other)
+        or (wins_first(rows, keeps.last_rows, :from_end, cuts, other)
+          and (wins_a_run(rows, keeps.last_rows, :from_end, cuts, other)
+            or wins_first(rows, keeps.first_rows, :from_start, cuts, other)))))
 
   claim wins_in_order(gaps, keeps, cuts, other)
 
   prove every run: Run {
-    is_asked(rows, keeps.whole_group, false, run)
+    is_asked(rows, keeps.whole_group, :from_start, run)
       == keeps.make(Wish { kind: :whole_group, run }, gaps)
   }
 
   prove every run: Run {
-    is_asked(rows, keeps.with_next, false, run) == keeps.make(Wish { kind: :with_next, run }, gaps)
+    is_asked(rows, keeps.with_next, :from_start, run)
+      == keeps.make(Wish { kind: :with_next, run }, gaps)
   }
 
   prove every run: Run {
-    is_asked(rows, keeps.last_rows, true, run) == keeps.make(Wish { kind: :last_rows, run }, gaps)
+    is_asked(rows, keeps.last_rows, :from_end, run)
+      == keeps.make(Wish { kind: :last_rows, run }, gaps)
   }
 
   prove every run: Run {
-    is_asked(rows, keeps.first_rows, false, run)
+    is_asked(rows, keeps.first_rows, :from_start, run)
       == keeps.make(Wish { kind: :first_rows, run }, gaps)
   }
 }
