@@ -8,6 +8,7 @@ must only panic explicitly
 import ./flow { Flow, groups_start_afresh, groups_stay_whole, no_heading_is_bare }
 import ./layout/bands
 import ./layout/breaks
+import ./layout/gaps { is_pagination, measure_gaps }
 import ./layout/outline { Outline, next_is_to_blame, oversized_is_to_blame, wishes_are_granted }
 import ./rules
 
@@ -197,7 +198,7 @@ pub fn paginate(report: Group, page_height: Height) -> List<Page> fails Problem 
   claim never panics
 
   outline = Outline.of(report)
-  gaps = outline.gaps()
+  gaps = measure_gaps(outline)
   if outline.first_oversized(page_height) is some(at) {
     needed = breaks.shortest_page(gaps, at)
     proof oversized_is_to_blame(outline, gaps, at, needed, page_height)
@@ -206,7 +207,7 @@ pub fn paginate(report: Group, page_height: Height) -> List<Page> fails Problem 
 
   spec measured = gaps
   prove every other: List<Size> {
-    if flow.fits(other, page_height) { breaks.is_pagination(gaps, other, page_height) }
+    if flow.fits(other, page_height) { is_pagination(gaps, other, page_height) }
   }
 
   keeps = outline.keeps()

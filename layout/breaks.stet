@@ -7,29 +7,14 @@
 //
 // A keep is granted by closing gaps before that, so that the pages above it end early too, if
 // that's what it takes. A closed gap is never opened again, so no keep can undo an earlier one.
-//
-// A forced break is a gap with a spacer in it, which is too tall for any page and which a break
-// there drops. So every layout has that break, and only a refusal has to look for it.
 
 part lemmas/breaks, lemmas/granting
 
 import ../flow { Run, Wish, WishKind, comes_before, does_better, splits }
 import ../pagination { Count }
-
-// A place on one endless page. No list of heights can add up to this much, and the difference of
-// two positions can't overflow.
-pub type Position = i128 where -(1 << 120) <= it <= 1 << 120
-
-// More than any page's height.
-pub const spacer: i128 = 1 << 63
-
-// A page from gap a to gap b is `b.bottom - a.top` tall, counting any spacers between them.
-pub data Gap {
-  top: Position,     // Where the top edge of a page that starts here would be.
-  bottom: Position,  // Where the bottom edge of a page that ends here would be.
-  can_break: Bool,
-  must_break: Bool = false,  // Whether it has a spacer.
-  rows: Size = 0,            // How many rows are above it.
+import ./gaps {
+  Gap, Position, are_spaced, can_end, counts_rows, is_page, is_pagination, is_unforced, leads_on,
+  row_counts,
 }
 
 // Asks that there be no break between the gaps `first` and `end`, if those lines can share a page.
@@ -357,43 +342,6 @@ fn best_bottom(gaps: [Gap], first: Size) -> Position {
 
 // The rest of this file is only for the proofs.
 
-pub spec fn is_page(gaps: [Gap], start: Int, end: Int, page_height: Int) -> Bool {
-  0 <= start < end < gaps.size
-    and gaps[end].can_break
-    and gaps[end].bottom - gaps[start].top <= page_height
-}
-
-// Whether no break is forced between two gaps.
-pub spec fn is_unforced(gaps: [Gap], start: Int, end: Int) -> Bool {
-  every at, gap in gaps {
-    if start < at < end { not gap.must_break }
-  }
-}
-
-// Whether a page may run from one gap to another, if it's tall enough.
-pub spec fn can_end(gaps: [Gap], start: Int, end: Int) -> Bool {
-  0 <= end < gaps.size and gaps[end].can_break and is_unforced(gaps, start, end)
-}
-
-// Whether each forced break is allowed, and no page has room to run across one.
-pub spec fn are_spaced(gaps: [Gap]) -> Bool {
-  (every gap in gaps { gap.can_break or not gap.must_break }) and every end in 0..gaps.size {
-    every start in 0..end {
-      is_unforced(gaps, start, end) or gaps[end].bottom - gaps[start].top >= spacer
-    }
-  }
-}
-
-spec fn leads_on(gaps: [Gap], cuts: [Size], page_height: Int) -> Bool {
-  cuts.size > 0
-    and cuts[0] == 0
-    and every i in 1..cuts.size { is_page(gaps, cuts[i - 1], cuts[i], page_height) }
-}
-
-pub spec fn is_pagination(gaps: [Gap], cuts: [Size], page_height: Int) -> Bool {
-  leads_on(gaps, cuts, page_height) and cuts[cuts.size - 1] == gaps.size - 1
-}
-
 // Whether pages can run from the first gap to this one.
 pub spec fn is_reached(gaps: [Gap], at: Int, page_height: Int) -> Bool {
   decreases at
@@ -491,17 +439,6 @@ spec fn Keeps.of_kind(self, kind: WishKind) -> [Keep] {
 pub spec fn Keeps.are_each_sorted_within(self, gap_count: Int) -> Bool {
   every kind: WishKind { are_sorted_within(@of_kind(kind), gap_count) }
 }
-
-// Whether the rows above the gaps start from 0, and rise by one at most at each line.
-pub spec fn counts_rows(gaps: [Gap]) -> Bool {
-  gaps.size > 0 and gaps[0].rows == 0 and every at, gap in gaps {
-    every above in 0..at {
-      gaps[above].rows <= gap.rows <= gaps[above].rows + at - above
-    }
-  }
-}
-
-pub spec fn row_counts(gaps: [Gap]) -> [Int] { gaps.map(gap => Int(gap.rows)) }
 
 spec fn can_be_laid_out(gaps: [Gap], outlooks: [Outlook], page_height: Int) -> Bool {
   counts_rows(gaps)

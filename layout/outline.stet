@@ -2,15 +2,15 @@
 
 part lemmas/outline
 
-import ../flow { Flow, Piece, Run, Span, Wish, own_piece, room_for, row_count, shown_heading }
+import ../flow { Flow, Piece, Span, Wish, own_piece, room_for, shown_heading }
 import ../pagination { Count, Group, Height, Item, Kind, Level, Problem, Row, TooTall }
 import ../rules { is_empty, rows_in }
 import ./breaks {
-  Direction, Gap, Keep, Keeps, Stuck, are_sorted_within, are_spaced, can_end, counts_rows,
-  grants_in_order, is_asked, is_pagination, is_reached, is_shortest_page, is_stuck, is_unforced,
-  row_counts, spacer,
+  Direction, Keep, Keeps, Stuck, are_sorted_within, grants_in_order, is_reached, is_shortest_page,
+  is_stuck,
 }
 import ./empty { emptiness, find_empty, work_in }
+import ./gaps { Gap, describes, has_row_counts, is_pagination }
 
 // A heading, a row or a footer. These are printed once, wherever the pages break.
 pub data Line {
@@ -236,13 +236,13 @@ pub fn Outline.total(self, section: Size, gap: Size) -> Int fails Overflow {
     else fail Overflow { group: @sections[section].name }
 }
 
-fn Outline.head_room(self, section: Size?) -> i128 {
+pub fn Outline.head_room(self, section: Size?) -> i128 {
   proved require if section is some(at) { at < @sections.size }
 
   if section is some(at) { @sections[at].head_room } else { 0 }
 }
 
-fn Outline.foot_room(self, section: Size?) -> i128 {
+pub fn Outline.foot_room(self, section: Size?) -> i128 {
   proved require if section is some(at) { at < @sections.size }
 
   if section is some(at) { @sections[at].foot_room } else { 0 }
@@ -255,7 +255,7 @@ fn Outline.banded(self, section: Size?) -> Size? {
 }
 
 // Returns the innermost section that has lines on both sides of a gap.
-fn Outline.innermost_open(self, gap: Size) -> Size? {
+pub fn Outline.innermost_open(self, gap: Size) -> Size? {
   claim result == @innermost_at(gap)
 
   var section = (try @lines.get(gap)).section
@@ -295,73 +295,6 @@ pub fn Outline.banded_sections(self, gap: Size) -> List<Size> {
 
   proof plain_groups_print_nothing(self, @lineage(innermost), gap)
   found
-}
-
-// Returns the gap above each line, and then the one below the last.
-pub fn Outline.gaps(self) -> List<Gap> {
-  claim describes(result, @flow()) and counts_rows(result) and has_row_counts(result, @flow())
-  claim are_spaced(result)
-
-  forced = @forced_breaks()
-  var gaps: List<Gap> = [Gap { top: 0, bottom: 0, can_break: true }], y: i128 = 0, rows = 0
-  gaps.reserve(@lines.size)
-  for at, line in @lines {
-    invariant y == length_of(@lines[..at]) + spacers_above(forced, at + 1) and gaps.size == at + 1
-    invariant rows == row_count(@flow().pieces[..at]) and rows <= at
-    invariant every i, gap in gaps { gap.rows == row_count(@flow().pieces[..i]) }
-
-    // A gap's own spacer is below its `bottom` and above its `top`, so neither page has it.
-    invariant every i, gap in gaps { @measures(forced, i, gap) }
-
-    y += line.height
-    if line.kind is :row { rows += 1 }
-    open = @innermost_open(at + 1)
-    bottom = y + @foot_room(open)
-    if forced[at + 1] { y += spacer }
-    gaps.push(Gap {
-      top: y - @head_room(open),
-      bottom,
-      can_break: line.kind is not :heading,
-      must_break: forced[at + 1],
-      rows,
-    })
-  }
-
-  proof measures_are_right(self, forced, gaps)
-  gaps
-}
-
-// Says of each gap whether a page has to end there, so that a group starts on a new one.
-fn Outline.forced_breaks(self) -> List<Bool> {
-  claim result.size == @lines.size + 1 and not result[0]
-  claim every gap, is_forced in result { is_forced == @flow().must_break(gap) }
-
-  var forced = List.filled(@lines.size + 1, false)
-  for at, section in @sections {
-    invariant every gap, is_forced in forced {
-      is_forced == starts_new_page(@flow().groups[..at], gap)
-    }
-
-    if section.level.new_page and section.first < section.end { forced[section.first] = true }
-  }
-
-  // A page can't end in a heading, so each break moves up past those.
-  proof new_page_is_next(@flow(), @lines.size)
-  for at, line in reverse @lines {
-    invariant forced.size == @lines.size + 1 and forced[at] == @flow().leads_to_new_page(at)
-    invariant every gap in 0..at { forced[gap] == starts_new_page(@flow().groups, gap) }
-    invariant every gap in at + 1..forced.size { forced[gap] == @flow().must_break(gap) }
-
-    // This line's gap leads to a new page if one starts there, or a heading passes one up.
-    proof new_page_is_next(@flow(), at)
-    if forced[at + 1] and line.kind is :heading {
-      forced[at + 1] = false
-      forced[at] = true
-    }
-  }
-
-  forced[0] = false  // The first page is new already.
-  forced
 }
 
 pub fn Outline.keeps(self) -> Keeps {
@@ -524,7 +457,7 @@ pub spec fn rows_of(lines: [Line]) -> [Row] {
     .map(line => Row { name: line.name, height: line.height, amount: line.amount })
 }
 
-spec fn length_of(lines: [Line]) -> Int { lines.sum(line => line.height) }
+pub spec fn length_of(lines: [Line]) -> Int { lines.sum(line => line.height) }
 
 spec fn head_need(level: Level) -> Int {
   ((level.repeated_heading else level.heading) else 0) + (level.running_total else 0)
@@ -548,45 +481,17 @@ spec fn Outline.innermost_at(self, gap: Int) -> Size? {
 }
 
 // The room that's kept at the top of a page that starts at a gap.
-spec fn Outline.head_at(self, gap: Int) -> Int {
+pub spec fn Outline.head_at(self, gap: Int) -> Int {
   if @innermost_at(gap) is some(section) { @sections[section].head_room } else { 0 }
 }
 
 // The room that's kept at the foot of a page that ends at a gap.
-spec fn Outline.foot_at(self, gap: Int) -> Int {
+pub spec fn Outline.foot_at(self, gap: Int) -> Int {
   if @innermost_at(gap) is some(section) { @sections[section].foot_room } else { 0 }
 }
 
-spec fn Outline.page_height(self, start: Int, end: Int) -> Int {
+pub spec fn Outline.page_height(self, start: Int, end: Int) -> Int {
   @head_at(start) + length_of(@lines[start..end]) + @foot_at(end)
-}
-
-// Whether the gaps say where a flow's pages can break, and how tall each page would be.
-pub spec fn describes(gaps: [Gap], flow: Flow) -> Bool {
-  gaps.size == flow.pieces.size + 1
-    and (every at, gap in gaps { gap.can_break == flow.can_break(at) })
-    and every end in 0..gaps.size {
-      every start in 0..end { describes_page(gaps, flow, start, end) }
-    }
-}
-
-// No page has room for a spacer, so the gaps only have to be right about a page that has none.
-spec fn describes_page(gaps: [Gap], flow: Flow, start: Int, end: Int) -> Bool {
-  0 <= start < end < gaps.size
-    and flow.can_end(start, end) == can_end(gaps, start, end)
-    and if is_unforced(gaps, start, end) {
-      gaps[end].bottom - gaps[start].top == flow.page_height(start, end)
-    } else {
-      gaps[end].bottom - gaps[start].top >= spacer
-    }
-}
-
-spec fn starts_new_page(groups: [Span], gap: Int) -> Bool {
-  any group in groups { group.level.new_page and gap == group.first < group.end }
-}
-
-spec fn spacers_above(forced: [Bool], gap: Int) -> Int {
-  if 0 <= gap <= forced.size { forced[..gap].count(is_forced => is_forced) * spacer } else { 0 }
 }
 
 // Whether these are the places of just the groups that ask to be kept whole.
@@ -606,11 +511,6 @@ spec fn is_whole_group_keep(keep: Keep, group: Span) -> Bool {
     and keep.first == group.first
     and keep.end == group.end
     and keep.count is none
-}
-
-pub spec fn has_row_counts(gaps: [Gap], flow: Flow) -> Bool {
-  gaps.size == flow.pieces.size + 1
-    and every at, gap in gaps { gap.rows == row_count(flow.pieces[..at]) }
 }
 
 pub spec fn are_keeps_of(keeps: Keeps, flow: Flow) -> Bool {
@@ -661,11 +561,6 @@ pub spec fn names_next(flow: Flow, stuck: Stuck, kind: Kind, culprit: TooTall) -
       and stuck.at <= at
       and every gap in stuck.at + 1..=at { not flow.can_break(gap) }
   }
-}
-
-spec fn Outline.measures(self, forced: [Bool], at: Int, gap: Gap) -> Bool {
-  gap.top == length_of(@lines[..at]) + spacers_above(forced, at + 1) - @head_at(at)
-    and gap.bottom == length_of(@lines[..at]) + spacers_above(forced, at) + @foot_at(at)
 }
 
 // A section and its ancestors, innermost first.

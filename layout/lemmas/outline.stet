@@ -102,45 +102,8 @@ proof fn one_more_section(outline: Outline, inner: [Size], last: Size, gap: Int)
     == outline.running_totals(inner, gap) + outline.running_totals([last], gap)
 }
 
-// A gap leads to a new page if one starts there, or if a heading comes next and the gap below does.
-proof fn new_page_is_next(flow: Flow, gap: Size) {
-  require every group in flow.groups { group.end <= flow.pieces.size }
-  claim flow.leads_to_new_page(gap)
-    == (starts_new_page(flow.groups, gap)
-      or (not flow.can_break(gap + 1) and flow.leads_to_new_page(gap + 1)))
-}
-
-proof fn measures_are_right(outline: Outline, forced: [Bool], gaps: [Gap]) {
-  spec flow = outline.flow()
-
-  require gaps.size == forced.size == outline.lines.size + 1
-  require every at, gap in gaps { outline.measures(forced, at, gap) }
-  require every at, is_forced in forced { is_forced == flow.must_break(at) }
-  require every at, gap in gaps {
-    gap.can_break == flow.can_break(at) and gap.must_break == forced[at]
-  }
-
-  claim every end in 0..gaps.size {
-    every start in 0..end { describes_page(gaps, flow, start, end) }
-  } by {
-    page_height_is_right(outline, start, end)
-    spacers_add_up(forced, start + 1, end)
-  }
-}
-
-proof fn spacers_add_up(forced: [Bool], first: Size, end: Size) {
-  require first <= end <= forced.size
-
-  spec added = spacers_above(forced, end) - spacers_above(forced, first)
-  claim if any at in first..end { forced[at] } { added >= spacer } else { added == 0 }
-
-  decreases end
-
-  if first < end { spacers_add_up(forced, first, end - 1) }
-}
-
 // The room that's kept for a page is the sum of its bands' heights.
-proof fn page_height_is_right(outline: Outline, start: Size, end: Size) {
+pub proof fn page_height_is_right(outline: Outline, start: Size, end: Size) {
   require start <= end <= outline.lines.size
   claim outline.flow().page_height(start, end) == outline.page_height(start, end)
 
