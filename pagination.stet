@@ -9,6 +9,7 @@ import ./flow { Flow, groups_start_afresh, groups_stay_whole, no_heading_is_bare
 import ./layout/bands
 import ./layout/breaks
 import ./layout/gaps { is_pagination, measure_gaps }
+import ./layout/keeps { Keeps }
 import ./layout/outline { Outline, next_is_to_blame, oversized_is_to_blame, wishes_are_granted }
 import ./rules
 
@@ -210,7 +211,7 @@ pub fn paginate(report: Group, page_height: Height) -> List<Page> fails Problem 
     if flow.fits(other, page_height) { is_pagination(gaps, other, page_height) }
   }
 
-  keeps = outline.keeps()
+  keeps = Keeps.of(outline)
   cuts = breaks.choose(gaps, keeps, page_height) catch stuck {
     proof next_is_to_blame(flow, measured, stuck, page_height)
     fail outline.too_tall(stuck)

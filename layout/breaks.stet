@@ -10,29 +10,12 @@
 
 part lemmas/breaks, lemmas/granting
 
-import ../flow { Run, Wish, WishKind, comes_before, does_better, splits }
-import ../pagination { Count }
+import ../flow { Run, Wish, comes_before, does_better, splits }
 import ./gaps {
   Gap, Position, are_spaced, can_end, counts_rows, is_page, is_pagination, is_unforced, leads_on,
   row_counts,
 }
-
-// Asks that there be no break between the gaps `first` and `end`, if those lines can share a page.
-// It stands for a `keep_together` group, or for any of the three requests. One with a count only
-// asks for that many rows at one end of the lines, and gets fewer if need be.
-pub data Keep { first: Size, end: Size, count: Count? = none }
-
-// Which end of a keep its count starts from. Keeps of one kind are granted from that end of the
-// report too. Only `last_rows` goes from the end.
-pub type Direction = from_start | from_end
-
-// A report's keeps by kind, in the order that they're granted. Each list is in reading order.
-pub data Keeps {
-  whole_group: List<Keep> = [],
-  with_next: List<Keep> = [],
-  last_rows: List<Keep> = [],
-  first_rows: List<Keep> = [],
-}
+import ./keeps { Direction, Keep, Keeps, are_sorted_within, asks, is_asked }
 
 // Pages can get as far as gap `at`, and one that went further would have to be `needed` tall.
 pub data Stuck { at: Size, needed: i128 }
@@ -420,26 +403,6 @@ spec fn is_outlook_from(gaps: [Gap], outlooks: [Outlook], page_height: Int, firs
     }
 }
 
-// Whether the keeps are sorted by where they start, and each has some of the report's lines.
-pub spec fn are_sorted_within(keeps: [Keep], gap_count: Int) -> Bool {
-  every i, keep in keeps {
-    keep.first < keep.end < gap_count and every j in 0..i { keeps[j].first <= keep.first }
-  }
-}
-
-spec fn Keeps.of_kind(self, kind: WishKind) -> [Keep] {
-  match kind {
-    :whole_group => @whole_group
-    :with_next => @with_next
-    :last_rows => @last_rows
-    :first_rows => @first_rows
-  }
-}
-
-pub spec fn Keeps.are_each_sorted_within(self, gap_count: Int) -> Bool {
-  every kind: WishKind { are_sorted_within(@of_kind(kind), gap_count) }
-}
-
 spec fn can_be_laid_out(gaps: [Gap], outlooks: [Outlook], page_height: Int) -> Bool {
   counts_rows(gaps)
     and gaps[0].can_break
@@ -464,35 +427,6 @@ pub spec fn wins_in_order(gaps: [Gap], keeps: Keeps, cuts: [Size], other: [Size]
           and does_better(cuts, other, earlier.run)
       }
     }
-  }
-}
-
-pub spec fn Keeps.make(self, wish: Wish, gaps: [Gap]) -> Bool {
-  rows = row_counts(gaps)
-  match wish.kind {
-    :whole_group => is_asked(rows, @whole_group, :from_start, wish.run)
-    :with_next => is_asked(rows, @with_next, :from_start, wish.run)
-    :last_rows => is_asked(rows, @last_rows, :from_end, wish.run)
-    :first_rows => is_asked(rows, @first_rows, :from_start, wish.run)
-  }
-}
-
-pub spec fn is_asked(rows: [Int], keeps: [Keep], direction: Direction, run: Run) -> Bool {
-  any keep in keeps { asks(rows, keep, direction, run) }
-}
-
-// Whether a keep asks for a run to share a page. One with a count asks for each run from one of its
-// ends to a row within that count.
-spec fn asks(rows: [Int], keep: Keep, direction: Direction, run: Run) -> Bool {
-  Run { first, end } = run
-  keep.first <= first < end <= keep.end < rows.size and match keep.count {
-    none => first == keep.first and end == keep.end
-    some(count) => rows[end] - rows[first] <= count
-      and if direction is :from_end {
-        end == keep.end and rows[first] < rows[first + 1]
-      } else {
-        first == keep.first and rows[end - 1] < rows[end]
-      }
   }
 }
 

@@ -3,14 +3,12 @@
 part lemmas/outline
 
 import ../flow { Flow, Piece, Span, Wish, own_piece, room_for, shown_heading }
-import ../pagination { Count, Group, Height, Item, Kind, Level, Problem, Row, TooTall }
+import ../pagination { Group, Height, Item, Kind, Level, Problem, Row, TooTall }
 import ../rules { is_empty, rows_in }
-import ./breaks {
-  Direction, Keep, Keeps, Stuck, are_sorted_within, grants_in_order, is_reached, is_shortest_page,
-  is_stuck,
-}
+import ./breaks { Stuck, grants_in_order, is_reached, is_shortest_page, is_stuck }
 import ./empty { emptiness, find_empty, work_in }
 import ./gaps { Gap, describes, has_row_counts, is_pagination }
+import ./keeps { Keeps, are_keeps_of }
 
 // A heading, a row or a footer. These are printed once, wherever the pages break.
 pub data Line {
@@ -49,13 +47,6 @@ fn own_head_room(level: Level) -> i128 { room(repeated_heading(level)) + room(le
 fn own_foot_room(level: Level) -> i128 { room(level.running_total) + room(level.continuation_mark) }
 
 fn room(band: Height?) -> i128 { band else 0 }
-
-fn rows_wanted(level: Level, direction: Direction) -> Count {
-  match direction {
-    :from_start => level.first_rows
-    :from_end => level.last_rows
-  }
-}
 
 pub type Outline {
   pub readonly lines: List<Line> = [],
@@ -297,62 +288,6 @@ pub fn Outline.banded_sections(self, gap: Size) -> List<Size> {
   found
 }
 
-pub fn Outline.keeps(self) -> Keeps {
-  claim result.are_each_sorted_within(@lines.size + 1) and are_keeps_of(result, @flow())
-
-  Keeps {
-    whole_group: @whole_group_keeps(),
-    with_next: @with_next_keeps(),
-    last_rows: @count_keeps(:from_end),
-    first_rows: @count_keeps(:from_start),
-  }
-}
-
-// Returns the groups that ask to be kept whole, and aren't empty.
-fn Outline.whole_group_keeps(self) -> List<Keep> {
-  claim are_sorted_within(result, @lines.size + 1) and are_whole_group_keeps(result, @flow())
-
-  @sections.filter_map(section => {
-    Section { first, end, .. } = section
-    if section.level.keep_together and first < end { Keep { first, end } } else { none }
-  })
-}
-
-// Returns each row that asks to keep with the next line, together with that line.
-fn Outline.with_next_keeps(self) -> List<Keep> {
-  claim are_sorted_within(result, @lines.size + 1)
-    and are_with_next_keeps(result, @flow(), @lines.size)
-
-  var keeps = List<Keep>()
-  for next in 1..@lines.size {
-    invariant are_sorted_within(keeps, next + 1)
-      and are_with_next_keeps(keeps, @flow(), min(next, @lines.size))
-
-    if @lines[next - 1].keep_with_next { keeps.push(Keep { first: next - 1, end: next + 1 }) }
-  }
-
-  keeps
-}
-
-// Returns the groups that ask for some of their rows, each with its count.
-fn Outline.count_keeps(self, direction: Direction) -> List<Keep> {
-  claim are_sorted_within(result, @lines.size + 1)
-    and are_count_keeps(result, @flow().groups, direction)
-
-  var keeps = List<Keep>()
-  for at, section in @sections {
-    invariant are_sorted_within(keeps, @lines.size + 1)
-      and are_count_keeps(keeps, @flow().groups[..at], direction)
-
-    count = rows_wanted(section.level, direction)
-    if count > 0 and section.first < section.end {
-      keeps.push(Keep { first: section.first, end: section.end, count })
-    }
-  }
-
-  keeps
-}
-
 // Returns the first row or footer that's taller than the page by itself.
 pub fn Outline.first_oversized(self, page_height: Height) -> Size? {
   claim result == @flow().first_oversized(page_height)
@@ -492,65 +427,6 @@ pub spec fn Outline.foot_at(self, gap: Int) -> Int {
 
 pub spec fn Outline.page_height(self, start: Int, end: Int) -> Int {
   @head_at(start) + length_of(@lines[start..end]) + @foot_at(end)
-}
-
-// Whether these are the places of just the groups that ask to be kept whole.
-pub spec fn are_whole_group_keeps(keeps: [Keep], flow: Flow) -> Bool {
-  (every keep in keeps {
-    any group in flow.groups { is_whole_group_keep(keep, group) }
-  })
-    and every group in flow.groups {
-      if group.asks_to_be_whole() {
-        any keep in keeps { is_whole_group_keep(keep, group) }
-      }
-    }
-}
-
-spec fn is_whole_group_keep(keep: Keep, group: Span) -> Bool {
-  group.asks_to_be_whole()
-    and keep.first == group.first
-    and keep.end == group.end
-    and keep.count is none
-}
-
-pub spec fn are_keeps_of(keeps: Keeps, flow: Flow) -> Bool {
-  are_whole_group_keeps(keeps.whole_group, flow)
-    and are_with_next_keeps(keeps.with_next, flow, flow.pieces.size)
-    and are_count_keeps(keeps.last_rows, flow.groups, :from_end)
-    and are_count_keeps(keeps.first_rows, flow.groups, :from_start)
-}
-
-// Whether these are just the pairs of pieces above gap `end` whose first keeps with the next.
-spec fn are_with_next_keeps(keeps: [Keep], flow: Flow, end: Int) -> Bool {
-  end <= flow.pieces.size
-    and (every keep in keeps {
-      keep.end == keep.first + 2 <= end
-        and keep.count is none
-        and flow.pieces[keep.first].keep_with_next
-    })
-    and every at in 0..end - 1 {
-      if flow.pieces[at].keep_with_next {
-        any keep in keeps { keep.first == at }
-      }
-    }
-}
-
-// Whether these are the places and counts of just the groups that ask for rows at one end.
-spec fn are_count_keeps(keeps: [Keep], groups: [Span], direction: Direction) -> Bool {
-  (every keep in keeps {
-    any group in groups { is_count_keep(keep, group, direction) }
-  })
-    and every group in groups {
-      if rows_wanted(group.level, direction) > 0 and group.first < group.end {
-        any keep in keeps { is_count_keep(keep, group, direction) }
-      }
-    }
-}
-
-spec fn is_count_keep(keep: Keep, group: Span, direction: Direction) -> Bool {
-  keep.first == group.first
-    and keep.end == group.end
-    and keep.count == rows_wanted(group.level, direction)
 }
 
 // Whether a refusal names the first row or footer below the gap where pages are stuck.
