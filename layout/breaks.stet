@@ -1,16 +1,15 @@
 // Chooses where pages end. It knows nothing of groups or bands, but only of the gaps between lines.
 //
-// Filling each page until a line doesn't fit isn't enough. What a break costs depends on the groups
-// that are open there, so a later break may fit where an earlier one doesn't, and the fullest page
-// may leave the next one too little room. So a backward pass first finds the breaks from which the
-// rest can be laid out, and each page then runs to the furthest of those that fits.
-//
 // A keep is granted by closing gaps before that, so that the pages above it end early too, if
 // that's what it takes. A closed gap is never opened again, so no keep can undo an earlier one.
 
 part lemmas/breaks, lemmas/granting
 
 import ../flow { Run, Wish, comes_before, does_better, splits }
+import ./filling {
+  Outlook, a_layout_exists, can_be_laid_out, cut_is_usable, fill_pages, is_outlook_from, look_ahead,
+  never_falls, outlooks_never_fall,
+}
 import ./gaps {
   Gap, Position, are_spaced, can_end, counts_rows, is_page, is_pagination, is_unforced, leads_on,
   row_counts,
@@ -19,12 +18,6 @@ import ./keeps { Direction, Keep, Keeps, are_sorted_within, asks, is_asked }
 
 // Pages can get as far as gap `at`, and one that went further would have to be `needed` tall.
 pub data Stuck { at: Size, needed: i128 }
-
-// What the backward pass knows about a gap.
-data Outlook {
-  is_usable: Bool,         // A page may end here, and the rest of the report can then be laid out.
-  least_bottom: Position,  // The least `bottom` of the usable gaps from this one on.
-}
 
 // Returns the gaps that pages start and end at, from the first gap to the last.
 pub fn choose(take gaps: List<Gap>, keeps: Keeps, page_height: Int) -> List<Size> fails Stuck {
@@ -117,53 +110,6 @@ fn flip_keeps(keeps: [Keep], last: Size) -> List<Keep> {
   var flipped = keeps.map(keep => Keep { ..keep, first: last - keep.end, end: last - keep.first })
   flipped.sort_by_int(keep => keep.first)
   flipped
-}
-
-// Runs each page on for as long as a later usable gap would still fit on it.
-fn fill_pages(gaps: [Gap], outlooks: [Outlook], page_height: Int) -> List<Size> {
-  proved require is_outlook_from(gaps, outlooks, page_height, 0) and gaps[gaps.size - 1].can_break
-  proved require outlooks[0].is_usable
-  claim is_pagination(gaps, result, page_height)
-
-  last = gaps.size - 1
-  var cuts: List<Size> = [0], start = 0
-  for at in 1..gaps.size {
-    invariant leads_on(gaps, cuts, page_height) and cuts[cuts.size - 1] == start
-    invariant if at > last {
-      start == last
-    } else {
-      start < at and outlooks[at].least_bottom - gaps[start].top <= page_height
-    }
-
-    if at == last or outlooks[at + 1].least_bottom - gaps[start].top > page_height {
-      cuts.push(at)
-      start = at
-    }
-  }
-
-  cuts
-}
-
-fn look_ahead(gaps: [Gap], page_height: Int) -> List<Outlook> {
-  proved require gaps.size > 0 and gaps[0].can_break
-  claim is_outlook_from(gaps, result, page_height, 0)
-  claim every cuts: List<Size> {
-    if is_pagination(gaps, cuts, page_height) { result[0].is_usable }
-  } by {
-    cut_is_usable(gaps, result, page_height, cuts, 0)
-  }
-
-  last = gaps.size - 1
-  var outlooks =
-    List.filled(gaps.size, Outlook { is_usable: true, least_bottom: gaps[last].bottom })
-  for at in reverse 0..last {
-    later = outlooks[at + 1].least_bottom
-    is_usable = gaps[at].can_break and later - gaps[at].top <= page_height
-    least_bottom = if is_usable { min(gaps[at].bottom, later) } else { later }
-    outlooks[at] = Outlook { is_usable, least_bottom }
-  }
-
-  outlooks
 }
 
 // Closes the gaps that each keep asks for in turn, so long as the report can still be laid out.
@@ -381,36 +327,6 @@ spec fn is_best_bottom(gaps: [Gap], at: Size, bottom: Int) -> Bool {
   }) and any end in at..gaps.size { can_end(gaps, at - 1, end) and bottom == gaps[end].bottom }
 }
 
-// Whether the backward pass has been done for the gaps from `first` on.
-spec fn is_outlook_from(gaps: [Gap], outlooks: [Outlook], page_height: Int, first: Int) -> Bool {
-  last = gaps.size - 1
-  0 <= first <= last
-    and outlooks.size == gaps.size
-    and outlooks[last].is_usable
-    and outlooks[last].least_bottom == gaps[last].bottom
-    and (every at in first..last {
-      outlooks[at].least_bottom == outlooks[at + 1].least_bottom
-        or (outlooks[at].is_usable and outlooks[at].least_bottom == gaps[at].bottom)
-    })
-    and (every at in first..last {
-      outlooks[at].is_usable
-        == (gaps[at].can_break and outlooks[at + 1].least_bottom - gaps[at].top <= page_height)
-    })
-    and every at in first..gaps.size {
-      every later in at..gaps.size {
-        if outlooks[later].is_usable { outlooks[at].least_bottom <= gaps[later].bottom }
-      }
-    }
-}
-
-spec fn can_be_laid_out(gaps: [Gap], outlooks: [Outlook], page_height: Int) -> Bool {
-  counts_rows(gaps)
-    and gaps[0].can_break
-    and gaps[gaps.size - 1].can_break
-    and is_outlook_from(gaps, outlooks, page_height, 0)
-    and outlooks[0].is_usable
-}
-
 // `Flow.grants_in_order`, in terms of gaps.
 pub spec fn grants_in_order(gaps: [Gap], keeps: Keeps, cuts: [Size], page_height: Int) -> Bool {
   every other: List<Size> {
@@ -564,12 +480,6 @@ spec fn is_granted_end(
         run.end <= end
       }
     }
-}
-
-spec fn never_falls(outlooks: [Outlook]) -> Bool {
-  every at, outlook in outlooks {
-    every above in 0..at { outlooks[above].least_bottom <= outlook.least_bottom }
-  }
 }
 
 spec fn are_flipped(gaps: [Gap], flipped: [Gap]) -> Bool {

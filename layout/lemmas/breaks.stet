@@ -2,15 +2,6 @@
 
 part of breaks
 
-// The backward pass misses no way of breaking the report.
-proof fn cut_is_usable(gaps: [Gap], outlooks: [Outlook], page_height: Int, cuts: [Size], i: Size) {
-  require is_outlook_from(gaps, outlooks, page_height, 0) and gaps[0].can_break
-  claim if is_pagination(gaps, cuts, page_height) and i < cuts.size { outlooks[cuts[i]].is_usable }
-  decreases cuts.size - i
-
-  if i + 1 < cuts.size { cut_is_usable(gaps, outlooks, page_height, cuts, i + 1) }
-}
-
 // If pages reach a gap from which the rest can be laid out, then the whole report can be.
 proof fn reaching_a_usable_gap(gaps: [Gap], outlooks: [Outlook], page_height: Int, at: Size) {
   require is_outlook_from(gaps, outlooks, page_height, 0) and gaps[0].can_break and at < gaps.size
@@ -26,18 +17,6 @@ proof fn reaching_a_usable_gap(gaps: [Gap], outlooks: [Outlook], page_height: In
   } by {
     reaching_a_usable_gap(gaps, outlooks, page_height, start)
   }
-}
-
-proof fn outlooks_never_fall(gaps: [Gap], outlooks: [Outlook], page_height: Int) {
-  require is_outlook_from(gaps, outlooks, page_height, 0)
-  claim never_falls(outlooks)
-}
-
-proof fn a_layout_exists(gaps: [Gap], outlooks: [Outlook], page_height: Int) {
-  require can_be_laid_out(gaps, outlooks, page_height)
-  claim any cuts: List<Size> { is_pagination(gaps, cuts, page_height) }
-
-  prove is_pagination(gaps, fill_pages(gaps, outlooks, page_height), page_height)
 }
 
 // `close_gaps` only leaves a run open if an earlier one has crowded it out.
