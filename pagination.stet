@@ -10,7 +10,8 @@ import ./layout/bands
 import ./layout/breaks
 import ./layout/gaps { is_pagination, measure_gaps }
 import ./layout/keeps { Keeps }
-import ./layout/outline { Outline, next_is_to_blame, oversized_is_to_blame, wishes_are_granted }
+import ./layout/outline { Outline, wishes_are_granted }
+import ./layout/refusal { look_ahead_or_refuse }
 import ./rules
 
 // A whole number of any unit, such as lines or hundredths of a point.
@@ -200,22 +201,10 @@ pub fn paginate(report: Group, page_height: Height) -> List<Page> fails Problem 
 
   outline = Outline.of(report)
   gaps = measure_gaps(outline)
-  if outline.first_oversized(page_height) is some(at) {
-    needed = breaks.shortest_page(gaps, at)
-    proof oversized_is_to_blame(outline, gaps, at, needed, page_height)
-    fail outline.blame(at, needed)
-  }
-
   spec measured = gaps
-  prove every other: List<Size> {
-    if flow.fits(other, page_height) { is_pagination(gaps, other, page_height) }
-  }
-
+  outlooks = look_ahead_or_refuse(outline, gaps, page_height)
   keeps = Keeps.of(outline)
-  cuts = breaks.choose(gaps, keeps, page_height) catch stuck {
-    proof next_is_to_blame(flow, measured, stuck, page_height)
-    fail outline.too_tall(stuck)
-  }
+  cuts = breaks.choose(gaps, outlooks, keeps, page_height)
 
   proof wishes_are_granted(flow, measured, keeps, cuts, page_height)
   proof groups_stay_whole(flow, cuts, page_height)

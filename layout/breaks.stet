@@ -10,32 +10,20 @@ import ./filling {
   Outlook, a_layout_exists, can_be_laid_out, cut_is_usable, fill_pages, is_outlook_from, look_ahead,
   never_falls, outlooks_never_fall,
 }
-import ./gaps {
-  Gap, Position, are_spaced, can_end, counts_rows, is_page, is_pagination, is_unforced, leads_on,
-  row_counts,
-}
+import ./gaps { Gap, Position, counts_rows, is_pagination, leads_on, row_counts }
 import ./keeps { Direction, Keep, Keeps, are_sorted_within, asks, is_asked }
 
-// Pages can get as far as gap `at`, and one that went further would have to be `needed` tall.
-pub data Stuck { at: Size, needed: i128 }
-
 // Returns the gaps that pages start and end at, from the first gap to the last.
-pub fn choose(take gaps: List<Gap>, keeps: Keeps, page_height: Int) -> List<Size> fails Stuck {
-  proved require gaps.size > 0 and gaps[0].can_break and gaps[gaps.size - 1].can_break
-  proved require counts_rows(gaps) and are_spaced(gaps) and keeps.are_each_sorted_within(gaps.size)
-  claim if succeeds { is_pagination(old gaps, result, page_height) }
-  claim if succeeds { grants_in_order(old gaps, keeps, result, page_height) }
-
-  // A report is only refused if there's no way at all to break it.
-  claim if fails {
-    every other: List<Size> { not is_pagination(old gaps, other, page_height) }
-  }
-
-  claim if fails Stuck(stuck) { is_stuck(old gaps, stuck, page_height) }
-
-  var outlooks = look_ahead(gaps, page_height)
-  proof reaching_a_usable_gap(gaps, outlooks, page_height, gaps.size - 1)
-  if not outlooks[0].is_usable { fail find_stuck(gaps, page_height) }
+pub fn choose(
+  take gaps: List<Gap>,
+  take outlooks: List<Outlook>,
+  keeps: Keeps,
+  page_height: Int,
+) -> List<Size> {
+  proved require can_be_laid_out(gaps, outlooks, page_height)
+  proved require keeps.are_each_sorted_within(gaps.size)
+  claim is_pagination(old gaps, result, page_height)
+  claim grants_in_order(old gaps, keeps, result, page_height)
 
   grant(edit gaps, edit outlooks, keeps.whole_group, page_height)
   spec after_whole = gaps
@@ -195,137 +183,7 @@ fn granted_end(
   gaps.partition_point(gap => gap.rows < above + granted)
 }
 
-// Finds how far pages can get, in a report that can't be laid out.
-fn find_stuck(gaps: [Gap], page_height: Int) -> Stuck {
-  proved require gaps.size > 0 and gaps[gaps.size - 1].can_break and are_spaced(gaps)
-  proved require not is_reached(gaps, gaps.size - 1, page_height)
-  claim is_stuck(gaps, result, page_height)
-
-  var furthest = 0, best_top = gaps[0].top
-  for at in 1..gaps.size {
-    invariant 0 <= furthest < at and is_reached(gaps, furthest, page_height)
-    invariant any best in 0..=furthest {
-      is_reached(gaps, best, page_height)
-        and is_unforced(gaps, best, furthest + 1)
-        and gaps[best].top == best_top
-    }
-
-    invariant every done in 0..at {
-      if is_reached(gaps, done, page_height) {
-        done <= furthest and if is_unforced(gaps, done, furthest + 1) { gaps[done].top <= best_top }
-      }
-    }
-
-    if gaps[at].can_break and gaps[at].bottom - best_top <= page_height {
-      furthest = at
-      best_top = best_top_after(gaps[at], best_top)
-    }
-  }
-
-  Stuck { at: furthest, needed: best_bottom(gaps, furthest + 1) - best_top }
-}
-
-// Returns the height of the shortest page that has the line below a gap, even if no page reaches
-// it.
-pub fn shortest_page(gaps: [Gap], at: Size) -> i128 {
-  proved require at + 1 < gaps.size and gaps[0].can_break and gaps[gaps.size - 1].can_break
-  proved require are_spaced(gaps)
-  claim is_shortest_page(gaps, at, result)
-
-  var best_top = gaps[0].top
-  for start in 1..at + 1 {
-    invariant any best in 0..start {
-      gaps[best].can_break and is_unforced(gaps, best, start) and gaps[best].top == best_top
-    }
-
-    invariant every done in 0..start {
-      if gaps[done].can_break and is_unforced(gaps, done, start) { gaps[done].top <= best_top }
-    }
-
-    if gaps[start].can_break { best_top = best_top_after(gaps[start], best_top) }
-  }
-
-  best_bottom(gaps, at + 1) - best_top
-}
-
-// Takes in one more break that a page could start at. If it's forced, those above it don't count.
-fn best_top_after(gap: Gap, best_top: Position) -> Position {
-  if gap.must_break { gap.top } else { max(best_top, gap.top) }
-}
-
-// Returns the least bottom of the breaks from a gap on, as far as the first that's forced.
-fn best_bottom(gaps: [Gap], first: Size) -> Position {
-  proved require first < gaps.size and gaps[gaps.size - 1].can_break and are_spaced(gaps)
-  claim is_best_bottom(gaps, first, result)
-
-  var best = gaps[gaps.size - 1].bottom
-  for at in reverse first..gaps.size - 1 {
-    gap = gaps[at]
-    if gap.can_break {
-      best = if gap.must_break { gap.bottom } else { min(best, gap.bottom) }
-    }
-  }
-
-  best
-}
-
 // The rest of this file is only for the proofs.
-
-// Whether pages can run from the first gap to this one.
-pub spec fn is_reached(gaps: [Gap], at: Int, page_height: Int) -> Bool {
-  decreases at
-
-  at == 0 or any start in 0..at {
-    is_reached(gaps, start, page_height) and is_page(gaps, start, at, page_height)
-  }
-}
-
-// Whether pages reach a gap, and `needed` is the least height of a further page that gets past it.
-pub spec fn is_stuck(gaps: [Gap], stuck: Stuck, page_height: Int) -> Bool {
-  stuck.at < gaps.size - 1
-    and stuck.needed > page_height
-    and is_reached(gaps, stuck.at, page_height)
-    and (every start in 0..gaps.size {
-      if is_reached(gaps, start, page_height) {
-        start <= stuck.at and every end in stuck.at + 1..gaps.size {
-          if can_end(gaps, start, end) { gaps[end].bottom - gaps[start].top >= stuck.needed }
-        }
-      }
-    })
-    and any start in 0..=stuck.at {
-      any end in stuck.at + 1..gaps.size {
-        is_reached(gaps, start, page_height)
-          and can_end(gaps, start, end)
-          and gaps[end].bottom - gaps[start].top == stuck.needed
-      }
-    }
-}
-
-// `Flow.is_shortest_page`, in terms of gaps.
-pub spec fn is_shortest_page(gaps: [Gap], at: Size, height: Int) -> Bool {
-  at < gaps.size
-    and (every start in 0..=at {
-      every end in at + 1..gaps.size {
-        if gaps[start].can_break and can_end(gaps, start, end) {
-          gaps[end].bottom - gaps[start].top >= height
-        }
-      }
-    })
-    and any start in 0..=at {
-      any end in at + 1..gaps.size {
-        gaps[start].can_break
-          and can_end(gaps, start, end)
-          and gaps[end].bottom - gaps[start].top == height
-      }
-    }
-}
-
-// Whether `bottom` is the least among the breaks that a page from above a gap can end at.
-spec fn is_best_bottom(gaps: [Gap], at: Size, bottom: Int) -> Bool {
-  (every end in at..gaps.size {
-    if can_end(gaps, at - 1, end) { bottom <= gaps[end].bottom }
-  }) and any end in at..gaps.size { can_end(gaps, at - 1, end) and bottom == gaps[end].bottom }
-}
 
 // `Flow.grants_in_order`, in terms of gaps.
 pub spec fn grants_in_order(gaps: [Gap], keeps: Keeps, cuts: [Size], page_height: Int) -> Bool {

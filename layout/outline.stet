@@ -3,9 +3,9 @@
 part lemmas/outline
 
 import ../flow { Flow, Piece, Span, Wish, own_piece, room_for, shown_heading }
-import ../pagination { Group, Height, Item, Kind, Level, Problem, Row, TooTall }
+import ../pagination { Group, Height, Item, Kind, Level, Row }
 import ../rules { is_empty, rows_in }
-import ./breaks { Stuck, grants_in_order, is_reached, is_shortest_page, is_stuck }
+import ./breaks { grants_in_order }
 import ./empty { emptiness, find_empty, work_in }
 import ./gaps { Gap, describes, has_row_counts, is_pagination }
 import ./keeps { Keeps, are_keeps_of }
@@ -288,38 +288,6 @@ pub fn Outline.banded_sections(self, gap: Size) -> List<Size> {
   found
 }
 
-// Returns the first row or footer that's taller than the page by itself.
-pub fn Outline.first_oversized(self, page_height: Height) -> Size? {
-  claim result == @flow().first_oversized(page_height)
-
-  @lines.find_where(line => line.kind is not :heading and line.height > page_height)
-}
-
-// Names the row or the footer that no page could get past.
-pub fn Outline.too_tall(self, stuck: Stuck) -> Problem {
-  proved require stuck.at < @lines.size and @lines[@lines.size - 1].kind is not :heading
-  claim result is :row_too_tall(_) | :footer_too_tall(_)
-  claim if result is :row_too_tall(row) { names_next(@flow(), stuck, :row, row) }
-  claim if result is :footer_too_tall(group) { names_next(@flow(), stuck, :footer, group) }
-
-  var at = stuck.at
-  while @lines[at].kind is :heading {
-    decreases @lines.size - at
-
-    at += 1
-  }
-
-  @blame(at, stuck.needed)
-}
-
-pub fn Outline.blame(self, at: Size, needed: i128) -> Problem {
-  proved require at < @lines.size and @lines[at].kind is not :heading
-
-  line = @lines[at]
-  culprit = TooTall { name: line.name, index: line.index, height: line.height, needed }
-  if line.kind is :row { :row_too_tall(culprit) } else { :footer_too_tall(culprit) }
-}
-
 // The rest of this file is only for the proofs.
 
 pub spec fn Outline.flow(self) -> Flow {
@@ -427,16 +395,6 @@ pub spec fn Outline.foot_at(self, gap: Int) -> Int {
 
 pub spec fn Outline.page_height(self, start: Int, end: Int) -> Int {
   @head_at(start) + length_of(@lines[start..end]) + @foot_at(end)
-}
-
-// Whether a refusal names the first row or footer below the gap where pages are stuck.
-pub spec fn names_next(flow: Flow, stuck: Stuck, kind: Kind, culprit: TooTall) -> Bool {
-  culprit.needed == stuck.needed and any at, piece in flow.pieces {
-    (piece.kind, piece.name, piece.index) == (kind, culprit.name, culprit.index)
-      and piece.height == culprit.height
-      and stuck.at <= at
-      and every gap in stuck.at + 1..=at { not flow.can_break(gap) }
-  }
 }
 
 // A section and its ancestors, innermost first.

@@ -2,23 +2,6 @@
 
 part of breaks
 
-// If pages reach a gap from which the rest can be laid out, then the whole report can be.
-proof fn reaching_a_usable_gap(gaps: [Gap], outlooks: [Outlook], page_height: Int, at: Size) {
-  require is_outlook_from(gaps, outlooks, page_height, 0) and gaps[0].can_break and at < gaps.size
-  claim if is_reached(gaps, at, page_height) and outlooks[at].is_usable { outlooks[0].is_usable }
-  decreases at
-
-  prove every start in 0..at {
-    if is_reached(gaps, start, page_height)
-        and is_page(gaps, start, at, page_height)
-        and outlooks[at].is_usable {
-      outlooks[0].is_usable
-    }
-  } by {
-    reaching_a_usable_gap(gaps, outlooks, page_height, start)
-  }
-}
-
 // `close_gaps` only leaves a run open if an earlier one has crowded it out.
 proof fn sweep_is_right(
   gaps: [Gap],

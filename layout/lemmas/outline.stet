@@ -152,61 +152,6 @@ proof fn length_is_right(outline: Outline, start: Size, end: Size) {
   }
 }
 
-// Every layout has a page that's at least as tall as any one line.
-pub proof fn oversized_is_to_blame(
-  outline: Outline,
-  gaps: [Gap],
-  at: Size,
-  needed: Int,
-  limit: Int,
-) {
-  spec flow = outline.flow()
-
-  require describes(gaps, flow) and is_shortest_page(gaps, at, needed)
-  require at < outline.lines.size and outline.lines[at].height > limit
-
-  claim needed > limit and flow.is_shortest_page(at, needed)
-  claim every cuts: List<Size> { not flow.fits(cuts, limit) }
-
-  prove every start in 0..=at {
-    every end in at + 1..=outline.lines.size { flow.page_height(start, end) > limit }
-  } by {
-    page_height_is_right(outline, start, end)
-  }
-
-  prove every cuts: List<Size> {
-    if flow.fits(cuts, limit) {
-      every i in 0..cuts.size { cuts[i] <= at }
-    }
-  }
-}
-
-// The next row or footer below the gap where pages are stuck is too tall.
-pub proof fn next_is_to_blame(flow: Flow, gaps: [Gap], stuck: Stuck, limit: Int) {
-  require describes(gaps, flow) and is_stuck(gaps, stuck, limit)
-  claim every at in stuck.at..flow.pieces.size {
-    if every gap in stuck.at + 1..=at { not flow.can_break(gap) } {
-      flow.is_next(at, limit) and flow.needs(at, stuck.needed, limit)
-    }
-  }
-
-  prove every at in 0..gaps.size { flow.is_reached(at, limit) == is_reached(gaps, at, limit) } by {
-    reach_is_right(flow, gaps, at, limit)
-  }
-}
-
-proof fn reach_is_right(flow: Flow, gaps: [Gap], at: Size, limit: Int) {
-  require describes(gaps, flow) and at < gaps.size
-  claim flow.is_reached(at, limit) == is_reached(gaps, at, limit)
-  decreases at
-
-  prove every start in 0..at {
-    flow.is_reached(start, limit) == is_reached(gaps, start, limit)
-  } by {
-    reach_is_right(flow, gaps, start, limit)
-  }
-}
-
 pub proof fn wishes_are_granted(flow: Flow, gaps: [Gap], keeps: Keeps, cuts: [Size], limit: Int) {
   require describes(gaps, flow) and has_row_counts(gaps, flow)
   require are_keeps_of(keeps, flow) and keeps.are_each_sorted_within(gaps.size)
