@@ -1,17 +1,12 @@
 // Chooses where pages end. It knows nothing of groups or bands, but only of the gaps between lines.
-//
-// A keep is granted by closing gaps before that, so that the pages above it end early too, if
-// that's what it takes. A closed gap is never opened again, so no keep can undo an earlier one.
 
-part lemmas/breaks, lemmas/granting
+part lemmas/breaks
 
-import ../flow { Run, Wish, comes_before, does_better, splits }
-import ./filling {
-  Outlook, a_layout_exists, can_be_laid_out, cut_is_usable, fill_pages, is_outlook_from, look_ahead,
-  never_falls, outlooks_never_fall,
-}
-import ./gaps { Gap, Position, counts_rows, is_pagination, leads_on, row_counts }
-import ./keeps { Direction, Keep, Keeps, are_sorted_within, asks, is_asked }
+import ../flow { Flow, Run, Wish, comes_before, does_better, splits }
+import ./filling { Outlook, can_be_laid_out, fill_pages }
+import ./gaps { Gap, describes, has_row_counts, is_pagination, row_counts }
+import ./granting { grant_from_end, grant_from_start, is_ahead, is_closed, is_settled }
+import ./keeps { Direction, Keep, Keeps, are_keeps_of, is_asked }
 
 // Returns the gaps that pages start and end at, from the first gap to the last.
 pub fn choose(
@@ -25,336 +20,14 @@ pub fn choose(
   claim is_pagination(old gaps, result, page_height)
   claim grants_in_order(old gaps, keeps, result, page_height)
 
-  grant(edit gaps, edit outlooks, keeps.whole_group, page_height)
+  grant_from_start(edit gaps, edit outlooks, keeps.whole_group, page_height)
   spec after_whole = gaps
-  grant(edit gaps, edit outlooks, keeps.with_next, page_height)
+  grant_from_start(edit gaps, edit outlooks, keeps.with_next, page_height)
   spec after_next = gaps
   grant_from_end(edit gaps, edit outlooks, keeps.last_rows, page_height)
   spec after_last = gaps
-  grant(edit gaps, edit outlooks, keeps.first_rows, page_height)
+  grant_from_start(edit gaps, edit outlooks, keeps.first_rows, page_height)
   cuts = fill_pages(gaps, outlooks, page_height)
   proof turns_add_up(old gaps, after_whole, after_next, after_last, gaps, keeps, cuts, page_height)
   cuts
-}
-
-// Grants one kind of keep, and brings the outlooks up to date.
-fn grant(edit gaps: [Gap], edit outlooks: List<Outlook>, keeps: [Keep], page_height: Int) {
-  proved require can_be_laid_out(gaps, outlooks, page_height)
-    and are_sorted_within(keeps, gaps.size)
-  claim can_be_laid_out(gaps, outlooks, page_height)
-  claim is_settled(old gaps, gaps, keeps, :from_start, page_height)
-
-  if keeps.is_empty() { return }
-
-  close_gaps(edit gaps, keeps, outlooks, page_height)
-  outlooks = look_ahead(gaps, page_height)
-}
-
-// Last rows are the first rows of the report turned upside down, where the group that ends last
-// starts first. Of groups that end together, each gets the same rows whichever goes first.
-fn grant_from_end(
-  edit gaps: List<Gap>,
-  edit outlooks: List<Outlook>,
-  keeps: [Keep],
-  page_height: Int,
-) {
-  proved require can_be_laid_out(gaps, outlooks, page_height)
-    and are_sorted_within(keeps, gaps.size)
-  claim can_be_laid_out(gaps, outlooks, page_height)
-  claim is_settled(old gaps, gaps, keeps, :from_end, page_height)
-
-  if keeps.is_empty() { return }
-
-  flipped_keeps = flip_keeps(keeps, gaps.size - 1)
-  var flipped = flip_gaps(gaps)
-  spec before = flipped
-  proof a_layout_exists(gaps, outlooks, page_height)
-  proof a_layout_flips(gaps, flipped, page_height)
-  close_gaps(edit flipped, flipped_keeps, look_ahead(flipped, page_height), page_height)
-  gaps = flip_gaps(flipped)
-  proof a_layout_flips(flipped, gaps, page_height)
-  proof settling_flips(old gaps, gaps, keeps, before, flipped, flipped_keeps, page_height)
-  outlooks = look_ahead(gaps, page_height)
-}
-
-// Each page is as tall as before, but runs from what was its end to what was its start.
-fn flip_gaps(gaps: [Gap]) -> List<Gap> {
-  proved require counts_rows(gaps)
-  claim are_flipped(gaps, result) and counts_rows(result)
-
-  last = gaps.size - 1
-  List.filled_by(gaps.size, at => {
-    Gap { top, bottom, can_break, must_break, rows } = gaps[last - at]
-    Gap { top: -bottom, bottom: -top, can_break, must_break, rows: gaps[last].rows - rows }
-  })
-}
-
-// Returns them in the order that they start, once flipped.
-fn flip_keeps(keeps: [Keep], last: Size) -> List<Keep> {
-  proved require are_sorted_within(keeps, last + 1)
-  claim are_sorted_within(result, last + 1)
-  claim has_flips_of(result, keeps, last) and has_flips_of(keeps, result, last)
-
-  var flipped = keeps.map(keep => Keep { ..keep, first: last - keep.end, end: last - keep.first })
-  flipped.sort_by_int(keep => keep.first)
-  flipped
-}
-
-// Closes the gaps that each keep asks for in turn, so long as the report can still be laid out.
-// That takes a page from a break that pages can reach to one that's usable, with the keep on it.
-fn close_gaps(edit gaps: [Gap], keeps: [Keep], outlooks: [Outlook], page_height: Int) {
-  proved require gaps.size > 1 and can_be_laid_out(gaps, outlooks, page_height)
-  proved require are_sorted_within(keeps, gaps.size)
-  claim counts_rows(gaps) and gaps[0].can_break and gaps[gaps.size - 1].can_break
-  claim any cuts: List<Size> { is_pagination(gaps, cuts, page_height) }
-  claim is_settled(old gaps, gaps, keeps, :from_start, page_height)
-
-  proof outlooks_never_fall(gaps, outlooks, page_height)
-  spec rows = row_counts(gaps)
-  var best_top = gaps[0].top  // The greatest `top` of the breaks that pages can reach.
-  var closed_to = 0, next = 0
-  spec var tops: [i128] = []   // What `best_top` was at each gap.
-  spec var path: [Size] = [0]  // The cuts that lead to its break.
-  spec var kept: [Run] = []
-  last = gaps.size - 1
-  for at in 0..last {
-    invariant is_closed_above(old gaps, gaps, kept, at)
-    invariant gaps.size == rows.size and every i, each in gaps { each.rows == rows[i] }
-    invariant every later in at..=last { is_inside(kept, later) == (later < closed_to) }
-
-    // This is why no way to grant a keep is missed.
-    invariant tops.size == at and are_best_tops(gaps, tops, page_height)
-    invariant best_top == if at == 0 { gaps[0].top } else { tops[at - 1] }
-    invariant 0 <= next <= keeps.size and every i in next..keeps.size { keeps[i].first >= at }
-    invariant are_decided(rows, keeps, next, kept, tops, outlooks, page_height)
-
-    // And this is why the report can still be laid out: pages reach a break that leads on.
-    invariant leads_on(gaps, path, page_height) and path.size <= max(at, 1)
-    invariant (every cut in path { cut < max(at, 1) }) and gaps[path[path.size - 1]].top == best_top
-    invariant outlooks[max(max(at, closed_to), 1)].least_bottom - best_top <= page_height
-
-    if at < closed_to { gaps[at].can_break = false }
-    gap = gaps[at]
-    if gap.can_break and gap.bottom - best_top <= page_height and gap.top > best_top {
-      best_top = gap.top
-      spec path += [at]
-    }
-
-    spec tops += [best_top]
-    while keeps.get(next) is some(keep) and keep.first == at {
-      decreases keeps.size - next
-      invariant is_closed_above(old gaps, gaps, kept, at + 1)
-      invariant outlooks[max(at + 1, closed_to)].least_bottom - best_top <= page_height
-
-      prove row_counts(gaps) == rows
-      end = granted_end(gaps, outlooks, keep, best_top, page_height)
-      closed_to = max(closed_to, end)
-      spec kept += if end > at { [Run { first: at, end }] } else { [] }
-      next += 1
-    }
-  }
-
-  prove is_pagination(gaps, path + [last], page_height)
-  proof sweep_is_right(old gaps, gaps, keeps, kept, tops, outlooks, page_height)
-}
-
-// Returns the gap that a keep can be closed up to, on a page whose top edge is at `top`. It's at or
-// above the keep's first gap if nothing can be granted.
-fn granted_end(
-  gaps: [Gap],
-  outlooks: [Outlook],
-  keep: Keep,
-  top: Position,
-  page_height: Int,
-) -> Size {
-  proved require counts_rows(gaps) and outlooks.size == gaps.size and never_falls(outlooks)
-  proved require keep.first < keep.end < gaps.size
-  proved require outlooks[keep.first].least_bottom - top <= page_height
-  claim is_granted_end(row_counts(gaps), outlooks, keep, top, page_height, result)
-
-  count = keep.count else {
-    return if outlooks[keep.end].least_bottom - top <= page_height { keep.end } else { keep.first }
-  }
-
-  // These are binary searches, since groups inside each other would all walk the same rows.
-  too_far = outlooks.partition_point(outlook => outlook.least_bottom - top <= page_height)
-  above = gaps[keep.first].rows
-  granted = min(count, gaps[min(keep.end, too_far - 1)].rows - above)
-  gaps.partition_point(gap => gap.rows < above + granted)
-}
-
-// The rest of this file is only for the proofs.
-
-// `Flow.grants_in_order`, in terms of gaps.
-pub spec fn grants_in_order(gaps: [Gap], keeps: Keeps, cuts: [Size], page_height: Int) -> Bool {
-  every other: List<Size> {
-    if is_pagination(gaps, other, page_height) { wins_in_order(gaps, keeps, cuts, other) }
-  }
-}
-
-pub spec fn wins_in_order(gaps: [Gap], keeps: Keeps, cuts: [Size], other: [Size]) -> Bool {
-  every wish: Wish {
-    if keeps.make(wish, gaps) and does_better(other, cuts, wish.run) {
-      any earlier: Wish {
-        keeps.make(earlier, gaps)
-          and comes_before(earlier, wish)
-          and does_better(cuts, other, earlier.run)
-      }
-    }
-  }
-}
-
-// Whether one run has its turn before another of the same kind.
-spec fn is_ahead(a: Run, b: Run, direction: Direction) -> Bool {
-  match direction {
-    :from_start => a.first < b.first
-    :from_end => a.end > b.end
-  }
-}
-
-spec fn only_closes(gaps: [Gap], closed: [Gap]) -> Bool {
-  closed.size == gaps.size and every at, gap in closed {
-    gap == Gap { ..gaps[at], can_break: gaps[at].can_break and gap.can_break }
-  }
-}
-
-spec fn is_closed(gaps: [Gap], run: Run) -> Bool {
-  every at, gap in gaps {
-    if run.first < at < run.end { not gap.can_break }
-  }
-}
-
-// Whether one kind of keep has had its turn. A gap is only closed for the sake of a run that was
-// asked for, and such a run is only left open if an earlier one has crowded it out.
-spec fn is_settled(
-  gaps: [Gap],
-  closed: [Gap],
-  keeps: [Keep],
-  direction: Direction,
-  page_height: Int,
-) -> Bool {
-  rows = row_counts(gaps)
-  only_closes(gaps, closed)
-    and (every at, gap in gaps {
-      if gap.can_break and not closed[at].can_break {
-        any run: Run {
-          is_asked(rows, keeps, direction, run)
-            and is_closed(closed, run)
-            and run.first < at < run.end
-        }
-      }
-    })
-    and every run: Run {
-      if is_asked(rows, keeps, direction, run) and not is_closed(closed, run) {
-        is_crowded_out(gaps, closed, keeps, direction, run, page_height)
-      }
-    }
-}
-
-// Whether every way to have a run on one page splits an earlier one that's been closed.
-spec fn is_crowded_out(
-  gaps: [Gap],
-  closed: [Gap],
-  keeps: [Keep],
-  direction: Direction,
-  run: Run,
-  page_height: Int,
-) -> Bool {
-  every other: List<Size> {
-    if is_pagination(gaps, other, page_height) and not splits(other, run.first, run.end) {
-      any earlier: Run {
-        is_asked(row_counts(gaps), keeps, direction, earlier)
-          and is_ahead(earlier, run, direction)
-          and is_closed(closed, earlier)
-          and splits(other, earlier.first, earlier.end)
-      }
-    }
-  }
-}
-
-spec fn is_inside(kept: [Run], at: Int) -> Bool { kept.any(run => run.first < at < run.end) }
-
-// Whether the gaps above `end` that have been closed are just those inside `kept`.
-spec fn is_closed_above(gaps: [Gap], closed: [Gap], kept: [Run], end: Int) -> Bool {
-  end <= gaps.size and closed.size == gaps.size and every at in 0..end {
-    closed[at] == Gap { ..gaps[at], can_break: gaps[at].can_break and not is_inside(kept, at) }
-  }
-}
-
-// Whether `tops` never falls, and takes in each break that a page from it could end at.
-spec fn are_best_tops(gaps: [Gap], tops: [i128], page_height: Int) -> Bool {
-  tops.size <= gaps.size and every at, top in tops {
-    (every above in 0..at { tops[above] <= top })
-      and if at == 0 or (gaps[at].can_break and gaps[at].bottom - tops[at - 1] <= page_height) {
-        gaps[at].top <= top
-      }
-  }
-}
-
-// Whether `kept` covers each run of the first `count` keeps that there was room for, and has only
-// runs that were asked for.
-spec fn are_decided(
-  rows: [Int],
-  keeps: [Keep],
-  count: Int,
-  kept: [Run],
-  tops: [i128],
-  outlooks: [Outlook],
-  page_height: Int,
-) -> Bool {
-  kept.size <= count <= keeps.size
-    and rows.size == outlooks.size
-    and (every run in kept { is_asked(rows, keeps, :from_start, run) })
-    and every i in 0..count {
-      keeps[i].first < tops.size and every run: Run {
-        if asks(rows, keeps[i], :from_start, run)
-            and outlooks[run.end].least_bottom - tops[keeps[i].first] <= page_height {
-          is_covered(kept, run)
-        }
-      }
-    }
-}
-
-spec fn is_covered(kept: [Run], run: Run) -> Bool {
-  kept.any(each => each.first <= run.first and run.end <= each.end)
-}
-
-// Whether `end` is that of the longest run that a keep asks for and that there's room for, if any.
-spec fn is_granted_end(
-  rows: [Int],
-  outlooks: [Outlook],
-  keep: Keep,
-  top: Int,
-  page_height: Int,
-  end: Int,
-) -> Bool {
-  rows.size == outlooks.size
-    and (end <= keep.first
-      or (asks(rows, keep, :from_start, Run { first: keep.first, end })
-        and outlooks[end].least_bottom - top <= page_height))
-    and every run: Run {
-      if asks(rows, keep, :from_start, run)
-          and outlooks[run.end].least_bottom - top <= page_height {
-        run.end <= end
-      }
-    }
-}
-
-spec fn are_flipped(gaps: [Gap], flipped: [Gap]) -> Bool {
-  last = gaps.size - 1
-  flipped.size == gaps.size and every at, gap in flipped {
-    gap.top == -gaps[last - at].bottom
-      and gap.bottom == -gaps[last - at].top
-      and gap.can_break == gaps[last - at].can_break
-      and gap.must_break == gaps[last - at].must_break
-      and gap.rows == gaps[last].rows - gaps[last - at].rows
-  }
-}
-
-spec fn has_flips_of(flipped: [Keep], keeps: [Keep], last: Int) -> Bool {
-  every keep in keeps {
-    any each in flipped {
-      each.first == last - keep.end and each.end == last - keep.first and each.count == keep.count
-    }
-  }
 }

@@ -1,6 +1,8 @@
 // These are gaps that make it hard to keep a group whole: the nearest break above it is inside
 // another group, and costs more than a break inside it. No report is known to have such gaps.
 
+import ./filling { look_ahead }
+
 fn gap(y: Int, head_room: Int = 0, foot_room: Int = 0) -> Gap {
   Gap { top: y - head_room, bottom: y + foot_room, can_break: true }
 }

@@ -2,13 +2,10 @@
 
 part lemmas/outline
 
-import ../flow { Flow, Piece, Span, Wish, own_piece, room_for, shown_heading }
+import ../flow { Flow, Piece, Span, own_piece, room_for, shown_heading }
 import ../pagination { Group, Height, Item, Kind, Level, Row }
 import ../rules { is_empty, rows_in }
-import ./breaks { grants_in_order }
 import ./empty { emptiness, find_empty, work_in }
-import ./gaps { Gap, describes, has_row_counts, is_pagination }
-import ./keeps { Keeps, are_keeps_of }
 
 // A heading, a row or a footer. These are printed once, wherever the pages break.
 pub data Line {

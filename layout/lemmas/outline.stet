@@ -151,17 +151,3 @@ proof fn length_is_right(outline: Outline, start: Size, end: Size) {
       == outline.flow().body(start, end - 1) + outline.flow().piece_band(end - 1)
   }
 }
-
-pub proof fn wishes_are_granted(flow: Flow, gaps: [Gap], keeps: Keeps, cuts: [Size], limit: Int) {
-  require describes(gaps, flow) and has_row_counts(gaps, flow)
-  require are_keeps_of(keeps, flow) and keeps.are_each_sorted_within(gaps.size)
-  require grants_in_order(gaps, keeps, cuts, limit)
-  claim flow.grants_in_order(cuts, limit)
-
-  prove every other: List<Size> {
-    if flow.fits(other, limit) { is_pagination(gaps, other, limit) }
-  }
-
-  // The report's rows and groups make just the wishes that its keeps do.
-  prove every wish: Wish { flow.makes(wish) == keeps.make(wish, gaps) }
-}
