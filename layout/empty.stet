@@ -1,5 +1,7 @@
 // Finds the groups that have no row and no footer, counting those of the groups inside them.
 
+part lemmas/empty
+
 import ../pagination { Group, Item }
 import ../rules { are_empty, is_empty }
 
@@ -36,31 +38,4 @@ pub fn find_empty(report: Group) -> List<Bool> {
 
   found.reverse()
   found
-}
-
-// The rest of this file is only for the proofs.
-
-// Whether each of the groups among some items is empty, at any depth, in reading order.
-pub spec fn emptiness(items: [Item]) -> [Bool] {
-  items.flat_map(item => match item {
-    :row(_) => []
-    :group(inner) => [is_empty(inner)] + emptiness(inner.items)
-  })
-}
-
-// The answers for the open groups and the rest of their items, given that for a group that's open
-// inside them all.
-spec fn still_to_find(path: [Search], is_inner_empty: Bool) -> [Bool] {
-  decreases path.size
-
-  search = path.last() else return []
-  answer = is_inner_empty and search.seems_empty and are_empty(search.rest)
-  still_to_find(path[..path.size - 1], answer) + [answer] + emptiness(search.rest)
-}
-
-// A row takes one step of a walk, and a group takes one to open and one to close.
-pub spec fn work_in(items: [Item]) -> Int {
-  claim result >= 0
-
-  items.sum(item => if item is :group(inner) { work_in(inner.items) + 2 } else { 1 })
 }

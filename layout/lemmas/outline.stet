@@ -1,6 +1,78 @@
-// The lemmas that carry what's proved of an outline and its gaps over to the report's flow.
+// How an outline stands for the report's flow, and why it's right about what a break prints.
 
 part of outline
+
+pub spec fn Outline.flow(self) -> Flow {
+  Flow {
+    pieces: @lines.map(line => piece_of(line)),
+    groups: @sections.map(section => span_of(section)),
+  }
+}
+
+spec fn piece_of(line: Line) -> Piece {
+  Line { kind, name, index, height, amount, keep_with_next, section } = line
+  Piece { kind, name, index, height, amount, keep_with_next, group: section }
+}
+
+spec fn span_of(section: Section) -> Span {
+  Section { name, level, parent, depth, first, end, .. } = section
+  Span { name, level, parent, depth, first, end }
+}
+
+pub spec fn rows_of(lines: [Line]) -> [Row] {
+  lines
+    .filter(line => line.kind is :row)
+    .map(line => Row { name: line.name, height: line.height, amount: line.amount })
+}
+
+// The walk in `Outline.of`.
+
+spec fn Outline.depth_below(self, parent: Size?) -> Int {
+  if parent is some(above) and @sections.get(above) is some(own) { own.depth + 1 } else { 0 }
+}
+
+// A flow with the start of another group: its place, and its heading.
+spec fn opened(flow: Flow, group: Group, parent: Int?, depth: Int) -> Flow {
+  Group { name, level, .. } = group
+  first = flow.pieces.size
+  Flow {
+    pieces: flow.pieces + own_piece(:heading, shown_heading(group), name, flow.groups.size),
+    groups: flow.groups + [Span { name, level, parent, depth, first, end: first }],
+  }
+}
+
+// A flow with the end of one of its groups.
+spec fn closed(flow: Flow, group: Int) -> Flow {
+  span = flow.groups.get(group) else return flow
+  pieces = flow.pieces + own_piece(:footer, span.level.footer, span.name, group)
+  Flow { pieces, groups: flow.groups.with_item_at(group, Span { ..span, end: pieces.size }) }
+}
+
+// A flow with the rest of a group's items, and its end.
+spec fn visited(flow: Flow, section: Int, rest: [Item]) -> Flow {
+  span = flow.groups.get(section) else return flow
+  closed(flow.with_items(rest, rest.size, section, span.depth), section)
+}
+
+// What a flow will be, once all the open groups have been finished.
+spec fn finished(flow: Flow, path: [Visit]) -> Flow {
+  decreases path.size
+
+  visit = path.last() else return flow
+  finished(visited(flow, visit.section, visit.rest), path[..path.size - 1])
+}
+
+spec fn rows_left(path: [Visit]) -> [Row] {
+  visit = path.last() else return []
+  rows_in(visit.rest) + rows_left(path[..path.size - 1])
+}
+
+spec fn emptiness_left(path: [Visit]) -> [Bool] {
+  visit = path.last() else return []
+  emptiness(visit.rest) + emptiness_left(path[..path.size - 1])
+}
+
+spec fn work_left(path: [Visit]) -> Int { path.sum(visit => work_in(visit.rest) + 1) }
 
 proof fn group_is_opened_and_closed(flow: Flow, group: Group, parent: Int?, depth: Int) {
   claim flow.with_group(group, parent, depth)
@@ -54,6 +126,56 @@ proof fn group_is_next(flow: Flow, outer: [Visit], visit: Visit, group: Group) {
   group_is_opened_and_closed(flow, group, visit.section, depth + 1)
 }
 
+// The sections that a break splits.
+
+// The nearest of a section and its ancestors that starts above a gap.
+spec fn Outline.started_above(self, section: Size, gap: Int) -> Size? {
+  claim if result is some(found) { found < @sections.size and @sections[found].first < gap }
+  decreases section
+
+  own = try @sections.get(section)
+  if own.first < gap { section } else { @started_above(try own.parent, gap) }
+}
+
+spec fn Outline.innermost_at(self, gap: Int) -> Size? {
+  @started_above((try @lines.get(gap)).section, gap)
+}
+
+// A section and its ancestors, innermost first.
+spec fn Outline.lineage(self, section: Size?) -> [Size] {
+  decreases if section is some(at) { at + 1 } else { 0 }
+
+  at = section else return []
+  own = @sections.get(at) else return []
+  [at] + @lineage(own.parent)
+}
+
+spec fn Outline.is_banded(self, section: Int) -> Bool {
+  @sections.get(section) is some(own) and has_break_bands(own.level)
+}
+
+spec fn Outline.only_banded(self, sections: [Size]) -> [Size] {
+  sections.filter(at => @is_banded(at))
+}
+
+// Whether two lists of sections would print the same bands at a break.
+pub spec fn Outline.prints_alike(self, these: [Int], those: [Int], gap: Int) -> Bool {
+  @flow().head(these, gap) == @flow().head(those, gap)
+    and @flow().foot(these, gap) == @flow().foot(those, gap)
+    and @running_totals(these, gap) == @running_totals(those, gap)
+}
+
+// The totals that some sections would carry across a gap.
+pub spec fn Outline.running_totals(self, open: [Int], gap: Int) -> [(Int, Int)] {
+  open
+    .filter(at => @sections.get(at) is some(section) and section.level.running_total is not none)
+    .map(at => (at, @flow().total(at, gap)))
+}
+
+pub spec fn Outline.carried_at(self, gap: Int) -> [(Int, Int)] {
+  @running_totals(@flow().split_at(gap), gap)
+}
+
 // Once a section started above a gap, so did all of its ancestors.
 proof fn lineage_is_split(outline: Outline, section: Size, gap: Int) {
   require section < outline.sections.size
@@ -100,6 +222,32 @@ proof fn one_more_section(outline: Outline, inner: [Size], last: Size, gap: Int)
   claim flow.foot(inner + [last], gap) == flow.foot(inner, gap) + flow.own_foot(last, gap)
   claim outline.running_totals(inner + [last], gap)
     == outline.running_totals(inner, gap) + outline.running_totals([last], gap)
+}
+
+// The room that a page takes.
+
+pub spec fn length_of(lines: [Line]) -> Int { lines.sum(line => line.height) }
+
+spec fn head_need(level: Level) -> Int {
+  ((level.repeated_heading else level.heading) else 0) + (level.running_total else 0)
+}
+
+spec fn foot_need(level: Level) -> Int {
+  (level.running_total else 0) + (level.continuation_mark else 0)
+}
+
+// The room that's kept at the top of a page that starts at a gap.
+pub spec fn Outline.head_at(self, gap: Int) -> Int {
+  if @innermost_at(gap) is some(section) { @sections[section].head_room } else { 0 }
+}
+
+// The room that's kept at the foot of a page that ends at a gap.
+pub spec fn Outline.foot_at(self, gap: Int) -> Int {
+  if @innermost_at(gap) is some(section) { @sections[section].foot_room } else { 0 }
+}
+
+pub spec fn Outline.page_height(self, start: Int, end: Int) -> Int {
+  @head_at(start) + length_of(@lines[start..end]) + @foot_at(end)
 }
 
 // The room that's kept for a page is the sum of its bands' heights.
