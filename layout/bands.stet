@@ -1,11 +1,16 @@
 // Turns an outline into pages of bands, once the breaks have been chosen.
+//
+// A page has a head for the groups that run onto it, a body with a band for each of its lines, and
+// a foot for the groups that run past it. Each band is made at top 0, and then they're stacked.
+
+part lemmas/bands
 
 import ../flow { Flow, content_of, contents, has_overflow, room_for }
 import ../pagination { Band, Height, Kind, Page }
 import ../rules {
   has_no_stranded_heading, height_of, is_within, rows_among, rows_on, totals, totals_run_on,
 }
-import ./outline { Line, Outline, Overflow, repeated_heading, rows_of }
+import ./outline { Line, Outline, Overflow, Section, repeated_heading, rows_of }
 
 // The numbers of the first and last pages that a section is on.
 data Extent { first: Size, last: Size }
@@ -143,11 +148,12 @@ fn Sheet.head(self) -> List<Band> fails Overflow {
   open = @outline.banded_sections(@start)
   for at, section in reverse open {
     invariant contents(bands) == @outline.flow().head(open[at..], @start)
-    invariant totals(bands, :brought_forward).reversed()
-      == @outline.running_totals(open[at..], @start)
+    invariant totals(bands, :brought_forward)
+      == @outline.running_totals(open[at..], @start).reversed()
 
     proof overflow_is_at_break(@outline.flow(), open, at, @start)
-    spec before = bands
+    proof head_grows(@outline, open, at, @start)
+
     level = @outline.sections[section].level
     if repeated_heading(level) is some(height) {
       bands.push(@group_band(section, @start, :repeated_heading, height))
@@ -156,15 +162,6 @@ fn Sheet.head(self) -> List<Band> fails Overflow {
     if level.running_total is some(height) {
       bands.push(@group_band(section, @start, :brought_forward, height))
     }
-
-    prove contents(bands) == contents(before) + @outline.flow().own_head(section, @start)
-    prove open[at..].reversed() == open[at + 1..].reversed() + [section]
-    spec added = @outline.running_totals([section], @start)
-    prove totals(bands, :brought_forward) == totals(before, :brought_forward) + added
-    prove added.reversed() == added
-    proof reversed_join(totals(before, :brought_forward), added)
-    prove @outline.running_totals(open[at..], @start)
-      == added + @outline.running_totals(open[at + 1..], @start)
   }
 
   bands
@@ -195,6 +192,7 @@ fn Sheet.foot(self) -> List<Band> fails Overflow {
     invariant totals(bands, :carried_forward) == @outline.running_totals(open[..at], @end)
 
     proof overflow_is_at_break(@outline.flow(), open, at, @end)
+
     level = @outline.sections[section].level
     if level.running_total is some(height) {
       bands.push(@group_band(section, @end, :carried_forward, height))
@@ -213,12 +211,15 @@ fn Sheet.line_band(self, at: Size) -> Band fails Overflow {
   claim if succeeds { [content_of(result)] == @outline.flow().piece_band(at) }
   claim if fails Overflow(total) { has_overflow(@outline.flow().piece_band(at), total.group) }
 
-  line = @outline.lines[at]
-  if line.kind is not :row { return @group_band(line.section, at, line.kind, line.height) }
+  Line { kind, name, index, height, amount, section, .. } = @outline.lines[at]
+  if kind is not :row { return @group_band(section, at, kind, height) }
 
-  @band(line)
+  depth = @outline.sections[section].depth
+  (page_in_group, pages_in_group) = @page_numbers(section)
+  Band { kind, name, index, depth, top: 0, height, amount, page_in_group, pages_in_group }
 }
 
+// Returns one of a group's own bands, which holds the total of its rows above a gap.
 fn Sheet.group_band(self, section: Size, gap: Size, kind: Kind, height: Height) -> Band
     fails Overflow {
   proved require section < @outline.sections.size
@@ -232,25 +233,18 @@ fn Sheet.group_band(self, section: Size, gap: Size, kind: Kind, height: Height) 
     has_overflow(@outline.flow().group_band(section, gap, kind, height), total.group)
   }
 
-  name = @outline.sections[section].name
-  @band(Line { kind, name, index: section, height, amount: @outline.total(section, gap), section })
+  Section { name, depth, .. } = @outline.sections[section]
+  amount = @outline.total(section, gap)
+  (page_in_group, pages_in_group) = @page_numbers(section)
+  Band { kind, name, index: section, depth, top: 0, height, amount, page_in_group, pages_in_group }
 }
 
-fn Sheet.band(self, line: Line) -> Band {
-  proved require line.section < @extents.size and @outline.sections[line.section].first < @end
+// Returns "page 2 of 3", among the pages that a section is on.
+fn Sheet.page_numbers(self, section: Size) -> (Size, Size) {
+  proved require section < @extents.size and @outline.sections[section].first < @end
 
-  extent = @extents[line.section]
-  Band {
-    kind: line.kind,
-    name: line.name,
-    index: line.index,
-    depth: @outline.sections[line.section].depth,
-    top: 0,
-    height: line.height,
-    amount: line.amount,
-    page_in_group: @number - extent.first + 1,
-    pages_in_group: extent.last - extent.first + 1,
-  }
+  Extent { first, last } = @extents[section]
+  (@number - first + 1, last - first + 1)
 }
 
 // Puts each band directly below the one before it.
@@ -274,51 +268,4 @@ fn stack(edit bands: [Band]) {
   }
 
   proof tops_are_ignored(bands, old bands)
-}
-
-// Whether a page brings forward the totals of the gap it starts at, and carries those of its end.
-spec fn carries(outline: Outline, bands: [Band], start: Int, end: Int) -> Bool {
-  totals(bands, :brought_forward).reversed() == outline.carried_at(start)
-    and totals(bands, :carried_forward) == outline.carried_at(end)
-}
-
-proof fn tops_are_ignored(a: [Band], b: [Band]) {
-  require a.size == b.size, every i, band in a { band == Band { ..b[i], top: band.top } }
-  claim rows_among(a) == rows_among(b)
-  claim totals(a, :brought_forward) == totals(b, :brought_forward)
-  claim totals(a, :carried_forward) == totals(b, :carried_forward)
-
-  if a.size > 0 { tops_are_ignored(a[..a.size - 1], b[..b.size - 1]) }
-}
-
-// Each kind of band comes from only one part of a page.
-proof fn three_parts(head: [Band], body: [Band], foot: [Band]) {
-  require every band in head { band.kind is :repeated_heading | :brought_forward }
-  require every band in body { band.kind is :heading | :row | :footer }
-  require every band in foot { band.kind is :carried_forward | :continuation_mark }
-  claim rows_among(head + body + foot) == rows_among(body)
-  claim totals(head + body + foot, :brought_forward) == totals(head, :brought_forward)
-  claim totals(head + body + foot, :carried_forward) == totals(foot, :carried_forward)
-}
-
-proof fn overflow_is_in_body(flow: Flow, start: Size, at: Size, end: Size) {
-  require start <= at < end
-  claim every name: Text {
-    if has_overflow(flow.piece_band(at), name) { has_overflow(flow.body(start, end), name) }
-  }
-
-  decreases end
-
-  if at < end - 1 { overflow_is_in_body(flow, start, at, end - 1) }
-}
-
-proof fn overflow_is_at_break(flow: Flow, open: [Size], at: Size, gap: Size) {
-  require at < open.size
-  claim every name: Text {
-    if has_overflow(flow.own_head(open[at], gap), name) { has_overflow(flow.head(open, gap), name) }
-  }
-
-  claim every name: Text {
-    if has_overflow(flow.own_foot(open[at], gap), name) { has_overflow(flow.foot(open, gap), name) }
-  }
 }
