@@ -1,7 +1,7 @@
 // Says what a report should look like, wherever its pages break. `paginate`'s claims compare its
 // answers with this. It's never compiled, and shares no code with the package.
 
-part lemmas/flow
+part lemmas/flow, lemmas/results
 
 import ./pagination { Band, Group, Item, Kind, Level, Page, Row, TooTall }
 import ./rules { are_empty, is_empty, rows_in }

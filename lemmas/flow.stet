@@ -159,30 +159,6 @@ pub proof fn groups_stay_whole(flow: Flow, cuts: [Size], limit: Int) {
   }
 }
 
-// `keeps_whole` leaves no choice of which groups are split. It doesn't look at the requests, so the
-// same groups are whole with them as without.
-pub proof fn same_groups_are_whole(
-  flow: Flow,
-  cuts: List<Size>,
-  other: List<Size>,
-  limit: Int,
-  group: Span,
-) {
-  require flow.fits(cuts, limit) and flow.keeps_whole(cuts, limit)
-  require flow.fits(other, limit) and flow.keeps_whole(other, limit)
-  require flow.is_sound() and flow.groups.has(group) and group.asks_to_be_whole()
-  claim splits(cuts, group.first, group.end) == splits(other, group.first, group.end)
-  decreases group.first
-
-  prove every earlier in flow.groups {
-    if earlier.first < group.first and earlier.asks_to_be_whole() {
-      splits(cuts, earlier.first, earlier.end) == splits(other, earlier.first, earlier.end)
-    }
-  } by {
-    same_groups_are_whole(flow, cuts, other, limit, earlier)
-  }
-}
-
 // Below a row or a footer that comes before a `new_page` group, there's a forced break.
 proof fn break_is_between(flow: Flow, at: Int, gap: Int) {
   require 0 <= at < gap <= flow.pieces.size and flow.pieces[at].kind is not :heading
