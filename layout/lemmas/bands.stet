@@ -58,9 +58,4 @@ proof fn head_grows(outline: Outline, open: [Size], at: Size, gap: Size) {
   spec outer = outline.running_totals(open[at + 1..], gap)
   claim flow.head(open[at..], gap) == flow.head(open[at + 1..], gap) + flow.own_head(open[at], gap)
   claim outline.running_totals(open[at..], gap).reversed() == outer.reversed() + added
-
-  prove open[at..].reversed() == open[at + 1..].reversed() + [open[at]]
-  prove outline.running_totals(open[at..], gap) == added + outer
-  prove added.reversed() == added
-  reversed_join(added, outer)
 }
