@@ -8,7 +8,7 @@ must only panic explicitly
 import ./flow { Flow, groups_start_afresh, groups_stay_whole, no_heading_is_bare }
 import ./layout/bands
 import ./layout/breaks { wishes_are_granted }
-import ./layout/gaps { is_pagination, measure_gaps }
+import ./layout/gaps { measure_gaps }
 import ./layout/keeps { Keeps }
 import ./layout/outline { Outline }
 import ./layout/refusal { look_ahead_or_refuse }

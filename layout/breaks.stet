@@ -1,4 +1,5 @@
 // Chooses where pages end. It knows nothing of groups or bands, but only of the gaps between lines.
+// Each kind of keep has its turn to close some of them, and then the pages are filled.
 
 part lemmas/breaks
 

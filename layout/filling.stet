@@ -15,6 +15,7 @@ pub data Outlook {
   least_bottom: Position,  // The least `bottom` of the usable gaps from this one on.
 }
 
+// Returns each gap's outlook. The report has a layout just if the first gap is usable.
 pub fn look_ahead(gaps: [Gap], page_height: Int) -> List<Outlook> {
   proved require gaps.size > 0 and gaps[0].can_break
   claim is_outlook_from(gaps, result, page_height, 0)
