@@ -27,9 +27,6 @@ None.
    together, the outermost comes first.
 
 ## Other rules
-- A total that doesn't fit in an Int refuses the report if any band of the chosen layout would hold it,
-  even a repeated heading.
-- A page ends early if that's the only way to place a later row.
 - A footer that doesn't fit starts the next page, below the repeated headings, unless a request or a
   group that's kept whole takes rows there with it.
 - A group's first and last pages are those of its first and last heading, row or footer, counting

@@ -1,10 +1,14 @@
 # pagination
 
-Breaks grouped rows into pages, for invoices, statements and stock lists. It repeats the headings of
-groups that are still open, marks those that continue, carries their totals forward, and makes room
-for all of these. You measure the rows and draw the bands, and it decides what goes where.
+This Stet package breaks grouped rows into pages, for invoices, statements and stock lists. It repeats
+the headings of groups that are still open, marks those that continue, carries their totals forward,
+and makes room for all of these. You measure the rows, and it returns pages of *bands*, which are strips
+across a page, such as a row, a heading or a total. You then draw each band where it says.
 
-Add it to your project with `stet add PATH/TO/THIS/FOLDER reports/pagination`.
+## An example
+Add the package to your project with `stet add PATH/TO/THIS/FOLDER reports/pagination`. Save this
+program as src/main.stet, and run `stet run src/main.stet`. It lays out three rows on pages that are 60
+tall, and prints the lines below it.
 
 ```stet
 import reports/pagination { Group, Level, Row, paginate }
@@ -38,12 +42,33 @@ page 2 of 2, at 10: brought_forward Tools 5700
 page 2 of 2, at 20: row Vise 6000
 page 2 of 2, at 50: footer Tools 11700
 ```
-For a three-page invoice with nested groups and requests, drawn as text, run `stet run demo/main.stet`.
+For a three-page invoice with nested groups, drawn as text, run `stet run demo/main.stet` in this folder.
+
+## What comes out
+`paginate` returns a list of pages, and each `Page` has its `number` and its `bands`. First come the
+repeated heading and the total brought forward of each open group, outermost first. Then come the
+headings, rows and footers, and last each unfinished group's total carried forward and its mark,
+innermost first. Each band is directly below the one before it, so any spare room is at the bottom.
+
+| Field of `Band` | What it holds |
+|-|-|
+| `kind` | What to draw: `:heading`, `:repeated_heading`, `:brought_forward`, `:row`, `:footer`, `:carried_forward` or `:continuation_mark`. |
+| `name`, `index` | Its row, or else its group. Rows and groups are each counted from 0, in reading order, so you can look up your own data. Empty groups are counted too. |
+| `depth` | How deeply its group is nested. The report is at 0. |
+| `top`, `height` | Where it goes, measured down from the top of the page. |
+| `amount` | A row's own amount, or else the total of the group's rows so far. |
+| `page_in_group`, `pages_in_group` | "Page 2 of 3", among the pages that its group is on. |
+
+If the report can't be printed, `paginate` fails instead, as "When a report is refused" explains.
+
+A million rows take about a quarter of a second. The time grows with the rows and groups that go in
+and the bands that come out, however they're nested and however large the counts.
 
 ## What goes in
 A report is a `Group`, whose items are rows and other groups. Heights are whole numbers in a unit of
 your choice, such as hundredths of a point, and so are amounts, such as cents. The page height is the
-room that's left inside your margins and page furniture.
+room that's left inside your margins and page furniture. A negative height or count panics where you
+build it, so check one from outside with `Height.of` or `Count.of`.
 
 Each group has a `Level`, which gives the heights of its bands. Share one among the groups at a level,
 or give a group its own. A band that you don't set is left out, and one of height 0 takes no room.
@@ -55,38 +80,52 @@ or give a group its own. A band that you don't set is left out, and one of heigh
 | `footer` | Closes the group, with its total. |
 | `running_total` | Adds a `carried_forward` band below each break in the group, and a `brought_forward` band on the next page. |
 | `continuation_mark` | Adds a "continued overleaf" band below each break in the group. |
-| `keep_together` | Keeps the group on one page, if any layout of the report can. See below. |
-| `new_page` | Starts the group on a new page, however much room is left on this one. See below. |
-| `last_rows`, `first_rows` | Ask for that many of the group's rows on its last page, and on its first. See below. |
+| `keep_together` | Keeps the group on one page, if there's any way to. |
+| `new_page` | Starts the group on a new page, however much room is left on this one. |
+| `last_rows`, `first_rows` | Ask for that many of the group's rows on its last page, and on its first. |
 
 A group is *empty* if it has no row and no footer, counting those of the groups inside it at any depth.
 Empty groups are left out, heading and all, and a report that's empty has no pages, even if it has a
 title. To make such a group show, give it a footer, even of height 0, or a row such as "None in stock".
 
-## Keeping a group whole
-A group with `keep_together` is whole if any layout of the report has it whole, along with the earlier
-such groups that were kept. They go in reading order, an outer group before those inside it.
+## Where pages break
+A *layout* is a way to break a report into pages that all fit, with no break directly below a heading.
+Most reports have many layouts, and these steps choose one. No step undoes what an earlier one settled.
 
-- Any earlier page may end early for it, and the report may take more pages.
-- It comes after `new_page` and before every request, and never makes a report too tall.
-- One that no layout has whole moves nothing, and the groups inside it still get their turn.
-- Once all is settled, each page takes as much as fits.
+1. Each `new_page` group starts a page. This is never turned down, so only a way of breaking the report
+   that has all these breaks counts as a layout.
+2. Each `keep_together` group is kept on one page, if a layout allows it. They go in reading order, an
+   outer group before those inside it.
+3. Each row with `keep_with_next` shares its page with the row, heading or footer that comes next, if a
+   layout allows it. They go in reading order.
+4. Each group with `last_rows` gets that many of its rows on its last page, with its footer, or as many
+   as a layout allows. The group that ends last goes first, and the outermost of those that end
+   together. So a grand total comes before a subtotal.
+5. Each group with `first_rows` gets that many of its rows on its first page, or as many as a layout
+   allows. They go in reading order, an outer group before those inside it.
+6. Each page takes as much as it can, while the rest of the report still fits.
 
-## Starting each group on a new page
+The settings in steps 3 to 5 are called *requests*, and none is made by default. To keep a group whole
+or to grant a request, any earlier page may end early, and the report may take more pages. A group that
+can't be whole or a request that gets nothing moves nothing, and the report still prints. Repeated
+headings, totals, marks and page numbers follow the breaks that result.
+
+A row or a footer of height 0 counts like any other. So if you use one, a heading may seem to end its
+page, or a page may look blank.
+
+### Starting each group on a new page
 To give each invoice of a batch or each warehouse of a stock list its own pages, make them the groups
 of one report, and give them a `Level { new_page: true, … }`. The page then breaks just above each, and
 you keep the grand total, the totals carried forward and the page numbers of the whole report.
 
 - Any headings directly above the group, such as the report's title, go with it.
 - No page is left blank. A group that's at the top of a page anyway stays there, groups that start
-  together share one break, and an empty group makes none.
+  together share one break, and an empty group makes none. So a warehouse with no stock and no footer
+  gets no page.
 - It's a break like any other, so the groups that it splits get their repeated headings, totals and
   marks, and room is made for them.
 - It asks for no break below the group. What follows, such as the grand total, may share its last page.
-- It's never turned down. Only layouts that have these breaks count, so groups are kept whole and the
-  requests below are granted as far as those allow. A group with such a break inside it can't be whole.
-- If none of those layouts fits, the report is refused as too tall, even if it would fit without them.
-  A page that would run across such a break doesn't count toward the height that's `needed`.
+- A group with such a break inside it can't be whole.
 
 ### Two traps
 **One customer's pages can show figures that aren't theirs.** In a batch of invoices, they can have the
@@ -107,53 +146,23 @@ If the batch has a repeated heading or a mark, don't draw its `amount`, which is
 counts the pages of its own group, such as an aisle. Give the warehouse `heading: 0`, which takes no
 room, and puts a band with its "page 1 of 2" on each of its pages.
 
-## Where pages shouldn't break
-Three requests keep totals with their rows, and rows from being left alone. None is made by default.
+### More on whole groups and requests
+- If a group can't be whole, the groups inside it still get their turn.
+- A row with nothing after it asks for nothing by `keep_with_next`.
+- A group's rows include those of the groups inside it, at any depth. Headings, footers, totals and
+  marks aren't rows.
+- A count that's larger than the group has asks for all its rows, and a group with no rows asks for
+  nothing.
+- If three rows can't share a page with the footer but two can, `last_rows: 3` gets two.
+- `keep_with_next` comes before `last_rows`, so a chain of such rows that fills a page can leave a
+  total alone on the next.
 
-| Request | What it asks for |
-|-|-|
-| `Row { keep_with_next: true, … }` | No break directly below the row, whether a row, a heading or a footer comes next. If nothing does, it asks for nothing. |
-| `Level { last_rows: 2, … }` | At least that many of the group's rows on the last page that it's on, and so with its footer. |
-| `Level { first_rows: 2, … }` | At least that many of the group's rows on the first page that it's on. |
-
-A group's rows include those of the groups inside it, at any depth, and rows of height 0. Headings,
-footers, totals and marks aren't rows. A count that's larger than the group has asks for all its rows,
-and a group with no rows asks for nothing.
-
-A report still prints if its requests can't all be met. They're granted in this order, and each gets as
-much as any layout of the whole report can give it, while the earlier ones keep what they got:
-1. The groups that ask to `keep_together`. So no request splits one that's whole without it.
-2. Each `keep_with_next`, in reading order. It's granted or it isn't.
-3. Each `last_rows`, starting with the group that ends last, and the outermost of those that end
-   together. So a grand total comes before a subtotal.
-4. Each `first_rows`, in reading order, an outer group before those inside it.
-
-If three rows can't share a page with the footer but two can, it gets two. If not even one can, it gets
-none, and moves nothing.
-
-To grant a request, any earlier page may end early, and the report may take more pages. Once all are
-settled, each page takes as much as fits, short of undoing what was granted. Repeated headings, totals,
-marks and page numbers follow the breaks that result, and so does whether a total is too large.
-Requests never change whether a report is too tall, or what that refusal says.
-
-## What comes out
-Each `Page` has its `number` and its `bands`. First come the repeated heading and the total brought
-forward of each open group, outermost first. Then come the headings, rows and footers, and last each
-unfinished group's total carried forward and its mark, innermost first.
-
-| Field of `Band` | What it holds |
-|-|-|
-| `kind` | What to draw. |
-| `name`, `index` | Its row, or else its group. Rows and groups are each counted from 0, in reading order, so you can look up your own data. Empty groups are counted too. |
-| `depth` | How deeply its group is nested. The report is at 0. |
-| `top`, `height` | Where it goes, measured down from the top of the page. |
-| `amount` | A row's own amount, or else the total of the group's rows so far. |
-| `page_in_group`, `pages_in_group` | "Page 2 of 3", among the pages that its group is on. |
-
+## When a report is refused
 `paginate` fails with a `Problem`, which names its cause and prints as a message:
 - `:row_too_tall` or `:footer_too_tall`: no page has room for it, along with the headings, totals and
   marks that would have to share its page.
-- `:total_too_large`: a band's total doesn't fit in an Int.
+- `:total_too_large`: a band of the chosen layout would hold a total that doesn't fit in an Int, even
+  if it's only a repeated heading. Other breaks might avoid that band, and aren't tried.
 
 Only one cause is named, and there may be others. If any row or footer is taller than the page by
 itself, the first of those is named. Otherwise it's the first that can't be placed.
@@ -168,16 +177,14 @@ row "A" needs a page 12 tall: 1 for itself, and 11 for the bands that must share
 A heading, a running total or a mark is never named, so look at those when the second figure is large.
 That figure can also count other rows and footers, if a break would take more room than they do.
 
-A million rows take about a quarter of a second. The time grows with the rows and groups that go in
-and the bands that come out, however they're nested and however large the counts.
+A report that only fits without its `new_page` breaks is too tall, and a page that would run across one
+doesn't count toward `needed`. Whole groups and requests never change whether a report is too tall, or
+what that refusal says. They do move breaks, and so can change whether a total is too large.
 
 ## What's proved
-The claims are on `paginate`. They're worded in rules.stet and flow.stet, which describe a report
-from its own fields and share no code with the package. A *layout* is a way to break a report into
-pages that all fit, with every `new_page` break, and no break directly below a heading.
-
-A row or a footer of height 0 counts like any other in these rules. So if you use one, a heading may
-seem to end its page, or a page may look blank.
+The rules here are proved for every report and every page height. Their claims are on `paginate`, and
+are worded in rules.stet and flow.stet, which describe a report from its own fields and share no code
+with the package.
 
 For every report that's laid out:
 - Every row appears exactly once and in order, with its name, height and amount.
@@ -194,7 +201,8 @@ For every report that's laid out:
 - No page is blank: each has a row or a footer.
 - No two bands overlap, and none runs off the page.
 - The groups that ask to be kept whole all stay whole, if any layout allows that. One is only split if
-  every layout that has it whole would split an earlier one instead, and never for a request.
+  every layout that has it whole would split an earlier one instead, so a request is never the reason.
+  Any two layouts of one report that follow this rule have the same groups whole (lemmas/results.stet).
 - A request gets less than it asked for only if every layout that gives it more would split one of
   those groups, or take something from a request that comes before it.
 
@@ -207,29 +215,26 @@ For every report that's refused:
   all those above it, but however they're broken, its own page is too tall. `needed` is the least that
   it could be.
 - It only gets `:total_too_large` if some layout has a band of that name whose total doesn't fit in an
-  Int. Other breaks might avoid that band, and aren't tried.
-
-These rules don't depend on requests, so a request never changes whether a report is too tall, or what
-that refusal says.
+  Int.
 
 Pagination always ends and never panics, however deeply groups are nested, unless memory runs out.
 `stet add` lists two guards and four loops, because it doesn't run the proofs that clear them.
 
 ## What's only tested
-Examples, and thousands of random reports that are compared with a slow, plain paginator, test the
-rest:
+The rest is tested by examples, and by thousands of random reports, most of which are compared with a
+slow, plain paginator. Some have heights, amounts and counts near the ends of Int.
 - Pages are filled, so `new_page` makes no other break than its own.
 - A group that can't be kept whole moves nothing, and nor does a request that gets nothing.
 - Bands follow each other with no space between.
 - The page numbers are right, both for the report and within each group.
 - If several totals are too large, the first is named.
 - A refusal's message has the right words and figures.
+- A `keep_together` group that fits on a fresh page is never split.
 
-Some of those reports have heights, amounts and counts near the ends of Int. Random reports also
-test that adding or removing an empty group changes nothing but the indexes of later groups, that a
-`keep_together` group that fits on a fresh page is never split, and that a report keeps the same groups
-whole, or gets the same refusal for being too tall, with requests as without.
+Each proof is about one report, so these rules, which compare two reports, are only tested too:
+- If you take away a report's requests, the same groups are whole, or it gets the same refusal for being
+  too tall. What's proved is that each of the two follows the rules above for whole groups and for
+  refusals, and those rules don't look at requests.
+- Adding or removing an empty group changes nothing but the indexes of later groups.
+
 Nesting is tested a million deep, and speed is tested on reports of many shapes.
-
-A negative height or count panics where you build it, so check one from outside with `Height.of` or
-`Count.of`.
