@@ -42,9 +42,9 @@ test "an empty group doesn't make the group around it run onto another page" {
   expect pages[0].bands.all(band => (band.page_in_group, band.pages_in_group) == (1, 1))
 }
 
-// In the tests below, P ends in the empty group E, and has a tall mark. If E left any trace, P
-// would run past its last row and need room for that mark, which would move the kept group that
-// follows.
+// In the tests below, P ends in the empty group E, and has a tall mark. If E's heading were
+// printed, a break below P's last row would need room for that mark, and the pages would come out
+// otherwise.
 
 test "an empty group's heading takes no room from a kept group that just fits" {
   empty = group("E", [], headed)
